@@ -39,7 +39,13 @@ fn set_up_users(name: Str) -> Customer {
   Customer {
     people: [author],
     staff: [copy manager],  // They may see every author's data.
-    staff_only: ["/_calls/people/*"],
+    staff_only: [
+      "/_calls/people/*",
+      "/_calls/stores/add",
+      "/_calls/stores/remove",
+      "/_calls/stores/to_edit",
+      "/_calls/stores/update",
+    ],
     refused: [(signed_out, "/_calls/account/me")],
     leavers: [(leaver, manager.new_call(Server.people.set_disabled(leaver_id, true)))],
   }

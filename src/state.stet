@@ -3,6 +3,8 @@
 import server/members
 import server/saved_state
 import server/store
+import ../share/catalog { StoreName }
+import ../share/royalty { Bands }
 import ./roles
 import ./roles { Role }
 
@@ -10,10 +12,8 @@ import ./roles { Role }
 pub type UserName = Text
   where not it.is_blank() and it.char_count() <= 100, "Enter a name of up to 100 characters."
 
-pub type StoreName = Text
-  where not it.is_blank() and it.char_count() <= 40, "Enter a name of up to 40 characters."
-
-pub data SavedStore { name: StoreName }
+// `rivals` has the ids of the stores whose prices this one matches.
+pub data SavedStore { name: StoreName, bands: Bands, rivals: List<Text> }
 
 pub type State {
   // By user id. Show these to others, and not email addresses.
@@ -51,5 +51,17 @@ pub State is saved_state.Stored {
     only_managers = stores.all_changes(before.stores, (_, _, _) => is_manager)
     kept_only_managers = tx.keeps_rule("only a manager changes a store", only_managers)
     proved require kept_only_managers
+  }
+
+  // These are true of all the rows, and a new release tests them on the ones that it starts with.
+  fn invariants(before: State, after: State, edit checks: saved_state.Checks) {
+    State { stores, .. } = after
+
+    rivals_exist = stores.all_changes(before.stores, (id, _, changed) => match changed {
+      some(saved) => saved.rivals.all(rival => rival != id and stores.has(rival))
+      none => not stores.all().values().any(other => other.rivals.has(id))
+    })
+
+    checks.guard_rule("a store matches only other stores that exist", rivals_exist)
   }
 }

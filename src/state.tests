@@ -1,10 +1,16 @@
 // These tests break each rule in `State.rules` on purpose. The mutations never do, so nothing else
 // would notice if a rule were weakened or removed.
+import ../share/royalty { Band }
 
 fn sample_state() -> State {
   var sample = State {}
-  sample.stores.insert("river", SavedStore { name: "River" })
+  sample.stores.insert("river", store_matching([]))
+  sample.stores.insert("lake", store_matching(["river"]))
   sample
+}
+
+fn store_matching(rivals: List<Text>) -> SavedStore {
+  SavedStore { name: "A store", bands: [Band { from: 0, percent: 70 }], rivals }
 }
 
 // Returns whether the rules let this user make this edit to the sample.
@@ -23,8 +29,14 @@ test "only a manager can set someone else's name" {
 }
 
 test "only a manager changes a store" {
-  (role, id) = (each(Role.author, Role.manager), each("river", "new"))
-  expect is_allowed("ann", role, db => db.stores.put(id, SavedStore { name: "Lake" }))
-    == (role is :manager)
-  expect is_allowed("ann", role, db => db.stores.remove("river")) == (role is :manager)
+  (role, id) = (each(Role.author, Role.manager), each("lake", "new"))
+  expect is_allowed("ann", role, db => db.stores.put(id, store_matching([]))) == (role is :manager)
+  expect is_allowed("ann", role, db => db.stores.remove("lake")) == (role is :manager)
+}
+
+test "a store matches only other stores that exist" {
+  expect is_allowed("mara", :manager, db => db.stores.put("river", store_matching(["lake"])))
+  wrong = store_matching([each("river", "gone")])
+  expect not is_allowed("mara", :manager, db => db.stores.put("river", wrong))
+  expect not is_allowed("mara", :manager, db => db.stores.remove("river"))
 }

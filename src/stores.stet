@@ -1,10 +1,95 @@
-// The stores that sell the books.
-import server/backend { User }
+// The stores' terms, which everyone reads and only a manager changes.
+import calls { Edit, Seen }
+import unicode
+import server/backend { Staff, Tx, User }
+import ../share/catalog { known_ids, Store, StoreName }
+import ../share/money { dollars, Percent, Price }
+import ../share/royalty { Band, Bands }
 import ./access
-import ./state { State }
+import ./state { SavedStore, State }
 
-pub data Store { key id: Text, name: Text }
+// A store's terms as the manager enters them. The first band always starts at $0.00, so it's only a
+// percentage, and the others may come in any order.
+pub data StoreForm {
+  name: StoreName,
+  base_percent: Percent,
+  higher_bands: List<BandRow> = [],
+  rivals: List<Text> = [],
+}
 
-export query list(user: User, db: State) -> List<Store> {
-  access.stores(db, user).map(((id, saved)) => Store { id, name: saved.name })
+// `id` only tells a form's rows apart, and isn't saved.
+pub data BandRow { key id: Int, from: Price, percent: Percent }
+
+export query list(_user: User, db: State) -> List<Store> { access.stores(db) }
+
+pub data StoreToEdit { store: Store, form: StoreForm }
+
+export query to_edit(manager: Staff, db: State, id: Text) -> StoreToEdit {
+  store = access.store_to_change(db, manager, id)
+  StoreToEdit { form: form_of(store), store }
+}
+
+export mutation add(_manager: Staff, edit db: State, edit tx: Tx, entered: StoreForm) -> Text {
+  id = tx.new_id()
+  save(edit db, id, entered)
+  id
+}
+
+export mutation update(
+  manager: Staff,
+  edit db: State,
+  id: Text,
+  change: Edit<StoreForm>,
+) -> StoreForm {
+  save(edit db, id, change.over(form_of(access.store_to_change(db, manager, id))))
+  form_of(access.store_to_change(db, manager, id))
+}
+
+export mutation remove(manager: Staff, edit db: State, seen: Seen<Store>) {
+  id = seen.value.id
+  seen.check_unchanged(access.store_to_change(db, manager, id))
+  db.stores.remove(id)
+  for other_id in db.stores.all().keys() {
+    _ = db.stores.update(other_id, other => other.rivals.retain(rival => rival != id))
+  }
+}
+
+fn form_of(store: Store) -> StoreForm {
+  StoreForm {
+    name: store.name,
+    base_percent: store.bands[0].percent,
+    higher_bands: store.bands[1..].map(band => BandRow {
+      id: band.from.units,
+      from: band.from,
+      percent: band.percent,
+    }),
+    rivals: store.rivals,
+  }
+}
+
+fn save(edit db: State, id: Str, entered: StoreForm) {
+  others = access.stores(db).filter(store => store.id != id)
+  if others.any(store => unicode.name_key(store.name) == unicode.name_key(entered.name)) {
+    fail calls.invalid("There's already a store with that name.", field: "name")
+  }
+
+  // A rival that was removed while the form was open is left out, as its removal would have done.
+  rivals = known_ids(others, entered.rivals)
+  db.stores.put(id, SavedStore { name: entered.name, bands: bands_of(entered), rivals })
+}
+
+fn bands_of(entered: StoreForm) -> Bands {
+  var bands: List<Band> = [Band { from: 0, percent: entered.base_percent }]
+  for position, row in entered.higher_bands {
+    if bands.any(band => band.from == row.from) {
+      fail calls.invalid(
+        "Another band already starts at {dollars(row.from)}.",
+        field: "higher_bands[{position}].from",
+      )
+    }
+
+    bands.push(Band { from: row.from, percent: row.percent })
+  }
+
+  bands.sorted_by(band => band.from)
 }

@@ -1,0 +1,87 @@
+import server/scenarios { TestClient, anonymous }
+import ./account { joined, signed_in }
+import ./main { play }
+
+with scenarios
+
+fn flat(name: StoreName, percent: Percent, rivals: List<Text> = []) -> StoreForm {
+  StoreForm { name, base_percent: percent, rivals }
+}
+
+pub fn store_named(user: TestClient, name: Str) -> Store {
+  copy (user.send(Server.stores.list()).first_where(it => it.name == name) else panic("no {name}"))
+}
+
+test "bands are saved in order, and two can't start at the same price" {
+  play(() => {
+    manager = signed_in("manager")
+    (high, middle) =
+      (BandRow { id: 1, from: 10, percent: 40 }, BandRow { id: 2, from: 2.99, percent: 70 })
+    _ = manager.send(Server.stores.add(StoreForm {
+      ..flat("River", 35),
+      higher_bands: [high, middle],
+    }))
+
+    expect store_named(joined("ann"), "River").bands == [
+      Band { from: 0, percent: 35 },
+      Band { from: 2.99, percent: 70 },
+      Band { from: 10, percent: 40 },
+    ]
+
+    repeated = BandRow { id: 3, from: each(0, 10), percent: 50 }
+    adding = Server.stores.add(StoreForm { ..flat("Lake", 35), higher_bands: [high, repeated] })
+    expect manager.send(adding) fails e
+      and e.message == "Another band already starts at ${repeated.from}."
+  })
+}
+
+test "two stores can't share a name, however it's typed" {
+  play(() => {
+    manager = signed_in("manager")
+    _ = manager.send(Server.stores.add(flat("River", 35)))
+    expect manager.send(Server.stores.add(flat(" RIVER ", 70))) fails e
+      and e.message == "There's already a store with that name."
+  })
+}
+
+test "a store matches only other stores, and stops matching one that's removed" {
+  play(() => {
+    manager = signed_in("manager")
+    river = manager.send(Server.stores.add(flat("River", 35)))
+    lake = manager.send(Server.stores.add(flat("Lake", 70)))
+    change =
+      Edit.of(flat("Lake", 70), flat("Lake", 70, [copy lake, copy river, "gone", copy river]))
+    expect manager.send(Server.stores.update(lake, change)).rivals == [river]
+
+    manager.send(Server.stores.remove(Seen.of(store_named(manager, "River"))))
+    expect store_named(manager, "Lake").rivals.is_empty()
+  })
+}
+
+test "a manager whose screen is out of date can't overwrite or remove a store" {
+  play(() => {
+    manager = signed_in("manager")
+    id = manager.send(Server.stores.add(flat("River", 35)))
+    as_it_was = store_named(manager, "River")
+    _ = manager.send(Server.stores.update(id, Edit.of(flat("River", 35), flat("River", 70))))
+
+    late = Server.stores.update(id, Edit.of(flat("River", 35), flat("River", 50)))
+    expect manager.send(late) fails e and e.code == "changed_elsewhere"
+    expect manager.send(Server.stores.remove(Seen.of(as_it_was))) fails e
+      and e.code == "changed_elsewhere"
+    expect store_named(manager, "River").bands[0].percent == 70
+  })
+}
+
+test "an author can't change a store, and a visitor can't see one" {
+  play(() => {
+    id = signed_in("manager").send(Server.stores.add(flat("River", 35)))
+    ann = joined("ann")
+    raise = Server.stores.update(id, Edit.of(flat("River", 35), flat("River", 100)))
+    expect ann.send(raise) fails e and e.kind is :forbidden
+    expect ann.send(Server.stores.add(flat("Lake", 100))) fails e and e.kind is :forbidden
+    expect ann.send(Server.stores.remove(Seen.of(store_named(ann, "River")))) fails e
+      and e.kind is :forbidden
+    expect anonymous().send(Server.stores.list()) fails e and e.kind is :signed_out
+  })
+}
