@@ -1,4 +1,5 @@
-// The stores, as both the server and the page know them.
+// The stores and the books, as both the server and the page know them.
+import ./money { Usd }
 import ./royalty { Bands }
 
 pub type StoreName = Text
@@ -10,4 +11,25 @@ pub data Store { key id: Text, name: StoreName, bands: Bands, rivals: List<Text>
 // Returns the chosen ids that are stores', once each and in the stores' own order.
 pub fn known_ids(stores: [Store], chosen: [Text]) -> List<Text> {
   stores.filter(store => chosen.has(store.id)).map(store => copy store.id)
+}
+
+pub type Title = Text
+  where not it.is_blank() and it.char_count() <= 120, "Enter a title of up to 120 characters."
+
+pub type Series = Text where it.char_count() <= 120, "Keep the series to 120 characters."
+pub type RegularPrice = Usd where 0.01 <= it <= 999.99, "Enter a price from $0.01 to $999.99."
+
+// A book is sold in every store but those in `not_sold_in`, so a new store has it from the start.
+pub data BookDetails {
+  title: Title,
+  series: Series = "",
+  price: RegularPrice,
+  not_sold_in: List<Text> = [],
+}
+
+// `is_mine` says whether the person who asked is its author, and so may change it.
+pub data Book { key id: Text, details: BookDetails, author: Text, is_mine: Bool }
+
+pub fn stores_selling(stores: [Store], book: BookDetails) -> List<Store> {
+  stores.filter(store => not book.not_sold_in.has(store.id))
 }

@@ -1,9 +1,10 @@
 // What the server saves. Rows are held in memory, and each change is synced to a log on disk before
 // the reply is sent.
 import server/members
+import server/private_rows { Private }
 import server/saved_state
 import server/store
-import ../share/catalog { StoreName }
+import ../share/catalog { BookDetails, StoreName }
 import ../share/royalty { Bands }
 import ./roles
 import ./roles { Role }
@@ -15,10 +16,20 @@ pub type UserName = Text
 // `rivals` has the ids of the stores whose prices this one matches.
 pub data SavedStore { name: StoreName, bands: Bands, rivals: List<Text> }
 
+// A book is private, and its owner is its author.
+pub data SavedBook { details: BookDetails }
+
+pub data BookIndexes { author: store.Index<Text> }
+
+pub BookIndexes is store.Indexes<Text, Private<SavedBook>> {
+  fn add_keys(edit self, _id: Text, row: Private<SavedBook>) { @author.add(row.owner) }
+}
+
 pub type State {
   // By user id. Show these to others, and not email addresses.
   pub names: store.Table<Text, UserName> = store.Table(),
   pub stores: store.Table<Text, SavedStore> = store.Table(),  // by id
+  pub books: store.Table<Text, Private<SavedBook>, store.InMemory, BookIndexes> = store.Table(),
 }
 
 pub State is store.Tables
@@ -42,7 +53,7 @@ pub State is saved_state.Stored {
   // This runs after every change, whichever mutation, job or sign-up made it. If a rule is broken,
   // nothing is saved. `stet prove` shows that no change breaks one that says `keeps_rule`.
   fn rules(before: State, after: State, edit tx: saved_state.Tx) {
-    State { names, stores } = after
+    State { names, stores, books } = after
     is_manager = roles.is_manager(tx.role)
 
     only_own_name = names.all_changes(before.names, (member_id, _, _) => member_id == tx.user_id)
@@ -51,6 +62,11 @@ pub State is saved_state.Stored {
     only_managers = stores.all_changes(before.stores, (_, _, _) => is_manager)
     kept_only_managers = tx.keeps_rule("only a manager changes a store", only_managers)
     proved require kept_only_managers
+
+    only_own_books = books.all_old_rows(before.books, row => row.owner == tx.user_id)
+      and books.all_new_values(before.books, row => row.owner, owner => owner == tx.user_id)
+    kept_only_own_books = tx.keeps_rule("only its author changes a book", only_own_books)
+    proved require kept_only_own_books
   }
 
   // These are true of all the rows, and a new release tests them on the ones that it starts with.

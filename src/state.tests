@@ -1,12 +1,18 @@
 // These tests break each rule in `State.rules` on purpose. The mutations never do, so nothing else
 // would notice if a rule were weakened or removed.
+import ../share/catalog { RegularPrice }
 import ../share/royalty { Band }
 
 fn sample_state() -> State {
   var sample = State {}
   sample.stores.insert("river", store_matching([]))
   sample.stores.insert("lake", store_matching(["river"]))
+  sample.books.insert("duke", book_by("ann"))
   sample
+}
+
+fn book_by(author_id: Str, price: RegularPrice = 4.99) -> Private<SavedBook> {
+  Private(author_id, SavedBook { details: BookDetails { title: "The Duke", price } })
 }
 
 fn store_matching(rivals: List<Text>) -> SavedStore {
@@ -39,4 +45,12 @@ test "a store matches only other stores that exist" {
   wrong = store_matching([each("river", "gone")])
   expect not is_allowed("mara", :manager, db => db.stores.put("river", wrong))
   expect not is_allowed("mara", :manager, db => db.stores.remove("river"))
+}
+
+test "only its author changes a book" {
+  (user, role) = each(("ann", Role.author), ("bo", Role.author), ("mara", Role.manager))
+  id = each("duke", "new")
+  expect is_allowed(user, role, db => db.books.put(id, book_by("ann", 2.99))) == (user == "ann")
+  expect is_allowed(user, role, db => db.books.remove("duke")) == (user == "ann")
+  expect not is_allowed(user, role, db => db.books.put("duke", book_by("bo")))
 }
