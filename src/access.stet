@@ -1,11 +1,14 @@
 // Who may see and do what. Queries and mutations get their rows from these functions, and don't
 // test the user themselves.
 import calls
+import time { Date }
 import server/backend { Staff, User }
 import server/private_rows { Private }
 import ../share/catalog { Book, Store }
+import ../share/discount { Action, refusal }
 import ./account
 import ./roles
+import ./saved_discount { SavedDiscount }
 import ./state { SavedStore, State }
 
 // This is the only way for a query or a mutation to look inside a private row.
@@ -67,4 +70,44 @@ pub fn own_book(db: State, user: User, id: Str) -> Book {
 
 pub fn check_may_add_books(user: User) {
   if roles.is_manager(user.role) { fail calls.forbidden("Authors list their own books.") }
+}
+
+// ## Discounts
+
+pub fn discount(db: State, user: User, id: Str) -> SavedDiscount {
+  row = db.discounts.get(id) else fail calls.not_found(no_such_discount)
+  readable(user, row) else fail calls.not_found(no_such_discount)
+}
+
+const no_such_discount = "That discount isn't here. Its book may have been removed."
+
+// Returns why this user may never do this to an author's discount, or none if they may.
+pub fn role_refusal(user: User, author_id: Str, action: Action) -> Str? {
+  role_rules(action.is_a_decision(), roles.is_manager(user.role), is_author: user.id == author_id)
+}
+
+table role_rules(is_a_decision: Bool, is_manager: Bool, is_author: Bool) -> Str? {
+  false | _     | true  => none
+  false | _     | false => "Only a book's author can do that."
+  true  | false | _     => "Only a manager can approve or decline a discount."
+  true  | true  | true  => "Another manager has to decide on your own book."
+  true  | true  | false => none
+}
+
+// Returns the discount if this user may do this to it today. Otherwise the page shows why not.
+pub fn discount_to_change(
+  db: State,
+  user: User,
+  id: Str,
+  action: Action,
+  today: Date,
+) -> SavedDiscount {
+  saved = discount(db, user, id)
+  if role_refusal(user, author_of(db, id), action) is some(reason) { fail calls.forbidden(reason) }
+  if refusal(action, saved.shown(id).stage(today)) is some(reason) { fail calls.invalid(reason) }
+  saved
+}
+
+pub fn author_of(db: State, discount_id: Str) -> Text {
+  db.discounts.get(discount_id)?.owner else fail calls.not_found(no_such_discount)
 }

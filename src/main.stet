@@ -17,7 +17,7 @@ import ./people
 import ./routes
 import ./state { database }
 
-// Only access.readable can look inside a saved book. This doesn't cover a copy of one.
+// Only access.readable can look inside a saved book or discount. This doesn't cover a copy of one.
 claim never uses private_rows.read_as except [access.readable]
 
 fn main() {

@@ -8,6 +8,7 @@ import ../share/catalog { BookDetails, StoreName }
 import ../share/royalty { Bands }
 import ./roles
 import ./roles { Role }
+import ./saved_discount { SavedDiscount }
 
 // A form shows the message that follows each `where`.
 pub type UserName = Text
@@ -25,11 +26,22 @@ pub BookIndexes is store.Indexes<Text, Private<SavedBook>> {
   fn add_keys(edit self, _id: Text, row: Private<SavedBook>) { @author.add(row.owner) }
 }
 
+// A discount is private too, and has the same owner as its book.
+pub data DiscountIndexes { book: store.Index<Text> }
+
+pub DiscountIndexes is store.Indexes<Text, Private<SavedDiscount>> {
+  fn add_keys(edit self, _id: Text, row: Private<SavedDiscount>) {
+    @book.add(row.read_for_index(@book).book_id)
+  }
+}
+
 pub type State {
   // By user id. Show these to others, and not email addresses.
   pub names: store.Table<Text, UserName> = store.Table(),
   pub stores: store.Table<Text, SavedStore> = store.Table(),  // by id
   pub books: store.Table<Text, Private<SavedBook>, store.InMemory, BookIndexes> = store.Table(),
+  pub discounts: store.Table<Text, Private<SavedDiscount>, store.InMemory, DiscountIndexes> =
+    store.Table(),
 }
 
 pub State is store.Tables
@@ -53,7 +65,7 @@ pub State is saved_state.Stored {
   // This runs after every change, whichever mutation, job or sign-up made it. If a rule is broken,
   // nothing is saved. `stet prove` shows that no change breaks one that says `keeps_rule`.
   fn rules(before: State, after: State, edit tx: saved_state.Tx) {
-    State { names, stores, books } = after
+    State { names, stores, books, discounts } = after
     is_manager = roles.is_manager(tx.role)
 
     only_own_name = names.all_changes(before.names, (member_id, _, _) => member_id == tx.user_id)
@@ -67,6 +79,10 @@ pub State is saved_state.Stored {
       and books.all_new_values(before.books, row => row.owner, owner => owner == tx.user_id)
     kept_only_own_books = tx.keeps_rule("only its author changes a book", only_own_books)
     proved require kept_only_own_books
+
+    only_own_discounts = discounts.all_old_rows(before.discounts, row => row.owner == tx.user_id)
+      and discounts.all_new_values(before.discounts, row => row.owner, owner => owner == tx.user_id)
+    tx.guard_rule("only its author changes a discount", only_own_discounts)
   }
 
   // These are true of all the rows, and a new release tests them on the ones that it starts with.
