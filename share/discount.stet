@@ -18,10 +18,10 @@ pub data Terms {
 // has the day that it last ran.
 pub type Status = waiting | approved | cut_short(Date) | declined | withdrawn
 
+pub fn Status.is_approved(self) -> Bool { self is :approved | :cut_short(_) }
+
 // `revision` goes up with every change.
 pub data Discount { key id: Text, book_id: Text, terms: Terms, status: Status, revision: Int }
-
-pub fn Discount.is_approved(self) -> Bool { @status is :approved | :cut_short(_) }
 
 pub fn Discount.last_day(self) -> Date {
   if @status is :cut_short(day) { day } else { @terms.last_day }

@@ -17,8 +17,9 @@ import ./people
 import ./routes
 import ./state { database }
 
-// Only access.readable can look inside a saved book or discount. This doesn't cover a copy of one.
-claim never uses private_rows.read_as except [access.readable]
+// Only access.readable and the rules can look inside a saved book or discount. This doesn't cover a
+// copy of one.
+claim never uses private_rows.read_as except [access.readable, state.State.rules]
 
 fn main() {
   system.private_file_modes()  // so that this machine's other users can't read what it saves

@@ -4,6 +4,7 @@ import server/http
 import ./account
 import ./account_mail
 import ./books
+import ./decisions
 import ./discounts
 import ./people
 import ./reset
@@ -21,6 +22,7 @@ pub fn config() -> http.Config {
 pub fn add(edit router: backend.Router) {
   account.add_routes(edit router)
   books.add_routes(edit router)
+  decisions.add_routes(edit router)
   discounts.add_routes(edit router)
   people.add_routes(edit router)
   reset.add_routes(edit router)

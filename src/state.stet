@@ -6,6 +6,7 @@ import server/saved_state
 import server/store
 import ../share/catalog { BookDetails, StoreName }
 import ../share/royalty { Bands }
+import ./discount_rules { Change }
 import ./roles
 import ./roles { Role }
 import ./saved_discount { SavedDiscount }
@@ -80,9 +81,35 @@ pub State is saved_state.Stored {
     kept_only_own_books = tx.keeps_rule("only its author changes a book", only_own_books)
     proved require kept_only_own_books
 
-    only_own_discounts = discounts.all_old_rows(before.discounts, row => row.owner == tx.user_id)
-      and discounts.all_new_values(before.discounts, row => row.owner, owner => owner == tx.user_id)
-    tx.guard_rule("only its author changes a discount", only_own_discounts)
+    by_a_manager =
+      all_discounts(before, after, change => change.is_decided_properly(tx.user_id, is_manager))
+    kept_by_a_manager =
+      tx.keeps_rule("only a manager decides, and not on their own book", by_a_manager)
+    proved require kept_by_a_manager
+
+    by_its_author = all_discounts(
+      before,
+      after,
+      change => change.is_by_author_or_a_decision(tx.user_id, is_manager),
+    )
+    kept_by_its_author = tx.keeps_rule("only its author edits a discount", by_its_author)
+    proved require kept_by_its_author
+
+    waits_again = all_discounts(before, after, change => change.sends_edits_back())
+    kept_waits_again = tx.keeps_rule("new terms wait for approval", waits_again)
+    proved require kept_waits_again
+
+    is_counted = all_discounts(before, after, change => change.makes_a_new_revision())
+    kept_is_counted = tx.keeps_rule("every change to a discount is a new revision", is_counted)
+    proved require kept_is_counted
+
+    stays_put = all_discounts(before, after, change => change.keeps_its_book())
+      and discounts.all_new_values(
+        before.discounts,
+        row => (row.owner, unsealed(row)?.book_id),
+        ((owner, book_id)) => { books.get(book_id else "")?.owner == owner },
+      )
+    tx.guard_rule("a discount stays with its author's book", stays_put)
   }
 
   // These are true of all the rows, and a new release tests them on the ones that it starts with.
@@ -96,4 +123,20 @@ pub State is saved_state.Stored {
 
     checks.guard_rule("a store matches only other stores that exist", rivals_exist)
   }
+}
+
+// Whether each discount that was added, edited or removed passes a test.
+fn all_discounts(before: State, after: State, passes: fn(Change) -> Bool) -> Bool {
+  after.discounts.all_changes(before.discounts, (_, old_row, new_row) => {
+    passes(Change {
+      author_id: old_row?.owner else new_row?.owner else "",
+      before: if old_row is some(row) { unsealed(row) } else { none },
+      after: if new_row is some(row) { unsealed(row) } else { none },
+    })
+  })
+}
+
+// A claim in main.stet keeps this to the rules.
+fn unsealed(row: Private<SavedDiscount>) -> SavedDiscount? {
+  row.read(private_rows.read_as(row.owner))
 }

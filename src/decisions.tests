@@ -1,0 +1,168 @@
+import tasks
+import server/scenarios { TestClient, anonymous, kill, start, wait }
+import ../share/discount { Terms, march }
+import ./account { joined }
+import ./discounts { open_shop, Shop }
+import ./main { play }
+import ./people { id_of, invited }
+import ./books
+
+with scenarios
+
+// What a manager's screen holds if they open the discount now.
+pub fn opened(user: TestClient, id: Str) -> Seen<Opened> {
+  discount = user.send(Server.discounts.one(id))
+  book = user.send(Server.books.one(discount.book_id)).details
+  Seen.of(Opened { id, revision: discount.revision, book })
+}
+
+pub fn approve_now(manager: TestClient, id: Str) {
+  manager.send(Server.decisions.approve(opened(manager, id), ""))
+}
+
+fn approved_in(shop: Shop) -> Text {
+  id = shop.propose(shop.terms())
+  approve_now(shop.manager, id)
+  id
+}
+
+test "only a manager approves or declines a discount" {
+  play(() => {
+    shop = open_shop()
+    id = shop.propose(shop.terms())
+    seen = opened(shop.ann, id)
+    deciding = each(Server.decisions.approve(seen, ""), Server.decisions.decline(seen, ""))
+    expect shop.ann.send(deciding) fails e
+      and e.message == "Only a manager can approve or decline a discount."
+    expect joined("bo").send(deciding) fails e and e.kind is :not_found
+    expect anonymous().send(deciding) fails e and e.kind is :signed_out
+    expect shop.discount(id).status is :waiting
+    shop.manager.send(deciding)
+    expect shop.discount(id).status is :approved | :declined
+  })
+}
+
+test "an author who is made a manager still can't approve her own discount" {
+  play(() => {
+    shop = open_shop()
+    id = shop.propose(shop.terms())
+    shop.manager.send(Server.people.set_role(id_of(shop.manager, "ann"), :manager))
+    expect approve_now(shop.ann, id) fails e
+      and e.message == "Another manager has to decide on your own book."
+  })
+}
+
+test "a discount that has been edited since it was opened isn't approved, even if it's changed back" {
+  play(() => {
+    shop = open_shop()
+    id = shop.propose(shop.terms())
+    approving = Server.decisions.approve(opened(shop.manager, id), "")
+    shop.revise(id, each(shop.terms(0), shop.terms(last: 31), Terms { ..shop.terms(), note: "Hi" }))
+    expect shop.manager.send(approving) fails e and e.code == "changed_elsewhere"
+    shop.revise(id, shop.terms())
+    expect shop.manager.send(approving) fails e and e.code == "changed_elsewhere"
+    approve_now(shop.manager, id)
+  })
+}
+
+test "a discount isn't approved if its book has changed since it was opened" {
+  play(() => {
+    shop = open_shop()
+    seen = opened(shop.manager, shop.propose(shop.terms()))
+    wider = BookDetails { ..seen.value.book, not_sold_in: [] }
+    _ = shop.ann.send(Server.books.update(shop.book, calls.Edit.of(seen.value.book, wider)))
+    expect shop.manager.send(Server.decisions.approve(seen, "")) fails e
+      and e.code == "changed_elsewhere"
+  })
+}
+
+test "an edit takes away an approval, but saving the same terms doesn't" {
+  play(() => {
+    shop = open_shop()
+    id = approved_in(shop)
+    shop.revise(id, shop.terms())
+    expect shop.discount(id).status is :approved
+    shop.revise(id, shop.terms(0))
+    expect shop.discount(id).status is :waiting
+  })
+}
+
+test "however an edit and an approval race, the edited terms are left waiting" {
+  play(() => {
+    simulate(only: [], () => {
+      shop = open_shop()
+      id = shop.propose(shop.terms())
+      seen = opened(shop.manager, id)
+      _ = tasks.map_index(2, who => if who == 0 {
+        shop.manager.post_call(Server.decisions.approve(seen, ""))
+      } else {
+        shop.ann.post_call(Server.discounts.revise(id, calls.Edit.of(shop.terms(), shop.terms(0))))
+      })
+
+      expect shop.discount(id).terms.price == 0 and shop.discount(id).status is :waiting
+    })
+  })
+}
+
+test "of two managers who decide at once, only one is heard" {
+  play(() => {
+    simulate(only: [], () => {
+      (shop, (second, _)) = (open_shop(), invited("max", :manager))
+      id = shop.propose(shop.terms())
+      seen = opened(second, id)
+      replies = tasks.map_index(2, who => if who == 0 {
+        shop.manager.post_call(Server.decisions.approve(seen, ""))
+      } else {
+        second.post_call(Server.decisions.decline(seen, ""))
+      })
+
+      expect replies.count(reply => reply.status() < 300) == 1
+      expect (shop.discount(id).status is :approved) == (replies[0].status() < 300)
+    })
+  })
+}
+
+test "an approval is saved once and survives, even if the server crashes or its disk fails" {
+  play(() => {
+    shop = open_shop()
+    id = shop.propose(shop.terms())
+    approving = Server.decisions.approve(opened(shop.manager, id), "")
+    same_call = shop.manager.with_header("idempotency-key", "approval")
+    _ = simulate(() => same_call.post_call(approving))
+    same_call.send(approving)
+    kill()
+    start([])
+    expect shop.discount(id).status is :approved and shop.discount(id).revision == 2
+  })
+}
+
+test "a discount can be approved on its first day, but not after" {
+  play(() => {
+    shop = open_shop()
+    (prompt, late) = (shop.propose(shop.terms(first: 1)), shop.propose(shop.terms(first: 1)))
+    wait(22h)  // It's now March 2 in UTC, but not yet for the stores.
+    approve_now(shop.manager, prompt)
+    wait(2h)
+    expect approve_now(shop.manager, late) fails e
+      and e.message == "Its first day has passed, so it needs new dates."
+  })
+}
+
+test "once a discount has begun, all that anyone can do is end it early" {
+  play(() => {
+    shop = open_shop()
+    id = approved_in(shop)
+    wait(72h)
+    seen = Seen.of(shop.discount(id))
+    begun = "That discount has already begun."
+    expect shop.revise(id, shop.terms(first: 4)) fails e and e.message == begun
+    expect shop.ann.send(Server.discounts.withdraw(seen)) fails e and e.message == begun
+    expect shop.manager.send(Server.decisions.decline(opened(shop.manager, id), "")) fails e
+      and e.message == begun
+
+    shop.ann.send(Server.discounts.end_early(seen))
+    expect shop.discount(id).status == :cut_short(march(4))
+    expect shop.ann.send(Server.discounts.end_early(Seen.of(shop.discount(id)))) fails e
+      and e.message == "That discount already ends today."
+  })
+}
