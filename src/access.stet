@@ -5,7 +5,7 @@ import time { Date }
 import server/backend { Staff, User }
 import server/private_rows { Private }
 import ../share/catalog { Book, Store }
-import ../share/discount { Action, refusal }
+import ../share/discount { Action, Discount, refusal }
 import ./account
 import ./roles
 import ./saved_discount { SavedDiscount }
@@ -73,6 +73,18 @@ pub fn check_may_add_books(user: User) {
 }
 
 // ## Discounts
+
+pub fn discounts_of(db: State, user: User, book_id: Str) -> List<Discount> {
+  db.discounts
+    .all_with_key(it => it.book, book_id)
+    .keys()
+    .map(id => discount(db, user, id).shown(id))
+}
+
+// The discounts of every book that this user may see.
+pub fn discounts(db: State, user: User) -> List<Discount> {
+  books(db, user).flat_map(listed => discounts_of(db, user, listed.id))
+}
 
 pub fn discount(db: State, user: User, id: Str) -> SavedDiscount {
   row = db.discounts.get(id) else fail calls.not_found(no_such_discount)

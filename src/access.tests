@@ -1,9 +1,16 @@
+import calls { Edit, Seen }
 import server/access_test { Customer }
-import server/scenarios { anonymous }
+import server/scenarios { TestClient, anonymous }
 import server/two_worlds
+import ../share/catalog { BookDetails }
+import ../share/discount { march, Terms }
 import ./account { joined, signed_in }
+import ./decisions { approve_now, opened }
+import ./discounts { open_shop }
 import ./main { play }
 import ./people { invited }
+import ./stores { BandRow, StoreForm }
+import ./books
 
 // This fails if an author can see or change what's another's, or use what's only for managers. It
 // finds each export by itself.
@@ -12,7 +19,10 @@ test "each route keeps authors apart" with scenarios {
   access_test.run(play, set_up_users, [
     :shared("/_calls/account/join"),
     :shared("/_calls/reset/*"),
+    // The stores are a common catalog.
     :shared("/_calls/stores/list"),
+    :shared_input("/_calls/discounts/propose", "stores"),
+    :shared_input("/_calls/discounts/revise", "stores"),
   ])
 }
 
@@ -31,15 +41,33 @@ test "only a manager can tell what someone's email address is" with scenarios {
   })
 }
 
+test "an author can't tell what another is planning" with scenarios {
+  set_time_limit(5m)
+  two_worlds.run(play, worlds => {
+    (shop, bo) = (open_shop(), joined("bo"))
+    _ = worlds.secretly_either(
+      owner: shop.ann,
+      outsiders: [copy bo, anonymous()],
+      () => shop.ann.post_call(Server.discounts.propose(shop.book, shop.terms(0.99, 3, 5))),
+      () => shop.ann.post_call(Server.discounts.propose(shop.book, shop.terms(1.99, 7, 9))),
+    )
+
+    details = shop.ann.send(Server.books.one(shop.book)).details
+    _ = bo.post_call(Server.books.remove(shop.book, Seen.of(details)))
+  })
+}
+
 // This is called for each of two authors, on one server.
 fn set_up_users(name: Str) -> Customer {
   (author, signed_out, manager) = (joined(name), joined("old-{name}"), signed_in("manager"))
   expect signed_out.post("/_calls/sign_out", "").status() == 204
   (leaver, leaver_id) = invited("left-{name}", :manager)
+  plan_discounts(name, author, manager)
   Customer {
     people: [author],
     staff: [copy manager],  // They may see every author's data.
     staff_only: [
+      "/_calls/decisions/*",
       "/_calls/people/*",
       "/_calls/stores/add",
       "/_calls/stores/remove",
@@ -49,4 +77,35 @@ fn set_up_users(name: Str) -> Customer {
     refused: [(signed_out, "/_calls/account/me")],
     leavers: [(leaver, manager.new_call(Server.people.set_disabled(leaver_id, true)))],
   }
+}
+
+// Sends the calls that the test can't make up by itself. The store is shared, so its name mustn't
+// look like something of the author's.
+fn plan_discounts(name: Str, author: TestClient, manager: TestClient) {
+  higher_bands = [
+    BandRow { id: 1, from: 2.99, percent: 70 },
+    BandRow { id: 2, from: 10, percent: 35 },
+  ]
+  entered = StoreForm { name: "Store {name.size}", base_percent: 35, higher_bands }
+  store = manager.send(Server.stores.add(entered))
+  _ = manager.send(
+    Server.stores.update(store, Edit.of(manager.send(Server.stores.to_edit(store)).form, entered))
+  )
+
+  book = author.send(Server.books.add(BookDetails { title: "A book by {name}", price: 4.99 }))
+  terms = Terms {
+    price: 0.99,
+    stores: [store],
+    first_day: march(1),
+    last_day: march(9),
+    note: name,
+  }
+
+  [ended, declined, withdrawn, edited] =
+    [1, 2, 3, 4].map(_ => author.send(Server.discounts.propose(book, terms))) else never
+  approve_now(manager, ended)
+  author.send(Server.discounts.end_early(Seen.of(author.send(Server.discounts.one(ended)))))
+  manager.send(Server.decisions.decline(opened(manager, declined), "Not now, {name}."))
+  author.send(Server.discounts.withdraw(Seen.of(author.send(Server.discounts.one(withdrawn)))))
+  _ = author.send(Server.discounts.revise(edited, Edit.of(terms, Terms { ..terms, price: 1.99 })))
 }

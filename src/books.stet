@@ -1,10 +1,14 @@
 // An author's books and their regular prices.
 import calls { Edit, Seen }
-import server/backend { Tx, User }
+import time { Date }
+import server/backend { Now, Tx, User }
 import server/private_rows { Private }
 import ../share/catalog { Book, BookDetails, known_ids }
+import ../share/discount { Discount, Terms }
+import ../share/money { dollars }
 import ./access
 import ./state { SavedBook, State }
+import ./today { today }
 
 export query one(user: User, db: State, id: Text) -> Book { access.book(db, user, id) }
 
@@ -18,17 +22,54 @@ export mutation add(user: User, edit db: State, edit tx: Tx, details: BookDetail
 export mutation update(
   user: User,
   edit db: State,
+  now: Now,
   id: Text,
   change: Edit<BookDetails>,
 ) -> BookDetails {
   details = with_known_stores(db, change.over(access.own_book(db, user, id).details))
+  for discount in open_discounts(db, user, id, today(now)) {
+    check_still_fits(discount.terms, details)
+  }
+
   db.books.put(id, Private(user.id, SavedBook { details }))
   details
 }
 
-export mutation remove(user: User, edit db: State, id: Text, seen: Seen<BookDetails>) {
+// The book's old discounts go with it.
+export mutation remove(user: User, edit db: State, now: Now, id: Text, seen: Seen<BookDetails>) {
   seen.check_unchanged(access.own_book(db, user, id).details)
+  if not open_discounts(db, user, id, today(now)).is_empty() {
+    fail calls.invalid(
+      "This book has a discount that's waiting, scheduled or running. Withdraw that, or let it end."
+    )
+  }
+
+  for discount_id in db.discounts.all_with_key(it => it.book, id).keys() {
+    // They are all hers, but the proof that only an author removes a discount has to see that.
+    if db.discounts.get(discount_id)?.owner == user.id { db.discounts.remove(discount_id) }
+  }
+
   db.books.remove(id)
+}
+
+fn open_discounts(db: State, user: User, book_id: Str, day: Date) -> List<Discount> {
+  access.discounts_of(db, user, book_id).filter(discount => discount.stage(day).is_open())
+}
+
+fn check_still_fits(terms: Terms, details: BookDetails) {
+  if details.price <= terms.price {
+    fail calls.invalid(
+      "The regular price has to stay above your {dollars(terms.price)} discount until that's withdrawn or over.",
+      field: "price",
+    )
+  }
+
+  if terms.stores.any(id => details.not_sold_in.has(id)) {
+    fail calls.invalid(
+      "The book can't leave a store until your {dollars(terms.price)} discount there is withdrawn or over.",
+      field: "not_sold_in",
+    )
+  }
 }
 
 fn with_known_stores(db: State, details: BookDetails) -> BookDetails {

@@ -1,6 +1,9 @@
-import server/scenarios { anonymous, kill, start }
+import server/scenarios { anonymous, kill, start, wait }
 import ./account { joined, signed_in }
+import ./decisions { approve_now }
+import ./discounts { open_shop }
 import ./main { play }
+import ./stores { store_named }
 
 with scenarios
 
@@ -48,5 +51,33 @@ test "a book is added once, even if it's sent again after the server is killed" 
     kill()
     start([])
     expect same_call.send(Server.books.add(duke)) == id
+  })
+}
+
+test "neither a book nor a store can be pulled from under a discount, until that's over" {
+  play(() => {
+    shop = open_shop()
+    id = shop.propose(shop.terms(1.99))
+    if each(false, true) { approve_now(shop.manager, id) }
+    saved = shop.ann.send(Server.books.one(shop.book)).details
+    (cheaper, narrower) = (
+      BookDetails { ..saved, price: 1.99 },
+      BookDetails { ..saved, not_sold_in: [copy shop.river] },
+    )
+    removing_book = Server.books.remove(shop.book, Seen.of(saved))
+    removing_store = Server.stores.remove(Seen.of(store_named(shop.manager, "River")))
+
+    expect shop.ann.send(Server.books.update(shop.book, Edit.of(saved, cheaper))) fails e
+      and e.message.contains("has to stay above your $1.99 discount")
+    expect shop.ann.send(Server.books.update(shop.book, Edit.of(saved, narrower))) fails e
+      and e.message.contains("can't leave a store")
+    expect shop.ann.send(removing_book) fails e and e.message.contains("This book has a discount")
+    expect shop.manager.send(removing_store) fails e
+      and e.message.contains("This store has a discount")
+
+    wait(120h)
+    shop.manager.send(removing_store)
+    shop.ann.send(removing_book)
+    expect shop.discount(id) fails e and e.kind is :not_found
   })
 }

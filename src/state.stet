@@ -114,7 +114,7 @@ pub State is saved_state.Stored {
 
   // These are true of all the rows, and a new release tests them on the ones that it starts with.
   fn invariants(before: State, after: State, edit checks: saved_state.Checks) {
-    State { stores, .. } = after
+    State { stores, books, discounts, .. } = after
 
     rivals_exist = stores.all_changes(before.stores, (id, _, changed) => match changed {
       some(saved) => saved.rivals.all(rival => rival != id and stores.has(rival))
@@ -122,6 +122,12 @@ pub State is saved_state.Stored {
     })
 
     checks.guard_rule("a store matches only other stores that exist", rivals_exist)
+
+    none_left_behind = books.all_changes(before.books, (id, _, _) => {
+      books.has(id) or discounts.count_by(it => it.book, id) == 0
+    })
+
+    checks.guard_rule("a book's discounts go with it", none_left_behind)
   }
 }
 

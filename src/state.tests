@@ -107,3 +107,7 @@ test "a discount stays with its author's book" {
   expect not is_allowed("mara", :manager, db => db.discounts.put("sale", taking))
   expect not is_allowed("bo", :author, db => db.discounts.put("new", Private("bo", sale(:waiting))))
 }
+
+test "a book's discounts go with it" {
+  expect not is_allowed("ann", :author, db => db.books.remove("duke"))
+}

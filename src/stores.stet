@@ -1,12 +1,13 @@
 // The stores' terms, which everyone reads and only a manager changes.
 import calls { Edit, Seen }
 import unicode
-import server/backend { Staff, Tx, User }
+import server/backend { Now, Staff, Tx, User }
 import ../share/catalog { known_ids, Store, StoreName }
 import ../share/money { dollars, Percent, Price }
 import ../share/royalty { Band, Bands }
 import ./access
 import ./state { SavedStore, State }
+import ./today { today }
 
 // A store's terms as the manager enters them. The first band always starts at $0.00, so it's only a
 // percentage, and the others may come in any order.
@@ -45,9 +46,17 @@ export mutation update(
   form_of(access.store_to_change(db, manager, id))
 }
 
-export mutation remove(manager: Staff, edit db: State, seen: Seen<Store>) {
+export mutation remove(manager: Staff, edit db: State, now: Now, seen: Seen<Store>) {
   id = seen.value.id
   seen.check_unchanged(access.store_to_change(db, manager, id))
+  open = access.discounts(db, User.of_staff(manager))
+    .filter(discount => discount.stage(today(now)).is_open())
+  if open.any(discount => discount.terms.stores.has(id)) {
+    fail calls.invalid(
+      "This store has a discount that's waiting, scheduled or running, so it has to stay for now."
+    )
+  }
+
   db.stores.remove(id)
   for other_id in db.stores.all().keys() {
     _ = db.stores.update(other_id, other => other.rivals.retain(rival => rival != id))
