@@ -1,0 +1,108 @@
+// What one book earns per copy in each store on a given day. This is where the discounts, the
+// matching and the royalty bands come together.
+import time { Date }
+import ./catalog { Store }
+import ./matching
+import ./matching { Listing }
+import ./money { Percent, Price }
+import ./royalty { percent_at, royalty }
+
+// A lower price that's in force in some stores. Both days are part of it.
+pub data Sale { price: Price, stores: List<Text>, first_day: Date, last_day: Date }
+
+// `stores` has only those that sell the book, since no other has a price for a rival to match.
+pub data Plan { stores: List<Store>, regular_price: Price, sales: List<Sale> }
+
+// One store's figures. `chain` has the positions of the stores that its price came through, from
+// the one that set it to this one.
+pub data Quote { price: Price, percent: Percent, royalty: Price, chain: List<Int> }
+
+spec fn is_in_force(sale: Sale, store: Store, day: Date) -> Bool {
+  sale.first_day <= day and day <= sale.last_day and sale.stores.has(store.id)
+}
+
+spec fn Plan.does_match(self, store: Int, rival: Int) -> Bool {
+  0 <= store < @stores.size
+    and 0 <= rival < @stores.size
+    and @stores[store].rivals.has(@stores[rival].id)
+}
+
+spec fn Plan.is_offered(self, store: Store, day: Date, price: Price) -> Bool {
+  price == @regular_price
+    or any sale in @sales { is_in_force(sale, store, day) and sale.price == price }
+}
+
+// Returns a quote for each store, in their order.
+pub fn Plan.quotes_on(self, day: Date) -> List<Quote> {
+  claim result.size == @stores.size
+
+  // The royalty is figured on the price that's left, in that price's band.
+  claim every at, quote in result {
+    quote.percent == percent_at(@stores[at].bands, quote.price)
+      and quote.royalty == royalty(quote.price, quote.percent)
+  }
+
+  // No discount and no match is missed.
+  claim every at, quote in result {
+    quote.price <= @regular_price and every sale in @sales {
+      if is_in_force(sale, @stores[at], day) { quote.price <= sale.price }
+    }
+  }
+
+  claim every at in 0..result.size {
+    every rival in 0..result.size {
+      if @does_match(at, rival) { result[at].price <= result[rival].price }
+    }
+  }
+
+  // No price is lower than it has to be: each is offered at the start of a chain of matches.
+  claim every at, quote in result {
+    not quote.chain.is_empty()
+      and quote.chain[quote.chain.size - 1] == at
+      and (every step in 1..quote.chain.size {
+        @does_match(quote.chain[step], quote.chain[step - 1])
+      })
+      and 0 <= quote.chain[0] < @stores.size
+      and @is_offered(@stores[quote.chain[0]], day, quote.price)
+  }
+
+  listings =
+    @stores.map(store => Listing { price: @listed_price(store, day), rivals: @rivals_of(store) })
+  settled = matching.settle(listings)
+  List.filled_by(@stores.size, at => {
+    (price, chain) = (settled[at].price, copy settled[at].chain)
+    percent = percent_at(@stores[at].bands, price)
+    Quote { price, percent, royalty: royalty(price, percent), chain }
+  })
+}
+
+// What a store would charge if it matched nobody. Where discounts overlap, the lowest wins.
+fn Plan.listed_price(self, store: Store, day: Date) -> Price {
+  claim @is_offered(store, day, result) and result <= @regular_price
+  claim every sale in @sales {
+    if is_in_force(sale, store, day) { result <= sale.price }
+  }
+
+  var lowest = @regular_price
+  for sale in @sales {
+    if sale.first_day <= day <= sale.last_day and sale.stores.has(store.id) {
+      lowest = min(lowest, sale.price)
+    }
+  }
+
+  lowest
+}
+
+fn Plan.rivals_of(self, store: Store) -> List<Int> {
+  claim every at in result { 0 <= at < @stores.size and store.rivals.has(@stores[at].id) }
+  claim every at in 0..@stores.size {
+    if store.rivals.has(@stores[at].id) { result.has(at) }
+  }
+
+  var positions = List<Int>()
+  for at, other in @stores {
+    if store.rivals.has(other.id) { positions.push(at) }
+  }
+
+  positions
+}
