@@ -9,14 +9,14 @@ import ./decisions { approve_now, opened }
 import ./discounts { open_shop }
 import ./main { play }
 import ./people { invited }
-import ./stores { BandRow, StoreForm }
+import ./stores { StoreForm }
 import ./books
 
 // This fails if an author can see or change what's another's, or use what's only for managers. It
 // finds each export by itself.
 test "each route keeps authors apart" with scenarios {
   set_time_limit(5m)
-  access_test.run(play, set_up_users, [
+  access_test.run(play_with_stores, set_up_users, [
     :shared("/_calls/account/join"),
     :shared("/_calls/reset/*"),
     // The stores are a common catalog.
@@ -79,23 +79,27 @@ fn set_up_users(name: Str) -> Customer {
   }
 }
 
-// Sends the calls that the test can't make up by itself. The store is shared, so its name mustn't
-// look like something of the author's.
+// Both authors use the same two stores, so those are added before either is set up.
+fn play_with_stores(scene: fn()) {
+  play(() => {
+    manager = signed_in("manager")
+    for name in ["River", "Lake"] {
+      _ = manager.send(Server.stores.add(StoreForm { name, base_percent: 35 }))
+    }
+
+    scene()
+  })
+}
+
+// Sends the calls that the test can't make up by itself.
 fn plan_discounts(name: Str, author: TestClient, manager: TestClient) {
-  higher_bands = [
-    BandRow { id: 1, from: 2.99, percent: 70 },
-    BandRow { id: 2, from: 10, percent: 35 },
-  ]
-  entered = StoreForm { name: "Store {name.size}", base_percent: 35, higher_bands }
-  store = manager.send(Server.stores.add(entered))
-  _ = manager.send(
-    Server.stores.update(store, Edit.of(manager.send(Server.stores.to_edit(store)).form, entered))
-  )
+  spare = BookDetails { title: "A spare by {name}", price: 4.99 }
+  author.send(Server.books.remove(author.send(Server.books.add(spare)), Seen.of(spare)))
 
   book = author.send(Server.books.add(BookDetails { title: "A book by {name}", price: 4.99 }))
   terms = Terms {
     price: 0.99,
-    stores: [store],
+    stores: author.send(Server.stores.list()).map(store => copy store.id),
     first_day: march(1),
     last_day: march(9),
     note: name,

@@ -7,6 +7,7 @@ import ./books
 import ./decisions
 import ./discounts
 import ./people
+import ./planner
 import ./reset
 import ./state { database }
 import ./stores
@@ -25,6 +26,7 @@ pub fn add(edit router: backend.Router) {
   decisions.add_routes(edit router)
   discounts.add_routes(edit router)
   people.add_routes(edit router)
+  planner.add_routes(edit router)
   reset.add_routes(edit router)
   stores.add_routes(edit router)
   backend.add_sign_out(edit router, database)
