@@ -43,3 +43,10 @@ h1 { font-size: 1.9rem }
 .sign-in-again > .row { order: -1 }
 .sign-in-again::backdrop { background: var(--background) }
 fieldset[name=code] { display: contents }
+
+/* Parts that several screens use */
+.cards { display: grid; grid-template-columns: repeat(auto-fill, minmax(min(100%, 17rem), 1fr)); gap: 1rem; padding: 0; list-style: none }
+.card h2, .card h3 { margin: 0; overflow-wrap: anywhere }
+.editor { max-width: 36rem }
+.meter { display: block; height: 0.5rem; border-radius: 1rem; background: var(--secondary); overflow: hidden }
+.meter > span { display: block; height: 100%; border-radius: inherit; background: var(--tone, var(--chart-1)) }

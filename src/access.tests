@@ -70,6 +70,7 @@ fn set_up_users(name: Str) -> Customer {
       "/_calls/decisions/*",
       "/_calls/people/*",
       "/_calls/stores/add",
+      "/_calls/stores/add_examples",
       "/_calls/stores/remove",
       "/_calls/stores/to_edit",
       "/_calls/stores/update",

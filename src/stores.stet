@@ -36,6 +36,34 @@ export mutation add(_manager: Staff, edit db: State, edit tx: Tx, entered: Store
   id
 }
 
+// Made-up stores, for a manager who wants to look around before entering real ones.
+export mutation add_examples(manager: Staff, edit db: State, edit tx: Tx) {
+  if db.stores.size() > 0 {
+    fail calls.invalid("There are stores already, so no examples were added.")
+  }
+
+  orchard = add(manager, edit db, edit tx, example("Orchard", 70, [], []))
+  paperlark = add(manager, edit db, edit tx, example("Paperlark", 52.5, [], []))
+  riverbend = add(
+    manager,
+    edit db,
+    edit tx,
+    example("Riverbend", 35, [(2.99, 70), (10, 35)], [orchard, paperlark]),
+  )
+  kestrel = add(manager, edit db, edit tx, example("Kestrel", 45, [(1.99, 70)], [riverbend]))
+  _ = add(manager, edit db, edit tx, example("Nightstand", 40, [(2.99, 65)], [kestrel]))
+}
+
+fn example(
+  name: StoreName,
+  base_percent: Percent,
+  bands: [(Price, Percent)],
+  rivals: List<Text>,
+) -> StoreForm {
+  higher_bands = bands.map(((from, percent)) => BandRow { id: from.units, from, percent })
+  StoreForm { name, base_percent, higher_bands, rivals }
+}
+
 export mutation update(
   manager: Staff,
   edit db: State,

@@ -4,9 +4,11 @@ import calls { CallError }
 import site
 import ./layout { Porch }
 import ./account_screen
+import ./calendar_screen
 import ./people_screen
 import ./reset_screens
 import ./sign_in { SignInForm }
+import ./store_editor
 import ./stores_screen
 
 // The page's settings, which an ordinary app leaves as they are.

@@ -44,7 +44,7 @@ pub view Shell(children: view()) in Layout {
     <header>
       <a class="brand" href="/"><Icon name={icons.book_heart}/>"Royalty Planner"</a>
       <nav>
-        <a href="/" aria-current={current("")}><Icon name={icons.store}/>"Stores"</a>
+        <a href="/stores" aria-current={current("stores")}><Icon name={icons.store}/>"Stores"</a>
         if @me.is_manager {
           <a href="/people" aria-current={current("people")}><Icon name={icons.users}/>"People"</a>
         }

@@ -1,0 +1,4 @@
+// The first screen.
+import ./layout { Shell }
+
+view CalendarScreen() at "/" in Shell { <h1>"Calendar"</h1> }
