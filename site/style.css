@@ -9,11 +9,12 @@
 }
 
 h1 { font-size: 1.9rem }
+main > section { border-top: 1px solid var(--border); padding-top: 1.5rem }
+section h2 { font-family: var(--font-heading); font-size: 1.3rem }
 .top-aligned { align-items: start }
 
 /* The frame */
 .brand { font-family: var(--font-heading); font-size: 1.15rem }
-.brand svg { color: var(--primary-text) }
 .whoami { flex-wrap: nowrap }
 .whoami a { display: flex; align-items: center; gap: 0.5rem; min-width: 0; color: inherit; text-decoration: none }
 .whoami .wide-only { overflow: hidden; text-overflow: ellipsis; white-space: nowrap }
@@ -47,6 +48,17 @@ fieldset[name=code] { display: contents }
 /* Parts that several screens use */
 .cards { display: grid; grid-template-columns: repeat(auto-fill, minmax(min(100%, 17rem), 1fr)); gap: 1rem; padding: 0; list-style: none }
 .card h2, .card h3 { margin: 0; overflow-wrap: anywhere }
+.field-row { display: grid; grid-template-columns: repeat(auto-fit, minmax(8rem, 1fr)); gap: 1rem; align-items: start; max-width: 36rem }
 .editor { max-width: 36rem }
 .meter { display: block; height: 0.5rem; border-radius: 1rem; background: var(--secondary); overflow: hidden }
 .meter > span { display: block; height: 100%; border-radius: inherit; background: var(--tone, var(--chart-1)) }
+
+/* Why a store has its price. The same three colors are used in every table, chart and map. */
+.regular { --tone: light-dark(#9db3ad, #5b736d); --tone-soft: light-dark(#e9f0ee, #25302d); --tone-text: var(--muted-foreground) }
+.discounted { --tone: var(--chart-1); --tone-soft: var(--selected); --tone-text: var(--primary-text) }
+.matched { --tone: var(--warning-mark); --tone-soft: var(--warning-soft); --tone-text: var(--warning) }
+
+.map-and-table { display: grid; grid-template-columns: minmax(0, 1fr); gap: 2rem; align-items: center }
+@media (width >= 75rem) {
+  .map-and-table { grid-template-columns: 21rem minmax(0, 1fr) }
+}

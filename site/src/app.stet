@@ -1,8 +1,7 @@
-// The page. Each screen is a view with an address. To add one, write it in a file of its own and
-// import that file here.
+// The page. Each screen is a view with an address, in one of the files that's imported here.
 import calls { CallError }
 import site
-import ./layout { Porch }
+import ./layout { Porch, Shell }
 import ./account_screen
 import ./calendar_screen
 import ./people_screen
@@ -16,12 +15,11 @@ const config = site.Config {}
 
 // This takes a screen's place if there's no such address, or if a query that the screen awaits is
 // refused.
-view ErrorPage(error: CallError) at else in Porch {
+view ErrorPage(error: CallError) at else in Shell {
   // If a session has just ended, the layout is already offering a sign-in.
   if error.kind is :signed_out and not Server.session_ended {
-    <SignInForm/>
+    <Porch><SignInForm/></Porch>
   } else {
-    <h1>{error.message}</h1>
-    <a href="/">"Go to the calendar"</a>
+    <div class="empty"><h2>{error.message}</h2><a href="/">"Go to the calendar"</a></div>
   }
 }

@@ -21,7 +21,9 @@ pub view Layout(children: view()) {
 }
 
 // Goes around the screens that need no account.
-pub view Porch(children: view()) in Layout {
+pub view VisitorLayout(children: view()) in Layout { <Porch>children()</Porch> }
+
+pub view Porch(children: view()) {
   <div class="porch">
     <aside>
       <p class="porch-brand"><Icon name={icons.book_heart}/>"Royalty Planner"</p>
@@ -80,3 +82,14 @@ fn current(section: Str) -> Literal? {
 // An input and its label. If what's typed is refused, Stet puts the reason after the label, inside
 // the div.
 pub view Field(label: Str, ...input) {<div><label>{label} <input .../></label></div>}
+
+pub view PriceField(label: Str, ...input) {
+  <div>
+    <label>
+      {label}
+      <span class="input">
+        <span>"$"</span><input inputmode="decimal" aria-label={label} required .../>
+      </span>
+    </label>
+  </div>
+}

@@ -118,7 +118,7 @@ view BandFields(number: Int, edit band: Draft<BandRow>, on.remove) {
     <span>"From"</span>
     <div>
       <span class="input">
-        "$"
+        <span>"$"</span>
         <input
           aria-label="Lowest price in band {number}"
           inputmode="decimal"
@@ -141,5 +141,5 @@ view BandFields(number: Int, edit band: Draft<BandRow>, on.remove) {
 }
 
 view PercentField(...input) {
-  <div><span class="input"><input inputmode="decimal" required .../>"%"</span></div>
+  <div><span class="input"><input inputmode="decimal" required .../><span>"%"</span></span></div>
 }

@@ -7,6 +7,7 @@ import ../../share/royalty { Band }
 import ../../src/planner
 import ../../src/stores
 import ./layout { Shell }
+import ./trial_sale { TrialSale }
 
 view StoresScreen() at "/stores" in Shell {
   live overview = await Server.planner.overview()
@@ -24,6 +25,9 @@ view StoresScreen() at "/stores" in Shell {
       <StoreCard store={store} all_stores={@overview.stores} may_edit={@overview.is_manager}/>
     }
   </ul>
+  if not @overview.stores.is_empty() {
+    <TrialSale stores={@overview.stores} today={@overview.today}/>
+  }
 }
 
 pub view NoStores(is_manager: Bool) {

@@ -66,3 +66,32 @@ test "a manager adds a store, is told of a mistake, changes it and removes it" {
     expect tab.address() == "/stores" and tab.count(css(".store")) == 5
   })
 }
+
+test "a trial sale is followed from store to store, in the table and on the map" {
+  play(() => {
+    signed_in("manager").send(Server.stores.add_examples())
+    tab = joined("ann").open_tab("/stores")
+    expect tab.texts(css(".earnings tbody tr")) == [
+      "Orchard Discounted here $0.99 70% $0.69 −$2.80 5.1×",
+      "Paperlark Regular price $4.99 52.5% $2.61 – –",
+      "Riverbend Matches Orchard $0.99 35% $0.34 −$3.15 10.3×",
+      "Kestrel Matches Orchard via Riverbend $0.99 45% $0.44 −$3.05 8.0×",
+      "Nightstand Matches Orchard via Riverbend, then Kestrel $0.99 40% $0.39 −$2.85 8.4×",
+    ]
+    expect tab.count(css(".lower-band")) == 3
+    expect tab.count(css(".arrow")) == 4 and tab.count(css(".arrow.used")) == 3
+    expect tab.attribute(css(".arrow:not(.used)"), "aria-label") == "Riverbend matches Paperlark"
+
+    // At Riverbend a cut from $12.99 moves the book into a better band, and so earns more.
+    tab.type("Regular price", "12.99")
+    tab.type("Sale price", "9.99")
+    tab.type("Discounted in", "Riverbend")
+    expect tab.texts(css(".earnings tbody tr"))[2]
+      == "Riverbend Discounted here $9.99 70% $6.99 +$2.45 –"
+    expect tab.texts(css(".map .price")) == ["$12.99", "$12.99", "$9.99", "$9.99", "$9.99"]
+
+    tab.type("Sale price", "0")
+    expect tab.texts(css(".earnings tbody tr"))[2]
+      == "Riverbend Discounted here $0.00 35% $0.00 −$4.54 Never"
+  })
+}
