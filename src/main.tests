@@ -1,6 +1,9 @@
 // Scenes run the real main on a simulated network, disk and clock.
 import server/scenarios
-import ./account { joined, signed_in }  // so that stet eval has them
+
+// These are here for stet eval.
+import ./account { joined, signed_in }
+import ./scenes/studio { open_studio }
 
 // Starts the server and runs a scene.
 pub fn play(scene: fn()) {

@@ -3,6 +3,8 @@ import calls { CallError }
 import site
 import ./layout { Porch, Shell }
 import ./account_screen
+import ./book_editor
+import ./books_screen
 import ./calendar_screen
 import ./people_screen
 import ./reset_screens

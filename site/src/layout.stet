@@ -46,6 +46,7 @@ pub view Shell(children: view()) in Layout {
     <header>
       <a class="brand" href="/"><Icon name={icons.book_heart}/>"Royalty Planner"</a>
       <nav>
+        <a href="/books" aria-current={current("books")}><Icon name={icons.library_big}/>"Books"</a>
         <a href="/stores" aria-current={current("stores")}><Icon name={icons.store}/>"Stores"</a>
         if @me.is_manager {
           <a href="/people" aria-current={current("people")}><Icon name={icons.users}/>"People"</a>

@@ -1,0 +1,59 @@
+// A small agency for the scenes to play in. It has the example stores, where a price travels from
+// Orchard or Paperlark to Riverbend, then to Kestrel, and then to Nightstand. Today is March 1, 2027.
+import calls { Edit }
+import server/scenarios { TestClient }
+import ../../share/catalog { BookDetails }
+import ../../share/discount { march, Terms }
+import ../../share/money { Price }
+import ../account { joined, signed_in }
+import ../books
+import ../decisions { approve_now, opened }
+import ../discounts
+import ../stores { store_named }
+
+pub data Studio {
+  mara: TestClient,
+  rosa: TestClient,
+  duke: Text,          // $4.99 in every store
+  winter: Text,        // $5.99 in every store but Riverbend
+  duke_sale: Text,     // approved: $0.99 in Orchard, March 8 to 14
+  winter_sale: Text,   // waiting: $1.99 in Orchard, March 18 to 24
+}
+
+pub fn open_studio() -> Studio {
+  (mara, rosa, june) = (signed_in("manager"), author("rosa", "Rosa Linden"), author("june", "June Okafor"))
+  _ = mara.send(Server.account.rename(Edit.of("Manager", "Mara Quill")))
+  mara.send(Server.stores.add_examples())
+
+  not_sold_in = [store_named(rosa, "Riverbend").id]
+  duke = add(rosa, BookDetails { title: "The Duke's Last Waltz", series: "Ballroom Scandals, book 1", price: 4.99 })
+  winter = add(rosa, BookDetails { title: "A Winter of Letters", price: 5.99, not_sold_in })
+  harbor = add(rosa, BookDetails { title: "Harbor Lights", series: "Gull Point, book 2", price: 3.99 })
+  boxed_set = add(rosa, BookDetails { title: "Scandals Complete", series: "Boxed set", price: 12.99 })
+  cowboy = add(june, BookDetails { title: "Kiss of the Cowboy", price: 3.99 })
+
+  duke_sale = propose(rosa, duke, 0.99, "Orchard", 8, 14)
+  approve_now(mara, duke_sale)
+  approve_now(mara, propose(rosa, duke, 2.99, "Paperlark", 12, 21))
+  approve_now(mara, propose(rosa, harbor, 1.99, "Kestrel", 1, 5))
+  giveaway = propose(rosa, duke, 0, "Riverbend", 27, 31)
+  mara.send(Server.decisions.decline(opened(mara, giveaway), "Let's wait for book 2."))
+  winter_sale = propose(rosa, winter, 1.99, "Orchard", 18, 24, note: "For the spring newsletter.")
+  _ = propose(rosa, boxed_set, 9.99, "Riverbend", 25, 31)
+  _ = propose(june, cowboy, 0.99, "Paperlark", 10, 12)
+  Studio { mara, rosa, duke, winter, duke_sale, winter_sale }
+}
+
+fn author(login: Str, name: Str) -> TestClient {
+  client = joined(login)
+  _ = client.send(Server.account.rename(Edit.of(login, name)))
+  client
+}
+
+fn add(owner: TestClient, details: BookDetails) -> Text { owner.send(Server.books.add(details)) }
+
+pub fn propose(owner: TestClient, book: Str, price: Price, store: Str, first: Int, last: Int, note: Str = "") -> Text {
+  stores = [store_named(owner, store).id]
+  terms = Terms { price, stores, first_day: march(first), last_day: march(last), note }
+  owner.send(Server.discounts.propose(book, terms))
+}
