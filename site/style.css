@@ -9,7 +9,7 @@
 }
 
 h1 { font-size: 1.9rem }
-main > section { border-top: 1px solid var(--border); padding-top: 1.5rem }
+main > section { border-top: 1px solid var(--border); margin-top: 0; padding-top: 1.25rem }
 section h2 { font-family: var(--font-heading); font-size: 1.3rem }
 .top-aligned { align-items: start }
 
@@ -62,3 +62,7 @@ fieldset[name=code] { display: contents }
 @media (width >= 75rem) {
   .map-and-table { grid-template-columns: 21rem minmax(0, 1fr) }
 }
+
+.book-header { align-items: center; column-gap: 1rem }
+.book-header hgroup { flex: 1 1 14rem; min-width: 0; overflow-wrap: anywhere }
+.book-header b { color: var(--foreground) }

@@ -1,9 +1,7 @@
 // Scenes run the real main on a simulated network, disk and clock.
 import server/scenarios
-
-// These are here for stet eval.
-import ./account { joined, signed_in }
-import ./scenes/studio { open_studio }
+import ./account { joined, signed_in }  // so that stet eval has them
+import ./scenes/studio { open_studio }  // so that stet eval has it
 
 // Starts the server and runs a scene.
 pub fn play(scene: fn()) {

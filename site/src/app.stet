@@ -4,6 +4,7 @@ import site
 import ./layout { Porch, Shell }
 import ./account_screen
 import ./book_editor
+import ./book_screen
 import ./books_screen
 import ./calendar_screen
 import ./people_screen

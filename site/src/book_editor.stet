@@ -64,7 +64,12 @@ view RemoveButton(book: Book) {
     class="ghost"
     on.click={
       detail = "Its past discounts will be removed with it."
-      if await dialog.confirm("Remove {book.details.title}?", detail: detail, accept: "Remove", is_destructive: true) {
+      if await dialog.confirm(
+        "Remove {book.details.title}?",
+        detail: detail,
+        accept: "Remove",
+        is_destructive: true,
+      ) {
         await Server.books.remove(book.id, @decision.seen)
         router.replace("/books")
       }

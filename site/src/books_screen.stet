@@ -19,7 +19,13 @@ view BooksScreen(edit search: Text = "") at "/books" in Shell {
   <header>
     <hgroup><h1>"Books"</h1><p>"Regular prices, and what a copy earns today."</p></hgroup>
     if not @overview.books.is_empty() {
-      <input type="search" class="search" aria-label="Search books" placeholder="Search" value={edit @search}/>
+      <input
+        type="search"
+        class="search"
+        aria-label="Search books"
+        placeholder="Search"
+        value={edit @search}
+      />
     }
     if not @overview.is_manager {
       <a class="button primary" href="/new-book"><Icon name={icons.plus}/>"Add a book"</a>
@@ -30,13 +36,16 @@ view BooksScreen(edit search: Text = "") at "/books" in Shell {
   } else if @found.is_empty() {
     <p class="empty">"No title, series or author matches that."</p>
   }
-  <ul class="cards shelf">for book in @found { <BookCard book={book} overview={@overview}/> }</ul>
+  <ul class="cards shelf">
+    for book in @found { <BookCard book={book} overview={@overview}/> }
+  </ul>
 }
 
 fn shelf(books: [Book], search: Str) -> List<Book> {
   var found = books.filter(book => {
     text_search.contains("{book.details.title} {book.details.series} {book.author}", search)
   })
+
   locale.sort_by(edit found, book => Text(book.details.title))
   found
 }
@@ -87,7 +96,9 @@ view NextDiscount(discount: Discount, overview: Overview) {
   live first_day = day_name(discount.terms.first_day, overview.today)
 
   match discount.stage(overview.today) {
-    :running => <span class="badge primary">"{@price} through {day_name(discount.last_day(), overview.today)}"</span>
+    :running => <span class="badge primary">
+      "{@price} through {day_name(discount.last_day(), overview.today)}"
+    </span>
     :scheduled => <span class="badge success">"{@price} from {@first_day}"</span>
     else => <span class="badge warning">"{@price} proposed for {@first_day}"</span>
   }

@@ -5,9 +5,11 @@ pub view Cover(title: Str, ...div) {
   </div>
 }
 
-// Teal through plum to rust, leaving out the greens and yellows.
+// Rose, teal, plum, rust, navy, forest and ochre.
+const hues = [338, 186, 282, 12, 222, 152, 36]
+
 pub fn hue_of(title: Str) -> Int {
   var hash = 0
   for byte in title.bytes { hash = (hash * 31 + byte) % 9973 }
-  (185 + hash % 200) % 360
+  hues[hash % hues.size]
 }

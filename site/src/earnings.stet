@@ -7,7 +7,7 @@ import ../../share/royalty { percent_at, royalty }
 // Why a store has the price that it does. Each has a color, by the class of the same name.
 pub table Cause | label: Str {
   regular       | "Regular price"
-  discounted    | "Your discount"
+  discounted    | "Discount"
   matched       | "Price match"
 }
 

@@ -17,3 +17,8 @@
 .legend li::before { content: ""; width: 0.75rem; height: 0.75rem; border-radius: 3px; background: var(--tone) }
 
 .footnote { margin-top: 0.5rem; font-size: 0.8rem }
+
+/* A phone has room for the store, its price, its rate and the amount. */
+@media (width < 40rem) {
+  .earnings :global(tr > :nth-child(n + 5)), .track, .footnote { display: none }
+}

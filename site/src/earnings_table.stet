@@ -22,6 +22,7 @@ pub view EarningsTable(label: Str, rows: List<Earnings>) {
     table={@table}
     label={label}
     empty="No store sells this book yet."
+    cards={false}
     class="earnings"
   >
     view cell(row, field) {
@@ -36,7 +37,9 @@ pub view EarningsTable(label: Str, rows: List<Earnings>) {
     }
   </data_table.Table>
   if rows.any(row => row.change < 0) {
-    <p class="footnote muted">"Break even is how many times as many copies have to sell to earn as much as at the regular price."</p>
+    <p class="footnote muted">
+      "Break even is how many times as many copies have to sell to earn as much as at the regular price."
+    </p>
   }
 }
 

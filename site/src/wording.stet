@@ -24,5 +24,7 @@ pub fn days_of(discount: Discount, today: Date) -> Text {
 }
 
 pub fn store_names(stores: [Store], ids: [Text]) -> Text {
-  locale.list(ids.map(id => stores.first_where(store => store.id == id)?.name else "a removed store"))
+  locale.list(
+    ids.map(id => stores.first_where(store => store.id == id)?.name else "a removed store")
+  )
 }

@@ -1,5 +1,6 @@
 // A small agency for the scenes to play in. It has the example stores, where a price travels from
-// Orchard or Paperlark to Riverbend, then to Kestrel, and then to Nightstand. Today is March 1, 2027.
+// Orchard or Paperlark to Riverbend, then to Kestrel, and then to Nightstand. Today is March 1,
+// 2027.
 import calls { Edit }
 import server/scenarios { TestClient }
 import ../../share/catalog { BookDetails }
@@ -14,22 +15,30 @@ import ../stores { store_named }
 pub data Studio {
   mara: TestClient,
   rosa: TestClient,
-  duke: Text,          // $4.99 in every store
-  winter: Text,        // $5.99 in every store but Riverbend
-  duke_sale: Text,     // approved: $0.99 in Orchard, March 8 to 14
-  winter_sale: Text,   // waiting: $1.99 in Orchard, March 18 to 24
+  duke: Text,         // $4.99 in every store
+  winter: Text,       // $5.99 in every store but Riverbend
+  duke_sale: Text,    // approved: $0.99 in Orchard, March 8 to 14
+  winter_sale: Text,  // waiting: $1.99 in Orchard, March 18 to 24
 }
 
 pub fn open_studio() -> Studio {
-  (mara, rosa, june) = (signed_in("manager"), author("rosa", "Rosa Linden"), author("june", "June Okafor"))
+  (mara, rosa, june) =
+    (signed_in("manager"), author("rosa", "Rosa Linden"), author("june", "June Okafor"))
   _ = mara.send(Server.account.rename(Edit.of("Manager", "Mara Quill")))
   mara.send(Server.stores.add_examples())
 
   not_sold_in = [store_named(rosa, "Riverbend").id]
-  duke = add(rosa, BookDetails { title: "The Duke's Last Waltz", series: "Ballroom Scandals, book 1", price: 4.99 })
+  duke = add(rosa, BookDetails {
+    title: "The Duke's Last Waltz",
+    series: "Ballroom Scandals, book 1",
+    price: 4.99,
+  })
+
   winter = add(rosa, BookDetails { title: "A Winter of Letters", price: 5.99, not_sold_in })
-  harbor = add(rosa, BookDetails { title: "Harbor Lights", series: "Gull Point, book 2", price: 3.99 })
-  boxed_set = add(rosa, BookDetails { title: "Scandals Complete", series: "Boxed set", price: 12.99 })
+  harbor =
+    add(rosa, BookDetails { title: "Harbor Lights", series: "Gull Point, book 2", price: 3.99 })
+  boxed_set =
+    add(rosa, BookDetails { title: "Scandals Complete", series: "Boxed set", price: 12.99 })
   cowboy = add(june, BookDetails { title: "Kiss of the Cowboy", price: 3.99 })
 
   duke_sale = propose(rosa, duke, 0.99, "Orchard", 8, 14)
@@ -52,7 +61,15 @@ fn author(login: Str, name: Str) -> TestClient {
 
 fn add(owner: TestClient, details: BookDetails) -> Text { owner.send(Server.books.add(details)) }
 
-pub fn propose(owner: TestClient, book: Str, price: Price, store: Str, first: Int, last: Int, note: Str = "") -> Text {
+pub fn propose(
+  owner: TestClient,
+  book: Str,
+  price: Price,
+  store: Str,
+  first: Int,
+  last: Int,
+  note: Str = "",
+) -> Text {
   stores = [store_named(owner, store).id]
   terms = Terms { price, stores, first_day: march(first), last_day: march(last), note }
   owner.send(Server.discounts.propose(book, terms))

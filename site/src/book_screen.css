@@ -1,0 +1,1 @@
+.day { width: auto }

@@ -1,0 +1,1 @@
+.stepper { --gap: 0; flex-wrap: nowrap }
