@@ -10,7 +10,7 @@
 
 h1 { font-size: 1.9rem }
 main > section { border-top: 1px solid var(--border); margin-top: 0; padding-top: 1.25rem }
-section h2 { font-family: var(--font-heading); font-size: 1.3rem }
+hgroup h2, section h2 { font-family: var(--font-heading); font-size: 1.3rem }
 .top-aligned { align-items: start }
 
 /* The frame */
@@ -58,9 +58,11 @@ fieldset[name=code] { display: contents }
 .discounted { --tone: var(--chart-1); --tone-soft: var(--selected); --tone-text: var(--primary-text) }
 .matched { --tone: var(--warning-mark); --tone-soft: var(--warning-soft); --tone-text: var(--warning) }
 
-.map-and-table { display: grid; grid-template-columns: minmax(0, 1fr); gap: 2rem; align-items: center }
+.map-and-table, .form-and-figures { display: grid; grid-template-columns: minmax(0, 1fr); gap: 2rem }
+.map-and-table { align-items: center }
+.form-and-figures { align-items: start }
 @media (width >= 75rem) {
-  .map-and-table { grid-template-columns: 21rem minmax(0, 1fr) }
+  .map-and-table, .form-and-figures { grid-template-columns: 22rem minmax(0, 1fr) }
 }
 
 .book-header { align-items: center; column-gap: 1rem }

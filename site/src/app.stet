@@ -7,6 +7,7 @@ import ./book_editor
 import ./book_screen
 import ./books_screen
 import ./calendar_screen
+import ./discount_editor
 import ./people_screen
 import ./reset_screens
 import ./sign_in { SignInForm }

@@ -1,0 +1,93 @@
+// What one discount does to a book's earnings. An author sees this as she types, and her manager
+// sees the same when deciding.
+import time { Date }
+import widgets/tabs
+import ../../share/catalog { Book }
+import ../../share/forecast { Plan, Sale }
+import ../../share/money { dollars, Price }
+import ../../share/outlook { day_count, periods, plan_for }
+import ../../src/planner { Overview }
+import ./earnings { Earnings, earnings_of }
+import ./earnings_table { EarningsTable }
+import ./wording { day_range }
+
+// `replaces` is the id of the saved discount that the sale stands for, if there is one.
+pub view Impact(book: Book, overview: Overview, sale: Sale, replaces: Str = "") {
+  var picked: Date? = none
+  live others = plan_for(
+    book,
+    overview.stores,
+    overview.discounts,
+    it => it.id != replaces and it.status.is_approved(),
+  )
+  live plan = Plan { ..@others, sales: @others.sales + [sale] }
+  live parts = periods(@plan, sale.first_day, sale.last_day)
+  live shown = @parts.first_where(part => part.first_day == @picked) else @parts[0]
+  live rows = earnings_of(@plan, @shown.quotes)
+
+  <div class="stack">
+    if @others.sales.any(
+      other => other.first_day <= sale.last_day and sale.first_day <= other.last_day
+    ) {
+      <p class="alert">
+        "Another approved discount runs on some of these days. It's counted here, and the lowest price wins."
+      </p>
+    }
+    if @parts.size == 1 {
+      <Figures rows={@rows} days={day_count(@shown.first_day, @shown.last_day)}/>
+    } else {
+      <tabs.Tabs
+        id="parts"
+        aria-label="Days"
+        items={@parts}
+        selected={@shown}
+        on.select={@picked = value.first_day}
+      >
+        view label(part) { "{day_range(part.first_day, part.last_day, overview.today)}" }
+      </tabs.Tabs>
+      <tabs.Panel id="parts">
+        <Figures rows={@rows} days={day_count(@shown.first_day, @shown.last_day)}/>
+      </tabs.Panel>
+    }
+  </div>
+}
+
+view Figures(rows: List<Earnings>, days: Int) {
+  live matched = rows.count(row => row.cause is :matched)
+
+  <div class="stack">
+    <dl class="stats">
+      <div>
+        <dt>"Stores on sale"</dt>
+        <dd>"{rows.count(row => row.cause is not :regular)} of {rows.size}"</dd>
+        <dd class.warning={@matched > 0}>
+          if @matched > 0 { "{@matched} by matching" } else { "None by matching" }
+        </dd>
+      </div>
+      if rows.min_by(row => row.royalty) is some(least) {
+        <div>
+          <dt>"Least per copy"</dt><dd>{dollars(least.royalty)}</dd><dd>"In {least.store}"</dd>
+        </div>
+      }
+      <div><dt>"Lasts"</dt><dd>{days.with_noun("day", "days")}</dd></div>
+    </dl>
+    <div><EarningsTable label="Earnings during this discount" rows={rows}/></div>
+  </div>
+}
+
+// If a sale by itself drops some store to a lower rate, returns the lowest price that wouldn't.
+pub fn price_that_keeps_rates(plan: Plan, sale: Sale) -> Price? {
+  if keeps_rates(plan, sale) { return none }
+  plan.stores
+    .flat_map(store => store.bands.map(band => band.from))
+    .filter(
+      price => sale.price < price < plan.regular_price
+        and keeps_rates(plan, Sale { ..copy sale, price })
+    )
+    .min()
+}
+
+fn keeps_rates(plan: Plan, sale: Sale) -> Bool {
+  alone = Plan { ..plan, sales: [sale] }
+  earnings_of(alone, alone.quotes_on(sale.first_day)).all(row => row.percent >= row.usual_percent)
+}
