@@ -15,16 +15,18 @@ pub fn plan_for(
   Plan {
     stores: stores_selling(stores, book.details),
     regular_price: book.details.price,
-    sales: counted.map(discount => Sale {
-      ..sale_of(discount.terms),
-      last_day: discount.last_day(),
-    }),
+    sales: counted.map(sale_for),
   }
 }
 
 // Only an approved discount changes a price, unless someone asks what the waiting ones would do.
 pub fn is_counted(discount: Discount, today: Date, with_waiting: Bool) -> Bool {
   discount.status.is_approved() or (with_waiting and discount.stage(today) is :waiting)
+}
+
+// A discount that was ended early has fewer days than its terms say.
+pub fn sale_for(discount: Discount) -> Sale {
+  Sale { ..sale_of(discount.terms), last_day: discount.last_day() }
 }
 
 pub fn sale_of(terms: Terms) -> Sale {

@@ -9,6 +9,7 @@ import ./discounts
 import ./people
 import ./planner
 import ./reset
+import ./reviews
 import ./state { database }
 import ./stores
 
@@ -28,6 +29,7 @@ pub fn add(edit router: backend.Router) {
   people.add_routes(edit router)
   planner.add_routes(edit router)
   reset.add_routes(edit router)
+  reviews.add_routes(edit router)
   stores.add_routes(edit router)
   backend.add_sign_out(edit router, database)
   router.background(() => account_mail.send_codes(database))

@@ -8,6 +8,7 @@ import ./book_screen
 import ./books_screen
 import ./calendar_screen
 import ./discount_editor
+import ./discount_screen
 import ./people_screen
 import ./reset_screens
 import ./sign_in { SignInForm }

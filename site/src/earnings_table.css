@@ -21,4 +21,6 @@
 /* A phone has room for the store, its price, its rate and the amount. */
 @media (width < 40rem) {
   .earnings :global(tr > :nth-child(n + 5)), .track, .footnote { display: none }
+  .earnings :global(tr > :nth-child(4)) { padding-inline-end: 0 }
+  .earnings :global(table) { min-width: 0 }
 }

@@ -1,0 +1,64 @@
+// Where a manager approves or declines a discount.
+import calls { Seen }
+import icons { Icon }
+import router
+import widgets/toasts
+import ../../share/discount { Note }
+import ../../src/decisions { Opened }
+import ../../src/planner { Overview }
+import ../../src/reviews { Review }
+import ./history { History }
+
+pub fn as_opened(review: Review) -> Opened {
+  Opened { id: review.discount.id, revision: review.discount.revision, book: review.book.details }
+}
+
+type Verdict = approve | decline
+
+// The screen follows the author's edits as she makes them, but `opened` doesn't. It stays as it was
+// until the manager says that they've read the changes, and it's what the server is asked about.
+pub view DecisionForm(review: Review, overview: Overview, edit opened: Opened) {
+  live is_behind = @opened != as_opened(review)
+  live is_approved = review.discount.status.is_approved()
+
+  action decide(verdict: Verdict, reply: Note) {
+    skip if running
+
+    // allow(unchecked-edit): a refresh never changes `opened`.
+    seen = Seen.of(@opened)
+    match verdict {
+      :approve => await Server.decisions.approve(seen, reply)
+      :decline => await Server.decisions.decline(seen, reply)
+    }
+
+    toasts.show(if verdict is :approve { "Approved." } else { "Declined." }, kind: :success)
+    router.push("/discounts")
+  }
+
+  <form class="card" on.submit={decide(form)}>
+    <h2>"Your decision"</h2>
+    if @is_behind {
+      <div class="changed stack" role="alert">
+        <b>"This has changed since you opened it."</b>
+        <History entries={review.history} since={@opened.revision} overview={overview}/>
+        if @opened.book != review.book.details {
+          <p>"The book's details have been edited. Check its regular price and its stores."</p>
+        }
+        <button type="button" on.click={@opened = as_opened(review)}>"Open the new version"</button>
+      </div>
+    }
+    <div>
+      <label>"Reply to {review.book.author} (optional)" <textarea name="reply"></textarea></label>
+    </div>
+    <div class="row">
+      if review.allowed.has(:approve) {
+        <button class="primary" name="verdict" value="approve" disabled={@is_behind}>
+          <Icon name={icons.check}/>"Approve"
+        </button>
+      }
+      <button name="verdict" value="decline" disabled={@is_behind}>
+        if @is_approved { "Take back approval" } else { "Decline" }
+      </button>
+    </div>
+  </form>
+}

@@ -1,0 +1,107 @@
+import calls { Edit }
+import test_tabs { css }
+import server/scenarios { becomes_true, wait }
+import ../../share/discount { Status, Terms }
+import ../../share/money { Price }
+import ../discounts
+import ../main { play }
+import ./studio { open_studio, Studio }
+
+with scenarios, test_tabs
+
+fn winter_status(studio: Studio) -> Status {
+  studio.rosa.send(Server.discounts.one(studio.winter_sale)).status
+}
+
+fn reprice_winter(studio: Studio, price: Price) {
+  terms = studio.rosa.send(Server.discounts.one(studio.winter_sale)).terms
+  change = Edit.of(terms, Terms { ..terms, price })
+  _ = studio.rosa.send(Server.discounts.revise(studio.winter_sale, change))
+}
+
+test "a manager reads a proposal's figures and approves it, and the author sees the reply" {
+  play(() => {
+    studio = open_studio()
+    address = "/discounts/{studio.winter_sale}"
+    (office, desk) = (studio.mara.open_tab(address), studio.rosa.open_tab(address))
+    expect office.texts(css("h1")) == ["$1.99 in Orchard"]
+      and office.is_visible("For the spring newsletter.")
+    expect office.texts(css(".when")) == ["Waiting Mar 18 – Mar 24 · regular price $5.99"]
+    expect office.texts(css(".earnings .royalty")) == ["$1.39", "$3.14", "$4.19", "$3.89"]
+    expect desk.is_visible("Withdraw") and not office.is_visible("Withdraw")
+    expect office.is_visible("Approve") and not desk.is_visible("Approve")
+
+    office.type("Reply to Rosa Linden (optional)", "Lovely.")
+    office.set_network(each(:ok, :lost_reply(1)))
+    office.click("Approve")
+    wait(45s)
+    expect winter_status(studio) is :approved and office.address() == "/discounts"
+    expect desk.texts(css(".history p")) == ["Mara Quill approved it", "Rosa Linden proposed it"]
+    expect desk.is_visible("Lovely.")
+  })
+}
+
+test "an edit that arrives while the manager is reading has to be opened before it's approved" {
+  play(() => {
+    studio = open_studio()
+    office = studio.mara.open_tab("/discounts/{studio.winter_sale}")
+    reprice_winter(studio, 0)
+    expect becomes_true(15s, () => office.is_disabled("Approve"))
+    expect office.texts(css(".changed p")) == ["Rosa Linden edited it", "Price: $1.99 → Free"]
+
+    office.click("Open the new version")
+    expect office.texts(css(".earnings .royalty"))[0] == "$0.00"
+    office.click("Approve")
+    expect winter_status(studio) is :approved
+  })
+}
+
+test "an edit that overtakes the manager's click isn't approved" {
+  play(() => {
+    studio = open_studio()
+    office = studio.mara.open_tab("/discounts/{studio.winter_sale}")
+    office.set_network(:late_request(2s))
+    office.click("Approve")
+    reprice_winter(studio, 0)
+    wait(10s)
+    expect office.has_text(css("body"), "so nothing was decided")
+    expect winter_status(studio) is :waiting
+  })
+}
+
+test "a manager takes back an approval, and the author sends the same terms again" {
+  play(() => {
+    studio = open_studio()
+    office = studio.mara.open_tab("/discounts/{studio.duke_sale}")
+    expect not office.is_visible("Approve")
+    office.click("Take back approval")
+
+    desk = studio.rosa.open_tab("/discounts/{studio.duke_sale}")
+    expect desk.texts(css(".when .badge")) == ["Declined"]
+    desk.click("Edit")
+    desk.click("Send for approval")
+    expect desk.texts(css(".when .badge")) == ["Waiting"]
+    desk.click("Withdraw")
+    desk.click("Withdraw it")
+    expect desk.texts(css(".when .badge")) == ["Withdrawn"]
+  })
+}
+
+test "as the days pass, a discount can be ended early, and a proposal can be missed" {
+  play(() => {
+    studio = open_studio()
+    wait(216h)
+    desk = studio.rosa.open_tab("/discounts/{studio.duke_sale}")
+    expect not desk.is_visible("Edit") and not desk.is_visible("Withdraw")
+    desk.click("End early")
+    desk.click("End it today")
+    expect desk.texts(css(".when")) == ["Running Mar 8 – Mar 10 · regular price $4.99"]
+    expect not desk.is_visible("End early")
+    desk.close()
+
+    wait(216h)
+    office = studio.mara.open_tab("/discounts/{studio.winter_sale}")
+    expect office.texts(css(".when .badge")) == ["Missed"]
+    expect office.is_visible("Decline") and not office.is_visible("Approve")
+  })
+}
