@@ -15,6 +15,11 @@ hgroup h2, section h2 { font-family: var(--font-heading); font-size: 1.3rem }
 
 /* The frame */
 .brand { font-family: var(--font-heading); font-size: 1.15rem }
+nav a { position: relative }
+nav .count { margin-inline-start: auto; padding: 0 0.45rem; border-radius: 1rem; background: var(--primary); color: var(--primary-foreground); font-size: 0.75rem; font-weight: 600; line-height: 1.25rem }
+@media (width < 48rem) {
+  nav .count { position: absolute; top: 0; inset-inline-start: 56% }
+}
 .whoami { flex-wrap: nowrap }
 .whoami a { display: flex; align-items: center; gap: 0.5rem; min-width: 0; color: inherit; text-decoration: none }
 .whoami .wide-only { overflow: hidden; text-overflow: ellipsis; white-space: nowrap }

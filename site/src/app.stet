@@ -9,6 +9,7 @@ import ./books_screen
 import ./calendar_screen
 import ./discount_editor
 import ./discount_screen
+import ./discounts_screen
 import ./people_screen
 import ./reset_screens
 import ./sign_in { SignInForm }

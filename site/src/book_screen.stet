@@ -11,6 +11,7 @@ import ./books_screen { byline }
 import ./controls { PastDayNote, Stepper, WaitingSwitch }
 import ./cover { Cover }
 import ./days { shifted }
+import ./discount_table { BookDiscounts }
 import ./earnings { earnings_of }
 import ./earnings_chart { EarningsChart }
 import ./earnings_table { EarningsTable, Legend }
@@ -78,6 +79,9 @@ view BookScreen(
       </div>
     </section>
   }
+  <section class="stack">
+    <h2>"Discounts"</h2><BookDiscounts book={@book} overview={@overview}/>
+  </section>
 }
 
 // The chart moves in whole pages, and one of them begins on this week's Monday.

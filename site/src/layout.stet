@@ -6,6 +6,8 @@ import widgets/dialog
 import widgets/toasts
 import widgets/tooltips
 import ../../src/account
+import ../../src/planner
+import ./discounts_screen { waiting_count }
 import ./sign_in { SignInAgain }
 
 // Goes around every screen.
@@ -38,6 +40,8 @@ pub view Porch(children: view()) {
 // Goes around the screens of someone who is signed in.
 pub view Shell(children: view()) in Layout {
   live me = await Server.account.me()
+  live overview = await Server.planner.overview()
+  live waiting = waiting_count(@overview)
 
   // Shows what other people have done meanwhile.
   task live { await Server.follow_changes() }
@@ -46,6 +50,12 @@ pub view Shell(children: view()) in Layout {
     <header>
       <a class="brand" href="/"><Icon name={icons.book_heart}/>"Royalty Planner"</a>
       <nav>
+        <a href="/discounts" aria-current={current("discounts")}>
+          <Icon name={icons.tag}/>"Discounts"
+          if @me.is_manager and @waiting > 0 {
+            <span class="count" aria-label="{@waiting} waiting">{@waiting}</span>
+          }
+        </a>
         <a href="/books" aria-current={current("books")}><Icon name={icons.library_big}/>"Books"</a>
         <a href="/stores" aria-current={current("stores")}><Icon name={icons.store}/>"Stores"</a>
         if @me.is_manager {

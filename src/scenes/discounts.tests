@@ -1,0 +1,44 @@
+import test_tabs { css }
+import server/scenarios
+import ../main { play }
+import ./studio { open_studio }
+
+with scenarios, test_tabs
+
+test "a manager's list begins with the proposals that are waiting, soonest first" {
+  play(() => {
+    tab = open_studio().mara.open_tab("/discounts")
+    expect tab.is_visible("3 proposals are waiting for a decision.")
+      and tab.texts(css(".count")) == ["3"]
+    expect tab.texts(css("tbody tr")) == [
+      "Kiss of the Cowboy June Okafor Mar 10 – Mar 12 $0.99 Paperlark Waiting",
+      "A Winter of Letters Rosa Linden Mar 18 – Mar 24 $1.99 Orchard Waiting",
+      "Scandals Complete Rosa Linden Mar 25 – Mar 31 $9.99 Riverbend Waiting",
+      "Harbor Lights Rosa Linden Mar 1 – Mar 5 $1.99 Kestrel Running",
+      "The Duke's Last Waltz Rosa Linden Mar 8 – Mar 14 $0.99 Orchard Approved",
+      "The Duke's Last Waltz Rosa Linden Mar 12 – Mar 21 $2.99 Paperlark Approved",
+      "The Duke's Last Waltz Rosa Linden Mar 27 – Mar 31 Free Riverbend Declined",
+    ]
+
+    tab.click("Kiss of the Cowboy")
+    tab.click("Decline")
+    expect tab.is_visible("2 proposals are waiting for a decision.")
+      and tab.texts(css(".count")) == ["2"]
+  })
+}
+
+test "an author's list has only her own, and a book's screen has only that book's" {
+  play(() => {
+    studio = open_studio()
+    tab = studio.rosa.open_tab("/discounts")
+    expect tab.is_visible("2 proposals are waiting for your manager.")
+    expect tab.count(css("tbody tr")) == 6 and not tab.is_visible("Kiss of the Cowboy")
+
+    tab.visit("/books/{studio.duke}")
+    expect tab.texts(css(".discounts tbody tr")) == [
+      "Mar 8 – Mar 14 $0.99 Orchard Approved",
+      "Mar 12 – Mar 21 $2.99 Paperlark Approved",
+      "Mar 27 – Mar 31 Free Riverbend Declined",
+    ]
+  })
+}
