@@ -63,11 +63,12 @@ fieldset[name=code] { display: contents }
 .discounted { --tone: var(--chart-1); --tone-soft: var(--selected); --tone-text: var(--primary-text) }
 .matched { --tone: var(--warning-mark); --tone-soft: var(--warning-soft); --tone-text: var(--warning) }
 
-.map-and-table, .form-and-figures { display: grid; grid-template-columns: minmax(0, 1fr); gap: 2rem }
+/* Two columns on a wide screen, and one elsewhere */
+.map-and-table, .form-and-figures, .figures-and-aside { display: grid; grid-template-columns: minmax(0, 1fr); gap: 2rem; align-items: start }
 .map-and-table { align-items: center }
-.form-and-figures { align-items: start }
 @media (width >= 75rem) {
   .map-and-table, .form-and-figures { grid-template-columns: 22rem minmax(0, 1fr) }
+  .figures-and-aside { grid-template-columns: minmax(0, 1fr) 21rem }
 }
 
 .book-header { align-items: center; column-gap: 1rem }

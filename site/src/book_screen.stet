@@ -93,7 +93,7 @@ view BookHeader(book: Book, overview: Overview) {
   live missing_from = known_ids(overview.stores, book.details.not_sold_in)
 
   <header class="book-header">
-    <Cover title={book.details.title}/>
+    <Cover book={book} shelf={overview.books}/>
     <hgroup>
       <h1>{book.details.title}</h1>
       <p>{byline(book)}</p>

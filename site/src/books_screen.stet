@@ -71,7 +71,7 @@ view BookCard(book: Book, overview: Overview) {
     .min_by(it => (it.stage(overview.today) is not :running, it.terms.first_day))
 
   <li class="card book">
-    <Cover title={book.details.title}/>
+    <Cover book={book} shelf={overview.books}/>
     <div>
       <h2><a href="/books/{book.id}">{book.details.title}</a></h2>
       <p class="muted">{byline(book)}</p>

@@ -1,4 +1,98 @@
-// The first screen.
+// The first screen: a month of discounts, and the earnings on whichever day is chosen.
+import icons { Icon }
+import locale
+import time { Date }
+import ../../share/catalog { Book }
+import ../../share/outlook { is_counted }
+import ../../src/planner { Overview }
+import ./books_screen { NoBooks }
+import ./controls { Stepper }
+import ./day_panel { DayPanel }
 import ./layout { Shell }
+import ./month_grid { BarLegend, Entry, MonthGrid }
+import ./stores_screen { NoStores }
 
-view CalendarScreen() at "/" in Shell { <h1>"Calendar"</h1> }
+// An empty `author` stands for all of them.
+view CalendarScreen(
+  edit day: Date? = none,
+  edit author: Text = "",
+  edit with_waiting: Bool = false,
+) at "/" in Shell {
+  live overview = await Server.planner.overview()
+  live chosen = @day else @overview.today
+  live books = @overview.books.filter(book => @author.is_empty() or book.author == @author)
+
+  <title>"Calendar"</title>
+  <header>
+    <div class="row month-title">
+      <h1>{locale.date(@chosen, :month_and_year)}</h1>
+      <Stepper
+        unit="month"
+        on.step={@day = @chosen.with_day(1).plus_months(value) else @chosen}
+        on.today={@day = none}
+      />
+    </div>
+    if @overview.is_manager {
+      <AuthorChoice books={@overview.books} author={edit @author}/>
+    } else {
+      <a class="button primary" href="/new-discount">
+        <Icon name={icons.tag}/>"Propose a discount"
+      </a>
+    }
+  </header>
+  if @overview.stores.is_empty() and @overview.is_manager {
+    <NoStores is_manager={true}/>
+  } else if @overview.books.is_empty() {
+    <NoBooks is_manager={@overview.is_manager}/>
+  } else {
+    <div class="figures-and-aside">
+      <div class="stack">
+        <MonthGrid
+          entries={entries_of(@books, @overview)}
+          chosen={@chosen}
+          overview={@overview}
+          on.choose={@day = value}
+        />
+        <BarLegend/>
+      </div>
+      <DayPanel
+        books={@books}
+        overview={@overview}
+        day={@chosen}
+        with_waiting={edit @with_waiting}
+      />
+    </div>
+  }
+}
+
+// The discounts that are approved or waiting, earliest first.
+fn entries_of(books: [Book], overview: Overview) -> List<Entry> {
+  overview.discounts
+    .filter(discount => is_counted(discount, overview.today, with_waiting: true))
+    .filter_map(discount => {
+      book = try books.first_where(it => it.id == discount.book_id)
+      some(Entry { id: discount.id, discount: copy discount, book: copy book })
+    })
+    .sorted_by(entry => entry.discount.terms.first_day)
+}
+
+view AuthorChoice(books: [Book], edit author: Text) {
+  live names = author_names(books)
+
+  if @names.size > 1 or not @author.is_empty() {
+    <select class="author" aria-label="Author" value={edit @author}>
+      <option value="">"All authors"</option>
+      for name in @names { <option value={name}>{name}</option> }
+    </select>
+  }
+}
+
+fn author_names(books: [Book]) -> List<Text> {
+  var names = List<Text>()
+  for book in books {
+    if not names.has(book.author) { names.push(book.author) }
+  }
+
+  locale.sort_by(edit names, name => copy name)
+  names
+}

@@ -1,15 +1,16 @@
-// Stands in for a book's cover art, in a color that its title always has.
-pub view Cover(title: Str, ...div) {
-  <div class="cover" style.background-color="hsl({hue_of(title)} 42% 33%)" aria-hidden="true" ...>
-    <span>{title}</span>
+import ../../share/catalog { Book }
+
+// Stands in for a book's cover art. `shelf` has all the books that this person sees.
+pub view Cover(book: Book, shelf: [Book]) {
+  <div class="cover" style.background-color="hsl({hue_of(book, shelf)} 45% 34%)" aria-hidden="true">
+    <span>{book.details.title}</span>
   </div>
 }
 
 // Rose, teal, plum, rust, navy, forest and ochre.
-const hues = [338, 186, 282, 12, 222, 152, 36]
+const hues = [338, 190, 282, 14, 222, 156, 36]
 
-pub fn hue_of(title: Str) -> Int {
-  var hash = 0
-  for byte in title.bytes { hash = (hash * 31 + byte) % 9973 }
-  hues[hash % hues.size]
+// Books take the colors in turn, so that an author's first seven all differ.
+pub fn hue_of(book: Book, shelf: [Book]) -> Int {
+  hues[(shelf.find_where(other => other.id == book.id) else 0) % hues.size]
 }

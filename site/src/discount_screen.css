@@ -1,6 +1,1 @@
-.figures-and-aside { display: grid; grid-template-columns: minmax(0, 1fr); gap: 2rem; align-items: start }
-@media (width >= 75rem) {
-  .figures-and-aside { grid-template-columns: minmax(0, 1fr) 21rem }
-}
-
 .note { margin: 0; padding: 0.75rem 1rem; border-inline-start: 3px solid var(--chart-1); background: var(--selected); color: var(--foreground); font: italic 1.05rem/1.4 var(--font-heading); white-space: pre-wrap; overflow-wrap: anywhere }

@@ -26,7 +26,7 @@ view DiscountScreen(id: Text) at "/discounts/{id}" in Shell {
 
   <title>"{sale_price(@discount.terms.price)}: {@book.details.title}"</title>
   <header class="book-header">
-    <Cover title={@book.details.title}/>
+    <Cover book={@book} shelf={@overview.books}/>
     <hgroup>
       <p>
         <a href="/books/{@book.id}?day={@discount.terms.first_day}&with_waiting={@stage is :waiting}">

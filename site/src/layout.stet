@@ -50,6 +50,7 @@ pub view Shell(children: view()) in Layout {
     <header>
       <a class="brand" href="/"><Icon name={icons.book_heart}/>"Royalty Planner"</a>
       <nav>
+        <a href="/" aria-current={current("")}><Icon name={icons.calendar_heart}/>"Calendar"</a>
         <a href="/discounts" aria-current={current("discounts")}>
           <Icon name={icons.tag}/>"Discounts"
           if @me.is_manager and @waiting > 0 {

@@ -1,0 +1,93 @@
+import test_tabs { BrowserTab, css }
+import server/scenarios
+import ../account { joined, signed_in }
+import ../main { play }
+import ./studio { open_studio }
+
+with scenarios, test_tabs
+
+// The first and last weekdays under each of a week's bars, where 1 is Monday.
+fn spans(tab: BrowserTab, week: Int) -> List<(Int, Int)> {
+  row = ".week:nth-child({week + 1})"
+  whole = tab.bounding_box(css(row))
+  List.filled_by(tab.count(css("{row} .bar")), at => {
+    bar = tab.bounding_box(css("{row} .bar:nth-of-type({at + 1})"))
+    (left, right) = ((bar.x - whole.x) / whole.width, (bar.x + bar.width - whole.x) / whole.width)
+    ((left * 7.0).round().to_int_clamped(0, 7) + 1, (right * 7.0).round().to_int_clamped(0, 7))
+  })
+}
+
+test "the calendar lays an author's approved and waiting discounts across their days" {
+  play(() => {
+    tab = open_studio().rosa.open_tab("/")
+    expect tab.texts(css("h1")) == ["March 2027"] and tab.count(css(".week")) == 5
+    expect tab.texts(css("a.bar:not(.waiting)")) == [
+      "$1.99 Harbor Lights",
+      "$0.99 The Duke's Last Waltz",
+      "$2.99 The Duke's Last Waltz",
+      "$2.99 The Duke's Last Waltz",
+    ]
+    expect tab.texts(css("a.bar.waiting")) == [
+      "$1.99 A Winter of Letters",
+      "$1.99 A Winter of Letters",
+      "$9.99 Scandals Complete",
+      "$9.99 Scandals Complete",
+    ]
+    expect spans(tab, 1) == [(1, 5)] and spans(tab, 2) == [(1, 7), (5, 7)]
+    expect spans(tab, 4) == [(1, 3), (4, 7)] and spans(tab, 5) == [(1, 3)]
+
+    // May 2027 begins on a Saturday and ends on a Monday.
+    tab.click("Next month")
+    tab.click("Next month")
+    expect tab.count(css(".week")) == 6 and tab.count(css("a.bar")) == 0
+    expect tab.texts(css(".week:nth-child(2) button")) == ["26", "27", "28", "29", "30", "1", "2"]
+  })
+}
+
+test "a chosen day shows what each book on sale earns in every store" {
+  play(() => {
+    tab = open_studio().rosa.open_tab("/")
+    expect tab.texts(css(".on-sale h3")) == ["Harbor Lights"]
+    expect tab.texts(css(".on-sale li")) == [
+      "Orchard Regular price $2.79 70% of $3.99",
+      "Paperlark Regular price $2.09 52.5% of $3.99",
+      "Riverbend Regular price $2.79 70% of $3.99",
+      "Kestrel Discounted here $1.39 70% of $1.99",
+      "Nightstand Matches Kestrel $0.79 40% of $1.99",
+    ]
+
+    tab.click("March 26, 2027")
+    expect tab.is_visible("Every book is at its regular price.")
+    tab.click("Count waiting discounts")
+    expect tab.texts(css(".on-sale .royalty")) == ["$9.09", "$6.81", "$6.99", "$6.99", "$6.49"]
+    tab.click("Start a discount on this day")
+    expect tab.value("First day") == "2027-03-26"
+  })
+}
+
+test "a manager sees every author's discounts, or just one's" {
+  play(() => {
+    tab = open_studio().mara.open_tab("/")
+    expect tab.count(css("a.bar")) == 9
+    tab.type("Author", "June Okafor")
+    expect tab.texts(css("a.bar")) == ["$0.99 Kiss of the Cowboy"]
+    expect tab.is_visible("Every book is at its regular price.")
+  })
+}
+
+test "a new planner tells each person where to begin" {
+  play(() => {
+    office = signed_in("manager").open_tab("/")
+    office.click("Try five made-up stores")
+    expect office.is_visible("Invite an author")
+    expect joined("ann").open_tab("/").is_visible("Add your first book")
+  })
+}
+
+test "the calendar can go to either end of time" {
+  play(() => {
+    tab = open_studio().rosa.open_tab("/?day={each("0000-01-01", "9999-12-31")}")
+    tab.click(each("Previous month", "Next month"))
+    expect tab.count(css(".week")) >= 4
+  })
+}
