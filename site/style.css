@@ -9,6 +9,7 @@
 }
 
 h1 { font-size: 1.9rem }
+h1, hgroup, label { overflow-wrap: anywhere }
 main > section { border-top: 1px solid var(--border); margin-top: 0; padding-top: 1.25rem }
 hgroup h2, section h2 { font-family: var(--font-heading); font-size: 1.3rem }
 .top-aligned { align-items: start }
@@ -72,5 +73,5 @@ fieldset[name=code] { display: contents }
 }
 
 .book-header { align-items: center; column-gap: 1rem }
-.book-header hgroup { flex: 1 1 14rem; min-width: 0; overflow-wrap: anywhere }
+.book-header hgroup { flex: 1 1 14rem; min-width: 0 }
 .book-header b { color: var(--foreground) }

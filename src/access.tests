@@ -1,5 +1,6 @@
 import calls { Edit, Seen }
 import server/access_test { Customer }
+import server/request_search
 import server/scenarios { TestClient, anonymous }
 import server/two_worlds
 import ../share/catalog { BookDetails }
@@ -113,4 +114,9 @@ fn plan_discounts(name: Str, author: TestClient, manager: TestClient) {
   manager.send(Server.decisions.decline(opened(manager, declined), "Not now, {name}."))
   author.send(Server.discounts.withdraw(Seen.of(author.send(Server.discounts.one(withdrawn)))))
   _ = author.send(Server.discounts.revise(edited, Edit.of(terms, Terms { ..terms, price: 1.99 })))
+}
+
+test "no request breaks a rule or panics" (seed: request_search.Seed) with scenarios {
+  set_time_limit(10m)
+  request_search.run(play_with_stores, seed, set_up_users)
 }

@@ -10,7 +10,7 @@ import ../../src/stores
 import ./layout { Field, PriceField, Shell }
 import ./store_picker { StorePicker }
 
-view NewBook() at "/new-book" in Shell {
+view NewBook() at "/books/new" in Shell {
   live all_stores = await Server.stores.list()
   var draft = Draft<BookDetails>.blank()
 

@@ -108,7 +108,7 @@ view BookHeader(book: Book, overview: Overview) {
       <a class="button ghost" href="/books/{book.id}/edit">
         <Icon name={icons.pencil}/>"Edit book"
       </a>
-      <a class="button primary" href="/new-discount?book={book.id}">
+      <a class="button primary" href="/discounts/new?book={book.id}">
         <Icon name={icons.tag}/>"Propose a discount"
       </a>
     }

@@ -28,7 +28,7 @@ view BooksScreen(edit search: Text = "") at "/books" in Shell {
       />
     }
     if not @overview.is_manager {
-      <a class="button primary" href="/new-book"><Icon name={icons.plus}/>"Add a book"</a>
+      <a class="button primary" href="/books/new"><Icon name={icons.plus}/>"Add a book"</a>
     }
   </header>
   if @overview.books.is_empty() {
@@ -58,7 +58,7 @@ pub view NoBooks(is_manager: Bool) {
       <a class="button" href="/people">"Invite an author"</a>
     } else {
       <p>"List a book with its regular price, and you can start planning its discounts."</p>
-      <a class="button" href="/new-book">"Add your first book"</a>
+      <a class="button" href="/books/new">"Add your first book"</a>
     }
   </div>
 }

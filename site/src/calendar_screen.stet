@@ -35,7 +35,7 @@ view CalendarScreen(
     if @overview.is_manager {
       <AuthorChoice books={@overview.books} author={edit @author}/>
     } else {
-      <a class="button primary" href="/new-discount">
+      <a class="button primary" href="/discounts/new">
         <Icon name={icons.tag}/>"Propose a discount"
       </a>
     }

@@ -53,7 +53,7 @@ pub view DayPanel(books: [Book], overview: Overview, day: Date, edit with_waitin
       </div>
     }
     if not overview.is_manager and day >= overview.today {
-      <a class="button ghost" href="/new-discount?day={day}">
+      <a class="button ghost" href="/discounts/new?day={day}">
         <Icon name={icons.plus}/>"Start a discount on this day"
       </a>
     }

@@ -13,7 +13,7 @@ import ./layout { Shell }
 import ./stores_screen { NoStores }
 import ./terms_fields { Preview, TermsFields }
 
-view NewDiscount(edit book: Text = "", day: Date? = none) at "/new-discount" in Shell {
+view NewDiscount(edit book: Text = "", day: Date? = none) at "/discounts/new" in Shell {
   live overview = await Server.planner.overview()
   live own_books = @overview.books.filter(it => it.is_mine)
 

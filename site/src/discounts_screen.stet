@@ -11,7 +11,7 @@ view DiscountsScreen() at "/discounts" in Shell {
   <header>
     <hgroup><h1>"Discounts"</h1><p>{waiting_sentence(@overview)}</p></hgroup>
     if not @overview.is_manager {
-      <a class="button primary" href="/new-discount">
+      <a class="button primary" href="/discounts/new">
         <Icon name={icons.tag}/>"Propose a discount"
       </a>
     }

@@ -9,7 +9,7 @@ import ../../src/stores { BandRow, StoreForm }
 import ./layout { Field, Shell }
 import ./store_picker { StorePicker }
 
-view NewStore() at "/new-store" in Shell {
+view NewStore() at "/stores/new" in Shell {
   live all_stores = await Server.stores.list()
   var draft = Draft<StoreForm>.blank()
 

@@ -16,7 +16,7 @@ view StoresScreen() at "/stores" in Shell {
   <header>
     <hgroup><h1>"Stores"</h1><p>"What each one pays, and whose prices it matches."</p></hgroup>
     if @overview.is_manager {
-      <a class="button primary" href="/new-store"><Icon name={icons.plus}/>"Add a store"</a>
+      <a class="button primary" href="/stores/new"><Icon name={icons.plus}/>"Add a store"</a>
     }
   </header>
   if @overview.stores.is_empty() { <NoStores is_manager={@overview.is_manager}/> }
@@ -38,7 +38,7 @@ pub view NoStores(is_manager: Bool) {
         "Begin with the stores: what each pays in each price band, and which rivals it matches."
       </p>
       <div class="row">
-        <a class="button" href="/new-store">"Add the first store"</a>
+        <a class="button" href="/stores/new">"Add the first store"</a>
         <button class="ghost" on.click={await Server.stores.add_examples()}>
           "Try five made-up stores"
         </button>

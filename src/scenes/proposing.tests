@@ -40,7 +40,7 @@ test "an author sees what a price would earn as she types, takes a tip, and send
 test "a forecast counts the book's other approved discounts, on the days that they share" {
   play(() => {
     studio = open_studio()
-    tab = studio.rosa.open_tab("/new-discount?book={studio.duke}&day=2027-03-20")
+    tab = studio.rosa.open_tab("/discounts/new?book={studio.duke}&day=2027-03-20")
     tab.type("Sale price", "3.99")
     tab.click("Orchard")
     expect tab.has_text(css("main"), "Another approved discount runs on some of these days.")
@@ -54,7 +54,7 @@ test "a forecast counts the book's other approved discounts, on the days that th
 test "each mistake in a proposal is explained, and what was typed stays" {
   play(() => {
     studio = open_studio()
-    tab = studio.rosa.open_tab("/new-discount?book={studio.duke}")
+    tab = studio.rosa.open_tab("/discounts/new?book={studio.duke}")
     tab.type("Sale price", "6")
     tab.click("Send for approval")
     expect tab.has_text(css("form"), "Choose at least one store.")
@@ -73,7 +73,7 @@ test "each mistake in a proposal is explained, and what was typed stays" {
     tab.click("Riverbend (doesn't sell it)")
     tab.click("Kestrel")
     tab.click("Send for approval")
-    expect tab.address().starts_with("/discounts/")
+    expect tab.texts(css("h1")) == ["$2.99 in Kestrel"]
   })
 }
 
@@ -94,6 +94,6 @@ test "the forecast for an edit leaves out the terms that it replaces" {
 test "an author who has no books is told to add one first" {
   play(() => {
     _ = open_studio()
-    expect joined("ann").open_tab("/new-discount").is_visible("Add your first book")
+    expect joined("ann").open_tab("/discounts/new").is_visible("Add your first book")
   })
 }
