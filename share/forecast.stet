@@ -66,6 +66,11 @@ pub fn Plan.quotes_on(self, day: Date) -> List<Quote> {
       and @is_offered(@stores[quote.chain[0]], day, quote.price)
   }
 
+  // On a day with no discount, nobody's price moves at all.
+  claim if every sale in @sales { day < sale.first_day or sale.last_day < day } {
+    every quote in result { quote.price == @regular_price }
+  }
+
   listings =
     @stores.map(store => Listing { price: @listed_price(store, day), rivals: @rivals_of(store) })
   settled = matching.settle(listings)

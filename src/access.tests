@@ -96,7 +96,9 @@ fn play_with_stores(scene: fn()) {
 // Sends the calls that the test can't make up by itself.
 fn plan_discounts(name: Str, author: TestClient, manager: TestClient) {
   spare = BookDetails { title: "A spare by {name}", price: 4.99 }
-  author.send(Server.books.remove(author.send(Server.books.add(spare)), Seen.of(spare)))
+  (spare_id, cheaper) = (author.send(Server.books.add(spare)), BookDetails { ..spare, price: 3.99 })
+  _ = author.send(Server.books.update(spare_id, Edit.of(spare, cheaper)))
+  author.send(Server.books.remove(spare_id, Seen.of(cheaper)))
 
   book = author.send(Server.books.add(BookDetails { title: "A book by {name}", price: 4.99 }))
   terms = Terms {

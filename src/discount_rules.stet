@@ -1,14 +1,18 @@
 // The rules that every change to a discount has to follow. `State.rules` applies them, and
 // state.tests breaks each one.
+import ../share/discount { Status }
 import ./saved_discount { SavedDiscount }
 
 // `before` is none for a discount that's being added, and `after` for one that's being removed.
 pub data Change { author_id: Text, before: SavedDiscount?, after: SavedDiscount? }
 
+// This doesn't call `Status.is_approved`, so that a slip there can't weaken the rule as well.
+fn is_agreed(status: Status) -> Bool { status is not :waiting | :declined | :withdrawn }
+
 // Ending a discount early leaves it approved, so that can't be a way round the manager.
 pub fn Change.is_decided_properly(self, user_id: Str, is_manager: Bool) -> Bool {
   after = @after else return true
-  is_approval = after.status.is_approved() and @before?.status.is_approved() != true
+  is_approval = is_agreed(after.status) and not is_agreed(@before?.status else :waiting)
   is_decline = after.status is :declined and @before?.status != :declined
   not (is_approval or is_decline) or (is_manager and user_id != @author_id)
 }
@@ -23,6 +27,12 @@ pub fn Change.is_by_author_or_a_decision(self, user_id: Str, is_manager: Bool) -
 pub fn Change.sends_edits_back(self) -> Bool {
   after = @after else return true
   @before?.terms == after.terms or after.status is :waiting
+}
+
+pub fn Change.adds_no_days_by_ending_early(self) -> Bool {
+  (some(before), some(after)) = (@before, @after) else return true
+  :cut_short(new_end) = after.status else return true
+  new_end <= if before.status is :cut_short(old_end) { old_end } else { before.terms.last_day }
 }
 
 pub fn Change.makes_a_new_revision(self) -> Bool {

@@ -99,6 +99,10 @@ pub State is saved_state.Stored {
     kept_waits_again = tx.keeps_rule("new terms wait for approval", waits_again)
     proved require kept_waits_again
 
+    only_shortens = all_discounts(before, after, change => change.adds_no_days_by_ending_early())
+    kept_only_shortens = tx.keeps_rule("ending a discount early adds no days", only_shortens)
+    proved require kept_only_shortens
+
     is_counted = all_discounts(before, after, change => change.makes_a_new_revision())
     kept_is_counted = tx.keeps_rule("every change to a discount is a new revision", is_counted)
     proved require kept_is_counted

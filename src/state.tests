@@ -83,6 +83,11 @@ test "an author can end an approved discount early, but can't approve one that w
   expect not may_save("ann", :author, "sale", sale(:cut_short(march(4))))
 }
 
+test "ending a discount early adds no days" {
+  expect may_save("ann", :author, "agreed", sale(:cut_short(march(5))))
+  expect not may_save("ann", :author, "agreed", sale(:cut_short(march(6))))
+}
+
 test "only its author edits a discount" {
   (user, role) = each(("ann", Role.author), ("bo", Role.author), ("mara", Role.manager))
   expect may_save(user, role, each("sale", "new"), sale(:waiting, 1.99)) == (user == "ann")
