@@ -10,7 +10,9 @@
 
 h1 { font-size: 1.9rem }
 h1, hgroup, label { overflow-wrap: anywhere }
-main > section { border-top: 1px solid var(--border); margin-top: 0; padding-top: 1.25rem }
+main > section { border-top: 1px solid var(--border); margin-top: 1.5rem; padding-top: 1.25rem }
+main > header { align-items: center }
+.empty > p + * { margin-top: 0.75rem }
 hgroup h2, section h2 { font-family: var(--font-heading); font-size: 1.3rem }
 .top-aligned { align-items: start }
 
@@ -68,7 +70,7 @@ fieldset[name=code] { display: contents }
 .map-and-table, .form-and-figures, .figures-and-aside { display: grid; grid-template-columns: minmax(0, 1fr); gap: 2rem; align-items: start }
 .map-and-table { align-items: center }
 @media (width >= 75rem) {
-  .map-and-table, .form-and-figures { grid-template-columns: 22rem minmax(0, 1fr) }
+  .map-and-table:not(.many), .form-and-figures { grid-template-columns: 22rem minmax(0, 1fr) }
   .figures-and-aside { grid-template-columns: minmax(0, 1fr) 21rem }
 }
 

@@ -19,7 +19,7 @@ pub fn id_of(manager: TestClient, name: Str) -> Text {
   copy (everyone.first_where(it => it.email == "{name}@example.com") else panic("not listed")).id
 }
 
-test "a manager invites another, demotes them, and disables them" with scenarios, test_tabs {
+test "a manager invites another, changes their role, and disables them" with scenarios, test_tabs {
   play(() => {
     (office, since) = (signed_in("manager").open_tab("/"), checkpoint())
     office.click("People")
@@ -33,6 +33,9 @@ test "a manager invites another, demotes them, and disables them" with scenarios
     expect ann.send(Server.people.list()).size == 2
     office.click("Make ann@example.com author")
     expect ann.send(Server.people.list()) fails e and e.kind is :forbidden
+    office.click("Make ann@example.com manager")
+    office.click("Make them a manager")
+    expect ann.send(Server.people.list()).size == 2
     office.click("Disable ann@example.com")
     expect ann.send(Server.people.list()) fails e and e.kind is :signed_out
   })

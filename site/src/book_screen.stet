@@ -65,7 +65,9 @@ view BookScreen(
         today={@today}
         on.choose={@day = value}
       />
-      <Legend/>
+      <div class="row">
+        <Legend/><small class="muted end">"Choose any day on the chart to see its figures."</small>
+      </div>
     </section>
     <section class="stack">
       <header>
@@ -73,9 +75,9 @@ view BookScreen(
         <input type="date" class="day" aria-label="Day" value={@chosen} on.change={@day = value}/>
       </header>
       if @chosen < @today { <PastDayNote/> }
-      <div class="map-and-table">
+      <div class="map-and-table" class.many={@plan.stores.size > 7}>
         <MatchMap plan={@plan} quotes={@quotes}/>
-        <div><EarningsTable label="Earnings on this day" rows={earnings_of(@plan, @quotes)}/></div>
+        <EarningsTable label="Earnings on this day" rows={earnings_of(@plan, @quotes)}/>
       </div>
     </section>
   }

@@ -1,4 +1,4 @@
-.search { flex: 0 1 13rem }
+.search { flex: 0 1 13rem; margin: 0 }
 .shelf { grid-template-columns: repeat(auto-fill, minmax(min(100%, 21rem), 1fr)) }
 .book { position: relative; display: flex; gap: 1rem }
 .book:hover { border-color: var(--ring) }

@@ -18,9 +18,16 @@
 
 .footnote { margin-top: 0.5rem; font-size: 0.8rem }
 
-/* A phone has room for the store, its price, its rate and the amount. */
-@media (width < 40rem) {
-  .earnings :global(tr > :nth-child(n + 5)), .track, .footnote { display: none }
+/* As room runs out the bars go first, and then all but the price, the rate and the amount. */
+.room { container-type: inline-size }
+@container (width < 42rem) {
+  .earnings { --bar-width: 2.5rem }
+}
+@container (width < 37rem) {
+  .earnings .track { display: none }
+}
+@container (width < 33rem) {
+  .earnings :global(tr > :nth-child(n + 5)), .footnote { display: none }
   .earnings :global(tr > :nth-child(4)) { padding-inline-end: 0 }
-  .earnings :global(table) { min-width: 0 }
+  .earnings :global(.wrap) { min-width: 6rem }
 }

@@ -18,29 +18,31 @@ pub view EarningsTable(label: Str, rows: List<Earnings>) {
     data_table.table(rows, row => copy row.store_id, @columns, @query, on.query: @query = value)
   live top = top_royalty(rows)
 
-  <data_table.Table
-    table={@table}
-    label={label}
-    empty="No store sells this book yet."
-    cards={false}
-    class="earnings"
-  >
-    view cell(row, field) {
-      match field {
-        "store" => <StoreAndReason row={row}/>
-        "price" => "{dollars(row.price)}"
-        "percent" => <Rate row={row}/>
-        "royalty" => <RoyaltyBar row={row} top={@top}/>
-        "change" => <Change row={row}/>
-        else => "{row.break_even()}"
+  <div class="room">
+    <data_table.Table
+      table={@table}
+      label={label}
+      empty="No store sells this book yet."
+      cards={false}
+      class="earnings"
+    >
+      view cell(row, field) {
+        match field {
+          "store" => <StoreAndReason row={row}/>
+          "price" => "{dollars(row.price)}"
+          "percent" => <Rate row={row}/>
+          "royalty" => <RoyaltyBar row={row} top={@top}/>
+          "change" => <Change row={row}/>
+          else => "{row.break_even()}"
+        }
       }
+    </data_table.Table>
+    if rows.any(row => row.change < 0) {
+      <p class="footnote muted">
+        "Break even is how many times as many copies have to sell to earn as much as at the regular price."
+      </p>
     }
-  </data_table.Table>
-  if rows.any(row => row.change < 0) {
-    <p class="footnote muted">
-      "Break even is how many times as many copies have to sell to earn as much as at the regular price."
-    </p>
-  }
+  </div>
 }
 
 pub view StoreAndReason(row: Earnings) {

@@ -69,9 +69,9 @@ view Figures(rows: List<Earnings>, days: Int) {
           <dt>"Least per copy"</dt><dd>{dollars(least.royalty)}</dd><dd>"In {least.store}"</dd>
         </div>
       }
-      <div><dt>"Lasts"</dt><dd>{days.with_noun("day", "days")}</dd></div>
+      <div><dt>"These figures hold for"</dt><dd>{days.with_noun("day", "days")}</dd></div>
     </dl>
-    <div><EarningsTable label="Earnings during this discount" rows={rows}/></div>
+    <EarningsTable label="Earnings during this discount" rows={rows}/>
   </div>
 }
 

@@ -1,4 +1,4 @@
-.map { width: 100%; max-width: 28rem; margin-inline: auto }
+.map { width: 100%; margin-inline: auto }
 .box rect { fill: var(--tone-soft); stroke: var(--tone); stroke-width: 1.5 }
 .box text { fill: var(--foreground); font-size: 14px; font-weight: 550; text-anchor: middle }
 .box .price { fill: var(--tone-text); font-size: 13px }

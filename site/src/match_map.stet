@@ -4,8 +4,6 @@ import ../../share/forecast { Plan, Quote }
 import ../../share/money { dollars }
 import ./earnings { Earnings, earnings_of }
 
-const width = 440.0
-const height = 320.0
 const box_width = 112.0
 const box_height = 44.0
 
@@ -13,10 +11,12 @@ data Point { x: F64, y: F64 }
 
 pub view MatchMap(plan: Plan, quotes: [Quote]) {
   live count = plan.stores.size
+  live size = map_size(@count)
 
   <svg
     class="map"
-    viewBox="0 0 {width} {height}"
+    viewBox="0 0 {@size.x} {@size.y}"
+    style.max-width="{@size.x}px"
     role="img"
     aria-label="How a price travels between the stores"
   >
@@ -56,8 +56,15 @@ view Arrow(from: Point, to: Point, is_used: Bool, label: Str) {
   </g>
 }
 
+// The ring grows with the number of stores, so that their boxes never overlap.
+fn map_size(count: Int) -> Point {
+  scale = max(1.0, F64(count) / 6.5)
+  Point { x: 440.0 * scale, y: 320.0 * scale }
+}
+
 // The stores stand in a ring, starting from the top.
 fn place(position: Int, count: Int) -> Point {
+  Point { x: width, y: height } = map_size(count)
   angle = math.tau * F64(position) / F64(count)
   Point {
     x: width / 2.0 + (width - box_width - 4.0) / 2.0 * angle.sin(),
@@ -73,5 +80,5 @@ fn edge_of_box(center: Point, toward: Point) -> Point {
 }
 
 fn shortened(name: Str) -> Text {
-  if name.char_count() <= 14 { Text(name) } else { "{name.first_bytes(13)}…" }
+  if name.char_count() <= 12 { Text(name) } else { "{name.first_bytes(11)}…" }
 }

@@ -1,5 +1,7 @@
 // The managers' list of accounts. For an author the query is refused, and she gets the error page.
 import avatar { Avatar }
+import widgets/dialog
+import widgets/toasts
 import ../../src/people { Person }
 import ../../src/roles { Role }
 import ./layout { Field, Shell }
@@ -25,6 +27,7 @@ view InvitationForm() {
     on.submit={
       await Server.people.invite(form)
       form.reset()
+      toasts.show("The invitation is on its way.", kind: :success)
     }
   >
     <h2>"Invite someone"</h2>
@@ -45,6 +48,21 @@ view PersonRow(person: Person) {
   live other_role = if person.role is :author { Role.manager } else { Role.author }
   live verb = if person.is_disabled { "Enable" } else { "Disable" }
 
+  fn change_role(role: Role) {
+    if role is :manager {
+      detail = "They'll see every author's books, decide on discounts and change the stores' terms."
+      if not await dialog.confirm(
+        "Make {person.name} a manager?",
+        detail: detail,
+        accept: "Make them a manager",
+      ) {
+        return
+      }
+    }
+
+    await Server.people.set_role(person.id, role)
+  }
+
   <li tabindex="-1">
     <Avatar name={person.name}/>
     <div>
@@ -59,7 +77,7 @@ view PersonRow(person: Person) {
       <button
         class="small ghost"
         aria-label="Make {person.email} {@other_role.name}"
-        on.click={await Server.people.set_role(person.id, @other_role)}
+        on.click={await change_role(@other_role)}
       >
         "Make {@other_role.name}"
       </button>

@@ -117,15 +117,17 @@ view BandFields(number: Int, edit band: Draft<BandRow>, on.remove) {
   <div class="band">
     <span>"From"</span>
     <div>
-      <span class="input">
-        <span>"$"</span>
-        <input
-          aria-label="Lowest price in band {number}"
-          inputmode="decimal"
-          required
-          value={edit @band.from}
-        />
-      </span>
+      <label>
+        <span class="input">
+          <span>"$"</span>
+          <input
+            aria-label="Lowest price in band {number}"
+            inputmode="decimal"
+            required
+            value={edit @band.from}
+          />
+        </span>
+      </label>
     </div>
     <span>"pays"</span>
     <PercentField aria-label="Royalty in band {number}" value={edit @band.percent}/>
@@ -141,5 +143,9 @@ view BandFields(number: Int, edit band: Draft<BandRow>, on.remove) {
 }
 
 view PercentField(...input) {
-  <div><span class="input"><input inputmode="decimal" required .../><span>"%"</span></span></div>
+  <div>
+    <label>
+      <span class="input"><input inputmode="decimal" required .../><span>"%"</span></span>
+    </label>
+  </div>
 }

@@ -4,3 +4,5 @@
 .rates dt { font-variant-numeric: tabular-nums; color: var(--muted-foreground) }
 .rates dd { display: grid; grid-template-columns: 1fr 3.25rem; align-items: center; margin: 0; text-align: end }
 .rivals { display: flex; gap: 0.375rem; margin-top: auto; padding-top: 0.75rem; border-top: 1px solid var(--border) }
+.store > .row { flex-wrap: nowrap }
+.store > .row > a { flex: none }

@@ -38,10 +38,8 @@ pub view NoStores(is_manager: Bool) {
         "Begin with the stores: what each pays in each price band, and which rivals it matches."
       </p>
       <div class="row">
-        <a class="button" href="/stores/new">"Add the first store"</a>
-        <button class="ghost" on.click={await Server.stores.add_examples()}>
-          "Try five made-up stores"
-        </button>
+        <a class="button primary" href="/stores/new">"Add the first store"</a>
+        <button on.click={await Server.stores.add_examples()}>"Try five made-up stores"</button>
       </div>
     } else {
       <p>"Your manager hasn't entered any stores yet. You can list your books meanwhile."</p>

@@ -36,11 +36,9 @@ pub view TrialSale(stores: List<Store>, today: Date) {
         </select>
       </label>
     </div>
-    <div class="map-and-table">
+    <div class="map-and-table" class.many={@plan.stores.size > 7}>
       <MatchMap plan={@plan} quotes={@quotes}/>
-      <div>
-        <EarningsTable label="Earnings in this sale" rows={earnings_of(@plan, @quotes)}/>
-      </div>
+      <EarningsTable label="Earnings in this sale" rows={earnings_of(@plan, @quotes)}/>
     </div>
   </section>
 }

@@ -47,6 +47,17 @@ test "every screen fits a phone, even with a title that has nowhere to break" {
   })
 }
 
+test "no figure in a table of earnings is cut off, at any width" {
+  play(() => {
+    studio = open_studio()
+    tab = studio.rosa.open_tab(each("/stores", "/discounts/{studio.duke_sale}"))
+    for width in [360, 600, 800, 1024, 1200, 1280, 1440] {
+      tab.resize(width, 800)
+      expect not tab.overflows_horizontally(css(".earnings"))
+    }
+  })
+}
+
 test "a link to another author's book or discount shows nothing of it" {
   play(() => {
     studio = open_studio()
