@@ -22,12 +22,12 @@
 .room { container-type: inline-size }
 @container (width < 42rem) {
   .earnings { --bar-width: 2.5rem }
+  .earnings :global(.wrap) { min-width: 6rem }
 }
-@container (width < 37rem) {
+@container (width < 36rem) {
   .earnings .track { display: none }
 }
 @container (width < 33rem) {
   .earnings :global(tr > :nth-child(n + 5)), .footnote { display: none }
   .earnings :global(tr > :nth-child(4)) { padding-inline-end: 0 }
-  .earnings :global(.wrap) { min-width: 6rem }
 }

@@ -4,7 +4,7 @@ import ../account { joined, signed_in }
 import ../main { play }
 import ../planner
 import ../stores
-import ./studio { open_studio }
+import ./studio { open_studio, propose }
 
 with scenarios, test_tabs
 
@@ -26,6 +26,12 @@ test "the shelf shows what each book earns today, and its next discount" {
       "$9.99 proposed for Mar 25",
       "$0.99 from Mar 8",
     ]
+
+    // A proposal for today changes nothing until it's approved.
+    _ = propose(studio.rosa, studio.winter, 0.99, "Orchard", 1, 2)
+    tab.reload()
+    expect tab.texts(css(".book .badge"))[0] == "$0.99 proposed for Mar 1"
+    expect tab.texts(css(".figures"))[0] == "$5.99 · earns $3.14 – $4.19"
 
     office = studio.mara.open_tab("/books")
     expect tab.is_visible("Add a book") and not office.is_visible("Add a book")

@@ -1,8 +1,11 @@
+import calls { Seen }
 import test_tabs { BrowserTab, css }
 import server/scenarios
 import ../account { joined, signed_in }
+import ../decisions { approve_now }
+import ../discounts
 import ../main { play }
-import ./studio { open_studio }
+import ./studio { open_studio, propose }
 
 with scenarios, test_tabs
 
@@ -41,6 +44,22 @@ test "the calendar lays an author's approved and waiting discounts across their 
     tab.click("Next month")
     expect tab.count(css(".week")) == 6 and tab.count(css("a.bar")) == 0
     expect tab.texts(css(".week:nth-child(2) button")) == ["26", "27", "28", "29", "30", "1", "2"]
+  })
+}
+
+test "a bar covers a lone Sunday or Monday, and stops where its discount was ended early" {
+  play(() => {
+    studio = open_studio()
+    _ = propose(studio.rosa, studio.winter, 0.99, "Orchard", 7, 8)
+    all_month = propose(studio.rosa, studio.duke, 3.99, "Orchard", 1, 31)
+    approve_now(studio.mara, all_month)
+    studio.rosa.send(
+      Server.discounts.end_early(Seen.of(studio.rosa.send(Server.discounts.one(all_month))))
+    )
+
+    tab = studio.rosa.open_tab("/")
+    expect spans(tab, 1).sorted() == [(1, 1), (1, 5), (7, 7)]
+    expect spans(tab, 2) == [(1, 1), (1, 7), (5, 7)]
   })
 }
 

@@ -96,6 +96,7 @@ test "as the days pass, a discount can be ended early, and a proposal can be mis
     desk.click("End early")
     desk.click("End it today")
     expect desk.texts(css(".when")) == ["Running Mar 8 – Mar 10 · regular price $4.99"]
+    expect desk.texts(css(".stats dd")).last() == "3 days" and desk.count(css("[role=tab]")) == 0
     expect not desk.is_visible("End early")
     desk.close()
 

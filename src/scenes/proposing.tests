@@ -5,7 +5,7 @@ import ../account { joined }
 import ../discounts
 import ../main { play }
 import ../planner
-import ./studio { open_studio }
+import ./studio { open_studio, propose }
 
 with scenarios, test_tabs
 
@@ -85,7 +85,13 @@ test "the forecast for an edit leaves out the terms that it replaces" {
     tab.type("Sale price", "1.99")
     tab.type("Last day", "2027-03-10")
     expect tab.texts(css(".earnings .royalty")) == ["$1.39", "$2.61", "$0.69", "$1.39", "$0.79"]
+    tab.click("Kestrel")
     tab.click("Send for approval")
+    expect tab.texts(css(".history .change")) == [
+      "Price: $0.99 → $1.99",
+      "Days: Mar 8 – Mar 14 → Mar 8 – Mar 10",
+      "Stores: Orchard → Orchard and Kestrel",
+    ]
     saved = studio.rosa.send(Server.discounts.one(studio.duke_sale))
     expect saved.status is :waiting and saved.terms.last_day == march(10)
   })
@@ -95,5 +101,16 @@ test "an author who has no books is told to add one first" {
   play(() => {
     _ = open_studio()
     expect joined("ann").open_tab("/discounts/new").is_visible("Add your first book")
+  })
+}
+
+test "a forecast leaves out discounts that are declined or only waiting" {
+  play(() => {
+    studio = open_studio()
+    _ = propose(studio.rosa, studio.duke, 0.99, "Paperlark", 27, 31)
+    tab = studio.rosa.open_tab("/discounts/new?book={studio.duke}&day=2027-03-27")
+    tab.type("Sale price", "3.99")
+    tab.click("Nightstand")
+    expect tab.texts(css(".earnings .royalty")) == ["$3.49", "$2.61", "$3.49", "$3.49", "$2.59"]
   })
 }

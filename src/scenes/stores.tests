@@ -95,3 +95,18 @@ test "a trial sale is followed from store to store, in the table and on the map"
       == "Riverbend Discounted here $0.00 35% $0.00 −$4.54 Never"
   })
 }
+
+test "a bar is as long as its royalty, and an arrow points at the store that matches" {
+  play(() => {
+    signed_in("manager").send(Server.stores.add_examples())
+    tab = joined("ann").open_tab("/stores")
+    (now, usual) =
+      (tab.bounding_box(css("tr:first-child .now")), tab.bounding_box(css("tr:first-child .usual")))
+    expect (now.width / usual.width - 0.69 / 3.49).abs() < 0.02
+
+    // Orchard is at the top of the ring, so the head of its arrow is at the bottom of the line.
+    arrow = `[aria-label="Riverbend matches Orchard"]`
+    (line, head) = (tab.bounding_box(css("{arrow} line")), tab.bounding_box(css("{arrow} path")))
+    expect head.y > line.y + line.height / 2.0
+  })
+}
