@@ -19,12 +19,28 @@ hgroup h2, section h2 { font-family: var(--font-heading); font-size: 1.3rem }
 /* The frame */
 .brand { font-family: var(--font-heading); font-size: 1.15rem }
 nav a { position: relative }
-nav .count { margin-inline-start: auto; padding: 0 0.45rem; border-radius: 1rem; background: var(--primary); color: var(--primary-foreground); font-size: 0.75rem; font-weight: 600; line-height: 1.25rem }
+nav .count {
+  margin-inline-start: auto;
+  padding: 0 0.45rem;
+  border-radius: 1rem;
+  background: var(--primary);
+  color: var(--primary-foreground);
+  font-size: 0.75rem;
+  font-weight: 600;
+  line-height: 1.25rem;
+}
 @media (width < 48rem) {
   nav .count { position: absolute; top: 0; inset-inline-start: 56% }
 }
 .whoami { flex-wrap: nowrap }
-.whoami a { display: flex; align-items: center; gap: 0.5rem; min-width: 0; color: inherit; text-decoration: none }
+.whoami a {
+  display: flex;
+  align-items: center;
+  gap: 0.5rem;
+  min-width: 0;
+  color: inherit;
+  text-decoration: none;
+}
 .whoami .wide-only { overflow: hidden; text-overflow: ellipsis; white-space: nowrap }
 
 /* The screens that need no account */
@@ -40,7 +56,13 @@ nav .count { margin-inline-start: auto; padding: 0 0.45rem; border-radius: 1rem;
 }
 .porch-brand { display: flex; align-items: center; gap: 0.5rem; font-size: 1.25rem }
 .porch-motto { max-width: 20ch; font-size: clamp(1.4rem, 3.4vw, 2.9rem); line-height: 1.15 }
-.porch > main { align-self: center; width: 100%; max-width: 27rem; margin-inline: auto; padding: 1.5rem }
+.porch > main {
+  align-self: center;
+  width: 100%;
+  max-width: 27rem;
+  margin-inline: auto;
+  padding: 1.5rem;
+}
 @media (width < 48rem) {
   .porch { grid-template-columns: 1fr; align-content: start }
 }
@@ -54,20 +76,60 @@ nav .count { margin-inline-start: auto; padding: 0 0.45rem; border-radius: 1rem;
 fieldset[name=code] { display: contents }
 
 /* Parts that several screens use */
-.cards { display: grid; grid-template-columns: repeat(auto-fill, minmax(min(100%, 17rem), 1fr)); gap: 1rem; padding: 0; list-style: none }
+.cards {
+  display: grid;
+  grid-template-columns: repeat(auto-fill, minmax(min(100%, 17rem), 1fr));
+  gap: 1rem;
+  padding: 0;
+  list-style: none;
+}
 .card h2, .card h3 { margin: 0; overflow-wrap: anywhere }
-.field-row { display: grid; grid-template-columns: repeat(auto-fit, minmax(8rem, 1fr)); gap: 1rem; align-items: start; max-width: 36rem }
+.field-row {
+  display: grid;
+  grid-template-columns: repeat(auto-fit, minmax(8rem, 1fr));
+  gap: 1rem;
+  align-items: start;
+  max-width: 36rem;
+}
 .editor { max-width: 36rem }
-.meter { display: block; height: 0.5rem; border-radius: 1rem; background: var(--secondary); overflow: hidden }
-.meter > span { display: block; height: 100%; border-radius: inherit; background: var(--tone, var(--chart-1)) }
+.meter {
+  display: block;
+  height: 0.5rem;
+  border-radius: 1rem;
+  background: var(--secondary);
+  overflow: hidden;
+}
+.meter > span {
+  display: block;
+  height: 100%;
+  border-radius: inherit;
+  background: var(--tone, var(--chart-1));
+}
 
 /* Why a store has its price. The same three colors are used in every table, chart and map. */
-.regular { --tone: light-dark(#9db3ad, #5b736d); --tone-soft: light-dark(#e9f0ee, #25302d); --tone-text: var(--muted-foreground) }
-.discounted { --tone: var(--chart-1); --tone-soft: var(--selected); --tone-text: var(--primary-text) }
-.matched { --tone: var(--warning-mark); --tone-soft: var(--warning-soft); --tone-text: var(--warning) }
+.regular {
+  --tone: light-dark(#9db3ad, #5b736d);
+  --tone-soft: light-dark(#e9f0ee, #25302d);
+  --tone-text: var(--muted-foreground);
+}
+.discounted {
+  --tone: var(--chart-1);
+  --tone-soft: var(--selected);
+  --tone-text: var(--primary-text);
+}
+.matched {
+  --tone: var(--warning-mark);
+  --tone-soft: var(--warning-soft);
+  --tone-text: var(--warning);
+}
 
 /* Two columns on a wide screen, and one elsewhere */
-.map-and-table, .form-and-figures, .figures-and-aside { display: grid; grid-template-columns: minmax(0, 1fr); gap: 2rem; align-items: start }
+.map-and-table, .form-and-figures, .figures-and-aside {
+  display: grid;
+  grid-template-columns: minmax(0, 1fr);
+  gap: 2rem;
+  align-items: start;
+}
 .map-and-table { align-items: center }
 @media (width >= 75rem) {
   .map-and-table:not(.many), .form-and-figures { grid-template-columns: 22rem minmax(0, 1fr) }

@@ -40,7 +40,7 @@ export mutation remove(user: User, edit db: State, now: Now, id: Text, seen: See
   seen.check_unchanged(access.own_book(db, user, id).details)
   if not open_discounts(db, user, id, today(now)).is_empty() {
     fail calls.invalid(
-      "This book has a discount that's waiting, scheduled or running. Withdraw that, or let it end."
+      "This book has a discount that's waiting, approved or running. Withdraw that, or let it end."
     )
   }
 

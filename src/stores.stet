@@ -81,7 +81,7 @@ export mutation remove(manager: Staff, edit db: State, now: Now, seen: Seen<Stor
     .filter(discount => discount.stage(today(now)).is_open())
   if open.any(discount => discount.terms.stores.has(id)) {
     fail calls.invalid(
-      "This store has a discount that's waiting, scheduled or running, so it has to stay for now."
+      "This store has a discount that's waiting, approved or running, so it has to stay for now."
     )
   }
 

@@ -14,4 +14,10 @@
   font: italic 0.72rem/1.2 var(--font-heading);
   text-align: center;
 }
-.cover span { max-height: 100%; padding-block: 0.35rem; overflow: hidden; overflow-wrap: anywhere; border-block: 1px solid #fbeede77 }
+.cover span {
+  max-height: 100%;
+  padding-block: 0.35rem;
+  overflow: hidden;
+  overflow-wrap: anywhere;
+  border-block: 1px solid #fbeede77;
+}

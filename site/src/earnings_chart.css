@@ -1,22 +1,75 @@
-.chart { --row: 4rem; --axis: 1.5rem; display: grid; grid-template-columns: fit-content(22%) minmax(0, 1fr); gap: 0.75rem }
+.chart {
+  --row: 4rem;
+  --axis: 1.5rem;
+  display: grid;
+  grid-template-columns: fit-content(22%) minmax(0, 1fr);
+  gap: 0.75rem;
+}
 
 .names { display: grid; grid-auto-rows: var(--row); padding-top: var(--axis); font-weight: 550 }
-.names span { align-self: end; padding-bottom: 0.375rem; overflow: hidden; text-overflow: ellipsis; white-space: nowrap }
+.names span {
+  align-self: end;
+  padding-bottom: 0.375rem;
+  overflow: hidden;
+  text-overflow: ellipsis;
+  white-space: nowrap;
+}
 
 .plot { position: relative; padding-top: var(--axis); cursor: pointer }
-.weeks { position: absolute; inset: 0; display: grid; grid-auto-flow: column; grid-auto-columns: minmax(0, 1fr) }
-.weeks > span { padding-inline-start: 0.3rem; border-inline-start: 1px solid var(--border); color: var(--muted-foreground); font-size: 0.75rem; white-space: nowrap }
+.weeks {
+  position: absolute;
+  inset: 0;
+  display: grid;
+  grid-auto-flow: column;
+  grid-auto-columns: minmax(0, 1fr);
+}
+.weeks > span {
+  padding-inline-start: 0.3rem;
+  border-inline-start: 1px solid var(--border);
+  color: var(--muted-foreground);
+  font-size: 0.75rem;
+  white-space: nowrap;
+}
 
-.store-row { position: relative; display: flex; height: var(--row); border-bottom: 1px solid var(--border) }
-.stretch { container-type: inline-size; display: flex; flex: none; flex-direction: column; justify-content: end }
-.amount { padding-inline-start: 0.25rem; color: var(--tone-text); font-size: 0.75rem; font-weight: 600; font-variant-numeric: tabular-nums }
-.bar { box-sizing: content-box; border-top: 2px solid var(--tone); background: color-mix(in srgb, var(--tone) 55%, transparent) }
+.store-row {
+  position: relative;
+  display: flex;
+  height: var(--row);
+  border-bottom: 1px solid var(--border);
+}
+.stretch {
+  container-type: inline-size;
+  display: flex;
+  flex: none;
+  flex-direction: column;
+  justify-content: end;
+}
+.amount {
+  padding-inline-start: 0.25rem;
+  color: var(--tone-text);
+  font-size: 0.75rem;
+  font-weight: 600;
+  font-variant-numeric: tabular-nums;
+}
+.bar {
+  box-sizing: content-box;
+  border-top: 2px solid var(--tone);
+  background: color-mix(in srgb, var(--tone) 55%, transparent);
+}
 .regular .bar { background: color-mix(in srgb, var(--tone) 30%, transparent) }
 @container (width < 2.2rem) {
   .amount { visibility: hidden }
 }
 
-.chosen { position: absolute; top: var(--axis); bottom: 0; border-radius: 3px; background: var(--foreground); opacity: 0.13; pointer-events: none }
+.chosen {
+  position: absolute;
+  top: var(--axis);
+  bottom: 0;
+  border-radius: 3px;
+  background: var(--foreground);
+  opacity: 0.13;
+  pointer-events: none;
+}
 
 @media (width < 48rem) {
   .chart { font-size: 0.8rem; gap: 0.5rem }

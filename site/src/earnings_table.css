@@ -12,9 +12,23 @@
 .usual { background: var(--accent) }
 .now { background: var(--tone); transition: width 200ms }
 
-.legend { display: flex; flex-wrap: wrap; gap: 0.25rem 1rem; padding: 0; list-style: none; font-size: 0.85rem; color: var(--muted-foreground) }
+.legend {
+  display: flex;
+  flex-wrap: wrap;
+  gap: 0.25rem 1rem;
+  padding: 0;
+  list-style: none;
+  font-size: 0.85rem;
+  color: var(--muted-foreground);
+}
 .legend li { display: flex; align-items: center; gap: 0.375rem; margin: 0 }
-.legend li::before { content: ""; width: 0.75rem; height: 0.75rem; border-radius: 3px; background: var(--tone) }
+.legend li::before {
+  content: "";
+  width: 0.75rem;
+  height: 0.75rem;
+  border-radius: 3px;
+  background: var(--tone);
+}
 
 .footnote { margin-top: 0.5rem; font-size: 0.8rem }
 

@@ -1,17 +1,49 @@
-.month { overflow: hidden; border: 1px solid var(--border); border-radius: var(--radius); background: var(--card) }
+.month {
+  overflow: hidden;
+  border: 1px solid var(--border);
+  border-radius: var(--radius);
+  background: var(--card);
+}
 .weekdays, .week, .days { display: grid; grid-template-columns: repeat(7, minmax(0, 1fr)) }
 .weekdays span { padding: 0.5rem 0.6rem; color: var(--muted-foreground); font-size: 0.8rem }
 
 /* The days lie behind the bars, and the grid finds each bar a free line. */
-.week { position: relative; grid-auto-flow: row dense; align-content: start; row-gap: 3px; min-height: 6.5rem; padding-block: 2.2rem 0.6rem; border-top: 1px solid var(--border) }
+.week {
+  position: relative;
+  grid-auto-flow: row dense;
+  align-content: start;
+  row-gap: 3px;
+  min-height: 6.5rem;
+  padding-block: 2.2rem 0.6rem;
+  border-top: 1px solid var(--border);
+}
 .days { position: absolute; inset: 0 }
-.days button { display: flex; align-items: start; justify-content: start; height: 100%; padding: 0.3rem; border-radius: 0; outline-offset: -2px }
+.days button {
+  display: flex;
+  align-items: start;
+  justify-content: start;
+  height: 100%;
+  padding: 0.3rem;
+  border-radius: 0;
+  outline-offset: -2px;
+}
 .days button + button { border-inline-start: 1px solid var(--border) }
 .days button:hover { background: var(--muted) }
 .days button[aria-pressed=true] { background: var(--selected) }
-.days span { display: grid; place-items: center; width: 1.6rem; height: 1.6rem; border-radius: 50%; font-size: 0.85rem }
+.days span {
+  display: grid;
+  place-items: center;
+  width: 1.6rem;
+  height: 1.6rem;
+  border-radius: 50%;
+  font-size: 0.85rem;
+}
 .days .outside { color: var(--muted-foreground); background: var(--muted) }
-.days [aria-current] span { background: var(--primary); color: var(--primary-foreground); font-weight: 600 }
+.days [aria-current] span {
+  background: var(--primary);
+  color: var(--primary-foreground);
+  font-weight: 600;
+}
 
 .bar {
   --ink: light-dark(hsl(var(--hue, 338) 45% 32%), hsl(var(--hue, 338) 55% 78%));
@@ -30,8 +62,18 @@
 }
 a.bar:hover { filter: brightness(1.12) }
 .bar.waiting { border: 1.5px dashed var(--ink); background: var(--card); color: var(--ink) }
-.bar.begun-earlier { margin-inline-start: 0; border-inline-start: 0; border-start-start-radius: 0; border-end-start-radius: 0 }
-.bar.ends-later { margin-inline-end: 0; border-inline-end: 0; border-start-end-radius: 0; border-end-end-radius: 0 }
+.bar.begun-earlier {
+  margin-inline-start: 0;
+  border-inline-start: 0;
+  border-start-start-radius: 0;
+  border-end-start-radius: 0;
+}
+.bar.ends-later {
+  margin-inline-end: 0;
+  border-inline-end: 0;
+  border-start-end-radius: 0;
+  border-end-end-radius: 0;
+}
 
 .key, .key > span { display: flex; align-items: center; font-size: 0.85rem }
 .key { gap: 1rem }
