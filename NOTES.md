@@ -31,3 +31,24 @@ Money:
 - A royalty is a whole number of cents, figured on the price that's left after all matching, at the rate of that price's band.
 - A store charges the lowest price of any rival that it matches, including a price that the rival has itself matched.
 - No store's price drops unless a chain of matches leads from it to a discount.
+
+## Other rules that a user would notice
+
+Stores and books:
+
+- A store's first band starts at $0.00, and each band runs up to a cent below the next. No two stores share a name.
+- A book has one regular price, of $0.01 to $999.99, and is sold in every store but those that its author leaves out. A store that doesn't sell it passes no price on.
+- Managers don't list books. An author who is made a manager keeps hers.
+- While a discount is waiting, approved or running, its book and its stores can't be removed, the book can't leave those stores, and the regular price has to stay above the discount's.
+- Any other change to a book or a store leaves approvals standing, and the figures follow it.
+- Removing a book removes its old discounts. Removing a store stops the others from matching it.
+
+Discounts:
+
+- A discount may be free, has to be below the regular price, and can't begin before today. Its first and last days both count.
+- Where discounts overlap, each store takes the lowest price that reaches it.
+- Only approved discounts change the figures, unless "Count waiting discounts" is on. A discount's own screen shows what it would do beside the approved ones.
+- A proposal that's still undecided when its first day ends is missed, and needs new dates.
+- If a discount or its book changes while a manager has it open, they have to open the new version before they can decide.
+- Until an approved discount begins, its author can edit or withdraw it, and a manager can take back the approval. After that she can only end it early, which makes today its last day.
+- Saving an approved discount unchanged keeps its approval. Saving a declined or withdrawn one sends it to the manager again.
