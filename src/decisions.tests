@@ -89,10 +89,10 @@ test "an edit takes away an approval, but saving the same terms doesn't" {
 
 test "however an edit and an approval race, the edited terms are left waiting" {
   play(() => {
+    shop = open_shop()
+    id = shop.propose(shop.terms())
+    seen = opened(shop.manager, id)
     simulate(only: [], () => {
-      shop = open_shop()
-      id = shop.propose(shop.terms())
-      seen = opened(shop.manager, id)
       _ = tasks.map_index(2, who => if who == 0 {
         shop.manager.post_call(Server.decisions.approve(seen, ""))
       } else {
@@ -106,10 +106,10 @@ test "however an edit and an approval race, the edited terms are left waiting" {
 
 test "of two managers who decide at once, only one is heard" {
   play(() => {
+    (shop, (second, _)) = (open_shop(), invited("max", :manager))
+    id = shop.propose(shop.terms())
+    seen = opened(second, id)
     simulate(only: [], () => {
-      (shop, (second, _)) = (open_shop(), invited("max", :manager))
-      id = shop.propose(shop.terms())
-      seen = opened(second, id)
       replies = tasks.map_index(2, who => if who == 0 {
         shop.manager.post_call(Server.decisions.approve(seen, ""))
       } else {
