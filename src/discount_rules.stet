@@ -1,7 +1,7 @@
 // The rules that every change to a discount has to follow. `State.rules` applies them, and
 // state.tests breaks each one.
 import ../share/discount { Status }
-import ./saved_discount { SavedDiscount }
+import ./saved_discount { EventKind, SavedDiscount }
 
 // `before` is none for a discount that's being added, and `after` for one that's being removed.
 pub data Change { author_id: Text, before: SavedDiscount?, after: SavedDiscount? }
@@ -38,6 +38,27 @@ pub fn Change.adds_no_days_by_ending_early(self) -> Bool {
 pub fn Change.makes_a_new_revision(self) -> Bool {
   (some(before), some(after)) = (@before, @after) else return true
   after == before or after.revision() > before.revision()
+}
+
+// The earlier entries stay as they were, and one more says who did what, and when.
+pub fn Change.is_recorded_truly(self, user_id: Str, now: Moment) -> Bool {
+  after = @after else return true
+  if @before == after { return true }
+  entry = after.history.last() else return false
+  after.history[..after.history.size - 1] == (@before?.history else [])
+    and entry.by == user_id
+    and entry.at == now
+    and entry.terms == after.terms
+    and entry.kind == kind_for(after.status, is_new: @before is none)
+}
+
+table kind_for(status: Status, is_new: Bool) -> EventKind {
+  :waiting      | true  => :proposed
+  :waiting      | false => :edited
+  :approved     | _     => :approved
+  :cut_short(_) | _     => :ended_early
+  :declined     | _     => :declined
+  :withdrawn    | _     => :withdrew
 }
 
 pub fn Change.keeps_its_book(self) -> Bool {

@@ -107,6 +107,11 @@ pub State is saved_state.Stored {
     kept_is_counted = tx.keeps_rule("every change to a discount is a new revision", is_counted)
     proved require kept_is_counted
 
+    is_recorded =
+      all_discounts(before, after, change => change.is_recorded_truly(tx.user_id, tx.now))
+    kept_is_recorded = tx.keeps_rule("a discount's history tells the truth", is_recorded)
+    proved require kept_is_recorded
+
     stays_put = all_discounts(before, after, change => change.keeps_its_book())
       and discounts.all_new_values(
         before.discounts,

@@ -1,118 +1,207 @@
 // These tests break each rule in `State.rules` on purpose. The mutations never do, so nothing else
-// would notice if a rule were weakened or removed.
+// would notice if a rule were weakened or removed. Each names the rule that has to object, so that
+// one rule can't hide a hole in another.
 import ../share/catalog { RegularPrice }
 import ../share/discount { march, Status, Terms }
 import ../share/money { Price }
 import ../share/royalty { Band }
-import ./saved_discount { Event }
+import ./saved_discount { Event, EventKind, forged }
 
-fn sample_state() -> State {
-  var sample = State {}
-  sample.stores.insert("river", store_matching([]))
-  sample.stores.insert("lake", store_matching(["river"]))
-  sample.books.insert("duke", book_by("ann"))
-  sample.books.insert("earl", book_by("ann"))
-  sample.discounts.insert("sale", Private("ann", sale(:waiting, revision: 1)))
-  sample.discounts.insert("agreed", Private("ann", sale(:approved, revision: 1)))
-  sample
+// Who makes a change, and on which day of March.
+data Person { id: Str, role: Role, day: Int = 1 }
+
+const ann = Person { id: "ann", role: :author }
+const bo = Person { id: "bo", role: :author }
+const mara = Person { id: "mara", role: :manager }
+const promoted_ann = Person { id: "ann", role: :manager }
+
+fn Person.now(self) -> Moment { march(@day).start_of_day() + 20h }
+
+fn terms_at(price: Price = 0.99) -> Terms {
+  Terms { price, stores: ["river"], first_day: march(3), last_day: march(6) }
 }
 
-fn sale(status: Status, price: Price = 0.99, revision: Size = 2) -> SavedDiscount {
-  terms = Terms { price, stores: ["river"], first_day: march(3), last_day: march(5) }
-  event = Event { kind: :proposed, by: "ann", at: Moment.epoch(), terms }
-  SavedDiscount { book_id: "duke", terms, status, history: List.filled(revision, event) }
+fn proposal(who: Person = ann, terms: Terms = terms_at(), book_id: Str = "duke") -> SavedDiscount {
+  forged(book_id, terms, :waiting, [Event { kind: :proposed, by: who.id, at: who.now(), terms }])
 }
+
+// A discount after someone has given it this status and these terms, and recorded that honestly.
+fn changed(was: SavedDiscount, who: Person, status: Status, terms: Terms? = none) -> SavedDiscount {
+  kind: EventKind = match status {
+    :waiting => :edited
+    :approved => :approved
+    :cut_short(_) => :ended_early
+    :declined => :declined
+    :withdrawn => :withdrew
+  }
+
+  entry = Event { kind, by: who.id, at: who.now(), terms: terms else was.terms }
+  forged(was.book_id, entry.terms, status, was.history + [entry])
+}
+
+fn waiting() -> SavedDiscount { proposal() }
+fn approved() -> SavedDiscount { changed(waiting(), mara, :approved) }
 
 fn book_by(author_id: Str, price: RegularPrice = 4.99) -> Private<SavedBook> {
   Private(author_id, SavedBook { details: BookDetails { title: "The Duke", price } })
 }
 
-fn store_matching(rivals: List<Text>) -> SavedStore {
-  SavedStore { name: "A store", bands: [Band { from: 0, percent: 70 }], rivals }
+fn store_named(name: StoreName, rivals: List<Text> = []) -> SavedStore {
+  SavedStore { name, bands: [Band { from: 0, percent: 70 }], rivals }
 }
 
-// Returns whether the rules let this user make this edit to the sample.
-fn is_allowed(user_id: Str, role: Role, make_edit: fn(edit State)) -> Bool {
-  before = sample_state()
-  var after = copy before, tx = saved_state.fake_tx(user_id, Moment.epoch(), role.rank())
+// Ann has two books, and "sale" is her discount of the first.
+fn state_with(sale: SavedDiscount) -> State {
+  var sample = State {}
+  sample.stores.insert("river", store_named("River"))
+  sample.stores.insert("pond", store_named("Pond"))
+  sample.stores.insert("lake", store_named("Lake", ["pond"]))
+  sample.books.insert("duke", book_by("ann"))
+  sample.books.insert("earl", book_by("ann"))
+  sample.discounts.insert("sale", Private("ann", sale))
+  sample
+}
+
+const allowed = "allowed"
+
+// Returns the name of the first rule that this edit breaks, or `allowed`.
+fn verdict(who: Person, make_edit: fn(edit State), sale: SavedDiscount = waiting()) -> Text {
+  before = state_with(sale)
+  var after = copy before, tx = saved_state.fake_tx(who.id, who.now(), who.role.rank())
   make_edit(edit after)
   saved_state.run_rules(before, after, edit tx)
-  tx.broken_rule is none
+  if tx.broken_rule is some(rule) { "{rule.text()}" } else { allowed }
+}
+
+fn on_saving(was: SavedDiscount, who: Person, saved: SavedDiscount) -> Text {
+  verdict(who, db => db.discounts.put("sale", Private("ann", saved)), sale: was)
+}
+
+fn on_changing(was: SavedDiscount, who: Person, status: Status, terms: Terms? = none) -> Text {
+  on_saving(was, who, changed(was, who, status, terms: terms))
+}
+
+fn on_adding(who: Person, saved: SavedDiscount, owner: Str = "ann") -> Text {
+  verdict(who, db => db.discounts.put("new", Private(owner, saved)))
 }
 
 test "only a manager can set someone else's name" {
-  expect is_allowed("ann", :author, db => db.names.put("ann", "Ann"))
-  expect not is_allowed("bo", :author, db => db.names.put("ann", "Ann"))
-  expect is_allowed("mara", :manager, db => db.names.put("ann", "Ann"))
+  expect verdict(each(ann, mara), db => db.names.put("ann", "Ann")) == allowed
+  expect verdict(bo, db => db.names.put("ann", "Ann"))
+    == "only a manager can set someone else's name"
 }
 
 test "only a manager changes a store" {
-  (role, id) = (each(Role.author, Role.manager), each("lake", "new"))
-  expect is_allowed("ann", role, db => db.stores.put(id, store_matching([]))) == (role is :manager)
-  expect is_allowed("ann", role, db => db.stores.remove("lake")) == (role is :manager)
+  (who, answer) = each((mara, allowed), (ann, "only a manager changes a store"))
+  id = each("lake", "new")
+  expect verdict(who, db => db.stores.put(id, store_named("Sea"))) == answer
+  expect verdict(who, db => db.stores.remove("lake")) == answer
 }
 
 test "a store matches only other stores that exist" {
-  expect is_allowed("mara", :manager, db => db.stores.put("river", store_matching(["lake"])))
-  wrong = store_matching([each("river", "gone")])
-  expect not is_allowed("mara", :manager, db => db.stores.put("river", wrong))
-  expect not is_allowed("mara", :manager, db => db.stores.remove("river"))
+  rule = "a store matches only other stores that exist"
+  (rival, answer) = each(("lake", allowed), ("river", rule), ("gone", rule))
+  expect verdict(mara, db => db.stores.put("river", store_named("River", [rival]))) == answer
+  expect verdict(mara, db => db.stores.remove("pond")) == rule
 }
 
 test "only its author changes a book" {
-  (user, role) = each(("ann", Role.author), ("bo", Role.author), ("mara", Role.manager))
+  rule = "only its author changes a book"
+  (who, answer) = each((ann, allowed), (bo, rule), (mara, rule))
   id = each("duke", "new")
-  expect is_allowed(user, role, db => db.books.put(id, book_by("ann", 2.99))) == (user == "ann")
-  expect is_allowed(user, role, db => db.books.remove("earl")) == (user == "ann")
-  expect not is_allowed(user, role, db => db.books.put("duke", book_by("bo")))
-}
-
-fn may_save(user_id: Str, role: Role, id: Str, saved: SavedDiscount) -> Bool {
-  is_allowed(user_id, role, db => db.discounts.put(id, Private("ann", saved)))
+  expect verdict(who, db => db.books.put(id, book_by("ann", 2.99))) == answer
+  expect verdict(who, db => db.books.remove("earl")) == answer
+  expect verdict(who, db => db.books.put("duke", book_by("bo"))) == rule
 }
 
 test "only a manager decides, and not on their own book" {
-  decided = sale(each(Status.approved, Status.declined))
-  expect may_save("mara", :manager, "sale", decided)
-  expect not may_save("bo", :author, "sale", decided)
-  expect not may_save("ann", each(Role.author, Role.manager), each("sale", "new"), decided)
+  rule = "only a manager decides, and not on their own book"
+  decision = each(Status.approved, Status.declined)
+  expect on_changing(waiting(), mara, decision) == allowed
+  who = each(bo, ann, promoted_ann)
+  expect on_changing(waiting(), who, decision) == rule
+  expect on_adding(who, changed(waiting(), who, decision)) == rule
 }
 
 test "an author can end an approved discount early, but can't approve one that way" {
-  expect may_save("ann", :author, "agreed", sale(:cut_short(march(4))))
-  expect not may_save("ann", :author, "sale", sale(:cut_short(march(4))))
+  expect on_changing(approved(), Person { ..ann, day: 4 }, :cut_short(march(4))) == allowed
+  expect on_changing(waiting(), Person { ..ann, day: 4 }, :cut_short(march(4)))
+    == "only a manager decides, and not on their own book"
 }
 
 test "ending a discount early adds no days" {
-  expect may_save("ann", :author, "agreed", sale(:cut_short(march(5))))
-  expect not may_save("ann", :author, "agreed", sale(:cut_short(march(6))))
+  expect on_changing(approved(), Person { ..ann, day: 6 }, :cut_short(march(6))) == allowed
+  expect on_changing(approved(), Person { ..ann, day: 7 }, :cut_short(march(7)))
+    == "ending a discount early adds no days"
 }
 
 test "only its author edits a discount" {
-  (user, role) = each(("ann", Role.author), ("bo", Role.author), ("mara", Role.manager))
-  expect may_save(user, role, each("sale", "new"), sale(:waiting, 1.99)) == (user == "ann")
-  expect may_save(user, role, "sale", sale(:withdrawn)) == (user == "ann")
-  expect is_allowed(user, role, db => db.discounts.remove("sale")) == (user == "ann")
+  rule = "only its author edits a discount"
+  (who, answer) = each((ann, allowed), (bo, rule), (mara, rule))
+  expect on_adding(who, proposal(who: who)) == answer
+  expect on_changing(waiting(), who, :waiting, terms: terms_at(price: 1.99)) == answer
+  expect on_changing(waiting(), who, :withdrawn) == answer
+
+  removing =
+    verdict(who, sale: changed(waiting(), ann, :withdrawn), db => { db.discounts.remove("sale") })
+
+  expect removing == answer
 }
 
 test "new terms wait for approval" {
-  expect may_save("ann", :author, "agreed", sale(:waiting, 1.99))
-  expect not may_save("ann", :author, "agreed", sale(:approved, 1.99))
-  expect not may_save("mara", :manager, "sale", sale(:approved, 1.99))
+  dearer = terms_at(price: 1.99)
+  expect on_changing(approved(), ann, :waiting, terms: dearer) == allowed
+  expect on_changing(approved(), ann, :approved, terms: dearer) == "new terms wait for approval"
+  expect on_changing(waiting(), ann, :withdrawn, terms: dearer) == "new terms wait for approval"
+  expect on_changing(waiting(), mara, :approved, terms: dearer)
+    == "only its author edits a discount"
 }
 
 test "every change to a discount is a new revision" {
-  expect not may_save("ann", :author, "sale", sale(:waiting, 1.99, revision: 1))
+  expect on_saving(waiting(), ann, proposal(terms: terms_at(price: 1.99)))
+    == "every change to a discount is a new revision"
+}
+
+const untrue_history = "a discount's history tells the truth"
+
+test "an author can't rewrite a discount's history, or slip an entry into it" {
+  honest = changed(waiting(), ann, :withdrawn)
+  [first, latest] = honest.history else panic("it has two entries")
+  approval = Event { ..first, kind: :approved, by: "mara" }
+  history: List<Event> = each(
+    [approval, latest],
+    [first, approval, latest],
+    [first, latest, latest],
+    [Event { ..first, reply: "Lovely." }, latest],
+  )
+  expect on_saving(waiting(), ann, forged("duke", honest.terms, :withdrawn, history))
+    == untrue_history
+  expect on_adding(ann, forged("duke", first.terms, :waiting, each([], [approval, first])))
+    == untrue_history
+}
+
+test "a history's new entry says who did what, and when" {
+  [honest] = proposal().history else panic("it has one entry")
+  entry = each(
+    Event { ..honest, by: "mara" },
+    Event { ..honest, kind: :approved },
+    Event { ..honest, kind: :edited },
+    Event { ..honest, at: honest.at - 1s },
+    Event { ..honest, terms: terms_at(price: 1.99) },
+  )
+  expect on_adding(ann, forged("duke", honest.terms, :waiting, [entry])) == untrue_history
 }
 
 test "a discount stays with its author's book" {
-  expect not may_save("ann", :author, "sale", SavedDiscount { ..sale(:waiting), book_id: "earl" })
-  expect not may_save("ann", :author, "new", SavedDiscount { ..sale(:waiting), book_id: "gone" })
-  taking = Private("bo", sale(:approved))
-  expect not is_allowed("mara", :manager, db => db.discounts.put("sale", taking))
-  expect not is_allowed("bo", :author, db => db.discounts.put("new", Private("bo", sale(:waiting))))
+  rule = "a discount stays with its author's book"
+  edited = changed(waiting(), ann, :waiting)
+  expect on_saving(waiting(), ann, forged("earl", edited.terms, :waiting, edited.history)) == rule
+  expect on_adding(ann, proposal(book_id: "gone")) == rule
+  expect verdict(mara, db => db.discounts.put("sale", Private("bo", approved()))) == rule
+  expect on_adding(bo, proposal(who: bo), owner: "bo") == rule
 }
 
 test "a book's discounts go with it" {
-  expect not is_allowed("ann", :author, db => db.books.remove("duke"))
+  expect verdict(ann, db => db.books.remove("duke"), sale: changed(waiting(), ann, :withdrawn))
+    == "a book's discounts go with it"
 }
