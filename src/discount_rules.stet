@@ -1,5 +1,6 @@
 // The rules that every change to a discount has to follow. `State.rules` applies them, and
 // state.tests breaks each one.
+import time { Date }
 import ../share/discount { Status }
 import ./saved_discount { EventKind, SavedDiscount }
 
@@ -9,12 +10,42 @@ pub data Change { author_id: Text, before: SavedDiscount?, after: SavedDiscount?
 // This doesn't call `Status.is_approved`, so that a slip there can't weaken the rule as well.
 fn is_agreed(status: Status) -> Bool { status is not :waiting | :declined | :withdrawn }
 
-// Ending a discount early leaves it approved, so that can't be a way round the manager.
+// Ending a discount early leaves it approved, so that can't be a way round the manager, and nor can
+// undoing it.
 pub fn Change.is_decided_properly(self, user_id: Str, is_manager: Bool) -> Bool {
   after = @after else return true
-  is_approval = is_agreed(after.status) and not is_agreed(@before?.status else :waiting)
-  is_decline = after.status is :declined and @before?.status != :declined
-  not (is_approval or is_decline) or (is_manager and user_id != @author_id)
+  is_a_decision = match after.status {
+    :approved | :declined => @before != after
+    :cut_short(_) => not is_agreed(@before?.status else :waiting)
+    :waiting | :withdrawn => false
+  }
+
+  not is_a_decision or (is_manager and user_id != @author_id)
+}
+
+// A manager can approve only what's waiting, by its first day. They can also decline what they've
+// approved.
+pub fn Change.decides_only_what_is_asked(self, today: Date) -> Bool {
+  after = @after else return true
+  if @before == after { return true }
+  match after.status {
+    :approved => @before?.status == :waiting and today <= after.terms.first_day
+    :declined => @before?.status is not some(:declined | :withdrawn)
+    :waiting | :cut_short(_) | :withdrawn => true
+  }
+}
+
+// Readers have seen a discount that has begun, so all that can happen to it is to end today.
+pub fn Change.only_ends_what_has_begun(self, today: Date) -> Bool {
+  (some(before), some(after)) = (@before, @after) else return true
+  if after == before { return true }
+  has_begun = is_agreed(before.status) and before.terms.first_day <= today
+  if has_begun { after.status == :cut_short(today) } else { after.status is not :cut_short(_) }
+}
+
+pub fn Change.proposes_no_past_day(self, today: Date) -> Bool {
+  after = @after else return true
+  @before == after or after.status is not :waiting or today <= after.terms.first_day
 }
 
 // All that anyone else can do to a discount is decide on it, as it stands.

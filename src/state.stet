@@ -10,6 +10,7 @@ import ./discount_rules { Change }
 import ./roles
 import ./roles { Role }
 import ./saved_discount { SavedDiscount }
+import ./today { today }
 
 // A form shows the message that follows each `where`.
 pub type UserName = Text
@@ -67,7 +68,7 @@ pub State is saved_state.Stored {
   // nothing is saved. `stet prove` shows that no change breaks one that says `keeps_rule`.
   fn rules(before: State, after: State, edit tx: saved_state.Tx) {
     State { names, stores, books, discounts } = after
-    is_manager = roles.is_manager(tx.role)
+    (is_manager, day) = (roles.is_manager(tx.role), today(tx.now))
 
     only_own_name = names.all_changes(before.names, (member_id, _, _) => member_id == tx.user_id)
     tx.guard_rule("only a manager can set someone else's name", only_own_name or is_manager)
@@ -102,6 +103,18 @@ pub State is saved_state.Stored {
     only_shortens = all_discounts(before, after, change => change.adds_no_days_by_ending_early())
     kept_only_shortens = tx.keeps_rule("ending a discount early adds no days", only_shortens)
     proved require kept_only_shortens
+
+    as_asked = all_discounts(before, after, change => change.decides_only_what_is_asked(day))
+    kept_as_asked = tx.keeps_rule("a manager decides only what's being asked", as_asked)
+    proved require kept_as_asked
+
+    only_ends = all_discounts(before, after, change => change.only_ends_what_has_begun(day))
+    kept_only_ends = tx.keeps_rule("a discount that has begun can only end today", only_ends)
+    proved require kept_only_ends
+
+    not_past = all_discounts(before, after, change => change.proposes_no_past_day(day))
+    kept_not_past = tx.keeps_rule("a proposal doesn't begin in the past", not_past)
+    proved require kept_not_past
 
     is_counted = all_discounts(before, after, change => change.makes_a_new_revision())
     kept_is_counted = tx.keeps_rule("every change to a discount is a new revision", is_counted)

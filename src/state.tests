@@ -135,6 +135,51 @@ test "ending a discount early adds no days" {
     == "ending a discount early adds no days"
 }
 
+fn ended_on(day: Int) -> SavedDiscount {
+  changed(approved(), Person { ..ann, day }, :cut_short(march(day)))
+}
+
+test "nobody can give days back to a discount that was ended early" {
+  day = each(4, 5)
+  (author, manager) = (Person { ..ann, day }, Person { ..mara, day })
+  expect on_changing(ended_on(4), author, :approved)
+    == "only a manager decides, and not on their own book"
+  expect on_changing(ended_on(4), manager, :approved) == "a manager decides only what's being asked"
+  expect on_changing(ended_on(4), author, :cut_short(march(5)))
+    == "ending a discount early adds no days"
+}
+
+test "a manager decides only what's being asked" {
+  rule = "a manager decides only what's being asked"
+  closed = each(changed(waiting(), ann, :withdrawn), changed(waiting(), mara, :declined))
+  expect on_changing(closed, mara, each(Status.approved, Status.declined)) == rule
+  expect on_changing(approved(), mara, :approved) == rule
+  expect on_changing(approved(), mara, :declined) == allowed
+
+  expect on_changing(waiting(), Person { ..mara, day: 3 }, :approved) == allowed
+  expect on_changing(waiting(), Person { ..mara, day: 4 }, :approved) == rule
+  expect on_changing(waiting(), Person { ..mara, day: 4 }, :declined) == allowed
+}
+
+test "a discount that has begun can only end today" {
+  rule = "a discount that has begun can only end today"
+  (day, answer) = each((2, allowed), (3, rule), (7, rule))
+  later = Terms { ..terms_at(), first_day: march(8), last_day: march(9) }
+  expect on_changing(approved(), Person { ..ann, day }, :waiting, terms: later) == answer
+  expect on_changing(approved(), Person { ..ann, day }, :withdrawn) == answer
+  expect on_changing(approved(), Person { ..mara, day }, :declined) == answer
+
+  expect on_changing(approved(), Person { ..ann, day: 4 }, :cut_short(march(each(3, 5)))) == rule
+  expect on_changing(approved(), Person { ..ann, day: 2 }, :cut_short(march(2))) == rule
+}
+
+test "a proposal doesn't begin in the past" {
+  (day, answer) = each((3, allowed), (4, "a proposal doesn't begin in the past"))
+  who = Person { ..ann, day }
+  expect on_adding(who, proposal(who: who)) == answer
+  expect on_changing(changed(waiting(), ann, :withdrawn), who, :waiting) == answer
+}
+
 test "only its author edits a discount" {
   rule = "only its author edits a discount"
   (who, answer) = each((ann, allowed), (bo, rule), (mara, rule))
@@ -151,7 +196,8 @@ test "only its author edits a discount" {
 test "new terms wait for approval" {
   dearer = terms_at(price: 1.99)
   expect on_changing(approved(), ann, :waiting, terms: dearer) == allowed
-  expect on_changing(approved(), ann, :approved, terms: dearer) == "new terms wait for approval"
+  expect on_changing(approved(), ann, :approved, terms: dearer)
+    == "only a manager decides, and not on their own book"
   expect on_changing(waiting(), ann, :withdrawn, terms: dearer) == "new terms wait for approval"
   expect on_changing(waiting(), mara, :approved, terms: dearer)
     == "only its author edits a discount"
