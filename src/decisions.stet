@@ -3,7 +3,7 @@ import calls { Seen }
 import server/backend { Tx, User }
 import server/private_rows { Private }
 import ../share/catalog { BookDetails }
-import ../share/discount { Note }
+import ../share/discount { Note, Status }
 import ./access
 import ./saved_discount { SavedDiscount }
 import ./state { State }
@@ -20,14 +20,8 @@ export mutation approve(
   opened: Seen<Opened>,
   reply: Note,
 ) {
-  // What's approved is the very revision that was opened.
   claim if succeeds {
-    saved_for(old db, user, opened.value.id) is some(was)
-      and saved_for(db, user, opened.value.id) is some(now)
-      and was.revision() == opened.value.revision
-      and was.status is :waiting
-      and now.status is :approved
-      and now.terms == was.terms
+    is_decided_as_opened(old db, db, user, opened.value, :approved)
   }
 
   claim db.discounts.differs_only_at(old db.discounts, opened.value.id)
@@ -35,7 +29,7 @@ export mutation approve(
   id = opened.value.id
   var saved = access.discount_to_change(db, user, id, :approve, today(tx.now))
   check_unedited(db, user, opened, saved)
-  saved.record(:approved, :approved, tx, reply)
+  saved.record_decision(:approved, :approved, tx, reply)
   db.discounts.put(id, Private(access.author_of(db, id), saved))
 }
 
@@ -47,10 +41,16 @@ export mutation decline(
   opened: Seen<Opened>,
   reply: Note,
 ) {
+  claim if succeeds {
+    is_decided_as_opened(old db, db, user, opened.value, :declined)
+  }
+
+  claim db.discounts.differs_only_at(old db.discounts, opened.value.id)
+
   id = opened.value.id
   var saved = access.discount_to_change(db, user, id, :decline, today(tx.now))
   check_unedited(db, user, opened, saved)
-  saved.record(:declined, :declined, tx, reply)
+  saved.record_decision(:declined, :declined, tx, reply)
   db.discounts.put(id, Private(access.author_of(db, id), saved))
 }
 
@@ -62,6 +62,26 @@ fn check_unedited(db: State, user: User, opened: Seen<Opened>, saved: SavedDisco
   )
 }
 
+// What's decided is the very revision that was opened, and its book is still as it was then.
+spec fn is_decided_as_opened(
+  before: State,
+  after: State,
+  user: User,
+  opened: Opened,
+  decision: Status,
+) -> Bool {
+  saved_for(before, user, opened.id) is some(was)
+    and saved_for(after, user, opened.id) is some(now)
+    and was.history.size == opened.revision
+    and details_for(after, user, was.book_id) == opened.book
+    and now.status == decision
+    and now.terms == was.terms
+}
+
 spec fn saved_for(db: State, user: User, id: Str) -> SavedDiscount? {
   access.readable(user, try db.discounts.row(id))
+}
+
+spec fn details_for(db: State, user: User, book_id: Str) -> BookDetails? {
+  access.readable(user, try db.books.row(book_id))?.details
 }

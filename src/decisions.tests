@@ -52,27 +52,28 @@ test "an author who is made a manager still can't approve her own discount" {
   })
 }
 
-test "a discount that has been edited since it was opened isn't approved, even if it's changed back" {
+test "a discount that has been edited since it was opened isn't decided, even if it's changed back" {
   play(() => {
     shop = open_shop()
     id = shop.propose(shop.terms())
-    approving = Server.decisions.approve(opened(shop.manager, id), "")
+    seen = opened(shop.manager, id)
+    deciding = each(Server.decisions.approve(seen, ""), Server.decisions.decline(seen, ""))
     shop.revise(id, each(shop.terms(0), shop.terms(last: 31), Terms { ..shop.terms(), note: "Hi" }))
-    expect shop.manager.send(approving) fails e and e.code == "changed_elsewhere"
+    expect shop.manager.send(deciding) fails e and e.code == "changed_elsewhere"
     shop.revise(id, shop.terms())
-    expect shop.manager.send(approving) fails e and e.code == "changed_elsewhere"
+    expect shop.manager.send(deciding) fails e and e.code == "changed_elsewhere"
     approve_now(shop.manager, id)
   })
 }
 
-test "a discount isn't approved if its book has changed since it was opened" {
+test "a discount isn't decided if its book has changed since it was opened" {
   play(() => {
     shop = open_shop()
     seen = opened(shop.manager, shop.propose(shop.terms()))
     wider = BookDetails { ..seen.value.book, not_sold_in: [] }
     _ = shop.ann.send(Server.books.update(shop.book, calls.Edit.of(seen.value.book, wider)))
-    expect shop.manager.send(Server.decisions.approve(seen, "")) fails e
-      and e.code == "changed_elsewhere"
+    deciding = each(Server.decisions.approve(seen, ""), Server.decisions.decline(seen, ""))
+    expect shop.manager.send(deciding) fails e and e.code == "changed_elsewhere"
   })
 }
 

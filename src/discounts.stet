@@ -7,7 +7,7 @@ import ../share/catalog { BookDetails, known_ids, stores_selling }
 import ../share/discount { Discount, Terms }
 import ../share/money { dollars }
 import ./access
-import ./saved_discount { Event, SavedDiscount }
+import ./saved_discount { SavedDiscount }
 import ./state { State }
 import ./today { today }
 
@@ -24,8 +24,7 @@ export mutation propose(
 ) -> Text {
   terms = checked(db, access.own_book(db, user, book_id).details, entered, today(tx.now))
   id = tx.new_id()
-  history = [Event { kind: :proposed, by: user.id, at: tx.now, terms }]
-  db.discounts.insert(id, Private(user.id, SavedDiscount { book_id, terms, history }))
+  db.discounts.insert(id, Private(user.id, SavedDiscount.proposed(book_id, terms, tx)))
   id
 }
 

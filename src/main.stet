@@ -1,6 +1,7 @@
 // Starts the server, which embeds the built page. Its settings are HOST, PORT, HOSTS, DATA,
 // STET_BEHIND_PROXY, ADMIN_EMAIL, ADMIN_PASSWORD and those in mail_settings.stet.
 
+import calls
 import cores
 import settings
 import system
@@ -13,13 +14,21 @@ import server/http
 import server/private_rows
 import server/saved_state
 import ./access
+import ./decisions
 import ./people
 import ./routes
+import ./saved_discount
 import ./state { database }
 
 // Only access.readable and the rules can look inside a saved book or discount. This doesn't cover a
 // copy of one.
 claim never uses private_rows.read_as except [access.readable, state.State.rules]
+
+// Every decision is made by one of these two, which prove that it's about what the manager opened.
+// Only the page can say what that was, since the server never makes a Seen of its own.
+claim never uses saved_discount.SavedDiscount.record_decision
+  except [decisions.approve, decisions.decline]
+claim never uses calls.Seen.of
 
 fn main() {
   system.private_file_modes()  // so that this machine's other users can't read what it saves
