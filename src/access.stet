@@ -24,6 +24,8 @@ pub fn readable<T>(user: User, row: Private<T>) -> read T? {
 
 // Everyone who is signed in may read every store's terms. The oldest store comes first.
 pub fn stores(db: State) -> List<Store> {
+  claim every store in result { db.stores.row(store.id) is not none }
+
   db.stores.all().map(row => shown_store(row.key(), row.value()))
 }
 
@@ -75,15 +77,31 @@ pub fn check_may_add_books(user: User) {
 // ## Discounts
 
 pub fn discounts_of(db: State, user: User, book_id: Str) -> List<Discount> {
-  db.discounts
-    .all_with_key(it => it.book, book_id)
-    .keys()
-    .map(id => discount(db, user, id).shown(id))
+  claim if succeeds {
+    every id: Text {
+      if db.discount_at(id) is some(saved) and saved.book_id == book_id {
+        result.has(saved.shown(id))
+      }
+    }
+  }
+
+  db.discount_ids_of(book_id).map(id => discount(db, user, id).shown(id))
 }
 
 // The discounts of every book that this user may see.
 pub fn discounts(db: State, user: User) -> List<Discount> {
   books(db, user).flat_map(listed => discounts_of(db, user, listed.id))
+}
+
+// Every author's discounts, for a manager who is about to remove a store.
+pub fn all_discounts(db: State, manager: Staff) -> List<Discount> {
+  claim if succeeds {
+    every id: Text {
+      if db.discount_at(id) is some(saved) { result.has(saved.shown(id)) }
+    }
+  }
+
+  db.discounts.all().keys().map(id => discount(db, User.of_staff(manager), id).shown(id))
 }
 
 pub fn discount(db: State, user: User, id: Str) -> SavedDiscount {

@@ -1,12 +1,13 @@
 // An author's books and their regular prices.
 import calls { Edit, Seen }
 import time { Date }
-import server/backend { Now, Tx, User }
+import server/backend { Tx, User }
 import server/private_rows { Private }
 import ../share/catalog { Book, BookDetails, known_ids }
 import ../share/discount { Discount, Terms }
 import ../share/money { dollars }
 import ./access
+import ./discount_rules { is_open, suits }
 import ./state { SavedBook, State }
 import ./today { today }
 
@@ -22,29 +23,26 @@ export mutation add(user: User, edit db: State, edit tx: Tx, details: BookDetail
 export mutation update(
   user: User,
   edit db: State,
-  now: Now,
+  edit tx: Tx,
   id: Text,
   change: Edit<BookDetails>,
 ) -> BookDetails {
   details = with_known_stores(db, change.over(access.own_book(db, user, id).details))
-  for discount in open_discounts(db, user, id, today(now)) {
-    check_still_fits(discount.terms, details)
-  }
-
+  check_open_discounts_fit(db, user, id, details, today(tx.now))
   db.books.put(id, Private(user.id, SavedBook { details }))
   details
 }
 
 // The book's old discounts go with it.
-export mutation remove(user: User, edit db: State, now: Now, id: Text, seen: Seen<BookDetails>) {
+export mutation remove(user: User, edit db: State, edit tx: Tx, id: Text, seen: Seen<BookDetails>) {
   seen.check_unchanged(access.own_book(db, user, id).details)
-  if not open_discounts(db, user, id, today(now)).is_empty() {
+  if not open_discounts(db, user, id, today(tx.now)).is_empty() {
     fail calls.invalid(
       "This book has a discount that's waiting, approved or running. Withdraw that, or let it end."
     )
   }
 
-  for discount_id in db.discounts.all_with_key(it => it.book, id).keys() {
+  for discount_id in db.discount_ids_of(id) {
     // They are all hers, but the proof that only an author removes a discount has to see that.
     if db.discounts.get(discount_id)?.owner == user.id { db.discounts.remove(discount_id) }
   }
@@ -53,7 +51,32 @@ export mutation remove(user: User, edit db: State, now: Now, id: Text, seen: See
 }
 
 fn open_discounts(db: State, user: User, book_id: Str, day: Date) -> List<Discount> {
+  claim if succeeds {
+    every id: Text {
+      if db.discount_at(id) is some(saved) and saved.book_id == book_id and is_open(saved, day) {
+        result.has(saved.shown(id))
+      }
+    }
+  }
+
   access.discounts_of(db, user, book_id).filter(discount => discount.stage(day).is_open())
+}
+
+fn check_open_discounts_fit(db: State, user: User, book_id: Str, details: BookDetails, day: Date) {
+  claim if succeeds {
+    every id: Text {
+      if db.discount_at(id) is some(saved) and saved.book_id == book_id and is_open(saved, day) {
+        suits(saved.terms, details)
+      }
+    }
+  }
+
+  open = open_discounts(db, user, book_id, day)
+  for at, discount in open {
+    invariant every earlier in open[..at] { suits(earlier.terms, details) }
+
+    check_still_fits(discount.terms, details)
+  }
 }
 
 fn check_still_fits(terms: Terms, details: BookDetails) {

@@ -1,7 +1,8 @@
 // The rules that every change to a discount has to follow. `State.rules` applies them, and
 // state.tests breaks each one.
 import time { Date }
-import ../share/discount { Status }
+import ../share/catalog { BookDetails }
+import ../share/discount { Status, Terms }
 import ./saved_discount { EventKind, SavedDiscount }
 
 // `before` is none for a discount that's being added, and `after` for one that's being removed.
@@ -9,6 +10,22 @@ pub data Change { author_id: Text, before: SavedDiscount?, after: SavedDiscount?
 
 // This doesn't call `Status.is_approved`, so that a slip there can't weaken the rule as well.
 fn is_agreed(status: Status) -> Bool { status is not :waiting | :declined | :withdrawn }
+
+// Whether a discount is waiting, approved or running. For the same reason, this doesn't call
+// `stage`.
+pub fn is_open(discount: SavedDiscount, today: Date) -> Bool {
+  match discount.status {
+    :waiting => today <= discount.terms.first_day
+    :approved => today <= discount.terms.last_day
+    :cut_short(last_day) => today <= last_day
+    :declined | :withdrawn => false
+  }
+}
+
+// Whether these terms lower this book's price, and only in stores that it isn't left out of.
+pub fn suits(terms: Terms, book: BookDetails) -> Bool {
+  terms.price < book.price and terms.stores.all(id => not book.not_sold_in.has(id))
+}
 
 // Ending a discount early leaves it approved, so that can't be a way round the manager, and nor can
 // undoing it.
@@ -95,4 +112,9 @@ table kind_for(status: Status, is_new: Bool) -> EventKind {
 pub fn Change.keeps_its_book(self) -> Bool {
   (some(before), some(after)) = (@before, @after) else return true
   after.book_id == before.book_id
+}
+
+pub fn Change.removes_nothing_open(self, today: Date) -> Bool {
+  (some(before), none) = (@before, @after) else return true
+  not is_open(before, today)
 }

@@ -68,6 +68,19 @@ export mutation end_early(user: User, edit db: State, edit tx: Tx, seen: Seen<Di
 
 // Refuses terms that don't suit this book, and otherwise returns them with their stores in order.
 pub fn checked(db: State, book: BookDetails, terms: Terms, day: Date) -> Terms {
+  claim if succeeds {
+    result.price < book.price and day <= result.first_day and every id in result.stores {
+      db.stores.row(id) is not none and not book.not_sold_in.has(id)
+    }
+  }
+
+  // She gets what she asked for.
+  claim if succeeds {
+    result == Terms { ..terms, stores: result.stores }
+      and (every id in terms.stores { result.stores.has(id) })
+      and every id in result.stores { terms.stores.has(id) }
+  }
+
   if terms.price >= book.price {
     fail calls.invalid(
       "A discount has to be below the regular price of {dollars(book.price)}.",

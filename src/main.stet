@@ -26,8 +26,11 @@ claim never uses private_rows.read_as except [access.readable, state.State.rules
 
 // Every decision is made by one of these two, which prove that it's about what the manager opened.
 // Only the page can say what that was, since the server never makes a Seen of its own.
-claim never uses saved_discount.SavedDiscount.record_decision
-  except [decisions.approve, decisions.decline]
+claim never uses saved_discount.SavedDiscount.record_decision except [
+  decisions.approve,
+  decisions.decline,
+]
+
 claim never uses calls.Seen.of
 
 fn main() {

@@ -38,7 +38,13 @@ pub fn SavedDiscount.record(edit self, status: Status, kind: EventKind, tx: Tx) 
 }
 
 // A claim in main.stet keeps this to the two mutations that check what the manager opened.
-pub fn SavedDiscount.record_decision(edit self, status: Status, kind: EventKind, tx: Tx, reply: Note) {
+pub fn SavedDiscount.record_decision(
+  edit self,
+  status: Status,
+  kind: EventKind,
+  tx: Tx,
+  reply: Note,
+) {
   @add_to_history(status, kind, tx, reply)
 }
 

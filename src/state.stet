@@ -1,12 +1,13 @@
 // What the server saves. Rows are held in memory, and each change is synced to a log on disk before
 // the reply is sent.
+import time { Date }
 import server/members
 import server/private_rows { Private }
 import server/saved_state
 import server/store
 import ../share/catalog { BookDetails, StoreName }
 import ../share/royalty { Bands }
-import ./discount_rules { Change }
+import ./discount_rules { Change, is_open, suits }
 import ./roles
 import ./roles { Role }
 import ./saved_discount { SavedDiscount }
@@ -131,7 +132,35 @@ pub State is saved_state.Stored {
         row => (row.owner, unsealed(row)?.book_id),
         ((owner, book_id)) => { books.get(book_id else "")?.owner == owner },
       )
-    tx.guard_rule("a discount stays with its author's book", stays_put)
+    kept_stays_put = tx.keeps_rule("a discount stays with its author's book", stays_put)
+    proved require kept_stays_put
+
+    suits_book = all_discounts(before, after, change => proposes_a_real_discount(after, change))
+    kept_suits_book = tx.keeps_rule(
+      "a proposal is below the regular price, in stores that sell the book",
+      suits_book,
+    )
+    proved require kept_suits_book
+
+    still_suits = books.all_changes(before.books, (id, old_row, new_row) => {
+      (some(_), some(row)) = (old_row, new_row) else return true
+      book = unsealed(row) else return false
+      suits_open_discounts(after, id, book.details, day)
+    })
+
+    kept_still_suits = tx.keeps_rule("a book goes on suiting its open discounts", still_suits)
+    proved require kept_still_suits
+
+    none_lost = all_discounts(before, after, change => change.removes_nothing_open(day))
+    kept_none_lost = tx.keeps_rule("an open discount isn't removed", none_lost)
+    proved require kept_none_lost
+
+    stores_stay = stores.all_changes(before.stores, (id, _, new_row) => {
+      new_row is not none or has_no_open_discount(after, id, day)
+    })
+
+    kept_stores_stay = tx.keeps_rule("a store with an open discount isn't removed", stores_stay)
+    proved require kept_stores_stay
   }
 
   // These are true of all the rows, and a new release tests them on the ones that it starts with.
@@ -153,6 +182,19 @@ pub State is saved_state.Stored {
   }
 }
 
+// What's inside a private row, for claims to speak of. These never run.
+pub spec fn State.book_at(self, id: Str) -> BookDetails? { unsealed(try @books.row(id))?.details }
+pub spec fn State.discount_at(self, id: Str) -> SavedDiscount? { unsealed(try @discounts.row(id)) }
+
+pub fn State.discount_ids_of(self, book_id: Str) -> List<Text> {
+  claim every id in result { @discount_at(id) is some(saved) and saved.book_id == book_id }
+  claim every id: Text {
+    if @discount_at(id) is some(saved) and saved.book_id == book_id { result.has(id) }
+  }
+
+  @discounts.all_with_key(it => it.book, book_id).keys()
+}
+
 // Whether each discount that was added, edited or removed passes a test.
 fn all_discounts(before: State, after: State, passes: fn(Change) -> Bool) -> Bool {
   after.discounts.all_changes(before.discounts, (_, old_row, new_row) => {
@@ -164,7 +206,44 @@ fn all_discounts(before: State, after: State, passes: fn(Change) -> Bool) -> Boo
   })
 }
 
-// A claim in main.stet keeps this to the rules.
-fn unsealed(row: Private<SavedDiscount>) -> SavedDiscount? {
-  row.read(private_rows.read_as(row.owner))
+fn proposes_a_real_discount(db: State, change: Change) -> Bool {
+  discount = change.after else return true
+  if discount.status is not :waiting or change.before == discount { return true }
+  row = db.books.get(discount.book_id) else return false
+  book = unsealed(row) else return false
+  suits(discount.terms, book.details) and discount.terms.stores.all(id => db.stores.has(id))
 }
+
+fn suits_open_discounts(db: State, book_id: Str, book: BookDetails, day: Date) -> Bool {
+  claim result == every id: Text {
+    if db.discount_at(id) is some(saved) and saved.book_id == book_id and is_open(saved, day) {
+      suits(saved.terms, book)
+    }
+  }
+
+  db.discount_ids_of(book_id).all(id => {
+    saved = open_discount(db, id, day) else return true
+    suits(saved.terms, book)
+  })
+}
+
+fn has_no_open_discount(db: State, store_id: Text, day: Date) -> Bool {
+  claim result == every id: Text {
+    if db.discount_at(id) is some(saved) and is_open(saved, day) {
+      not saved.terms.stores.has(store_id)
+    }
+  }
+
+  db.discounts.all().keys().all(id => {
+    saved = open_discount(db, id, day) else return true
+    not saved.terms.stores.has(store_id)
+  })
+}
+
+fn open_discount(db: State, id: Str, day: Date) -> SavedDiscount? {
+  saved = try unsealed(try db.discounts.get(id))
+  if is_open(saved, day) { saved } else { none }
+}
+
+// A claim in main.stet keeps this to the rules.
+fn unsealed<T: Copy>(row: Private<T>) -> T? { row.read(private_rows.read_as(row.owner)) }

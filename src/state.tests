@@ -42,8 +42,13 @@ fn changed(was: SavedDiscount, who: Person, status: Status, terms: Terms? = none
 fn waiting() -> SavedDiscount { proposal() }
 fn approved() -> SavedDiscount { changed(waiting(), mara, :approved) }
 
-fn book_by(author_id: Str, price: RegularPrice = 4.99) -> Private<SavedBook> {
-  Private(author_id, SavedBook { details: BookDetails { title: "The Duke", price } })
+fn book_by(
+  author_id: Str,
+  price: RegularPrice = 4.99,
+  left_out: Str = "lake",
+) -> Private<SavedBook> {
+  details = BookDetails { title: "The Duke", price, not_sold_in: [left_out] }
+  Private(author_id, SavedBook { details })
 }
 
 fn store_named(name: StoreName, rivals: List<Text> = []) -> SavedStore {
@@ -236,6 +241,58 @@ test "a history's new entry says who did what, and when" {
     Event { ..honest, terms: terms_at(price: 1.99) },
   )
   expect on_adding(ann, forged("duke", honest.terms, :waiting, [entry])) == untrue_history
+}
+
+test "a proposal is below the regular price, in stores that sell the book" {
+  rule = "a proposal is below the regular price, in stores that sell the book"
+  (terms, answer) = each(
+    (terms_at(price: 4.98), allowed),
+    (terms_at(price: 4.99), rule),
+    (terms_at(price: 9.99), rule),
+    (Terms { ..terms_at(), stores: ["river", "pond"] }, allowed),
+    (Terms { ..terms_at(), stores: ["river", "lake"] }, rule),
+    (Terms { ..terms_at(), stores: ["river", "gone"] }, rule),
+  )
+  expect on_adding(ann, proposal(terms: terms)) == answer
+  expect on_changing(each(waiting(), approved()), ann, :waiting, terms: terms) == answer
+}
+
+test "neither a book nor a store is pulled from under an open discount" {
+  (sale, day, is_in_the_way) = each(
+    (waiting(), 3, true),
+    (waiting(), 4, false),
+    (approved(), 1, true),
+    (approved(), 6, true),
+    (approved(), 7, false),
+    (ended_on(4), 4, true),
+    (ended_on(4), 5, false),
+    (changed(waiting(), ann, :withdrawn), 1, false),
+    (changed(waiting(), mara, :declined), 1, false),
+  )
+  (author, manager) = (Person { ..ann, day }, Person { ..mara, day })
+  verdicts = [
+    verdict(author, db => db.books.put("duke", book_by("ann", price: 0.99)), sale: sale),
+    verdict(author, db => db.books.put("duke", book_by("ann", left_out: "river")), sale: sale),
+    verdict(author, sale: sale, db => {
+      db.discounts.remove("sale")
+      db.books.remove("duke")
+    }),
+    verdict(manager, db => db.stores.remove("river"), sale: sale),
+  ]
+
+  rules = [
+    "a book goes on suiting its open discounts",
+    "a book goes on suiting its open discounts",
+    "an open discount isn't removed",
+    "a store with an open discount isn't removed",
+  ]
+
+  for at, rule in rules {
+    expect verdicts[at] == if is_in_the_way { rule } else { allowed }
+  }
+
+  expect verdict(author, db => db.books.put("duke", book_by("ann", price: 1)), sale: sale)
+    == allowed
 }
 
 test "a discount stays with its author's book" {

@@ -1,11 +1,13 @@
 // The stores' terms, which everyone reads and only a manager changes.
 import calls { Edit, Seen }
+import time { Date }
 import unicode
-import server/backend { Now, Staff, Tx, User }
+import server/backend { Staff, Tx, User }
 import ../share/catalog { known_ids, Store, StoreName }
 import ../share/money { dollars, Percent, Price }
 import ../share/royalty { Band, Bands }
 import ./access
+import ./discount_rules { is_open }
 import ./state { SavedStore, State }
 import ./today { today }
 
@@ -74,20 +76,34 @@ export mutation update(
   form_of(access.store_to_change(db, manager, id))
 }
 
-export mutation remove(manager: Staff, edit db: State, now: Now, seen: Seen<Store>) {
+export mutation remove(manager: Staff, edit db: State, edit tx: Tx, seen: Seen<Store>) {
   id = seen.value.id
   seen.check_unchanged(access.store_to_change(db, manager, id))
-  open = access.discounts(db, User.of_staff(manager))
-    .filter(discount => discount.stage(today(now)).is_open())
-  if open.any(discount => discount.terms.stores.has(id)) {
+  check_no_open_discount(db, manager, id, today(tx.now))
+  db.stores.remove(id)
+  for other_id in db.stores.all().keys() {
+    invariant every other: Text {
+      if other != id and old db.stores.row(other) is not none { db.stores.row(other) is not none }
+    }
+
+    _ = db.stores.update(other_id, other => other.rivals.retain(rival => rival != id))
+  }
+}
+
+fn check_no_open_discount(db: State, manager: Staff, store_id: Text, day: Date) {
+  claim if succeeds {
+    every id: Text {
+      if db.discount_at(id) is some(saved) and is_open(saved, day) {
+        not saved.terms.stores.has(store_id)
+      }
+    }
+  }
+
+  discounts = access.all_discounts(db, manager)
+  if discounts.any(it => it.stage(day).is_open() and it.terms.stores.has(store_id)) {
     fail calls.invalid(
       "This store has a discount that's waiting, approved or running, so it has to stay for now."
     )
-  }
-
-  db.stores.remove(id)
-  for other_id in db.stores.all().keys() {
-    _ = db.stores.update(other_id, other => other.rivals.retain(rival => rival != id))
   }
 }
 
