@@ -11,6 +11,10 @@ pub table Role.rank(self) -> Int {
 
 pub fn is_manager(rank: Int) -> Bool { rank >= Role.manager.rank() }
 
+// The rules and the mutations both ask `is_manager`, so neither would notice a slip in it.
+claim every role: Role { is_manager(role.rank()) == (role is :manager) }
+claim not is_manager(0)  // A change that's made for nobody, as by a job, has this rank.
+
 pub fn with_rank(rank: Int) -> Role {
   if is_manager(rank) { :manager } else { :author }
 }

@@ -1,6 +1,7 @@
 // What the server saves. Rows are held in memory, and each change is synced to a log on disk before
 // the reply is sent.
 import time { Date }
+import unicode
 import server/members
 import server/private_rows { Private }
 import server/saved_state
@@ -83,6 +84,13 @@ pub State is saved_state.Stored {
     kept_only_own_books = tx.keeps_rule("only its author changes a book", only_own_books)
     proved require kept_only_own_books
 
+    listed_by_author =
+      books.all_changes(before.books, (_, old_row, _) => { old_row is not none or not is_manager })
+
+    kept_listed_by_author = tx.keeps_rule("a manager doesn't list books", listed_by_author)
+    proved require kept_listed_by_author
+
+    // Who may change a discount, and how.
     by_a_manager =
       all_discounts(before, after, change => change.is_decided_properly(tx.user_id, is_manager))
     kept_by_a_manager =
@@ -126,6 +134,7 @@ pub State is saved_state.Stored {
     kept_is_recorded = tx.keeps_rule("a discount's history tells the truth", is_recorded)
     proved require kept_is_recorded
 
+    // How a discount fits with its book and its stores.
     stays_put = all_discounts(before, after, change => change.keeps_its_book())
       and discounts.all_new_values(
         before.discounts,
@@ -173,6 +182,16 @@ pub State is saved_state.Stored {
     })
 
     checks.guard_rule("a store matches only other stores that exist", rivals_exist)
+
+    names_differ = stores.all_new_values(
+      before.stores,
+      saved => unicode.name_key(saved.name),
+      key => {
+        stores.all().values().count(other => unicode.name_key(other.name) == key) == 1
+      },
+    )
+
+    checks.guard_rule("no two stores share a name", names_differ)
 
     none_left_behind = books.all_changes(before.books, (id, _, _) => {
       books.has(id) or discounts.count_by(it => it.book, id) == 0

@@ -110,6 +110,18 @@ test "a store matches only other stores that exist" {
   expect verdict(mara, db => db.stores.remove("pond")) == rule
 }
 
+test "no two stores share a name" {
+  (name, answer) = each(("Rivers", allowed), (" RIVER ", "no two stores share a name"))
+  id = each("lake", "new")
+  expect verdict(mara, db => db.stores.put(id, store_named(name))) == answer
+}
+
+test "a manager doesn't list books, but keeps the ones that she had" {
+  expect verdict(promoted_ann, db => db.books.put("new", book_by("ann")))
+    == "a manager doesn't list books"
+  expect verdict(promoted_ann, db => db.books.put("duke", book_by("ann", price: 2.99))) == allowed
+}
+
 test "only its author changes a book" {
   rule = "only its author changes a book"
   (who, answer) = each((ann, allowed), (bo, rule), (mara, rule))
