@@ -4,19 +4,88 @@ import ./catalog { Book, Store, stores_selling }
 import ./discount { Discount, Terms }
 import ./forecast { Plan, Quote, Sale }
 
-// A book's plan, with the discounts that `counts` picks from among its own.
+// A book's plan, with those of its own discounts that count.
 pub fn plan_for(
   book: Book,
   stores: [Store],
   discounts: [Discount],
-  counts: fn(Discount) -> Bool,
+  today: Date,
+  with_waiting: Bool = false,
 ) -> Plan {
-  counted = discounts.filter(discount => discount.book_id == book.id and counts(discount))
+  claim result.regular_price == book.details.price
+  claim result.stores == stores.filter(store => not book.details.not_sold_in.has(store.id))
+  claim every sale in result.sales {
+    any discount in discounts {
+      discount.book_id == book.id
+        and should_count(discount, today, with_waiting)
+        and stands_for(sale, discount)
+    }
+  }
+
+  claim every discount in discounts {
+    if discount.book_id == book.id and should_count(discount, today, with_waiting) {
+      any sale in result.sales { stands_for(sale, discount) }
+    }
+  }
+
+  counted = discounts.filter(it => it.book_id == book.id and is_counted(it, today, with_waiting))
   Plan {
     stores: stores_selling(stores, book.details),
     regular_price: book.details.price,
     sales: counted.map(sale_for),
   }
+}
+
+// These two call none of Discount's methods, so that a slip in one of those is noticed.
+spec fn should_count(discount: Discount, today: Date, with_waiting: Bool) -> Bool {
+  match discount.status {
+    :approved | :cut_short(_) => true
+    :waiting => with_waiting and today <= discount.terms.first_day
+    :declined | :withdrawn => false
+  }
+}
+
+spec fn stands_for(sale: Sale, discount: Discount) -> Bool {
+  sale.price == discount.terms.price
+    and sale.stores == discount.terms.stores
+    and sale.first_day == discount.terms.first_day
+    and sale.last_day
+      == if discount.status is :cut_short(day) { day } else { discount.terms.last_day }
+}
+
+// From the author's side: her price falls only on a day that her manager agreed to, only as far as
+// they agreed, and only for that book. And a discount that they did agree to is never left out.
+pub proof fn only_approval_lowers_a_price(
+  book: Book,
+  stores: [Store],
+  discounts: [Discount],
+  today: Date,
+  day: Date,
+) {
+  spec plan = plan_for(book, stores, discounts, today)
+  claim every quote in plan.quotes_on(day) {
+    quote.price == book.details.price or any discount in discounts {
+      is_running(discount, book, plan.stores[quote.chain[0]], day)
+        and quote.price == discount.terms.price
+    }
+  }
+
+  claim every at, quote in plan.quotes_on(day) {
+    every discount in discounts {
+      if is_running(discount, book, plan.stores[at], day) { quote.price <= discount.terms.price }
+    }
+  }
+}
+
+spec fn is_running(discount: Discount, book: Book, store: Store, day: Date) -> Bool {
+  discount.book_id == book.id
+    and discount.terms.stores.has(store.id)
+    and discount.terms.first_day <= day
+    and match discount.status {
+      :approved => day <= discount.terms.last_day
+      :cut_short(last_day) => day <= last_day
+      :waiting | :declined | :withdrawn => false
+    }
 }
 
 // Only an approved discount changes a price, unless someone asks what the waiting ones would do.

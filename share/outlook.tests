@@ -21,13 +21,11 @@ test "a plan has its own book's approved discounts, and the waiting ones only if
     discount_of("duke", 0.07, :waiting),
   ]
 
-  approved =
-    plan_for(book, four_stores, discounts, it => is_counted(it, march(2), with_waiting: false))
+  approved = plan_for(book, four_stores, discounts, march(2))
   expect approved.stores.map(store => copy store.id) == ["kite", "river", "orchard"]
   expect approved.sales == [sale_in("river", 0.01, 3, 9), sale_in("river", 0.02, 3, 4)]
 
-  hoped_for =
-    plan_for(book, four_stores, discounts, it => is_counted(it, march(2), with_waiting: true))
+  hoped_for = plan_for(book, four_stores, discounts, march(2), with_waiting: true)
   expect hoped_for.sales == approved.sales + [sale_in("river", 0.07, 3, 9)]
 }
 

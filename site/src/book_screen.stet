@@ -4,7 +4,7 @@ import locale
 import time { Date }
 import ../../share/catalog { Book, known_ids }
 import ../../share/money { dollars }
-import ../../share/outlook { is_counted, plan_for }
+import ../../share/outlook { plan_for }
 import ../../src/books
 import ../../src/planner { Overview }
 import ./books_screen { byline }
@@ -32,12 +32,8 @@ view BookScreen(
   live chosen = @day else @today
   live first_day = chart_start(@chosen, @today)
   live last_day = shifted(@first_day, chart_days - 1)
-  live plan = plan_for(
-    @book,
-    @overview.stores,
-    @overview.discounts,
-    it => is_counted(it, @today, @with_waiting),
-  )
+  live plan =
+    plan_for(@book, @overview.stores, @overview.discounts, @today, with_waiting: @with_waiting)
   live quotes = @plan.quotes_on(@chosen)
 
   <title>{@book.details.title}</title>

@@ -64,7 +64,7 @@ pub view NoBooks(is_manager: Bool) {
 }
 
 view BookCard(book: Book, overview: Overview) {
-  live plan = plan_for(book, overview.stores, overview.discounts, it => it.status.is_approved())
+  live plan = plan_for(book, overview.stores, overview.discounts, overview.today)
   live royalties = @plan.quotes_on(overview.today).map(quote => quote.royalty)
   live next = overview.discounts
     .filter(it => it.book_id == book.id and it.stage(overview.today).is_open())

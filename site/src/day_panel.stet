@@ -4,7 +4,7 @@ import locale
 import time { Date }
 import ../../share/catalog { Book }
 import ../../share/money { dollars, percentage }
-import ../../share/outlook { is_counted, plan_for }
+import ../../share/outlook { plan_for }
 import ../../src/planner { Overview }
 import ./controls { PastDayNote, WaitingSwitch }
 import ./earnings { Earnings, earnings_of, top_royalty }
@@ -23,7 +23,8 @@ fn books_on_sale(
       book,
       overview.stores,
       overview.discounts,
-      it => is_counted(it, overview.today, with_waiting),
+      overview.today,
+      with_waiting: with_waiting,
     )
     rows = earnings_of(plan, plan.quotes_on(day))
     if rows.all(row => row.cause is :regular) { return none }

@@ -17,8 +17,8 @@ pub view Impact(book: Book, overview: Overview, sale: Sale, replaces: Str = "") 
   live others = plan_for(
     book,
     overview.stores,
-    overview.discounts,
-    it => it.id != replaces and it.status.is_approved(),
+    overview.discounts.filter(it => it.id != replaces),
+    overview.today,
   )
   live plan = Plan { ..@others, sales: @others.sales + [sale] }
   live parts = periods(@plan, sale.first_day, sale.last_day)

@@ -11,7 +11,7 @@ import ./layout { Field, PriceField }
 import ./wording { store_names }
 
 pub view TermsFields(edit draft: Draft<Terms>, book: Book, overview: Overview) {
-  live plan = plan_for(book, overview.stores, [], _ => false)
+  live plan = plan_for(book, overview.stores, [], overview.today)
   live better_price = if @draft.value() is some(terms) {
     price_that_keeps_rates(@plan, sale_of(terms))
   } else {
