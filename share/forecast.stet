@@ -32,31 +32,33 @@ spec fn Plan.is_offered(self, store: Store, day: Date, price: Price) -> Bool {
     or any sale in @sales { is_in_force(sale, store, day) and sale.price == price }
 }
 
-// Returns a quote for each store, in their order.
-pub fn Plan.quotes_on(self, day: Date) -> List<Quote> {
-  claim result.size == @stores.size
-
-  // The royalty is figured on the price that's left, in that price's band.
-  claim every at, quote in result {
+// The royalty is figured on the price that's left, in that price's band.
+spec fn Plan.pays_on_final_prices(self, quotes: [Quote]) -> Bool {
+  every at, quote in quotes {
     quote.percent == percent_at(@stores[at].bands, quote.price)
       and quote.royalty == royalty(quote.price, quote.percent)
   }
+}
 
-  // No discount and no match is missed.
-  claim every at, quote in result {
+spec fn Plan.misses_no_discount(self, day: Date, quotes: [Quote]) -> Bool {
+  every at, quote in quotes {
     quote.price <= @regular_price and every sale in @sales {
       if is_in_force(sale, @stores[at], day) { quote.price <= sale.price }
     }
   }
+}
 
-  claim every at in 0..result.size {
-    every rival in 0..result.size {
-      if @does_match(at, rival) { result[at].price <= result[rival].price }
+spec fn Plan.misses_no_match(self, quotes: [Quote]) -> Bool {
+  every at in 0..quotes.size {
+    every rival in 0..quotes.size {
+      if @does_match(at, rival) { quotes[at].price <= quotes[rival].price }
     }
   }
+}
 
-  // No price is lower than it has to be: each is offered at the start of a chain of matches.
-  claim every at, quote in result {
+// No price is lower than it has to be: each is offered at the start of a chain of matches.
+spec fn Plan.explains_each_price(self, day: Date, quotes: [Quote]) -> Bool {
+  every at, quote in quotes {
     not quote.chain.is_empty()
       and quote.chain[quote.chain.size - 1] == at
       and (every step in 1..quote.chain.size {
@@ -65,6 +67,30 @@ pub fn Plan.quotes_on(self, day: Date) -> List<Quote> {
       and 0 <= quote.chain[0] < @stores.size
       and @is_offered(@stores[quote.chain[0]], day, quote.price)
   }
+}
+
+// Whether these are the stores' figures on this day.
+pub spec fn Plan.is_quoted_by(self, day: Date, quotes: [Quote]) -> Bool {
+  quotes.size == @stores.size
+    and @pays_on_final_prices(quotes)
+    and @misses_no_discount(day, quotes)
+    and @misses_no_match(quotes)
+    and @explains_each_price(day, quotes)
+}
+
+// One day's figures are right for any other day that has the same sales.
+pub proof fn same_sales_same_quotes(plan: Plan, day: Date, other: Date, quotes: [Quote]) {
+  require plan.is_quoted_by(day, quotes)
+  require every sale in plan.sales {
+    (sale.first_day <= day <= sale.last_day) == (sale.first_day <= other <= sale.last_day)
+  }
+
+  claim plan.is_quoted_by(other, quotes)
+}
+
+// Returns a quote for each store, in their order.
+pub fn Plan.quotes_on(self, day: Date) -> List<Quote> {
+  claim @is_quoted_by(day, result)
 
   // On a day with no discount, nobody's price moves at all.
   claim if every sale in @sales { day < sale.first_day or sale.last_day < day } {

@@ -110,22 +110,110 @@ pub fn sale_of(terms: Terms) -> Sale {
 // Days in a row on which every store's figures stay the same.
 pub data Period { key first_day: Date, last_day: Date, quotes: List<Quote> }
 
+// Whether these periods have every day from the first to the last, once each and in order.
+pub spec fn spans(found: [Period], first_day: Date, last_day: Date) -> Bool {
+  not found.is_empty()
+    and found[0].first_day == first_day
+    and found[found.size - 1].last_day == last_day
+    and (every period in found { period.first_day <= period.last_day })
+    and every at in 1..found.size { is_day_before(found[at - 1].last_day, found[at].first_day) }
+}
+
+pub spec fn is_day_before(earlier: Date, later: Date) -> Bool {
+  earlier < later and every day: Date { day <= earlier or later <= day }
+}
+
 // Prices only change where a sale begins or ends, so a long stretch costs no more than a short one.
 pub fn periods(plan: Plan, first_day: Date, last_day: Date) -> List<Period> {
   require first_day <= last_day
+  claim spans(result, first_day, last_day)
+  claim every period in result {
+    every day: Date {
+      if period.first_day <= day <= period.last_day { plan.is_quoted_by(day, period.quotes) }
+    }
+  }
 
-  turns = plan.sales.map(sale => sale.first_day)
-    + plan.sales.filter_map(sale => sale.last_day.plus_days(1))
+  turns = turning_days(plan, first_day, last_day)
   var found: List<Period> = [Period { first_day, last_day, quotes: plan.quotes_on(first_day) }]
-  for day in turns.filter(day => first_day < day <= last_day).sorted() {
-    quotes = plan.quotes_on(day)
+  proof holds_until_next_turn(plan, turns, first_day, first_day, last_day)
+  for at, turn in turns {
+    invariant spans(found, first_day, last_day)
+    invariant found[found.size - 1].quotes == plan.quotes_on(found[found.size - 1].first_day)
+    invariant at == turns.size or found[found.size - 1].first_day <= turns[at]
+    invariant every period in found {
+      every day: Date {
+        if period.first_day <= day <= period.last_day and (at == turns.size or day < turns[at]) {
+          plan.is_quoted_by(day, period.quotes)
+        }
+      }
+    }
+
+    invariant every period in found[..found.size - 1] {
+      period.last_day < found[found.size - 1].first_day
+    }
+
+    proof holds_until_next_turn(plan, turns, turn, first_day, last_day)
+    quotes = plan.quotes_on(turn)
     edit latest = found[found.size - 1]
     if quotes == latest.quotes { continue }
-    latest.last_day = day.plus_days(-1) else panic("there's an earlier day")
-    found.push(Period { first_day: day, last_day, quotes })
+    latest.last_day = day_before(turn) else panic("there's an earlier day")
+    found.push(Period { first_day: turn, last_day, quotes })
   }
 
   found
+}
+
+// The days after the first on which a sale begins, or has just ended.
+fn turning_days(plan: Plan, first_day: Date, last_day: Date) -> List<Date> {
+  claim has_every_turn(plan, result, first_day, last_day)
+  claim every turn in result { first_day < turn <= last_day }
+  claim every later in 0..result.size {
+    every earlier in 0..later { result[earlier] <= result[later] }
+  }
+
+  turns =
+    plan.sales.map(sale => sale.first_day) + plan.sales.filter_map(sale => day_after(sale.last_day))
+  turns.filter(day => first_day < day <= last_day).sorted()
+}
+
+spec fn has_every_turn(plan: Plan, turns: [Date], first_day: Date, last_day: Date) -> Bool {
+  every sale in plan.sales {
+    (if first_day < sale.first_day <= last_day { turns.has(sale.first_day) })
+      and if first_day <= sale.last_day < last_day {
+        any turn in turns { is_day_before(sale.last_day, turn) }
+      }
+  }
+}
+
+proof fn holds_until_next_turn(
+  plan: Plan,
+  turns: [Date],
+  start: Date,
+  first_day: Date,
+  last_day: Date,
+) {
+  require has_every_turn(plan, turns, first_day, last_day) and first_day <= start
+  claim every day: Date {
+    if start <= day <= last_day and every turn in turns { turn <= start or day < turn } {
+      plan.is_quoted_by(day, plan.quotes_on(start))
+    }
+  }
+}
+
+fn day_after(day: Date) -> Date? {
+  claim if result is some(next) {
+    is_day_before(day, next)
+  } else {
+    every other: Date { other <= day }
+  }
+
+  day.plus_days(1)
+}
+
+fn day_before(day: Date) -> Date? {
+  claim if result is some(previous) { is_day_before(previous, day) }
+
+  day.plus_days(-1)
 }
 
 // How many days there are from one to another, counting both.
