@@ -26,24 +26,46 @@ pub data Earnings {
 
 pub Earnings is fields.Fields
 
+// Whether a row gives this quote's figures as they are, under the name of the store at `at`.
+pub spec fn Earnings.shows(self, plan: Plan, at: Int, quote: Quote) -> Bool {
+  store = plan.stores.get(at) else return false
+  @store_id == store.id
+    and @store == store.name
+    and @price == quote.price
+    and @percent == quote.percent
+    and @royalty == quote.royalty
+    and @usual_percent == percent_at(store.bands, plan.regular_price)
+    and @usual_royalty == royalty(plan.regular_price, @usual_percent)
+    and @change.units == @royalty.units - @usual_royalty.units
+    and (@cause is :regular) == (quote.price == plan.regular_price)
+    and (@cause is :discounted) == (quote.price != plan.regular_price and quote.chain.size == 1)
+}
+
 pub fn earnings_of(plan: Plan, quotes: [Quote]) -> List<Earnings> {
-  List.filled_by(quotes.size, at => {
-    (store, quote) = (plan.stores[at], quotes[at])
-    usual_percent = percent_at(store.bands, plan.regular_price)
-    usual_royalty = royalty(plan.regular_price, usual_percent)
-    Earnings {
-      store_id: store.id,
-      store: store.name,
-      cause: cause_of(plan, quote),
-      reason: reason_for(plan, quote),
-      price: quote.price,
-      percent: quote.percent,
-      royalty: quote.royalty,
-      usual_percent,
-      usual_royalty,
-      change: quote.royalty - usual_royalty,
-    }
-  })
+  claim result.size == quotes.size
+  claim every at, row in result { row.shows(plan, at, quotes[at]) }
+
+  List.filled_by(quotes.size, at => earnings_at(plan, at, quotes[at]))
+}
+
+pub fn earnings_at(plan: Plan, at: Int, quote: Quote) -> Earnings {
+  claim result.shows(plan, at, quote)
+
+  store = plan.stores[at]
+  usual_percent = percent_at(store.bands, plan.regular_price)
+  usual_royalty = royalty(plan.regular_price, usual_percent)
+  Earnings {
+    store_id: store.id,
+    store: store.name,
+    cause: cause_of(plan, quote),
+    reason: reason_for(plan, quote),
+    price: quote.price,
+    percent: quote.percent,
+    royalty: quote.royalty,
+    usual_percent,
+    usual_royalty,
+    change: quote.royalty - usual_royalty,
+  }
 }
 
 fn cause_of(plan: Plan, quote: Quote) -> Cause {

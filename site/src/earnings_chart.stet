@@ -2,30 +2,11 @@
 import time { Date }
 import ../../share/forecast { Plan }
 import ../../share/money { dollars, Price }
-import ../../share/outlook { day_count, periods }
+import ../../share/outlook { day_count }
 import ./days { shifted }
-import ./earnings { bar_length, Earnings, earnings_of, top_royalty }
+import ./earnings { bar_length, top_royalty }
+import ./stretches { Stretch, stretches_by_store }
 import ./wording { day_name, day_range }
-
-// Days in a row on which one store's figures stay the same.
-data Stretch { key first_day: Date, last_day: Date, earnings: Earnings }
-
-// Returns each store's stretches, in the order of the plan's stores.
-fn stretches_by_store(plan: Plan, first_day: Date, last_day: Date) -> List<List<Stretch>> {
-  var rows = List.filled(plan.stores.size, List<Stretch>())
-  for period in periods(plan, first_day, last_day) {
-    for at, earnings in earnings_of(plan, period.quotes) {
-      edit row = rows[at]
-      if row.last()?.earnings == earnings {
-        row[row.size - 1].last_day = period.last_day
-      } else {
-        row.push(Stretch { first_day: period.first_day, last_day: period.last_day, earnings })
-      }
-    }
-  }
-
-  rows
-}
 
 // A click on a day sends `on.choose`. The screen has a date field that does the same for the
 // keyboard.
