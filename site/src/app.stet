@@ -1,12 +1,14 @@
 // The page. Each screen is a view with an address, in one of the files that's imported here.
 import calls { CallError }
 import site
+import ../../src/decisions
 import ./layout { Porch, Shell }
 import ./account_screen
 import ./book_editor
 import ./book_screen
 import ./books_screen
 import ./calendar_screen
+import ./decision_form
 import ./discount_editor
 import ./discount_screen
 import ./discounts_screen
@@ -18,6 +20,10 @@ import ./stores_screen
 
 // The page's settings, which an ordinary app leaves as they are.
 const config = site.Config {}
+
+// Only this form decides, and it proves that it sends the version that the manager opened.
+claim never uses decisions.approve except [decision_form.DecisionForm]
+claim never uses decisions.decline except [decision_form.DecisionForm]
 
 // This takes a screen's place if there's no such address, or if a query that the screen awaits is
 // refused.

@@ -18,11 +18,23 @@ type Verdict = approve | decline
 // The screen follows the author's edits as she makes them, but `opened` doesn't. It stays as it was
 // until the manager says that they've read the changes, and it's what the server is asked about.
 pub view DecisionForm(review: Review, overview: Overview, edit opened: Opened) {
+  claim never uses decisions.approve except [decide]
+  claim never uses decisions.decline except [decide]
+
   live is_behind = @opened != as_opened(review)
   live is_approved = review.discount.status.is_approved()
 
   action decide(verdict: Verdict, reply: Note) {
     skip if running
+
+    // The buttons are disabled while the two differ, so no click could show a slip here.
+    claim before Server.decisions.approve(sent, _) {
+      verdict is :approve and sent.value == old @opened
+    }
+
+    claim before Server.decisions.decline(sent, _) {
+      verdict is :decline and sent.value == old @opened
+    }
 
     // allow(unchecked-edit): a refresh never changes `opened`.
     seen = Seen.of(@opened)

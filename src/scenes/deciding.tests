@@ -1,8 +1,10 @@
 import calls { Edit }
 import test_tabs { css }
 import server/scenarios { becomes_true, wait }
+import ../../share/catalog { BookDetails }
 import ../../share/discount { Status, Terms }
 import ../../share/money { Price }
+import ../books
 import ../discounts
 import ../main { play }
 import ./studio { open_studio, Studio }
@@ -56,12 +58,34 @@ test "an edit that arrives while the manager is reading has to be opened before 
   })
 }
 
-test "an edit that overtakes the manager's click isn't approved" {
+test "an edit that's undone, or a change to the book, also stops both decisions until it's opened" {
+  play(() => {
+    studio = open_studio()
+    office = studio.mara.open_tab("/discounts/{studio.winter_sale}")
+    if each(true, false) {
+      reprice_winter(studio, 0)
+      reprice_winter(studio, 1.99)
+    } else {
+      book = studio.rosa.send(Server.books.one(studio.winter)).details
+      change = Edit.of(book, BookDetails { ..book, not_sold_in: [] })
+      _ = studio.rosa.send(Server.books.update(studio.winter, change))
+    }
+
+    wait(5m)
+    expect office.is_disabled("Approve") and office.is_disabled("Decline")
+    office.click("Open the new version")
+    (button, status) = each(("Approve", Status.approved), ("Decline", Status.declined))
+    office.click(button)
+    expect winter_status(studio) == status
+  })
+}
+
+test "an edit that overtakes the manager's click stops the decision" {
   play(() => {
     studio = open_studio()
     office = studio.mara.open_tab("/discounts/{studio.winter_sale}")
     office.set_network(:late_request(2s))
-    office.click("Approve")
+    office.click(each("Approve", "Decline"))
     reprice_winter(studio, 0)
     wait(10s)
     expect office.has_text(css("body"), "so nothing was decided")
