@@ -20,13 +20,24 @@ pub fn readable<T>(user: User, row: Private<T>) -> read T? {
   row.read(private_rows.read_as(if roles.is_manager(user.role) { row.owner } else { user.id }))
 }
 
+spec fn may_see<T>(user: User, row: Private<T>?) -> Bool {
+  row is some(found) and (found.owner == user.id or user.role >= roles.Role.manager.rank())
+}
+
 // ## Stores
+
+// Whether these are all the stores, with the terms that were saved for them.
+pub spec fn are_the_stores(db: State, listed: [Store]) -> Bool {
+  listed == db.stores.entries()
+    .map(((id, saved)) => Store { id, name: saved.name, bands: saved.bands, rivals: saved.rivals })
+}
 
 // Everyone who is signed in may read every store's terms. The oldest store comes first.
 pub fn stores(db: State) -> List<Store> {
+  claim are_the_stores(db, result)
   claim every store in result { db.stores.row(store.id) is not none }
 
-  db.stores.all().map(row => shown_store(row.key(), row.value()))
+  db.stores.all().to_list().map(((id, saved)) => shown_store(id, saved))
 }
 
 pub fn store_to_change(db: State, _manager: Staff, id: Str) -> Store {
@@ -39,8 +50,22 @@ fn shown_store(id: Str, saved: SavedStore) -> Store {
 
 // ## Books
 
+// Whether these are just the books that this user may see, as they were saved.
+pub spec fn are_their_books(db: State, user: User, listed: [Book]) -> Bool {
+  (every shown in listed {
+    may_see(user, db.books.row(shown.id)) and db.book_at(shown.id) == shown.details
+  })
+    and every id: Text {
+      if may_see(user, db.books.row(id)) {
+        any shown in listed { shown.id == id }
+      }
+    }
+}
+
 // An author's own books, or everyone's for a manager.
 pub fn books(db: State, user: User) -> List<Book> {
+  claim succeeds and are_their_books(db, user, result)
+
   ids = if roles.is_manager(user.role) {
     db.books.all().keys()
   } else {
@@ -76,7 +101,30 @@ pub fn check_may_add_books(user: User) {
 
 // ## Discounts
 
+spec fn is_as_saved(db: State, user: User, shown: Discount) -> Bool {
+  may_see(user, db.discounts.row(shown.id))
+    and db.discount_at(shown.id) is some(saved)
+    and shown.book_id == saved.book_id
+    and shown.terms == saved.terms
+    and shown.status == saved.status
+    and shown.revision == saved.history.size
+}
+
+// Whether these are all the discounts of the books that this user may see, as they were saved, and
+// none is one that they may not see.
+pub spec fn are_their_discounts(db: State, user: User, listed: [Discount]) -> Bool {
+  (every shown in listed { is_as_saved(db, user, shown) }) and every id: Text {
+    if db.discount_at(id) is some(saved) and may_see(user, db.books.row(saved.book_id)) {
+      listed.has(saved.shown(id))
+    }
+  }
+}
+
 pub fn discounts_of(db: State, user: User, book_id: Str) -> List<Discount> {
+  claim if succeeds {
+    every shown in result { is_as_saved(db, user, shown) }
+  }
+
   claim if succeeds {
     every id: Text {
       if db.discount_at(id) is some(saved) and saved.book_id == book_id {
@@ -90,7 +138,23 @@ pub fn discounts_of(db: State, user: User, book_id: Str) -> List<Discount> {
 
 // The discounts of every book that this user may see.
 pub fn discounts(db: State, user: User) -> List<Discount> {
-  books(db, user).flat_map(listed => discounts_of(db, user, listed.id))
+  claim if succeeds { are_their_discounts(db, user, result) }
+
+  shelf = books(db, user)
+  var found = List<Discount>()
+  for at, listed in shelf {
+    invariant every shown in found { is_as_saved(db, user, shown) }
+    invariant every id: Text {
+      if db.discount_at(id) is some(saved)
+          and any earlier in shelf[..at] { earlier.id == saved.book_id } {
+        found.has(saved.shown(id))
+      }
+    }
+
+    found += discounts_of(db, user, listed.id)
+  }
+
+  found
 }
 
 // Every author's discounts, for a manager who is about to remove a store.

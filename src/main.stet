@@ -16,6 +16,7 @@ import server/saved_state
 import ./access
 import ./decisions
 import ./people
+import ./privacy
 import ./routes
 import ./saved_discount
 import ./state { database }

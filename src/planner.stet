@@ -17,6 +17,13 @@ pub data Overview {
 }
 
 export query overview(user: User, db: State, now: Now) -> Overview {
+  // The page works out every figure from these.
+  claim if succeeds {
+    access.are_the_stores(db, result.stores)
+      and access.are_their_books(db, user, result.books)
+      and access.are_their_discounts(db, user, result.discounts)
+  }
+
   Overview {
     today: today(now),
     is_manager: roles.is_manager(user.role),
