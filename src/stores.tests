@@ -85,3 +85,20 @@ test "an author can't change a store, and a visitor can't see one" {
     expect anonymous().send(Server.stores.list()) fails e and e.kind is :signed_out
   })
 }
+
+test "the example stores are added once, by a manager, and only where there are no others" {
+  play(() => {
+    (manager, ann) = (signed_in("manager"), joined("ann"))
+    expect ann.send(Server.stores.add_examples()) fails e and e.kind is :forbidden
+    if each(true, false) {
+      manager.send(Server.stores.add_examples())
+    } else {
+      _ = manager.send(Server.stores.add(flat("River", 35)))
+    }
+
+    stores = ann.send(Server.stores.list())
+    expect manager.send(Server.stores.add_examples()) fails e
+      and e.message == "There are stores already, so no examples were added."
+    expect ann.send(Server.stores.list()) == stores
+  })
+}
