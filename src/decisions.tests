@@ -1,5 +1,6 @@
+import sim
 import tasks
-import server/scenarios { TestClient, anonymous, kill, start, wait }
+import server/scenarios { Reply, TestClient, anonymous, kill, start, wait }
 import ../share/discount { Terms, march }
 import ./account { joined }
 import ./discounts { open_shop, Shop }
@@ -88,38 +89,52 @@ test "an edit takes away an approval, but saving the same terms doesn't" {
   })
 }
 
+// Starting a server leaves a simulation time for only a dozen orders, so each race is run again
+// with each of these. It's how long each of its two callers waits.
+fn head_starts() -> [Duration; 2] {
+  (first, second) = (each(0..4), each(0..4))
+  [1ms * first, 1ms * second]
+}
+
+// Sends two calls at once, and returns their replies.
+fn race(delays: [Duration], send: concurrent fn(Int) -> Reply) -> List<Reply> {
+  simulate(only: [], () => tasks.map_index(2, who => {
+    sim.sleep(delays[who])
+    send(who)
+  }))
+}
+
 test "however an edit and an approval race, the edited terms are left waiting" {
+  delays = head_starts()
   play(() => {
     shop = open_shop()
     id = shop.propose(shop.terms())
     seen = opened(shop.manager, id)
-    simulate(only: [], () => {
-      _ = tasks.map_index(2, who => if who == 0 {
-        shop.manager.post_call(Server.decisions.approve(seen, ""))
-      } else {
-        shop.ann.post_call(Server.discounts.revise(id, calls.Edit.of(shop.terms(), shop.terms(0))))
-      })
-
-      expect shop.discount(id).terms.price == 0 and shop.discount(id).status is :waiting
+    replies = race(delays, who => if who == 0 {
+      shop.manager.post_call(Server.decisions.approve(seen, ""))
+    } else {
+      shop.ann.post_call(Server.discounts.revise(id, calls.Edit.of(shop.terms(), shop.terms(0))))
     })
+
+    expect shop.discount(id).terms.price == 0 and shop.discount(id).status is :waiting
+    expect shop.discount(id).revision == if replies[0].status() < 300 { 3 } else { 2 }
   })
 }
 
 test "of two managers who decide at once, only one is heard" {
+  delays = head_starts()
   play(() => {
     (shop, (second, _)) = (open_shop(), invited("max", :manager))
     id = shop.propose(shop.terms())
     seen = opened(second, id)
-    simulate(only: [], () => {
-      replies = tasks.map_index(2, who => if who == 0 {
-        shop.manager.post_call(Server.decisions.approve(seen, ""))
-      } else {
-        second.post_call(Server.decisions.decline(seen, ""))
-      })
-
-      expect replies.count(reply => reply.status() < 300) == 1
-      expect (shop.discount(id).status is :approved) == (replies[0].status() < 300)
+    replies = race(delays, who => if who == 0 {
+      shop.manager.post_call(Server.decisions.approve(seen, ""))
+    } else {
+      second.post_call(Server.decisions.decline(seen, ""))
     })
+
+    expect replies.count(reply => reply.status() < 300) == 1
+    expect (shop.discount(id).status is :approved) == (replies[0].status() < 300)
   })
 }
 
