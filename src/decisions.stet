@@ -20,10 +20,9 @@ export mutation approve(
   opened: Seen<Opened>,
   reply: Note,
 ) {
-  claim if succeeds {
-    is_decided_as_opened(old db, db, user, opened.value, :approved)
-  }
+  claim if succeeds { is_decided_as_opened(old db, db, opened.value, :approved) }
 
+  claim if succeeds { (old db).discount_at(opened.value.id)?.status == :waiting }
   claim db.discounts.differs_only_at(old db.discounts, opened.value.id)
 
   id = opened.value.id
@@ -41,9 +40,7 @@ export mutation decline(
   opened: Seen<Opened>,
   reply: Note,
 ) {
-  claim if succeeds {
-    is_decided_as_opened(old db, db, user, opened.value, :declined)
-  }
+  claim if succeeds { is_decided_as_opened(old db, db, opened.value, :declined) }
 
   claim db.discounts.differs_only_at(old db.discounts, opened.value.id)
 
@@ -66,22 +63,13 @@ fn check_unedited(db: State, user: User, opened: Seen<Opened>, saved: SavedDisco
 spec fn is_decided_as_opened(
   before: State,
   after: State,
-  user: User,
   opened: Opened,
   decision: Status,
 ) -> Bool {
-  saved_for(before, user, opened.id) is some(was)
-    and saved_for(after, user, opened.id) is some(now)
+  before.discount_at(opened.id) is some(was)
+    and after.discount_at(opened.id) is some(now)
     and was.history.size == opened.revision
-    and details_for(after, user, was.book_id) == opened.book
+    and after.book_at(was.book_id) == opened.book
     and now.status == decision
     and now.terms == was.terms
-}
-
-spec fn saved_for(db: State, user: User, id: Str) -> SavedDiscount? {
-  access.readable(user, try db.discounts.row(id))
-}
-
-spec fn details_for(db: State, user: User, book_id: Str) -> BookDetails? {
-  access.readable(user, try db.books.row(book_id))?.details
 }
