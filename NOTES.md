@@ -25,6 +25,8 @@ Approval:
 - Only a manager approves or declines a discount, and never one for a book of their own.
 - A discount is never approved if its author has edited it since the manager opened it, even if she has changed it back.
 - An edited discount always waits for approval again.
+- A discount that was ended early never gets its days back.
+- A discount's history says who did what and when, and is never rewritten.
 
 Money:
 

@@ -16,31 +16,59 @@ Open http://127.0.0.1:8081 and sign in with those, which makes you the manager. 
 
 ## What's proved
 
-Of the figures for one book on one day, given its stores and the discounts that count (share/forecast.stet):
+### The figures
 
+For a book on any day (share/, and earnings.stet and stretches.stet in site/src/):
+
+- The stores are just those that sell the book. The discounts are just its own approved ones, and its waiting ones if they're asked for. One that was ended early stops on that day.
 - Matching always comes to an end. No store is left dearer than its own discount or than a rival that it matches, however many stores the price passes through.
 - No price is lower than that: each is the regular price or a discount's, and reaches the store by a real chain of matches.
 - The royalty is that final price times the rate of that price's band, rounded down to a whole cent.
+- A table's row has those figures unchanged, under the right store's name. A store's bars on the chart cover each day once, and each has that day's figures.
+- The overview that the server sends for all this has every store, and the user's books and discounts, as they were saved.
 
-Of every change that the server can save (`State.rules` in src/state.stet):
+These stop at the values that a view is given. Which book, day and switch each screen passes in, the sale that a discount's own screen adds, and all that's then drawn or put into words are only tested.
 
-- Only a manager approves or declines a discount, and never one of their own.
-- Only its author adds, edits, withdraws or removes a discount. New terms always wait for approval, every change makes a new revision, and ending early never adds a day.
-- Only a manager changes a store, and only its author changes a book.
+### Every change that the server can save
 
-Of the one call that approves (src/decisions.stet):
+These are in `State.rules` (src/state.stet), so they cover mutations that are added later too.
 
-- It succeeds only for a waiting discount that's still at the revision that the page sent, and it leaves the terms and every other discount alone.
+- Only a manager changes a store. Only its author changes a book, and a manager lists none.
+- Only a manager approves or declines a discount, and never one of their own. They approve only what's waiting, by its first day, and can't decline what's withdrawn.
+- Only its author adds, edits, withdraws or removes a discount, and it stays with her book. New terms always wait for approval.
+- An approved discount that has begun can't be changed, except to end today. That never adds a day, and can't be undone.
+- Each change adds one entry to a discount's history, with who made it, when, what they did and the terms. Earlier entries never change.
+- When a proposal is saved, it's below the regular price, in stores that sell the book, and not in the past.
+- While a discount is waiting, approved or running, neither it nor its stores can be removed, and no edit to its book puts the regular price at or below it, or leaves one of its stores.
 
-A saved book or discount can be read only by the rules and by `access.readable`, which is proved to open it for just its author and the managers.
+These are about changes, and not about rows that another release saved. They take the date from `today`, whose time zone is only tested. If the server's clock is set back a day, a discount that was over can be open again, and may no longer suit its book.
+
+### Decisions
+
+- Only `approve` and `decline` (src/decisions.stet) can record a decision. Each succeeds only if the discount is still at the revision that was sent and its book's details are the same, and it leaves the terms and every other discount alone. The server never makes up a `Seen` with `Seen.of`, so that revision comes from the request.
+- On the page, only the decision form calls them, and it sends the version that it holds as opened. That rests on Stet's experimental model of a page. That the held version changes only when the manager opens the new one is only tested.
+
+### Privacy
+
+- A saved book or discount can be read only by the rules and by `access.readable`, which opens it for just its author and the managers.
+- An author's overview lists no book or discount of another's.
+- Looking up a book, a discount or its history by id gives an author the same answer or refusal, whatever another author has saved (src/privacy.stet). That doesn't cover timing, the rest of a mutation's reply, or a query that isn't listed there.
+
+## What's checked on every change
+
+The server refuses a change that breaks one of these, but they aren't proved:
+
+- A store matches only other stores that exist, and no two stores share a name.
+- A book's discounts go with it, so it can't be removed while one of them is open.
+- Only a manager sets someone else's name.
 
 ## What's only tested
 
-- That the page sends the revision that the manager opened, and that a change to the book also stops an approval.
-- Choosing the stores and the discounts that count for a book, and laying the figures out over days.
-- Everything about today's date, and that a discount is below the regular price in stores that sell the book.
-- That a proper request succeeds, and is saved once through races, lost replies and crashes.
-- That no reply gives away another author's plans.
+- That a proper request succeeds. src/model.tests compares what's allowed and saved with a plain model, through stale screens, passing days and crashes, and src/races.tests does so for three callers at once.
+- That an approval is saved once through lost replies, crashes and a failing disk.
+- That a store's bands and rivals are saved as the manager entered them.
+- That every route refuses a visitor, but for those that let someone in, that only a manager invites people, and that no other reply gives away an author's plans (src/access.tests).
+- That no request makes the server panic. That search can't get three routes to save, which it lists, so plain tests cover those.
 - Accounts, and all that the page draws. src/scenes/ reads its figures and drawings back, against answers that were worked out by hand.
 
 ## Where things are
