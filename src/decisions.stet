@@ -5,7 +5,7 @@ import server/private_rows { Private }
 import ../share/catalog { BookDetails }
 import ../share/discount { Note, Status }
 import ./access
-import ./saved_discount { SavedDiscount }
+import ./saved_discount { Event, EventKind, SavedDiscount }
 import ./state { State }
 import ./today { today }
 
@@ -21,7 +21,7 @@ export mutation approve(
   reply: Note,
 ) {
   claim if succeeds { is_decided_as_opened(old db, db, opened.value, :approved) }
-
+  claim if succeeds { is_signed(old db, db, opened.value.id, :approved, tx, reply) }
   claim if succeeds { (old db).discount_at(opened.value.id)?.status == :waiting }
   claim db.discounts.differs_only_at(old db.discounts, opened.value.id)
 
@@ -41,7 +41,7 @@ export mutation decline(
   reply: Note,
 ) {
   claim if succeeds { is_decided_as_opened(old db, db, opened.value, :declined) }
-
+  claim if succeeds { is_signed(old db, db, opened.value.id, :declined, tx, reply) }
   claim db.discounts.differs_only_at(old db.discounts, opened.value.id)
 
   id = opened.value.id
@@ -72,4 +72,21 @@ spec fn is_decided_as_opened(
     and after.book_at(was.book_id) == opened.book
     and now.status == decision
     and now.terms == was.terms
+}
+
+// The discount stays with its author and its book, and its history gains the manager's reply.
+spec fn is_signed(
+  before: State,
+  after: State,
+  id: Str,
+  kind: EventKind,
+  tx: Tx,
+  reply: Note,
+) -> Bool {
+  before.discount_at(id) is some(was)
+    and after.discount_at(id) is some(now)
+    and after.discounts.row(id)?.owner == before.discounts.row(id)?.owner
+    and now.book_id == was.book_id
+    and now.history
+      == was.history + [Event { kind, by: tx.user_id, at: tx.now, terms: was.terms, reply }]
 }
