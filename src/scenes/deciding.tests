@@ -80,6 +80,19 @@ test "an edit that's undone, or a change to the book, also stops both decisions 
   })
 }
 
+test "an edit that's made while the manager looks at the book's chart has to be opened too" {
+  play(() => {
+    studio = open_studio()
+    office = studio.mara.open_tab("/discounts/{studio.winter_sale}")
+    office.click("A Winter of Letters")
+    reprice_winter(studio, 0)
+    office.back()
+    wait(5s)
+    expect office.is_disabled("Approve")
+    expect office.texts(css(".changed p")) == ["Rosa Linden edited it", "Price: $1.99 → Free"]
+  })
+}
+
 test "an edit that overtakes the manager's click stops the decision" {
   play(() => {
     studio = open_studio()
