@@ -1,5 +1,5 @@
 import calls { Edit }
-import test_tabs { css }
+import test_tabs { BrowserTab, css }
 import server/scenarios { becomes_true, wait }
 import ../../share/catalog { BookDetails }
 import ../../share/discount { Status, Terms }
@@ -90,6 +90,78 @@ test "an edit that's made while the manager looks at the book's chart has to be 
     wait(5s)
     expect office.is_disabled("Approve")
     expect office.texts(css(".changed p")) == ["Rosa Linden edited it", "Price: $1.99 → Free"]
+  })
+}
+
+// What the manager's tab does while the author is at work, and what she changes.
+type Absence = stays | link_and_back | back_and_forward | link_and_link | reload | hidden | offline
+type Work = nothing | discount | book
+data Round { absence: Absence, work: Work, opens_new_version: Bool }
+
+fn work_on_winter(studio: Studio, work: Work, round: Int) {
+  match work {
+    :nothing => {}
+    :discount => reprice_winter(studio, Price.units(round))
+    :book => {
+      book = studio.rosa.send(Server.books.one(studio.winter)).details
+      change = Edit.of(book, BookDetails { ..book, series: "Book {round}" })
+      _ = studio.rosa.send(Server.books.update(studio.winter, change))
+    }
+  }
+}
+
+fn while_away(office: BrowserTab, absence: Absence, meanwhile: fn()) {
+  match absence {
+    :stays | :reload => {}
+    :link_and_back | :link_and_link => office.click("A Winter of Letters")
+    :back_and_forward => office.back()
+    :hidden => office.hide()
+    :offline => office.set_network(:offline)
+  }
+
+  meanwhile()
+  wait(2s)
+  match absence {
+    :stays => {}
+    :link_and_back => office.back()
+    :back_and_forward => office.forward()
+    :link_and_link => office.click("Mar 18 – Mar 24")
+    :reload => office.reload()
+    :hidden => office.show()
+    :offline => office.set_network(:ok)
+  }
+
+  wait(15s)
+}
+
+test "wherever the manager goes, they can decide on just the version that they last opened" (
+  rounds: [Round; 4],
+) {
+  play(() => {
+    studio = open_studio()
+    office = studio.mara.open_tab("/discounts")
+    office.click("A Winter of Letters")
+    var has_read_it = true
+    for number, round in rounds {
+      while_away(office, round.absence, () => work_on_winter(studio, round.work, number))
+      if round.work is not :nothing { has_read_it = false }
+      expect office.is_enabled("Approve") == has_read_it
+      expect office.is_enabled("Decline") == has_read_it
+
+      if round.opens_new_version and not has_read_it {
+        office.click("Open the new version")
+        has_read_it = true
+      }
+    }
+
+    if not has_read_it { office.click("Open the new version") }
+    wait(1s)
+    office.click("Approve")
+    expect winter_status(studio) is :approved
+
+    // Their own decision isn't news to them.
+    office.click("A Winter of Letters")
+    expect office.is_enabled("Take back approval")
   })
 }
 
