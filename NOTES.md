@@ -51,6 +51,6 @@ Discounts:
 - Where discounts overlap, each store takes the lowest price that reaches it.
 - Only approved discounts change the figures, unless "Count waiting discounts" is on. A discount's own screen shows what it would do beside the approved ones.
 - A proposal that's still undecided when its first day ends is missed, and needs new dates.
-- If a discount or its book changes while a manager has it open, they have to open the new version before they can decide.
+- If a discount or its book changes while a manager has it open, they have to open the new version before they can decide. It counts as open until they decide or close the tab, even if they visit another screen or reload.
 - Until an approved discount begins, its author can edit or withdraw it, and a manager can take back the approval. After that she can only end it early, which makes today its last day.
 - Saving an approved discount unchanged keeps its approval. Saving a declined or withdrawn one sends it to the manager again.

@@ -46,7 +46,7 @@ These are about changes, and not about rows that another release saved. They tak
 ### Decisions
 
 - Only `approve` and `decline` (src/decisions.stet) can record a decision. Each succeeds only if the discount is still at the revision that was sent and its book's details are the same, and it leaves the terms and every other discount alone. The server never makes up a `Seen` with `Seen.of`, so that revision comes from the request.
-- On the page, only the decision form calls them, and it sends the version that it holds as opened. That rests on Stet's experimental model of a page. That the held version changes only when the manager opens the new one is only tested.
+- On the page, only the decision form calls them, and it sends the version that it holds as opened. That rests on Stet's experimental model of a page. That the held version changes only when the manager opens the new one is only tested, through links, Back, reloads and outages. The tab stores it, so in a browser that allows no storage it lasts only while they stay on the screen.
 
 ### Privacy
 

@@ -1,5 +1,6 @@
 // A manager's answer to a proposed discount.
 import calls { Seen }
+import json { Json }
 import server/backend { Tx, User }
 import server/private_rows { Private }
 import ../share/catalog { BookDetails }
@@ -12,6 +13,8 @@ import ./today { today }
 // What a manager had in front of them when they opened a discount. The book is here because its
 // regular price and its stores decide what the discount costs.
 pub data Opened { id: Text, revision: Int, book: BookDetails }
+
+pub Opened is Json
 
 export mutation approve(
   user: User,

@@ -8,10 +8,7 @@ import ../../src/decisions { Opened }
 import ../../src/planner { Overview }
 import ../../src/reviews { Review }
 import ./history { History }
-
-pub fn as_opened(review: Review) -> Opened {
-  Opened { id: review.discount.id, revision: review.discount.revision, book: review.book.details }
-}
+import ./opened_version { as_opened }
 
 type Verdict = approve | decline
 
@@ -43,6 +40,7 @@ pub view DecisionForm(review: Review, overview: Overview, edit opened: Opened) {
       :decline => await Server.decisions.decline(seen, reply)
     }
 
+    opened_version.forget(seen.value.id)
     toasts.show(if verdict is :approve { "Approved." } else { "Declined." }, kind: :success)
     router.push("/discounts")
   }

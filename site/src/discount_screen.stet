@@ -9,10 +9,11 @@ import ../../src/discounts
 import ../../src/planner
 import ../../src/reviews { Review }
 import ./cover { Cover }
-import ./decision_form { as_opened, DecisionForm }
+import ./decision_form { DecisionForm }
 import ./history { History }
 import ./impact { Impact }
 import ./layout { Shell }
+import ./opened_version { as_opened }
 import ./stage_badge { StageBadge }
 import ./wording { days_of, sale_price, store_names }
 
@@ -22,7 +23,14 @@ view DiscountScreen(id: Text) at "/discounts/{id}" in Shell {
   live discount = @review.discount
   live book = @review.book
   live stage = @discount.stage(@overview.today)
-  var opened = as_opened(@review)
+  var opened = opened_version.recall(id) else as_opened(@review)
+
+  task remember_opened {
+    run while @overview.is_manager
+    restart on @opened
+
+    opened_version.remember(@opened)
+  }
 
   <title>"{sale_price(@discount.terms.price)}: {@book.details.title}"</title>
   <header class="book-header">
