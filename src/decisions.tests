@@ -1,11 +1,12 @@
 import sim
 import tasks
-import server/scenarios { Reply, TestClient, anonymous, kill, start, wait }
+import server/scenarios { Reply, TestClient, anonymous, kill, move_clock, start, wait }
 import ../share/discount { Terms, march }
 import ./account { joined }
 import ./discounts { open_shop, Shop }
 import ./main { play }
 import ./people { id_of, invited }
+import ./stores { store_named }
 import ./books
 
 with scenarios
@@ -161,6 +162,25 @@ test "a discount can be approved on its first day, but not after" {
     wait(2h)
     expect approve_now(shop.manager, late) fails e
       and e.message == "Its first day has passed, so it needs new dates."
+  })
+}
+
+test "setting the clock back doesn't let a manager approve what no longer suits its book" {
+  play(() => {
+    shop = open_shop()
+    id = shop.propose(shop.terms(1.99, first: 1))
+    move_clock(24h)  // It's been missed, so it no longer holds its book or its store in place.
+    book = shop.ann.send(Server.books.one(shop.book)).details
+    cheaper = BookDetails { ..book, price: 0.99 }
+    narrower = BookDetails { ..book, not_sold_in: [copy shop.river] }
+    match each<BookDetails?>(cheaper, narrower, none) {
+      some(edited) => _ = shop.ann.send(Server.books.update(shop.book, calls.Edit.of(book, edited)))
+      none => shop.manager.send(Server.stores.remove(Seen.of(store_named(shop.manager, "River"))))
+    }
+
+    move_clock(-2h)
+    expect approve_now(shop.manager, id) fails e and e.kind is :invalid
+    expect shop.discount(id).status is :waiting
   })
 }
 
