@@ -144,9 +144,9 @@ pub State is saved_state.Stored {
     kept_stays_put = tx.keeps_rule("a discount stays with its author's book", stays_put)
     proved require kept_stays_put
 
-    suits_book = all_discounts(before, after, change => proposes_a_real_discount(after, change))
+    suits_book = all_discounts(before, after, change => is_a_real_discount(after, change))
     kept_suits_book = tx.keeps_rule(
-      "a proposal is below the regular price, in stores that sell the book",
+      "a proposal or approval is below the regular price, in stores that sell the book",
       suits_book,
     )
     proved require kept_suits_book
@@ -225,9 +225,10 @@ fn all_discounts(before: State, after: State, passes: fn(Change) -> Bool) -> Boo
   })
 }
 
-fn proposes_a_real_discount(db: State, change: Change) -> Bool {
+// An approval is tested again, since a clock that's set back can revive a missed proposal.
+fn is_a_real_discount(db: State, change: Change) -> Bool {
   discount = change.after else return true
-  if discount.status is not :waiting or change.before == discount { return true }
+  if discount.status is not :waiting | :approved or change.before == discount { return true }
   row = db.books.get(discount.book_id) else return false
   book = unsealed(row) else return false
   suits(discount.terms, book.details) and discount.terms.stores.all(id => db.stores.has(id))

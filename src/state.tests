@@ -255,8 +255,8 @@ test "a history's new entry says who did what, and when" {
   expect on_adding(ann, forged("duke", honest.terms, :waiting, [entry])) == untrue_history
 }
 
-test "a proposal is below the regular price, in stores that sell the book" {
-  rule = "a proposal is below the regular price, in stores that sell the book"
+test "a proposal or approval is below the regular price, in stores that sell the book" {
+  rule = "a proposal or approval is below the regular price, in stores that sell the book"
   (terms, answer) = each(
     (terms_at(price: 4.98), allowed),
     (terms_at(price: 4.99), rule),
@@ -267,6 +267,8 @@ test "a proposal is below the regular price, in stores that sell the book" {
   )
   expect on_adding(ann, proposal(terms: terms)) == answer
   expect on_changing(each(waiting(), approved()), ann, :waiting, terms: terms) == answer
+  expect on_changing(proposal(terms: terms), mara, :approved) == answer
+  expect on_changing(proposal(terms: terms), mara, :declined) == allowed
 }
 
 test "neither a book nor a store is pulled from under an open discount" {
