@@ -6,6 +6,7 @@ import server/private_rows { Private }
 import ../share/catalog { BookDetails }
 import ../share/discount { Note, Status }
 import ./access
+import ./discounts
 import ./saved_discount { Event, EventKind, SavedDiscount }
 import ./state { State }
 import ./today { today }
@@ -31,6 +32,14 @@ export mutation approve(
   id = opened.value.id
   var saved = access.discount_to_change(db, user, id, :approve, today(tx.now))
   check_unedited(db, user, opened, saved)
+
+  // A missed proposal may have stopped suiting its book, and waits again if the clock is set back.
+  _ = discounts.checked(
+    db,
+    access.book(db, user, saved.book_id).details,
+    saved.terms,
+    today(tx.now),
+  )
   saved.record_decision(:approved, :approved, tx, reply)
   db.discounts.put(id, Private(access.author_of(db, id), saved))
 }
