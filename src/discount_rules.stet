@@ -3,6 +3,7 @@
 import time { Date }
 import ../share/catalog { BookDetails }
 import ../share/discount { Status, Terms }
+import ./quotas
 import ./saved_discount { EventKind, SavedDiscount }
 
 // `before` is none for a discount that's being added, and `after` for one that's being removed.
@@ -107,6 +108,11 @@ table kind_for(status: Status, is_new: Bool) -> EventKind {
   :cut_short(_) | _     => :ended_early
   :declined     | _     => :declined
   :withdrawn    | _     => :withdrew
+}
+
+pub fn Change.edits_no_full_history(self) -> Bool {
+  after = @after else return true
+  @before == after or after.status is not :waiting or after.history.size <= quotas.longest_history
 }
 
 pub fn Change.keeps_its_book(self) -> Bool {

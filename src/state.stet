@@ -9,6 +9,7 @@ import server/store
 import ../share/catalog { BookDetails, StoreName }
 import ../share/royalty { Bands }
 import ./discount_rules { Change, is_open, suits }
+import ./quotas
 import ./roles
 import ./roles { Role }
 import ./saved_discount { SavedDiscount }
@@ -31,11 +32,12 @@ pub BookIndexes is store.Indexes<Text, Private<SavedBook>> {
 }
 
 // A discount is private too, and has the same owner as its book.
-pub data DiscountIndexes { book: store.Index<Text> }
+pub data DiscountIndexes { book: store.Index<Text>, author: store.Index<Text> }
 
 pub DiscountIndexes is store.Indexes<Text, Private<SavedDiscount>> {
   fn add_keys(edit self, _id: Text, row: Private<SavedDiscount>) {
     @book.add(row.read_for_index(@book).book_id)
+    @author.add(row.owner)
   }
 }
 
@@ -170,6 +172,27 @@ pub State is saved_state.Stored {
 
     kept_stores_stay = tx.keeps_rule("a store with an open discount isn't removed", stores_stay)
     proved require kept_stores_stay
+
+    // How much an author may save. Rows that are already over a limit can stay.
+    few_books = books.all_changes(before.books, (_, old_row, new_row) => {
+      (none, some(row)) = (old_row, new_row) else return true
+      books.count_by(it => it.author, row.owner) <= quotas.most_books
+    })
+
+    kept_few_books = tx.keeps_rule("an author has only so many books", few_books)
+    proved require kept_few_books
+
+    few_discounts = discounts.all_changes(before.discounts, (_, old_row, new_row) => {
+      (none, some(row)) = (old_row, new_row) else return true
+      discounts.count_by(it => it.author, row.owner) <= quotas.most_discounts
+    })
+
+    kept_few_discounts = tx.keeps_rule("an author has only so many discounts", few_discounts)
+    proved require kept_few_discounts
+
+    few_edits = all_discounts(before, after, change => change.edits_no_full_history())
+    kept_few_edits = tx.keeps_rule("a discount is edited only so often", few_edits)
+    proved require kept_few_edits
   }
 
   // These are true of all the rows, and a new release tests them on the ones that it starts with.

@@ -322,3 +322,34 @@ test "a book's discounts go with it" {
   expect verdict(ann, db => db.books.remove("duke"), sale: changed(waiting(), ann, :withdrawn))
     == "a book's discounts go with it"
 }
+
+test "an author has only so many books" {
+  // She begins with two.
+  (count, answer) = each((998, allowed), (999, "an author has only so many books"))
+  adding = verdict(ann, db => {
+    for number in 0..count { db.books.put("book-{number}", book_by("ann")) }
+  })
+
+  expect adding == answer
+}
+
+test "an author has only so many discounts" {
+  // She begins with one.
+  (count, answer) = each((4_999, allowed), (5_000, "an author has only so many discounts"))
+  adding = verdict(ann, db => {
+    for number in 0..count {
+      db.discounts.put("sale-{number}", Private("ann", proposal(book_id: "earl")))
+    }
+  })
+
+  expect adding == answer
+}
+
+test "a discount is edited only so often" {
+  (entries, answer) = each((49, allowed), (50, "a discount is edited only so often"))
+  var sale = waiting()
+  for _ in 1..entries { sale = changed(sale, ann, :waiting) }
+  expect on_changing(sale, ann, :waiting, terms: terms_at(1.99)) == answer
+  expect on_changing(sale, mara, :approved) == allowed
+  expect on_changing(sale, ann, :withdrawn) == allowed
+}
