@@ -9,6 +9,7 @@ The brief is silent on these, so each has the answer that the app gives today.
 - **How quickly does a store match?** On the same day, and it goes back up on the day that its rival does.
 - **Whose day is it?** Days change at midnight Pacific time, and all prices are in US dollars.
 - **Should past days keep the terms of their time?** They don't. This is a planner, so every day is figured with today's regular prices and store terms.
+- **How much may one author save?** Up to 1,000 books and 5,000 discounts, counting old ones, which go only with their book. A discount can't be edited once its history has 50 entries. Without limits she could lock the managers out, since they load everything. An author who set out to fill all that would still take about 1.4 GB of memory, and nobody else can remove her rows.
 
 ## Rules that always hold
 

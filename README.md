@@ -40,6 +40,7 @@ These are in `State.rules` (src/state.stet), so they cover mutations that are ad
 - Each change adds one entry to a discount's history, with who made it, when, what they did and the terms. Earlier entries never change.
 - When a proposal is saved or approved, it's below the regular price, in stores that sell the book, and not in the past.
 - While a discount is waiting, approved or running, neither it nor its stores can be removed, and no edit to its book puts the regular price at or below it, or leaves one of its stores.
+- An author adds no book or discount past her limit, and edits no discount whose history is full (src/quotas.stet).
 
 These are about changes, and not about rows that another release saved. They take the date from `today`, whose time zone is only tested. If the server's clock is set back over a midnight, they go by the earlier day: a discount that had just begun can be changed again, and one that was over or missed can be open again though it no longer suits its book. Such a one can't be approved.
 

@@ -8,6 +8,7 @@ import ../share/discount { Discount, Terms }
 import ../share/money { dollars }
 import ./access
 import ./discount_rules { is_open, suits }
+import ./quotas { most_books }
 import ./state { SavedBook, State }
 import ./today { today }
 
@@ -15,6 +16,10 @@ export query one(user: User, db: State, id: Text) -> Book { access.book(db, user
 
 export mutation add(user: User, edit db: State, edit tx: Tx, details: BookDetails) -> Text {
   access.check_may_add_books(user)
+  if db.books.count_by(it => it.author, user.id) >= most_books {
+    fail calls.invalid("You can list up to {most_books.with_commas()} books. Remove one first.")
+  }
+
   id = tx.new_id()
   db.books.insert(id, Private(user.id, SavedBook { details: with_known_stores(db, details) }))
   id

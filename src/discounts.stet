@@ -7,6 +7,7 @@ import ../share/catalog { BookDetails, known_ids, stores_selling }
 import ../share/discount { Discount, Terms }
 import ../share/money { dollars }
 import ./access
+import ./quotas { longest_history, most_discounts }
 import ./saved_discount { SavedDiscount }
 import ./state { State }
 import ./today { today }
@@ -23,6 +24,12 @@ export mutation propose(
   entered: Terms,
 ) -> Text {
   terms = checked(db, access.own_book(db, user, book_id).details, entered, today(tx.now))
+  if db.discounts.count_by(it => it.author, user.id) >= most_discounts {
+    fail calls.invalid(
+      "You can keep up to {most_discounts.with_commas()} discounts. Edit one that never ran, or remove an old book."
+    )
+  }
+
   id = tx.new_id()
   db.discounts.insert(id, Private(user.id, SavedDiscount.proposed(book_id, terms, tx)))
   id
@@ -42,6 +49,10 @@ export mutation revise(
 
   // Saving the form as it was mustn't cost her an approval.
   if terms == saved.terms and saved.status is :waiting | :approved { return terms }
+  if saved.history.size >= longest_history {
+    fail calls.invalid("This discount has been changed too often. Propose a new one in its place.")
+  }
+
   saved.terms = terms
   saved.record(:waiting, :edited, tx)
   db.discounts.put(id, Private(user.id, saved))
