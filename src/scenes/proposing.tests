@@ -1,7 +1,10 @@
+import calls { Seen }
 import test_tabs { css }
 import server/scenarios
+import ../../share/catalog { BookDetails }
 import ../../share/discount { march }
 import ../account { joined }
+import ../books
 import ../discounts
 import ../main { play }
 import ../planner
@@ -94,6 +97,21 @@ test "the forecast for an edit leaves out the terms that it replaces" {
     ]
     saved = studio.rosa.send(Server.discounts.one(studio.duke_sale))
     expect saved.status is :waiting and saved.terms.last_day == march(10)
+  })
+}
+
+test "a proposal doesn't move to another book when its own is removed" {
+  play(() => {
+    studio = open_studio()
+    details = BookDetails { title: "A Spare", price: 3 }
+    spare = studio.rosa.send(Server.books.add(details))
+    tab = studio.rosa.open_tab("/discounts/new?book={spare}")
+    tab.type("Sale price", "0")
+    tab.click("Orchard")
+    studio.rosa.send(Server.books.remove(spare, Seen.of(details)))
+    scenarios.wait(5s)
+    expect not tab.is_visible("Send for approval")
+    expect tab.has_text(css("main"), "That book isn't here.")
   })
 }
 
