@@ -115,6 +115,34 @@ test "a proposal doesn't move to another book when its own is removed" {
   })
 }
 
+test "however a book was chosen and whichever are removed, a proposal is for that book or none" {
+  (way, chosen) = each(("default", 0), ("address", 0), ("address", 1), ("list", 0), ("list", 2))
+  removed = each(0..3)
+  play(() => {
+    _ = open_studio()
+    ann = joined("ann")
+    titles: [Str] = ["First", "Second", "Third"]
+    ids = titles.map(title => ann.send(Server.books.add(BookDetails { title, price: 3 })))
+    tab = ann.open_tab(
+      if way == "address" { "/discounts/new?book={ids[chosen]}" } else { "/discounts/new" }
+    )
+    if way == "list" {
+      tab.type("Book", "Second")
+      tab.type("Book", titles[chosen])
+    }
+
+    tab.type("Sale price", "0")
+    tab.click("Orchard")
+    ann.send(
+      Server.books.remove(ids[removed], Seen.of(ann.send(Server.books.one(ids[removed])).details))
+    )
+    scenarios.wait(5s)
+    if tab.is_visible("Send for approval") { tab.click("Send for approval") }
+    proposed_for = ann.send(Server.planner.overview()).discounts.map(it => copy it.book_id)
+    expect proposed_for == if removed == chosen { [] } else { [copy ids[chosen]] }
+  })
+}
+
 test "an author who has no books is told to add one first" {
   play(() => {
     _ = open_studio()
