@@ -16,12 +16,20 @@ import ./terms_fields { Preview, TermsFields }
 view NewDiscount(edit book: Text = "", day: Date? = none) at "/discounts/new" in Shell {
   live overview = await Server.planner.overview()
   live own_books = @overview.books.filter(it => it.is_mine)
+  live found = @own_books.first_where(it => it.id == @book or @book.is_empty())
+
+  // Once the address names the first book, the form can't pass to the next if that's removed.
+  task name_the_book {
+    run while @book.is_empty() and @found is not none
+
+    @book = @found?.id else ""
+  }
 
   <title>"Propose a discount"</title>
   <h1>"Propose a discount"</h1>
   if @overview.stores.is_empty() {
     <NoStores is_manager={@overview.is_manager}/>
-  } else if @own_books.get(@own_books.find_where(it => it.id == @book) else 0) is some(chosen) {
+  } else if @found is some(chosen) {
     first_day = max(day else shifted(@overview.today, 7), @overview.today)
     <ProposalForm
       book={chosen}
@@ -30,8 +38,13 @@ view NewDiscount(edit book: Text = "", day: Date? = none) at "/discounts/new" in
       overview={@overview}
       on.switch={@book = value}
     />
-  } else {
+  } else if @own_books.is_empty() {
     <NoBooks is_manager={@overview.is_manager}/>
+  } else {
+    <div class="empty">
+      <p>"That book isn't here. It may have been removed."</p>
+      <a class="button" href="/books">"Choose another"</a>
+    </div>
   }
 }
 
