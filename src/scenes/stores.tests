@@ -96,6 +96,15 @@ test "a trial sale is followed from store to store, in the table and on the map"
   })
 }
 
+test "a trial sale gives no figures for a price that it can't read" {
+  play(() => {
+    signed_in("manager").send(Server.stores.add_examples())
+    tab = joined("ann").open_tab("/stores")
+    tab.type("Sale price", "$2.99")
+    expect tab.texts(css(".earnings .royalty")) == []
+  })
+}
+
 test "a bar is as long as its royalty, and an arrow points at the store that matches" {
   play(() => {
     signed_in("manager").send(Server.stores.add_examples())
