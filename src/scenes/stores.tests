@@ -1,3 +1,4 @@
+import calls { Seen }
 import test_tabs { css }
 import server/scenarios
 import ../account { joined, signed_in }
@@ -102,6 +103,28 @@ test "a trial sale gives no figures for a price that it can't read" {
     tab = joined("ann").open_tab("/stores")
     tab.type("Sale price", "$2.99")
     expect tab.texts(css(".earnings .royalty")) == []
+  })
+}
+
+test "a trial sale's figures are for what its fields show, or there are none" {
+  (field, row) = each(("Sale price", 0), ("Regular price", 1))
+  play(() => {
+    manager = signed_in("manager")
+    manager.send(Server.stores.add_examples())
+    tab = joined("ann").open_tab("/stores")
+    for typed in ["", "1,99", "1.999", "-1", "1000", "free"] {
+      tab.type(field, "2.5")
+      expect tab.texts(css(".map .price"))[row] == "$2.50"
+      tab.type(field, typed)
+      expect tab.count(css(".map, .earnings")) == 0
+    }
+
+    tab.type(field, "2.5")
+    manager.send(Server.stores.remove(Seen.of(store_named(manager, "Orchard"))))
+    scenarios.wait(5s)
+    expect tab.count(css(".map, .earnings")) == 0
+    tab.type("Discounted in", "Kestrel")
+    expect tab.count(css(".earnings .store-and-reason.discounted")) == 1
   })
 }
 
