@@ -9,18 +9,10 @@ import ./layout { PriceField }
 import ./match_map { MatchMap }
 
 pub view TrialSale(stores: List<Store>, today: Date) {
-  var regular_price: RegularPrice = 4.99
-  var sale_price: Price = 0.99
+  var regular_price: RegularPrice? = 4.99
+  var sale_price: Price? = 0.99
   var store_id = stores.first()?.id else ""
-  live sale = Sale {
-    price: @sale_price,
-    stores: [copy @store_id],
-    first_day: today,
-    last_day: today,
-  }
-
-  live plan = Plan { stores, regular_price: @regular_price, sales: [copy @sale] }
-  live quotes = @plan.quotes_on(today)
+  live plan = trial_plan(stores, @regular_price, @sale_price, @store_id, today)
 
   <section class="stack">
     <hgroup>
@@ -36,9 +28,20 @@ pub view TrialSale(stores: List<Store>, today: Date) {
         </select>
       </label>
     </div>
-    <div class="map-and-table" class.many={@plan.stores.size > 7}>
-      <MatchMap plan={@plan} quotes={@quotes}/>
-      <EarningsTable label="Earnings in this sale" rows={earnings_of(@plan, @quotes)}/>
-    </div>
+    if @plan is some(plan) {
+      quotes = plan.quotes_on(today)
+      <div class="map-and-table" class.many={plan.stores.size > 7}>
+        <MatchMap plan={plan} quotes={quotes}/>
+        <EarningsTable label="Earnings in this sale" rows={earnings_of(plan, quotes)}/>
+      </div>
+    } else {
+      <p class="empty">"Enter two prices such as 2.99, choose a store, and the figures appear here."</p>
+    }
   </section>
+}
+
+fn trial_plan(stores: [Store], regular_price: RegularPrice?, sale_price: Price?, store_id: Str, day: Date) -> Plan? {
+  store = try stores.first_where(it => it.id == store_id)
+  sale = Sale { price: try sale_price, stores: [copy store.id], first_day: day, last_day: day }
+  Plan { stores, regular_price: try regular_price, sales: [sale] }
 }
