@@ -1,4 +1,4 @@
-import calls { Seen }
+import calls { Edit, Seen }
 import test_tabs { BrowserTab, css }
 import server/scenarios
 import ../account { joined, signed_in }
@@ -91,6 +91,17 @@ test "a manager sees every author's discounts, or just one's" {
     tab.type("Author", "June Okafor")
     expect tab.texts(css("a.bar")) == ["$0.99 Kiss of the Cowboy"]
     expect tab.is_visible("Every book is at its regular price.")
+  })
+}
+
+test "a manager's calendar stays on an author who changes her name" {
+  play(() => {
+    studio = open_studio()
+    tab = studio.mara.open_tab("/")
+    tab.type("Author", "Rosa Linden")
+    _ = studio.rosa.send(Server.account.rename(Edit.of("Rosa Linden", "Rosa Vale")))
+    scenarios.wait(5s)
+    expect tab.count(css("a.bar")) == 8 and tab.texts(css(".on-sale h3")) == ["Harbor Lights"]
   })
 }
 
