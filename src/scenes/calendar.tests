@@ -105,6 +105,24 @@ test "a manager's calendar stays on an author who changes her name" {
   })
 }
 
+test "each author is one choice, which shows just her books, whatever anyone is called" {
+  (before, after) = (each("Rosa Linden", "Ann"), each("Rosa Linden", "Zoe"))
+  play(() => {
+    (studio, june) = (open_studio(), signed_in("june"))
+    _ = june.send(Server.account.rename(Edit.of("June Okafor", before)))
+    (tab, choices) = (studio.mara.open_tab("/"), "select.author option")
+    expect tab.count(css(choices)) == 3
+
+    // Authors who share a name are listed in the order of their first books.
+    place = if before == "Ann" { 2 } else { 3 }
+    tab.type("Author", tab.attribute(css("{choices}:nth-child({place})"), "value") else "")
+    expect tab.texts(css("a.bar")) == ["$0.99 Kiss of the Cowboy"]
+    _ = june.send(Server.account.rename(Edit.of(before, after)))
+    scenarios.wait(5s)
+    expect tab.texts(css("a.bar")) == ["$0.99 Kiss of the Cowboy"]
+  })
+}
+
 test "a new planner tells each person where to begin" {
   play(() => {
     office = signed_in("manager").open_tab("/")
