@@ -27,8 +27,9 @@ pub data BookDetails {
   not_sold_in: List<Text> = [],
 }
 
-// `is_mine` says whether the person who asked is its author, and so may change it.
-pub data Book { key id: Text, details: BookDetails, author: Text, is_mine: Bool }
+// `author` is a name, which can change and may be someone else's too. `is_mine` says whether the
+// person who asked is its author, and so may change it.
+pub data Book { key id: Text, details: BookDetails, author_id: Text, author: Text, is_mine: Bool }
 
 pub fn stores_selling(stores: [Store], book: BookDetails) -> List<Store> {
   stores.filter(store => not book.not_sold_in.has(store.id))

@@ -10,7 +10,7 @@ fn discount_of(book_id: Str, price: Price, status: Status, first: Int = 3) -> Di
 
 test "a plan has its own book's approved discounts, and the waiting ones only if they're asked for" {
   details = BookDetails { title: "The Duke", price: 4.99, not_sold_in: ["nook"] }
-  book = Book { id: "duke", details, author: "Ann", is_mine: true }
+  book = Book { id: "duke", details, author_id: "ann", author: "Ann", is_mine: true }
   discounts = [
     discount_of("duke", 0.01, :approved),
     discount_of("duke", 0.02, :cut_short(march(4))),

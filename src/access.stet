@@ -82,6 +82,7 @@ pub fn book(db: State, user: User, id: Str) -> Book {
   Book {
     id,
     details: saved.details,
+    author_id: row.owner,
     author: account.name_of(db, row.owner),
     is_mine: row.owner == user.id,
   }

@@ -3,6 +3,7 @@ import ./account { joined, signed_in }
 import ./decisions { approve_now }
 import ./discounts { open_shop }
 import ./main { play }
+import ./people { invited }
 import ./stores { store_named }
 
 with scenarios
@@ -11,12 +12,12 @@ const duke = BookDetails { title: "The Duke", price: 4.99 }
 
 test "an author lists a book, changes its price and removes it" {
   play(() => {
-    ann = joined("ann")
+    (ann, author_id) = invited("ann")
     id = ann.send(Server.books.add(duke))
     cheaper = BookDetails { ..duke, price: 3.99 }
     _ = ann.send(Server.books.update(id, Edit.of(duke, cheaper)))
     expect ann.send(Server.books.one(id))
-      == Book { id, details: cheaper, author: "ann", is_mine: true }
+      == Book { id, details: cheaper, author_id, author: "ann", is_mine: true }
 
     expect ann.send(Server.books.remove(id, Seen.of(duke))) fails e
       and e.code == "changed_elsewhere"

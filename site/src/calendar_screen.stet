@@ -12,7 +12,7 @@ import ./layout { Shell }
 import ./month_grid { BarLegend, Entry, MonthGrid }
 import ./stores_screen { NoStores }
 
-// An empty `author` stands for all of them.
+// `author` is her id, or empty for all of them.
 view CalendarScreen(
   edit day: Date? = none,
   edit author: Text = "",
@@ -20,7 +20,7 @@ view CalendarScreen(
 ) at "/" in Shell {
   live overview = await Server.planner.overview()
   live chosen = @day else @overview.today
-  live books = @overview.books.filter(book => @author.is_empty() or book.author == @author)
+  live books = @overview.books.filter(book => @author.is_empty() or book.author_id == @author)
 
   <title>"Calendar"</title>
   <header>
@@ -77,22 +77,21 @@ fn entries_of(books: [Book], overview: Overview) -> List<Entry> {
 }
 
 view AuthorChoice(books: [Book], edit author: Text) {
-  live names = author_names(books)
+  live authors = authors_of(books)
 
-  if @names.size > 1 or not @author.is_empty() {
+  if @authors.size > 1 or not @author.is_empty() {
     <select class="author" aria-label="Author" value={edit @author}>
       <option value="">"All authors"</option>
-      for name in @names { <option value={name}>{name}</option> }
+      for choice in @authors { <option value={choice.id}>{choice.name}</option> }
     </select>
   }
 }
 
-fn author_names(books: [Book]) -> List<Text> {
-  var names = List<Text>()
-  for book in books {
-    if not names.has(book.author) { names.push(book.author) }
-  }
+data Author { key id: Text, name: Text }
 
-  locale.sort_by(edit names, name => copy name)
-  names
+fn authors_of(books: [Book]) -> List<Author> {
+  names = Map.of(books, book => (copy book.author_id, copy book.author))
+  var authors = names.map((id, name) => Author { id, name })
+  locale.sort_by(edit authors, author => copy author.name)
+  authors
 }
