@@ -9,10 +9,14 @@ pub fn as_opened(review: Review) -> Opened {
   Opened { id: review.discount.id, revision: review.discount.revision, book: review.book.details }
 }
 
-pub fn recall(id: Str) -> Opened? { json.try_decode<Opened>(try Storage.get(:session, key_of(id))) }
+pub fn recall(id: Str) -> Opened? {
+  json.try_decode<Opened>(try Storage.get(:session, key_of(id)))
+}
 
 // If the browser stores nothing, the version only lasts as long as the screen.
-pub fn remember(opened: Opened) { _ = Storage.set(:session, key_of(opened.id), json.encode(opened)) }
+pub fn remember(opened: Opened) {
+  _ = Storage.set(:session, key_of(opened.id), json.encode(opened))
+}
 
 pub fn forget(id: Str) { _ = Storage.set(:session, key_of(id), none) }
 

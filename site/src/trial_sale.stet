@@ -35,12 +35,20 @@ pub view TrialSale(stores: List<Store>, today: Date) {
         <EarningsTable label="Earnings in this sale" rows={earnings_of(plan, quotes)}/>
       </div>
     } else {
-      <p class="empty">"Enter two prices such as 2.99, choose a store, and the figures appear here."</p>
+      <p class="empty">
+        "Enter two prices such as 2.99, choose a store, and the figures appear here."
+      </p>
     }
   </section>
 }
 
-fn trial_plan(stores: [Store], regular_price: RegularPrice?, sale_price: Price?, store_id: Str, day: Date) -> Plan? {
+fn trial_plan(
+  stores: [Store],
+  regular_price: RegularPrice?,
+  sale_price: Price?,
+  store_id: Str,
+  day: Date,
+) -> Plan? {
   store = try stores.first_where(it => it.id == store_id)
   sale = Sale { price: try sale_price, stores: [copy store.id], first_day: day, last_day: day }
   Plan { stores, regular_price: try regular_price, sales: [sale] }
