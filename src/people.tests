@@ -1,3 +1,5 @@
+import sim
+import tasks
 import test_tabs { open_tab }
 import server/scenarios { TestClient, anonymous, checkpoint }
 import ./account { mailed_code, signed_in }
@@ -57,5 +59,24 @@ test "a manager can disable another, even the first, but not themselves" with sc
     ann.send(Server.people.set_disabled(id_of(ann, "manager"), true))
     expect first.send(Server.people.list()) fails e and e.kind is :signed_out
     expect ann.send(Server.people.set_disabled(ann_id, true)) fails e and e.kind is :forbidden
+  })
+}
+
+test "of two managers who remove each other at once, one is left" with scenarios {
+  (delays, is_demotion) = ([1ms * each(0..3), 1ms * each(0..3)], each(true, false))
+  play(() => {
+    (ann, ann_id) = invited("ann", :manager)
+    (managers, targets) = ([copy ann, signed_in("manager")], [id_of(ann, "manager"), ann_id])
+    replies = simulate(only: [], () => tasks.map_index(2, who => {
+      sim.sleep(delays[who])
+      if is_demotion {
+        managers[who].post_call(Server.people.set_role(targets[who], :author))
+      } else {
+        managers[who].post_call(Server.people.set_disabled(targets[who], true))
+      }
+    }))
+
+    expect replies.count(reply => reply.status() < 300) == 1
+    expect managers.count(it => it.post_call(Server.people.list()).status() == 200) == 1
   })
 }

@@ -21,3 +21,8 @@ fn day_at(moment: Str) -> Text { "{today(time.parse(moment) else panic("that's a
 
 expect day_at("2027-03-02T07:59:59Z") == "2027-03-01"
 expect day_at("2027-03-02T08:00:00Z") == "2027-03-02"
+
+// Midnight comes an hour sooner in summer, including in years after the zone's last listed change.
+expect day_at("2027-07-02T06:59:59Z") == "2027-07-01"
+expect day_at("2027-07-02T07:00:00Z") == "2027-07-02"
+expect day_at("2100-07-02T07:00:00Z") == "2100-07-02"
