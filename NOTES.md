@@ -2,7 +2,13 @@
 
 ## Open questions
 
-The brief is silent on these, so each has the answer that the app gives today.
+The brief is silent on these, so each has the answer that the app gives today. The first four allow a harm, and need the owner's answer before a release.
+
+- **Should an edit to a book take away its discounts' approvals?** It doesn't. So an author can get a sale approved while her book is left out of a store that matches, and then put it back: one store on sale becomes four, and no manager is asked. She can also raise the regular price or change the title. The alternative is to send her discounts back to wait, or to refuse such edits.
+- **Should a manager's invitations end when they're demoted or disabled?** They don't. A link works for its week, even one that makes a manager, unless someone deletes the invitation under People.
+- **Who ends the running discount of an author who has left?** Nobody can, so it stays on the calendar, and its stores can't be removed, until its last day. The alternative is to let a manager end one early.
+- **What if the server's clock is set back over a midnight?** The app goes by the earlier day. A discount that was over runs again, and one that had just begun can be edited, withdrawn or declined, even if it was ended early. Saving the latest day would stop that, but a clock that once ran ahead would then leave the app in the future.
+- **Should a change to a store's terms stop a decision that's open?** It doesn't, though the figures on the manager's screen follow it. Nor does the approval of an overlapping discount.
 
 - **Which way does a royalty round?** Down, so that the plan never promises a cent that a store doesn't pay. 35% of $0.99 is $0.34.
 - **Is there one author or several?** Several, who share their managers and their stores. Nobody joins without a manager's invitation.
@@ -41,10 +47,11 @@ Stores and books:
 
 - A store's first band starts at $0.00, and each band runs up to a cent below the next. No two stores share a name.
 - A book has one regular price, of $0.01 to $999.99, and is sold in every store but those that its author leaves out. A store that doesn't sell it passes no price on.
+- Anyone can change their own name, even to someone else's, and a history shows today's names.
 - Managers don't list books. An author who is made a manager keeps hers.
 - While a discount is waiting, approved or running, its book and its stores can't be removed, the book can't leave those stores, and the regular price has to stay above the discount's.
 - Any other change to a book or a store leaves approvals standing, and the figures follow it.
-- Removing a book removes its old discounts. Removing a store stops the others from matching it.
+- Removing a book removes its old discounts, and their histories. Removing a store stops the others from matching it.
 
 Discounts:
 
@@ -52,6 +59,6 @@ Discounts:
 - Where discounts overlap, each store takes the lowest price that reaches it.
 - Only approved discounts change the figures, unless "Count waiting discounts" is on. A discount's own screen shows what it would do beside the approved ones.
 - A proposal that's still undecided when its first day ends is missed, and needs new dates.
-- If a discount or its book changes while a manager has it open, they have to open the new version before they can decide. It counts as open until they decide or close the tab, even if they visit another screen or reload.
+- If a discount or its book changes while a manager has it open, they have to open the new version before they can decide. A book that's been changed back doesn't count. The discount stays open until they decide or close the tab, even if they visit another screen or reload.
 - Until an approved discount begins, its author can edit or withdraw it, and a manager can take back the approval. After that she can only end it early, which makes today its last day.
 - Saving an approved discount unchanged keeps its approval. Saving a declined or withdrawn one sends it to the manager again.

@@ -65,7 +65,7 @@ The server refuses a change that breaks one of these, but they aren't proved:
 
 ## What's only tested
 
-- That a proper request succeeds. src/model.tests compares what's allowed and saved with a plain model, through stale screens, passing days and crashes, and src/races.tests does so for three callers at once.
+- That a proper request succeeds. src/model.tests compares what's allowed and saved with a plain model, through stale screens, passing days and crashes, and src/races.tests does so for three callers at once. src/quotas.tests goes right up to each of an author's limits.
 - That an approval is saved once through lost replies, crashes and a failing disk.
 - That a store's bands and rivals are saved as the manager entered them.
 - That every route refuses a visitor, but for those that let someone in, that only a manager invites people, and that no other reply gives away an author's plans (src/access.tests).
