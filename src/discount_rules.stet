@@ -23,6 +23,11 @@ pub fn is_open(discount: SavedDiscount, today: Date) -> Bool {
   }
 }
 
+// Whether a discount is approved or running.
+pub fn is_in_force(discount: SavedDiscount, today: Date) -> Bool {
+  is_agreed(discount.status) and is_open(discount, today)
+}
+
 // Whether these terms lower this book's price, and only in stores that it isn't left out of.
 pub fn suits(terms: Terms, book: BookDetails) -> Bool {
   terms.price < book.price and terms.stores.all(id => not book.not_sold_in.has(id))

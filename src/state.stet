@@ -8,7 +8,7 @@ import server/saved_state
 import server/store
 import ../share/catalog { BookDetails, StoreName }
 import ../share/royalty { Bands }
-import ./discount_rules { Change, is_open, suits }
+import ./discount_rules { Change, is_in_force, is_open, suits }
 import ./quotas
 import ./roles
 import ./roles { Role }
@@ -162,6 +162,13 @@ pub State is saved_state.Stored {
     kept_still_suits = tx.keeps_rule("a book goes on suiting its open discounts", still_suits)
     proved require kept_still_suits
 
+    as_approved = books.all_changes(before.books, (id, _, _) => {
+      not is_repriced(before, after, id) or has_none_in_force(after, id, day)
+    })
+
+    kept_as_approved = tx.keeps_rule("no approval lasts through a pricing edit", as_approved)
+    proved require kept_as_approved
+
     none_lost = all_discounts(before, after, change => change.removes_nothing_open(day))
     kept_none_lost = tx.keeps_rule("an open discount isn't removed", none_lost)
     proved require kept_none_lost
@@ -267,6 +274,29 @@ fn suits_open_discounts(db: State, book_id: Str, book: BookDetails, day: Date) -
   db.discount_ids_of(book_id).all(id => {
     saved = open_discount(db, id, day) else return true
     suits(saved.terms, book)
+  })
+}
+
+// Whether a book has a new regular price, or is sold in a store that didn't sell it. A store that
+// has been removed sells nothing, though a book may still list it.
+fn is_repriced(before: State, after: State, book_id: Str) -> Bool {
+  (some(was), some(now)) = (book_in(before, book_id), book_in(after, book_id)) else return false
+  now.price != was.price
+    or was.not_sold_in.any(id => after.stores.has(id) and not now.not_sold_in.has(id))
+}
+
+fn book_in(db: State, id: Str) -> BookDetails? { unsealed(try db.books.get(id))?.details }
+
+fn has_none_in_force(db: State, book_id: Str, day: Date) -> Bool {
+  claim result == every id: Text {
+    if db.discount_at(id) is some(saved) and saved.book_id == book_id {
+      not is_in_force(saved, day)
+    }
+  }
+
+  db.discount_ids_of(book_id).all(id => {
+    saved = open_discount(db, id, day) else return true
+    not is_in_force(saved, day)
   })
 }
 

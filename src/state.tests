@@ -305,8 +305,50 @@ test "neither a book nor a store is pulled from under an open discount" {
     expect verdicts[at] == if is_in_the_way { rule } else { allowed }
   }
 
+  // A price that's a cent higher suits the discount, but wasn't approved with it.
   expect verdict(author, db => db.books.put("duke", book_by("ann", price: 1)), sale: sale)
-    == allowed
+    == if is_in_the_way and sale.status is not :waiting { lasting_approval } else { allowed }
+}
+
+const lasting_approval = "no approval lasts through a pricing edit"
+
+// Edits to the book, and whether each is a pricing edit.
+fn book_edits() -> (Private<SavedBook>, Bool) {
+  duke = BookDetails { title: "The Duke", price: 4.99, not_sold_in: ["lake"] }
+  (details, is_pricing) = each(
+    (BookDetails { ..duke, price: 5 }, true),
+    (BookDetails { ..duke, price: 4.98 }, true),
+    (BookDetails { ..duke, not_sold_in: [] }, true),
+    (BookDetails { ..duke, not_sold_in: ["pond"] }, true),
+    (BookDetails { ..duke, not_sold_in: ["pond", "lake"] }, false),
+    (BookDetails { ..duke, title: "The Earl", series: "Peers" }, false),
+  )
+  (Private("ann", SavedBook { details }), is_pricing)
+}
+
+test "no approval lasts through a pricing edit" {
+  (book, is_pricing) = book_edits()
+  (sale, day, is_live) = each(
+    (waiting(), 1, false),
+    (approved(), 2, true),
+    (approved(), 6, true),
+    (approved(), 7, false),
+    (ended_on(4), 4, true),
+    (ended_on(4), 5, false),
+  )
+  author = Person { ..ann, day }
+  expect verdict(author, db => db.books.put("duke", book), sale: sale)
+    == if is_pricing and is_live { lasting_approval } else { allowed }
+  expect verdict(author, db => db.books.put("earl", book), sale: sale) == allowed
+}
+
+test "dropping a removed store from a book's list doesn't put the book back in it" {
+  dropping = verdict(promoted_ann, sale: approved(), db => {
+    db.stores.remove("lake")
+    db.books.put("duke", book_by("ann", left_out: "pond"))
+  })
+
+  expect dropping == allowed
 }
 
 test "a discount stays with its author's book" {
