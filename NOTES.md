@@ -2,9 +2,8 @@
 
 ## Open questions
 
-The brief is silent on these, so each has the answer that the app gives today. The first four allow a harm, and need the owner's answer before a release.
+The brief is silent on these, so each has the answer that the app gives today. The first three allow a harm, and need the owner's answer before a release.
 
-- **Should an edit to a book take away its discounts' approvals?** It doesn't. So an author can get a sale approved while her book is left out of a store that matches, and then put it back: one store on sale becomes four, and no manager is asked. She can also raise the regular price or change the title. The alternative is to send her discounts back to wait, or to refuse such edits.
 - **Should a manager's invitations end when they're demoted or disabled?** They don't. A link works for its week, even one that makes a manager, unless someone deletes the invitation under People.
 - **Who ends the running discount of an author who has left?** Nobody can, so it stays on the calendar, and its stores can't be removed, until its last day. The alternative is to let a manager end one early.
 - **What if the server's clock is set back over a midnight?** The app goes by the earlier day. A discount that was over runs again, and one that had just begun can be edited, withdrawn or declined, even if it was ended early. Saving the latest day would stop that, but a clock that once ran ahead would then leave the app in the future.
@@ -32,6 +31,7 @@ Approval:
 - Only a manager approves or declines a discount, and never one for a book of their own.
 - A discount is never approved if its author has edited it since the manager opened it, even if she has changed it back.
 - An edited discount always waits for approval again.
+- No discount stays approved or running through a *pricing edit* of its book, which is one that changes its regular price or puts it back in a store.
 - A discount that was ended early never gets its days back.
 - A discount's history says who did what and when, and is never rewritten.
 
@@ -50,7 +50,9 @@ Stores and books:
 - Anyone can change their own name, even to someone else's, and a history shows today's names.
 - Managers don't list books. An author who is made a manager keeps hers.
 - While a discount is waiting, approved or running, its book and its stores can't be removed, the book can't leave those stores, and the regular price has to stay above the discount's.
-- Any other change to a book or a store leaves approvals standing, and the figures follow it.
+- A pricing edit sends each of the book's approved discounts that hasn't begun back to wait, in the same save. Each gets one history entry in the author's name, even if its history is full. Changing the book back doesn't restore an approval.
+- A pricing edit is refused while one of the book's discounts is running. The refusal names the first day on which that edit would be saved as things stand, so it looks past discounts that overlap or follow on, and past any that the edit doesn't suit. One that was ended early counts as running through its last day, even if the clock is set back.
+- Any other change to a book, and any change to the stores, leaves approvals standing, and the figures follow it.
 - Removing a book removes its old discounts, and their histories. Removing a store stops the others from matching it.
 
 Discounts:

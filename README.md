@@ -40,6 +40,7 @@ These are in `State.rules` (src/state.stet), so they cover mutations that are ad
 - Each change adds one entry to a discount's history, with who made it, when, what they did and the terms. Earlier entries never change.
 - When a proposal is saved or approved, it's below the regular price, in stores that sell the book, and not in the past.
 - While a discount is waiting, approved or running, neither it nor its stores can be removed, and no edit to its book puts the regular price at or below it, or leaves one of its stores.
+- After a pricing edit, which changes a book's regular price or puts it back in a store, none of its discounts is approved or running. Only such an edit sends an approved discount back to wait with the same terms, and its history says so. Sending a book's discounts back touches no other (src/repricing.stet).
 - An author adds no book or discount past her limit, and edits no discount whose history is full (src/quotas.stet).
 
 These are about changes, and not about rows that another release saved. They take the date from `today`, whose time zone is only tested. If the server's clock is set back over a midnight, they go by the earlier day: a discount that had just begun can be changed again, and one that was over or missed can be open again though it no longer suits its book. Such a one can't be approved.
@@ -66,6 +67,7 @@ The server refuses a change that breaks one of these, but they aren't proved:
 ## What's only tested
 
 - That a proper request succeeds. src/model.tests compares what's allowed and saved with a plain model, through stale screens, passing days and crashes, and src/races.tests does so for three callers at once. src/quotas.tests goes right up to each of an author's limits.
+- That a refused pricing edit names the first day on which it would be saved (src/repricing.tests).
 - That an approval is saved once through lost replies, crashes and a failing disk.
 - That a store's bands and rivals are saved as the manager entered them.
 - That every route refuses a visitor, but for those that let someone in, that only a manager invites people, and that no other reply gives away an author's plans (src/access.tests).

@@ -34,3 +34,9 @@ pub data Book { key id: Text, details: BookDetails, author_id: Text, author: Tex
 pub fn stores_selling(stores: [Store], book: BookDetails) -> List<Store> {
   stores.filter(store => not book.not_sold_in.has(store.id))
 }
+
+// Whether an edit changes a book's regular price, or puts it back in one of these stores.
+pub fn is_pricing_edit(was: BookDetails, now: BookDetails, stores: [Store]) -> Bool {
+  now.price != was.price
+    or stores.any(store => was.not_sold_in.has(store.id) and not now.not_sold_in.has(store.id))
+}

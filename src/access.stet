@@ -36,6 +36,11 @@ pub spec fn are_the_stores(db: State, listed: [Store]) -> Bool {
 pub fn stores(db: State) -> List<Store> {
   claim are_the_stores(db, result)
   claim every store in result { db.stores.row(store.id) is not none }
+  claim every id: Text {
+    if db.stores.row(id) is not none {
+      any store in result { store.id == id }
+    }
+  }
 
   db.stores.all().to_list().map(((id, saved)) => shown_store(id, saved))
 }

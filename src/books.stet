@@ -3,12 +3,13 @@ import calls { Edit, Seen }
 import time { Date }
 import server/backend { Tx, User }
 import server/private_rows { Private }
-import ../share/catalog { Book, BookDetails, known_ids }
+import ../share/catalog { Book, BookDetails, is_pricing_edit, known_ids }
 import ../share/discount { Discount, Terms }
 import ../share/money { dollars }
 import ./access
-import ./discount_rules { is_open, suits }
+import ./discount_rules { is_in_force, is_open, suits }
 import ./quotas { most_books }
+import ./repricing
 import ./state { SavedBook, State }
 import ./today { today }
 
@@ -32,8 +33,19 @@ export mutation update(
   id: Text,
   change: Edit<BookDetails>,
 ) -> BookDetails {
-  details = with_known_stores(db, change.over(access.own_book(db, user, id).details))
-  check_open_discounts_fit(db, user, id, details, today(tx.now))
+  (was, day) = (access.own_book(db, user, id).details, today(tx.now))
+  details = with_known_stores(db, change.over(was))
+  if is_priced_anew(db, was, details) {
+    repricing.check_none_running(open_discounts(db, user, id, day), details, day)
+    repricing.send_approvals_back(edit db, user, tx, id, day)
+    prove every other: Text {
+      if db.discount_at(other) is some(saved) and saved.book_id == id {
+        not is_in_force(saved, day)
+      }
+    }
+  }
+
+  check_open_discounts_fit(db, user, id, details, day)
   db.books.put(id, Private(user.id, SavedBook { details }))
   details
 }
@@ -53,6 +65,16 @@ export mutation remove(user: User, edit db: State, edit tx: Tx, id: Text, seen: 
   }
 
   db.books.remove(id)
+}
+
+// The claim puts this in the terms that `State.rules` uses.
+fn is_priced_anew(db: State, was: BookDetails, now: BookDetails) -> Bool {
+  claim result
+    == (now.price != was.price or any id in was.not_sold_in {
+      db.stores.row(id) is not none and not now.not_sold_in.has(id)
+    })
+
+  is_pricing_edit(was, now, access.stores(db))
 }
 
 fn open_discounts(db: State, user: User, book_id: Str, day: Date) -> List<Discount> {

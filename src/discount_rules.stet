@@ -103,7 +103,8 @@ pub fn Change.is_recorded_truly(self, user_id: Str, now: Moment) -> Bool {
     and entry.by == user_id
     and entry.at == now
     and entry.terms == after.terms
-    and entry.kind == kind_for(after.status, is_new: @before is none)
+    and (entry.kind == kind_for(after.status, is_new: @before is none)
+      or (entry.kind is :book_changed and @is_sent_back()))
 }
 
 table kind_for(status: Status, is_new: Bool) -> EventKind {
@@ -115,9 +116,16 @@ table kind_for(status: Status, is_new: Bool) -> EventKind {
   :withdrawn    | _     => :withdrew
 }
 
+// Whether an approved discount is waiting again, with the same terms.
+pub fn Change.is_sent_back(self) -> Bool {
+  (some(before), some(after)) = (@before, @after) else return false
+  before.status is :approved and after.status is :waiting and after.terms == before.terms
+}
+
 pub fn Change.edits_no_full_history(self) -> Bool {
   after = @after else return true
-  @before == after or after.status is not :waiting or after.history.size <= quotas.longest_history
+  if @before == after or @is_sent_back() { return true }
+  after.status is not :waiting or after.history.size <= quotas.longest_history
 }
 
 pub fn Change.keeps_its_book(self) -> Bool {

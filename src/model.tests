@@ -82,8 +82,10 @@ pub fn Model.apply(edit self, request: Request) -> Bool {
     }
     :reprice(_) => {
       if not saw_book or (is_open and request.book().price <= terms.price) { return false }
+      if request.book() == @book { return true }
+      if has_begun and is_open { return false }
       @book = request.book()
-      true
+      not is_agreed or has_begun or @set(:waiting)
     }
     :remove_book => {
       @is_removed = saw_book and not is_open

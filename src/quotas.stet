@@ -4,5 +4,6 @@
 pub const most_books = 1_000
 pub const most_discounts = 5_000
 
-// A discount with a history this long can't be edited, though it can still be decided or withdrawn.
+// A discount with a history this long can't be edited. It can still be decided, withdrawn, or sent
+// back by an edit to its book.
 pub const longest_history = 50

@@ -3,7 +3,8 @@ import server/saved_state { Tx }
 import server/store
 import ../share/discount { Discount, Note, Status, Terms }
 
-pub type EventKind = proposed | edited | withdrew | ended_early | approved | declined
+// `book_changed` is an approval that was lost to a pricing edit of the discount's book.
+pub type EventKind = proposed | edited | withdrew | ended_early | approved | declined | book_changed
 
 // `by` is a user's id, `terms` are the discount's just after the event, and `reply` is a manager's.
 pub data Event { kind: EventKind, by: Text, at: Moment, terms: Terms, reply: Note = "" }

@@ -169,6 +169,16 @@ pub State is saved_state.Stored {
     kept_as_approved = tx.keeps_rule("no approval lasts through a pricing edit", as_approved)
     proved require kept_as_approved
 
+    for_a_reason = all_discounts(before, after, change => {
+      discount = change.after else return true
+      not change.is_sent_back()
+        or (discount.history.last()?.kind == :book_changed
+          and is_repriced(before, after, discount.book_id))
+    })
+
+    kept_for_a_reason = tx.keeps_rule("only a pricing edit sends the same terms back", for_a_reason)
+    proved require kept_for_a_reason
+
     none_lost = all_discounts(before, after, change => change.removes_nothing_open(day))
     kept_none_lost = tx.keeps_rule("an open discount isn't removed", none_lost)
     proved require kept_none_lost
@@ -236,6 +246,7 @@ pub spec fn State.book_at(self, id: Str) -> BookDetails? { unsealed(try @books.r
 pub spec fn State.discount_at(self, id: Str) -> SavedDiscount? { unsealed(try @discounts.row(id)) }
 
 pub fn State.discount_ids_of(self, book_id: Str) -> List<Text> {
+  claim every at, id in result { not result[..at].has(id) }
   claim every id in result { @discount_at(id) is some(saved) and saved.book_id == book_id }
   claim every id: Text {
     if @discount_at(id) is some(saved) and saved.book_id == book_id { result.has(id) }
@@ -261,7 +272,10 @@ fn is_a_real_discount(db: State, change: Change) -> Bool {
   if discount.status is not :waiting | :approved or change.before == discount { return true }
   row = db.books.get(discount.book_id) else return false
   book = unsealed(row) else return false
-  suits(discount.terms, book.details) and discount.terms.stores.all(id => db.stores.has(id))
+
+  // It can also revive an approved one whose store has gone, which a pricing edit still sends back.
+  suits(discount.terms, book.details)
+    and (change.is_sent_back() or discount.terms.stores.all(id => db.stores.has(id)))
 }
 
 fn suits_open_discounts(db: State, book_id: Str, book: BookDetails, day: Date) -> Bool {

@@ -342,6 +342,28 @@ test "no approval lasts through a pricing edit" {
   expect verdict(author, db => db.books.put("earl", book), sale: sale) == allowed
 }
 
+fn sent_back(sale: SavedDiscount, kind: EventKind = :book_changed) -> Private<SavedDiscount> {
+  entry = Event { kind, by: "ann", at: ann.now(), terms: sale.terms }
+  Private("ann", forged(sale.book_id, sale.terms, :waiting, sale.history + [entry]))
+}
+
+test "only a pricing edit sends the same terms back, and the history says that it did" {
+  (book, is_pricing) = book_edits()
+  rule = "only a pricing edit sends the same terms back"
+  (book_id, sale, kind, answer) = each(
+    ("duke", approved(), EventKind.book_changed, if is_pricing { allowed } else { rule }),
+    ("earl", approved(), EventKind.book_changed, rule),
+    ("duke", approved(), EventKind.edited, rule),
+    ("duke", waiting(), EventKind.book_changed, untrue_history),
+  )
+  sending_back = verdict(ann, sale: sale, db => {
+    db.books.put(book_id, book)
+    db.discounts.put("sale", sent_back(sale, kind: kind))
+  })
+
+  expect sending_back == answer
+}
+
 test "dropping a removed store from a book's list doesn't put the book back in it" {
   dropping = verdict(promoted_ann, sale: approved(), db => {
     db.stores.remove("lake")

@@ -7,12 +7,13 @@ import ../../src/saved_discount { EventKind }
 import ./wording { day_range, sale_price, store_names }
 
 table deed(kind: EventKind) -> Str {
-  :proposed    => "proposed it"
-  :edited      => "edited it"
-  :withdrew    => "withdrew it"
-  :ended_early => "ended it early"
-  :approved    => "approved it"
-  :declined    => "declined it"
+  :proposed     => "proposed it"
+  :edited       => "edited it"
+  :withdrew     => "withdrew it"
+  :ended_early  => "ended it early"
+  :approved     => "approved it"
+  :declined     => "declined it"
+  :book_changed => "changed the book, so it needs approval again"
 }
 
 // Lists the entries that came after revision `since`, newest first.

@@ -1,0 +1,122 @@
+// What a pricing edit does to a book's discounts. They were approved for the book as it was, so
+// none of them may run until a manager has seen it as it is.
+import calls
+import time { Date }
+import server/backend { Tx, User }
+import server/private_rows { Private }
+import ../share/catalog { BookDetails }
+import ../share/discount { Discount }
+import ./access
+import ./discount_rules { suits }
+import ./saved_discount { Event }
+import ./state { State }
+
+// One that was ended early has begun, even if the clock has since been set back. Sending it back to
+// wait would let it be approved for the days that it gave up.
+fn has_begun(discount: Discount, today: Date) -> Bool {
+  discount.stage(today) is :running or discount.status is :cut_short(_)
+}
+
+// `open` has the book's discounts that are waiting, approved or running.
+pub fn check_none_running(open: [Discount], details: BookDetails, today: Date) {
+  claim if succeeds {
+    every discount in open { not has_begun(discount, today) }
+  }
+
+  if not open.any(discount => has_begun(discount, today)) { return }
+  taken = open.filter_map(discount => days_in_the_way(discount, details, today))
+  advice = match first_day_outside(taken, today) {
+    some(day) => "You can make this change on {in_words(day)}."
+    none => "Its discounts run to the end of the calendar, so end them early first."
+  }
+
+  fail calls.invalid(
+    "This book can't change its regular price or go back in a store while it has a discount running. {advice}"
+  )
+}
+
+fn in_words(day: Date) -> Text { "{time.month_names[day.month - 1]} {day.day}, {day.year}" }
+
+data Days { first: Date, last: Date }
+
+// The days on which an open discount stops the edit. That's while it runs, or for as long as it's
+// open if it doesn't suit the edited book.
+fn days_in_the_way(discount: Discount, details: BookDetails, today: Date) -> Days? {
+  (first_day, fits) = (discount.terms.first_day, suits(discount.terms, details))
+  match discount.status {
+    :waiting if fits => none
+    :waiting => Days { first: today, last: first_day }
+    :approved if fits => Days { first: first_day, last: discount.last_day() }
+    else => Days { first: today, last: discount.last_day() }
+  }
+}
+
+// One discount may begin before another has ended, or on the next day.
+fn first_day_outside(taken: [Days], today: Date) -> Date? {
+  var day = today
+  for days in taken.sorted_by(it => it.first) {
+    if days.first <= day <= days.last { day = try days.last.plus_days(1) }
+  }
+
+  day
+}
+
+// Sends each of the book's approved discounts that hasn't begun back to wait, and touches no other.
+pub fn send_approvals_back(edit db: State, user: User, tx: Tx, book_id: Str, today: Date) {
+  claim if succeeds {
+    every id: Text {
+      if is_due_back(old db, id, book_id, today) {
+        is_sent_back(old db, db, id, user, tx)
+      } else {
+        identical(db.discounts.row(id), old db.discounts.row(id))
+      }
+    }
+  }
+
+  claim identical(db, State { ..old db, discounts: db.discounts })
+
+  ids = db.discount_ids_of(book_id)
+  for at, id in ids {
+    invariant every other: Text {
+      if ids[..at].has(other) and is_due_back(old db, other, book_id, today) {
+        is_sent_back(old db, db, other, user, tx)
+      } else {
+        identical(db.discounts.row(other), old db.discounts.row(other))
+      }
+    }
+
+    saved = access.discount(db, user, id)
+    if saved.status is :approved and today < saved.terms.first_day {
+      send_back(edit db, user, tx, id, today)
+    }
+  }
+}
+
+fn send_back(edit db: State, user: User, tx: Tx, id: Str, today: Date) {
+  claim if succeeds { is_sent_back(old db, db, id, user, tx) }
+  claim db.discounts.differs_only_at(old db.discounts, id)
+
+  var saved = access.discount_to_change(db, user, id, :revise, today)
+  saved.record(:waiting, :book_changed, tx)
+  db.discounts.put(id, Private(user.id, saved))
+}
+
+spec fn is_due_back(db: State, id: Str, book_id: Str, today: Date) -> Bool {
+  db.discount_at(id) is some(saved)
+    and saved.book_id == book_id
+    and saved.status is :approved
+    and today < saved.terms.first_day
+}
+
+// It's still hers and has the same terms, and its history has one more entry.
+spec fn is_sent_back(before: State, after: State, id: Str, user: User, tx: Tx) -> Bool {
+  before.discount_at(id) is some(was)
+    and after.discount_at(id) is some(now)
+    and before.discounts.row(id)?.owner == user.id
+    and after.discounts.row(id)?.owner == user.id
+    and now.book_id == was.book_id
+    and now.terms == was.terms
+    and now.status is :waiting
+    and now.history
+      == was.history + [Event { kind: :book_changed, by: tx.user_id, at: tx.now, terms: was.terms }]
+}

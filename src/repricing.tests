@@ -1,0 +1,186 @@
+import calls { Edit, Seen }
+import server/scenarios { move_clock, TestClient }
+import ../share/catalog { RegularPrice }
+import ../share/discount { march, Status, Terms }
+import ../share/money { Price }
+import ./books
+import ./decisions { approve_now }
+import ./discounts { open_shop, Shop }
+import ./main { play }
+import ./planner
+import ./scenes/studio { open_studio }
+import ./stores { store_named, StoreForm }
+
+with scenarios
+
+fn edit_book(author: TestClient, id: Str, change: fn(edit BookDetails)) {
+  was = author.send(Server.books.one(id)).details
+  var details = copy was
+  change(edit details)
+  _ = author.send(Server.books.update(id, Edit.of(was, details)))
+}
+
+fn reprice(author: TestClient, id: Str, price: RegularPrice) {
+  edit_book(author, id, book => { book.price = price })
+}
+
+fn discounts_of(user: TestClient, book_id: Str) -> List<Discount> {
+  user.send(Server.planner.overview()).discounts.filter(it => it.book_id == book_id)
+}
+
+// The status of each of a book's discounts, oldest first, and how many entries its history has.
+fn standing(user: TestClient, book_id: Str) -> List<(Status, Int)> {
+  discounts_of(user, book_id).map(it => (it.status, it.revision))
+}
+
+fn harbor_lights(user: TestClient) -> Text {
+  books = user.send(Server.planner.overview()).books
+  books.first_where(it => it.details.title == "Harbor Lights")?.id else panic("it's in the studio")
+}
+
+fn approved_in(shop: Shop, terms: Terms) -> Text {
+  id = shop.propose(terms)
+  approve_now(shop.manager, id)
+  id
+}
+
+test "a new price sends just that book's approved discounts back, and the old one doesn't undo that" {
+  play(() => {
+    studio = open_studio()
+    (rosa, duke) = (copy studio.rosa, copy studio.duke)
+    others = rosa.send(Server.planner.overview()).discounts.filter(it => it.book_id != duke)
+    expect reprice(rosa, duke, 2.99) fails e
+      and e.message.contains("has to stay above your $2.99 discount")
+    expect standing(rosa, duke) == [(:approved, 2), (:approved, 2), (:declined, 2)]
+
+    for price in [RegularPrice(5.99), RegularPrice(4.99)] {
+      reprice(rosa, duke, price)
+      expect standing(rosa, duke) == [(:waiting, 3), (:waiting, 3), (:declined, 2)]
+      expect rosa.send(Server.planner.overview()).discounts.filter(it => it.book_id != duke)
+        == others
+      expect discounts_of(rosa, harbor_lights(rosa))[0].stage(march(1)) is :running
+    }
+  })
+}
+
+test "leaving a store, a new title or series, and a manager's changes to the stores cost no approval" {
+  play(() => {
+    studio = open_studio()
+    (mara, rosa, duke) = (copy studio.mara, copy studio.rosa, copy studio.duke)
+    as_it_was = standing(rosa, duke)
+    expect as_it_was == [(:approved, 2), (:approved, 2), (:declined, 2)]
+
+    form = StoreForm { name: "Lantern", base_percent: 50 }
+    lantern = mara.send(Server.stores.add(form))
+    expect standing(rosa, duke) == as_it_was
+    matching = StoreForm { ..form, rivals: [store_named(mara, "Orchard").id] }
+    _ = mara.send(Server.stores.update(lantern, Edit.of(form, matching)))
+    expect standing(rosa, duke) == as_it_was
+    edit_book(rosa, duke, book => book.not_sold_in.push(lantern))
+    expect standing(rosa, duke) == as_it_was
+    mara.send(Server.stores.remove(Seen.of(store_named(mara, "Lantern"))))
+    expect standing(rosa, duke) == as_it_was
+
+    // This also drops Lantern from the stores that the book is left out of.
+    edit_book(rosa, duke, book => { book.title = "The Duke's First Waltz" })
+    expect standing(rosa, duke) == as_it_was
+    edit_book(rosa, duke, book => { book.series = "" })
+    expect standing(rosa, duke) == as_it_was
+  })
+}
+
+test "a pricing edit is refused while a discount is running, until the day that it names" {
+  play(() => {
+    rosa = open_studio().rosa
+    harbor = harbor_lights(rosa)
+    expect reprice(rosa, harbor, 4.99) fails e and e.message.ends_with("on March 6, 2027.")
+    edit_book(rosa, harbor, book => { book.title = "Harbor Nights" })
+    rosa.send(Server.discounts.end_early(Seen.of(discounts_of(rosa, harbor)[0])))
+    expect reprice(rosa, harbor, 4.99) fails e and e.message.ends_with("on March 2, 2027.")
+
+    move_clock(24h)
+    reprice(rosa, harbor, 4.99)
+    expect rosa.send(Server.books.one(harbor)).details.price == 4.99
+    expect discounts_of(rosa, harbor).map(it => it.stage(march(2))) == [:finished]
+  })
+}
+
+pub type Day = Int where 1 <= it <= 8
+pub type ExtraDays = Int where 0 <= it <= 2
+
+// One that's `too_dear` is above the price that the book is about to be given.
+data Planned { first: Day, extra_days: ExtraDays, is_approved: Bool, is_too_dear: Bool }
+
+test "the day that a refusal names is the first on which the edit is saved" (plans: [Planned; 4]) {
+  play(() => {
+    shop = open_shop()
+    _ = approved_in(shop, shop.terms(first: 1, last: 2))
+    for plan in plans {
+      price: Price = if plan.is_too_dear { 3.99 } else { 0.99 }
+      id = shop.propose(shop.terms(price, first: plan.first, last: plan.first + plan.extra_days))
+      if plan.is_approved { approve_now(shop.manager, id) }
+    }
+
+    as_it_was = shop.ann.send(Server.planner.overview())
+    var refusals = List<Text>()
+    while not is_repriced(shop, edit refusals) {
+      seen = shop.ann.send(Server.planner.overview())
+      expect seen.books == as_it_was.books and seen.discounts == as_it_was.discounts
+      move_clock(24h)
+    }
+
+    naming_a_day = refusals.filter(it => it.contains("has a discount running"))
+    expect naming_a_day.size >= 2
+    expect naming_a_day.all(it => it.ends_with("on March {refusals.size + 1}, 2027."))
+  })
+}
+
+fn is_repriced(shop: Shop, edit refusals: List<Text>) -> Bool {
+  reprice(shop.ann, shop.book, 2.99) catch calls.CallError(refusal) {
+    refusals.push(refusal.message)
+    return false
+  }
+
+  true
+}
+
+test "a discount that runs to the end of the calendar leaves no day to name" {
+  play(() => {
+    shop = open_shop()
+    last_day = Date.of(9999, 12, 31) else never
+    _ = approved_in(shop, Terms { ..shop.terms(first: 1), last_day })
+    expect edit_book(shop.ann, shop.book, book => book.not_sold_in.clear()) fails e
+      and e.message.ends_with("so end them early first.")
+  })
+}
+
+test "a full history doesn't keep an approval" {
+  play(() => {
+    shop = open_shop()
+    id = shop.propose(shop.terms())
+    for round in 1..50 { shop.revise(id, shop.terms(last: 6 + round % 2)) }
+    approve_now(shop.manager, id)
+    reprice(shop.ann, shop.book, 5.99)
+    expect standing(shop.ann, shop.book) == [(:waiting, 52)]
+    approve_now(shop.manager, id)
+  })
+}
+
+test "setting the clock back lets no approval through a pricing edit, and gives no days back" {
+  play(() => {
+    shop = open_shop()
+    id = approved_in(shop, shop.terms(first: 2, last: 3))
+    move_clock(24h)
+    if each(true, false) {
+      shop.ann.send(Server.discounts.end_early(Seen.of(shop.discount(id))))
+      move_clock(-24h)
+      expect reprice(shop.ann, shop.book, 5.99) fails e and e.message.ends_with("on March 3, 2027.")
+    } else {
+      move_clock(48h)
+      shop.manager.send(Server.stores.remove(Seen.of(store_named(shop.manager, "River"))))
+      move_clock(-72h)
+      reprice(shop.ann, shop.book, 5.99)
+      expect standing(shop.ann, shop.book) == [(:waiting, 3)]
+    }
+  })
+}
