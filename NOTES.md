@@ -50,7 +50,7 @@ Stores and books:
 - Anyone can change their own name, even to someone else's, and a history shows today's names.
 - Managers don't list books. An author who is made a manager keeps hers.
 - While a discount is waiting, approved or running, its book and its stores can't be removed, the book can't leave those stores, and the regular price has to stay above the discount's.
-- A pricing edit sends each of the book's approved discounts that hasn't begun back to wait, in the same save. Each gets one history entry in the author's name, even if its history is full. Changing the book back doesn't restore an approval.
+- A pricing edit sends each of the book's approved discounts that hasn't begun back to wait, in the same save. Each gets one history entry in the author's name, even if its history is full. Changing the book back doesn't restore an approval. The book's form lists them before she saves.
 - A pricing edit is refused while one of the book's discounts is running. The refusal names the first day on which that edit would be saved as things stand, so it looks past discounts that overlap or follow on, and past any that the edit doesn't suit. One that was ended early counts as running through its last day, even if the clock is set back.
 - Any other change to a book, and any change to the stores, leaves approvals standing, and the figures follow it.
 - Removing a book removes its old discounts, and their histories. Removing a store stops the others from matching it.

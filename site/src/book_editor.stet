@@ -4,11 +4,13 @@ import editing { Draft }
 import icons { Icon }
 import router
 import widgets/dialog
-import ../../share/catalog { Book, BookDetails, Store }
+import ../../share/catalog { Book, BookDetails, is_pricing_edit, Store }
 import ../../src/books
+import ../../src/planner { Overview }
 import ../../src/stores
 import ./layout { Field, PriceField, Shell }
 import ./store_picker { StorePicker }
+import ./wording { days_of, sale_price, store_names }
 
 view NewBook() at "/books/new" in Shell {
   live all_stores = await Server.stores.list()
@@ -34,7 +36,7 @@ view NewBook() at "/books/new" in Shell {
 }
 
 view EditBook(id: Text) at "/books/{id}/edit" in Shell {
-  live all_stores = await Server.stores.list()
+  live overview = await Server.planner.overview()
   live book = await Server.books.one(id)
   var draft = Draft.of(@book.details)
 
@@ -49,12 +51,35 @@ view EditBook(id: Text) at "/books/{id}/edit" in Shell {
       router.push("/books/{id}")
     }
   >
-    <BookFields draft={edit @draft} all_stores={@all_stores}/>
+    <BookFields draft={edit @draft} all_stores={@overview.stores}/>
+    if @draft.value() is some(details) and is_pricing_edit(@book.details, details, @overview.stores) {
+      <ApprovalsAtStake book_id={id} overview={@overview}/>
+    }
     <footer>
       <button class="primary">"Save"</button>
       <button type="button" on.click={router.push("/books/{id}")}>"Cancel"</button>
     </footer>
   </form>
+}
+
+view ApprovalsAtStake(book_id: Str, overview: Overview) {
+  live approved = overview.discounts
+    .filter(it => it.book_id == book_id and it.stage(overview.today) is :scheduled)
+    .sorted_by(it => it.terms.first_day)
+
+  if not @approved.is_empty() {
+    <div class="alert warning" role="alert">
+      <div>
+        <p>"If you save this, these discounts will need approval again:"</p>
+        <ul>
+          for discount in @approved {
+            stores = store_names(overview.stores, discount.terms.stores)
+            <li>"{sale_price(discount.terms.price)} in {stores}, {days_of(discount, overview.today)}"</li>
+          }
+        </ul>
+      </div>
+    </div>
+  }
 }
 
 view RemoveButton(book: Book) {
