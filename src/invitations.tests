@@ -1,5 +1,7 @@
 // What becomes of a manager's invitations when they stop being one.
-import server/scenarios { anonymous, checkpoint, TestClient }
+import sim
+import tasks
+import server/scenarios { anonymous, checkpoint, kill, start, TestClient }
 import ./account { mailed_code, signed_in }
 import ./main { play }
 import ./people { id_of, invited }
@@ -50,5 +52,106 @@ test "a removed manager's invitations are deleted, and don't come back with the 
 
     set_removed(mara, ann_id, removal, false)
     expect not joins_with(bos_code)
+  })
+}
+
+// There are two managers who come and go, and two people whom they invite.
+pub type Who = Int where 0 <= it <= 1
+
+type Step =
+  | invite(sender: Who, guest: Who, role: Role)
+  | remove(Who, Removal)
+  | restore(Who)
+  | delete(guest: Who)
+  | join(guest: Who)
+  | crash
+
+// `sender` is none once the invitation should be gone.
+data Guest { name: Text, sender: Who? = none, code: Text = "" }
+
+test "a link works just if whoever last sent it has been a manager ever since" (steps: [Step; 12]) {
+  set_time_limit(2m)
+  play(() => {
+    (mara, logins) = (signed_in("manager"), ["ann", "max"])
+    var managers = logins.map(login => invited(login, :manager)), is_active = [true, true]
+    var guests = ["bo", "cy"].map(name => Guest { name })
+    var members: List<Text> = ["Manager", "ann", "max"]
+    for who in 0..2 {
+      guests[who].code = send_invitation(managers[who].0, guests[who].name)
+      guests[who].sender = who
+    }
+
+    for number, step in steps[..] + [Step.join(0), Step.join(1)] {
+      match step {
+        :invite(sender, guest, role) => if is_active[sender] {
+          guests[guest].code = send_invitation(managers[sender].0, guests[guest].name, role)
+          guests[guest].sender = sender
+        }
+        :remove(who, removal) => {
+          set_removed(mara, managers[who].1, removal, true)
+          is_active[who] = false
+          for edit guest in guests {
+            if guest.sender == who { guest.sender = none }
+          }
+        }
+        :restore(who) => {
+          for removal in Removal.all { set_removed(mara, managers[who].1, removal, false) }
+          managers[who].0 = signed_in(logins[who])
+          is_active[who] = true
+        }
+        :delete(guest) => if guests[guest].sender.take() is not none {
+          mara.send(Server.people.withdraw(id_of(mara, guests[guest].name)))
+        }
+        :join(guest) => {
+          expect joins_with(guests[guest].code) == (guests[guest].sender is not none)
+          if guests[guest].sender is not none {
+            members.push(guests[guest].name)
+            guests[guest] = Guest { name: "guest{number}" }
+          }
+        }
+        :crash => {
+          kill()
+          start([])
+        }
+      }
+
+      pending = guests.filter(guest => guest.sender is not none).map(guest => copy guest.name)
+      expect names(mara) == (members + pending).sorted()
+    }
+  })
+}
+
+test "no invitation is left by a manager who sends one just as they're removed" {
+  (delays, removal) =
+    ([1ms * each(0..3), 1ms * each(0..3)], each(Removal.disabling, Removal.demotion))
+  play(() => {
+    (mara, (ann, ann_id)) = (signed_in("manager"), invited("ann", :manager))
+    _ = simulate(only: [], () => tasks.map_index(2, who => {
+      sim.sleep(delays[who])
+      if who == 0 {
+        _ = ann.post_call(Server.people.invite("bo", "bo@example.com", :manager))
+      } else {
+        set_removed(mara, ann_id, removal, true)
+      }
+    }))
+
+    expect names(mara) == ["Manager", "ann"]
+  })
+}
+
+test "someone who joins just as their sender is removed is either in or gone" {
+  (delays, removal) =
+    ([1ms * each(0..3), 1ms * each(0..3)], each(Removal.disabling, Removal.demotion))
+  play(() => {
+    (mara, (ann, ann_id)) = (signed_in("manager"), invited("ann", :manager))
+    code = send_invitation(ann, "bo")
+    outcomes = simulate(only: [], () => tasks.map_index(2, who => {
+      sim.sleep(delays[who])
+      if who == 0 { return joins_with(code) }
+      set_removed(mara, ann_id, removal, true)
+      true
+    }))
+
+    expect names(mara).has("bo") == outcomes[0]
   })
 }
