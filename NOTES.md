@@ -2,9 +2,8 @@
 
 ## Open questions
 
-The brief is silent on these, so each has the answer that the app gives today. The first three allow a harm, and need the owner's answer before a release.
+The brief is silent on these, so each has the answer that the app gives today. The first two allow a harm, and need the owner's answer before a release.
 
-- **Should a manager's invitations end when they're demoted or disabled?** They don't. A link works for its week, even one that makes a manager, unless someone deletes the invitation under People.
 - **Who ends the running discount of an author who has left?** Nobody can, so it stays on the calendar, and its stores can't be removed, until its last day. The alternative is to let a manager end one early.
 - **What if the server's clock is set back over a midnight?** The app goes by the earlier day. A discount that was over runs again, and one that had just begun can be edited, withdrawn or declined, even if it was ended early. Saving the latest day would stop that, but a clock that once ran ahead would then leave the app in the future.
 - **Should a change to a store's terms stop a decision that's open?** It doesn't, though the figures on the manager's screen follow it. Nor does the approval of an overlapping discount.
@@ -23,6 +22,7 @@ Who may see and do what:
 - A visitor sees nothing but the sign-in form.
 - An author sees the stores' terms, and her own books and discounts. She sees nothing of another author's.
 - A manager sees every author's books and discounts, and invites people.
+- Nobody joins by an invitation whose sender has since stopped being a manager, apart from one that was sent before senders were saved.
 - Only a manager changes a store's royalty bands, or the rivals that it matches.
 - Only a book's author changes it, or proposes, edits or withdraws its discounts.
 
@@ -42,6 +42,10 @@ Money:
 - No store's price drops unless a chain of matches leads from it to a discount.
 
 ## Other rules that a user would notice
+
+People:
+
+- When a manager is disabled or made an author, each unaccepted invitation that they were the last to send is deleted, as if under People. Restoring the manager doesn't bring it back, and people who have already joined stay. Changing an invited person's role doesn't count as sending.
 
 Stores and books:
 

@@ -10,7 +10,7 @@ A discount calendar for authors and their manager. It shows what a copy earns in
 
     ADMIN_EMAIL=you@example.com ADMIN_PASSWORD=a-long-password stet run --watch
 
-Open http://127.0.0.1:8081 and sign in with those, which makes you the manager. Enter your stores, or try the five made-up ones, and invite an author under People. `stet run` prints her invitation in place of mailing it. Any manager can demote or disable another.
+Open http://127.0.0.1:8081 and sign in with those, which makes you the manager. Enter your stores, or try the five made-up ones, and invite an author under People. `stet run` prints her invitation in place of mailing it. Any manager can demote or disable another, which deletes the unaccepted invitations that they were the last to send. An invitation from an earlier release, whose sender isn't known, isn't deleted that way. It works for the rest of its week, unless you delete it or send it again under People.
 
 `stet test` runs the tests, which need Node 22.15 or later and Chromium, and `stet prove` checks the proofs. After changing a saved type, run `stet accept`.
 
@@ -63,6 +63,7 @@ The server refuses a change that breaks one of these, but they aren't proved:
 - A store matches only other stores that exist, and no two stores share a name.
 - A book's discounts go with it, so it can't be removed while one of them is open.
 - Only a manager sets someone else's name.
+- Whoever is saved as the last sender of an unaccepted invitation is still a manager, and isn't disabled. That each invitation's sender is saved is only tested (src/invitations.tests).
 
 ## What's only tested
 

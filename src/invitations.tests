@@ -1,7 +1,7 @@
 // What becomes of a manager's invitations when they stop being one.
 import sim
 import tasks
-import server/scenarios { anonymous, checkpoint, kill, start, TestClient }
+import server/scenarios { anonymous, checkpoint, kill, start, TestClient, wait }
 import ./account { mailed_code, signed_in }
 import ./main { play }
 import ./people { id_of, invited }
@@ -52,6 +52,22 @@ test "a removed manager's invitations are deleted, and don't come back with the 
 
     set_removed(mara, ann_id, removal, false)
     expect not joins_with(bos_code)
+  })
+}
+
+test "an invitation that has run out, or whose guest is disabled, goes with its sender too" {
+  play(() => {
+    (_, ann_id) = invited("ann", :manager)
+    _ = send_invitation(signed_in("ann"), "bo", :manager)
+    wait(192h)
+    mara = signed_in("manager")
+    _ = send_invitation(signed_in("ann"), "cy")
+    mara.send(Server.people.set_disabled(id_of(mara, "cy"), true))
+
+    mara.send(Server.people.set_role(ann_id, :manager))
+    expect names(mara) == ["Manager", "ann", "bo", "cy"]
+    set_removed(mara, ann_id, each(Removal.disabling, Removal.demotion), true)
+    expect names(mara) == ["Manager", "ann"]
   })
 }
 

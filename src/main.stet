@@ -11,6 +11,7 @@ import server/compression
 import server/config
 import server/earlier_pages
 import server/http
+import server/password_reset
 import server/private_rows
 import server/saved_state
 import ./access
@@ -33,6 +34,9 @@ claim never uses saved_discount.SavedDiscount.record_decision except [
 ]
 
 claim never uses calls.Seen.of
+
+// Every invitation is sent from the one place that saves who sent it.
+claim never uses password_reset.invite except [people.Invitation.save]
 
 fn main() {
   system.private_file_modes()  // so that this machine's other users can't read what it saves

@@ -44,6 +44,9 @@ pub DiscountIndexes is store.Indexes<Text, Private<SavedDiscount>> {
 pub type State {
   // By user id. Show these to others, and not email addresses.
   pub names: store.Table<Text, UserName> = store.Table(),
+  // Who last sent each invitation that hasn't been accepted, by the invited person's id. One from
+  // before senders were saved has no row.
+  pub senders: store.Table<Text, Text> = store.Table(),
   pub stores: store.Table<Text, SavedStore> = store.Table(),  // by id
   pub books: store.Table<Text, Private<SavedBook>, store.InMemory, BookIndexes> = store.Table(),
   pub discounts: store.Table<Text, Private<SavedDiscount>, store.InMemory, DiscountIndexes> =
@@ -71,11 +74,24 @@ pub State is saved_state.Stored {
   // This runs after every change, whichever mutation, job or sign-up made it. If a rule is broken,
   // nothing is saved. `stet prove` shows that no change breaks one that says `keeps_rule`.
   fn rules(before: State, after: State, edit tx: saved_state.Tx) {
-    State { names, stores, books, discounts } = after
+    State { names, senders, stores, books, discounts } = after
     (is_manager, day) = (roles.is_manager(tx.role), today(tx.now))
 
     only_own_name = names.all_changes(before.names, (member_id, _, _) => member_id == tx.user_id)
     tx.guard_rule("only a manager can set someone else's name", only_own_name or is_manager)
+
+    by_managers = senders.all().values().all(id => {
+      tx.members.get(id) is some(sender) and roles.is_manager(sender.role) and not sender.disabled
+    })
+
+    tx.guard_rule("an invitation's sender is still a manager", by_managers)
+
+    sender_is_known = senders.all_changes(before.senders, (id, _, sender_id) => match sender_id {
+      some(sent_by) => sent_by == tx.user_id
+      none => tx.members.get(id)?.invited != true
+    })
+
+    tx.guard_rule("an open invitation keeps the name of its sender", sender_is_known)
 
     only_managers = stores.all_changes(before.stores, (_, _, _) => is_manager)
     kept_only_managers = tx.keeps_rule("only a manager changes a store", only_managers)

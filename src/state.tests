@@ -96,6 +96,47 @@ test "only a manager can set someone else's name" {
     == "only a manager can set someone else's name"
 }
 
+// Returns the verdict on Mara's edit, when Max, who is a manager, has invited Cy.
+fn with_invitation(make_edit: fn(edit State, edit saved_state.Tx, Str, Str)) -> Text {
+  var tx = saved_state.fake_tx("mara", mara.now(), mara.role.rank())
+  max_id = members.add_account(edit tx, "max@example.com", members.no_password(), database).id
+  cy_id = members.add_account(edit tx, "cy@example.com", members.no_password(), database).id
+  members.set_role(edit tx, max_id, Role.manager.rank(), members.allowed_by_app(), database)
+
+  var before = State {}
+  before.senders.insert(cy_id, max_id)
+  var after = copy before
+  make_edit(edit after, edit tx, max_id, cy_id)
+  saved_state.run_rules(before, after, edit tx)
+  if tx.broken_rule is some(rule) { "{rule.text()}" } else { allowed }
+}
+
+test "an invitation's sender is still a manager" {
+  (rule, anyone) = ("an invitation's sender is still a manager", members.allowed_by_app())
+  expect with_invitation((_, _, _, _) => {}) == allowed
+  expect with_invitation((_, tx, max_id, _) => members.disable(edit tx, max_id, anyone, database))
+    == rule
+  expect with_invitation(
+    (_, tx, max_id, _) => members.set_role(edit tx, max_id, 0, anyone, database)
+  ) == rule
+  expect with_invitation(
+    (_, tx, max_id, _) => members.remove_account(edit tx, max_id, anyone, database)
+  ) == rule
+}
+
+test "an open invitation keeps the name of its sender" {
+  rule = "an open invitation keeps the name of its sender"
+  expect with_invitation((db, _, max_id, _) => db.senders.put("dee", max_id)) == rule
+  expect with_invitation((db, _, _, cy_id) => { db.senders.remove(cy_id) }) == rule
+
+  deleting = with_invitation((db, tx, _, cy_id) => {
+    members.remove_account(edit tx, cy_id, members.allowed_by_app(), database)
+    db.senders.remove(cy_id)
+  })
+
+  expect deleting == allowed
+}
+
 test "only a manager changes a store" {
   (who, answer) = each((mara, allowed), (ann, "only a manager changes a store"))
   id = each("lake", "new")
