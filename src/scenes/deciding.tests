@@ -1,12 +1,14 @@
-import calls { Edit }
+import calls { Edit, Seen }
 import test_tabs { BrowserTab, css }
 import server/scenarios { becomes_true, wait }
 import ../../share/catalog { BookDetails }
 import ../../share/discount { Status, Terms }
 import ../../share/money { Price }
+import ../account { signed_in }
 import ../books
 import ../discounts
 import ../main { play }
+import ../people { id_of }
 import ./studio { open_studio, Studio }
 
 with scenarios, test_tabs
@@ -213,5 +215,34 @@ test "as the days pass, a discount can be ended early, and a proposal can be mis
     office = studio.mara.open_tab("/discounts/{studio.winter_sale}")
     expect office.texts(css(".when .badge")) == ["Missed"]
     expect office.is_visible("Decline") and not office.is_visible("Approve")
+  })
+}
+
+test "a manager ends the running discount of an author who has left" {
+  play(() => {
+    studio = open_studio()
+    wait(48h)
+    studio.mara.send(Server.people.set_disabled(id_of(studio.mara, "rosa"), true))
+    office = studio.mara.open_tab("/discounts")
+    office.click("Harbor Lights")
+    sale = studio.mara.send(Server.discounts.one(office.address().cut_last('/').1 else ""))
+    expect signed_in("june").send(Server.discounts.end_early(Seen.of(sale))) fails e
+      and e.kind is :not_found
+
+    expect office.is_visible("End early")
+    expect not office.is_visible("Edit") and not office.is_visible("Withdraw")
+    office.click("End early")
+    office.click("End it today")
+    expect office.texts(css(".history p"))[0] == "Mara Quill ended it early"
+    for (day, royalty) in [(3, "$1.39"), (4, "$2.79")] {
+      office.visit("/books/{sale.book_id}?day=2027-03-0{day}")
+      expect office.texts(css(".earnings .royalty"))[3] == royalty  // Kestrel's
+    }
+
+    office.visit("/discounts/{studio.duke_sale}")
+    expect not office.is_visible("End early")
+    not_begun = Seen.of(studio.mara.send(Server.discounts.one(studio.duke_sale)))
+    expect studio.mara.send(Server.discounts.end_early(not_begun)) fails e
+      and e.message == "That discount isn't running."
   })
 }
