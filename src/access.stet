@@ -5,7 +5,7 @@ import time { Date }
 import server/backend { Staff, User }
 import server/private_rows { Private }
 import ../share/catalog { Book, Store }
-import ../share/discount { Action, Discount, refusal }
+import ../share/discount { Action, Discount, refusal, Stage }
 import ./account
 import ./roles
 import ./saved_discount { SavedDiscount }
@@ -192,6 +192,19 @@ table role_rules(is_a_decision: Bool, is_manager: Bool, is_author: Bool) -> Str?
   true  | false | _     => "Only a manager can approve or decline a discount."
   true  | true  | true  => "Another manager has to decide on your own book."
   true  | true  | false => none
+}
+
+// Its author may have left, so a manager has a way to stop any discount that could change a price.
+pub proof fn a_manager_can_stop_it(user: User, author_id: Str, stage: Stage) {
+  claim if user.role >= roles.Role.manager.rank()
+      and user.id != author_id
+      and stage is :waiting | :scheduled | :running {
+    any action: Action {
+      action is :decline | :end_early
+        and role_refusal(user, author_id, action) is none
+        and refusal(action, stage) is none
+    }
+  }
 }
 
 // Returns the discount if this user may do this to it today. Otherwise the page shows why not.

@@ -8,6 +8,7 @@ import ./main { play }
 import ./people { id_of, invited }
 import ./stores { store_named }
 import ./books
+import ./reviews
 
 with scenarios
 
@@ -200,5 +201,27 @@ test "once a discount has begun, all that anyone can do is end it early" {
     expect shop.discount(id).status == :cut_short(march(4))
     expect shop.ann.send(Server.discounts.end_early(Seen.of(shop.discount(id)))) fails e
       and e.message == "That discount already ends today."
+  })
+}
+
+test "whenever an author leaves, a manager can free her discount's store by the next day" {
+  (is_approved, days_later) = (each(true, false), each(0..6))
+  play(() => {
+    shop = open_shop()
+    id = if is_approved { approved_in(shop) } else { shop.propose(shop.terms(last: 31)) }
+    move_clock(24h * days_later)
+    shop.manager.send(Server.people.set_disabled(id_of(shop.manager, "ann"), true))
+
+    review = shop.manager.send(Server.reviews.one(id))
+    expect review.allowed.all(action => action is :approve | :decline | :end_early)
+    if review.allowed.has(:decline) {
+      shop.manager.send(Server.decisions.decline(opened(shop.manager, id), ""))
+    } else if review.allowed.has(:end_early)
+        and march(1 + days_later) < review.discount.last_day() {
+      shop.manager.send(Server.discounts.end_early(Seen.of(review.discount)))
+    }
+
+    move_clock(24h)
+    shop.manager.send(Server.stores.remove(Seen.of(store_named(shop.manager, "River"))))
   })
 }

@@ -52,7 +52,8 @@ view EditBook(id: Text) at "/books/{id}/edit" in Shell {
     }
   >
     <BookFields draft={edit @draft} all_stores={@overview.stores}/>
-    if @draft.value() is some(details) and is_pricing_edit(@book.details, details, @overview.stores) {
+    if @draft.value() is some(details)
+        and is_pricing_edit(@book.details, details, @overview.stores) {
       <ApprovalsAtStake book_id={id} overview={@overview}/>
     }
     <footer>
@@ -74,7 +75,9 @@ view ApprovalsAtStake(book_id: Str, overview: Overview) {
         <ul>
           for discount in @approved {
             stores = store_names(overview.stores, discount.terms.stores)
-            <li>"{sale_price(discount.terms.price)} in {stores}, {days_of(discount, overview.today)}"</li>
+            <li>
+              "{sale_price(discount.terms.price)} in {stores}, {days_of(discount, overview.today)}"
+            </li>
           }
         </ul>
       </div>
