@@ -2,9 +2,8 @@
 
 ## Open questions
 
-The brief is silent on these, so each has the answer that the app gives today. The first two allow a harm, and need the owner's answer before a release.
+The brief is silent on these, so each has the answer that the app gives today. The first allows a harm, and needs the owner's answer before a release.
 
-- **Who ends the running discount of an author who has left?** Nobody can, so it stays on the calendar, and its stores can't be removed, until its last day. The alternative is to let a manager end one early.
 - **What if the server's clock is set back over a midnight?** The app goes by the earlier day. A discount that was over runs again, and one that had just begun can be edited, withdrawn or declined, even if it was ended early. Saving the latest day would stop that, but a clock that once ran ahead would then leave the app in the future.
 - **Should a change to a store's terms stop a decision that's open?** It doesn't, though the figures on the manager's screen follow it. Nor does the approval of an overlapping discount.
 
@@ -66,5 +65,5 @@ Discounts:
 - Only approved discounts change the figures, unless "Count waiting discounts" is on. A discount's own screen shows what it would do beside the approved ones.
 - A proposal that's still undecided when its first day ends is missed, and needs new dates.
 - If a discount or its book changes while a manager has it open, they have to open the new version before they can decide. A book that's been changed back doesn't count. The discount stays open until they decide or close the tab, even if they visit another screen or reload.
-- Until an approved discount begins, its author can edit or withdraw it, and a manager can take back the approval. After that she can only end it early, which makes today its last day.
+- Until an approved discount begins, its author can edit or withdraw it, and a manager can take back the approval. After that she or any manager can only end it early, which makes today its last day. The history names whoever did.
 - Saving an approved discount unchanged keeps its approval. Saving a declined or withdrawn one sends it to the manager again.

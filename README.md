@@ -2,7 +2,7 @@
 
 A discount calendar for authors and their manager. It shows what a copy earns in each store once the stores have matched one another's sale prices.
 
-- **A manager** enters each store's royalty bands and the rivals that it matches, invites authors, and approves or declines their discounts.
+- **A manager** enters each store's royalty bands and the rivals that it matches, invites authors, approves or declines their discounts, and can end a running one early.
 - **An author** lists her books and proposes dated discounts. As she types, she sees how far the price will travel, and which royalty bands it will drop her out of.
 - **Both** get a month's calendar, a chart of each book's earnings per copy in every store, and a map of who matches whom.
 
@@ -36,7 +36,7 @@ These are in `State.rules` (src/state.stet), so they cover mutations that are ad
 - Only a manager changes a store. Only its author changes a book, and a manager lists none.
 - Only a manager approves or declines a discount, and never one of their own. They approve only what's waiting, by its first day, and can't decline what's withdrawn.
 - Only its author adds, edits, withdraws or removes a discount, and it stays with her book. New terms always wait for approval.
-- An approved discount that has begun can't be changed, except to end today. That never adds a day, and can't be undone.
+- An approved discount that has begun can't be changed, except by its author or a manager, to end today. That never adds a day, and can't be undone.
 - Each change adds one entry to a discount's history, with who made it, when, what they did and the terms. Earlier entries never change.
 - When a proposal is saved or approved, it's below the regular price, in stores that sell the book, and not in the past.
 - While a discount is waiting, approved or running, neither it nor its stores can be removed, and no edit to its book puts the regular price at or below it, or leaves one of its stores.
@@ -48,6 +48,7 @@ These are about changes, and not about rows that another release saved. They tak
 ### Decisions
 
 - Only `approve` and `decline` (src/decisions.stet) can record a decision. Each succeeds only if the discount is still at the revision that was sent and its book's details are the same, and it leaves the terms and every other discount alone. The server never makes up a `Seen` with `Seen.of`, so that revision comes from the request.
+- At each stage at which another person's discount could still change a price, a manager is permitted to decline it or to end it early (src/access.stet). That the request then succeeds is only tested.
 - On the page, only the decision form calls them, and it sends the version that it holds as opened. That rests on Stet's experimental model of a page. That the held version changes only when the manager opens the new one is only tested, through links, Back, reloads and outages. The tab stores it, so in a browser that allows no storage it lasts only while they stay on the screen.
 
 ### Privacy

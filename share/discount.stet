@@ -14,7 +14,7 @@ pub data Terms {
   note: Note = "",
 } where first_day <= last_day, "The last day can't come before the first."
 
-// What people have decided. `cut_short` is an approved discount that its author ended early, and
+// What people have decided. `cut_short` is an approved discount that was ended early, and
 // has the day that it last ran.
 pub type Status = waiting | approved | cut_short(Date) | declined | withdrawn
 
@@ -52,8 +52,6 @@ pub fn Discount.stage(self, today: Date) -> Stage {
 pub fn Stage.is_open(self) -> Bool { self is :waiting | :scheduled | :running }
 
 pub type Action = revise | withdraw | end_early | approve | decline
-
-pub fn Action.is_a_decision(self) -> Bool { self is :approve | :decline }
 
 // Returns why this can't be done at this stage, or none if it can. The page asks this too, so it
 // offers only what the server would allow.

@@ -183,15 +183,16 @@ const no_such_discount = "That discount isn't here. Its book may have been remov
 
 // Returns why this user may never do this to an author's discount, or none if they may.
 pub fn role_refusal(user: User, author_id: Str, action: Action) -> Str? {
-  role_rules(action.is_a_decision(), roles.is_manager(user.role), is_author: user.id == author_id)
+  role_rules(action, roles.is_manager(user.role), is_author: user.id == author_id)
 }
 
-table role_rules(is_a_decision: Bool, is_manager: Bool, is_author: Bool) -> Str? {
-  false | _     | true  => none
-  false | _     | false => "Only a book's author can do that."
-  true  | false | _     => "Only a manager can approve or decline a discount."
-  true  | true  | true  => "Another manager has to decide on your own book."
-  true  | true  | false => none
+table role_rules(action: Action, is_manager: Bool, is_author: Bool) -> Str? {
+  :approve or :decline | false | _     => "Only a manager can approve or decline a discount."
+  :approve or :decline | true  | true  => "Another manager has to decide on your own book."
+  :approve or :decline | true  | false => none
+  :end_early | true | _ => none
+  _ | _     | true  => none
+  _ | _     | false => "Only a book's author can do that."
 }
 
 // Its author may have left, so a manager has a way to stop any discount that could change a price.

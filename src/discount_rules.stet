@@ -71,11 +71,11 @@ pub fn Change.proposes_no_past_day(self, today: Date) -> Bool {
   @before == after or after.status is not :waiting or today <= after.terms.first_day
 }
 
-// All that anyone else can do to a discount is decide on it, as it stands.
-pub fn Change.is_by_author_or_a_decision(self, user_id: Str, is_manager: Bool) -> Bool {
+// All that anyone else can do to a discount is decide on it or end it early, as it stands.
+pub fn Change.is_by_author_or_a_manager(self, user_id: Str, is_manager: Bool) -> Bool {
   if user_id == @author_id { return true }
   (some(before), some(after)) = (@before, @after) else return false
-  is_manager and after.terms == before.terms and after.status is :approved | :declined
+  is_manager and after.terms == before.terms and after.status is :approved | :declined | :cut_short(_)
 }
 
 pub fn Change.sends_edits_back(self) -> Bool {

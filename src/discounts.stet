@@ -1,4 +1,4 @@
-// What an author does with her discounts.
+// What an author does with her discounts. A manager can end one early too.
 import calls { Edit, Seen }
 import time { Date }
 import server/backend { Now, Tx, User }
@@ -74,7 +74,7 @@ export mutation end_early(user: User, edit db: State, edit tx: Tx, seen: Seen<Di
   seen.check_unchanged(saved.shown(id))
   if saved.shown(id).last_day() == day { fail calls.invalid("That discount already ends today.") }
   saved.record(:cut_short(day), :ended_early, tx)
-  db.discounts.put(id, Private(user.id, saved))
+  db.discounts.put(id, Private(access.author_of(db, id), saved))
 }
 
 // Refuses terms that don't suit this book, and otherwise returns them with their stores in order.

@@ -90,6 +90,9 @@ test "nobody but its author proposes, edits or withdraws a book's discount" {
     expect other.send(Server.discounts.revise(id, Edit.of(shop.terms(), shop.terms(0)))) fails e
       and e.kind == kind
     expect other.send(Server.discounts.withdraw(seen)) fails e and e.kind == kind
-    expect other.send(Server.discounts.end_early(seen)) fails e and e.kind == kind
+
+    // A manager could end it early, if it were running.
+    expect other.send(Server.discounts.end_early(seen)) fails e
+      and e.kind == if kind is :forbidden { :invalid } else { kind }
   })
 }

@@ -26,6 +26,7 @@ pub type Step =
   | resend
   | withdraw
   | end_early
+  | end_as_manager
   | reprice(Dollars)
   | remove_book
 
@@ -71,7 +72,8 @@ pub fn Model.apply(edit self, request: Request) -> Bool {
       and saw_book
       and @set(:declined)
     :withdraw => status is not :withdrawn and not has_begun and saw_discount and @set(:withdrawn)
-    :end_early => has_begun and today < last_day and saw_discount and @set(:cut_short(today))
+    :end_early | :end_as_manager =>
+      has_begun and today < last_day and saw_discount and @set(:cut_short(today))
     :revise(_, _, _) | :resend => {
       wanted = request.terms()
       if has_begun or request.saw.discount.terms != terms { return false }
@@ -100,7 +102,7 @@ fn Model.set(edit self, status: Status) -> Bool {
   true
 }
 
-// Returns whether the server allowed the request. `manager` makes any decision.
+// Returns whether the server allowed the request. `manager` sends any that a manager would.
 pub fn send(shop: Shop, manager: TestClient, request: Request) -> Bool {
   (book, discount) = (copy request.saw.book, copy request.saw.discount)
   opened = Seen.of(Opened { id: discount.id, revision: discount.revision, book })
@@ -112,6 +114,7 @@ pub fn send(shop: Shop, manager: TestClient, request: Request) -> Bool {
     )
     :withdraw => shop.ann.post_call(Server.discounts.withdraw(Seen.of(discount)))
     :end_early => shop.ann.post_call(Server.discounts.end_early(Seen.of(discount)))
+    :end_as_manager => manager.post_call(Server.discounts.end_early(Seen.of(discount)))
     :reprice(_) => shop.ann.post_call(Server.books.update(shop.book, Edit.of(book, request.book())))
     :remove_book => shop.ann.post_call(Server.books.remove(shop.book, Seen.of(book)))
   }

@@ -31,7 +31,7 @@ pub fn SavedDiscount.shown(self, id: Str) -> Discount {
   Discount { id, book_id: @book_id, terms: @terms, status: @status, revision: @revision() }
 }
 
-// Records what an author has done.
+// Records anything but a decision.
 pub fn SavedDiscount.record(edit self, status: Status, kind: EventKind, tx: Tx) {
   proved require status is not :approved | :declined
 

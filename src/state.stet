@@ -118,7 +118,7 @@ pub State is saved_state.Stored {
     by_its_author = all_discounts(
       before,
       after,
-      change => change.is_by_author_or_a_decision(tx.user_id, is_manager),
+      change => change.is_by_author_or_a_manager(tx.user_id, is_manager),
     )
     kept_by_its_author = tx.keeps_rule("only its author edits a discount", by_its_author)
     proved require kept_by_its_author

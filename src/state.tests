@@ -187,6 +187,16 @@ test "an author can end an approved discount early, but can't approve one that w
     == "only a manager decides, and not on their own book"
 }
 
+test "a manager can end a running discount today, and another author can't" {
+  (manager, end) = (Person { ..mara, day: 4 }, Status.cut_short(march(4)))
+  expect on_changing(approved(), manager, end) == allowed
+  expect on_changing(approved(), Person { ..bo, day: 4 }, end) == "only its author edits a discount"
+  expect on_changing(approved(), manager, end, terms: terms_at(1.99))
+    == "only its author edits a discount"
+  expect on_changing(each(waiting(), changed(waiting(), mara, :declined)), manager, end)
+    == "a discount that has begun can only end today"
+}
+
 test "ending a discount early adds no days" {
   expect on_changing(approved(), Person { ..ann, day: 6 }, :cut_short(march(6))) == allowed
   expect on_changing(approved(), Person { ..ann, day: 7 }, :cut_short(march(7)))

@@ -51,7 +51,7 @@ view DiscountScreen(id: Text) at "/discounts/{id}" in Shell {
         " · regular price {dollars(@book.details.price)}"
       </p>
     </hgroup>
-    <AuthorsButtons review={@review} ends_today={@discount.last_day() == @overview.today}/>
+    <ActionButtons review={@review} ends_today={@discount.last_day() == @overview.today}/>
   </header>
   if @stage is :missed {
     <p class="alert warning">
@@ -84,7 +84,7 @@ table caption(stage: Stage) -> Str {
   _                      => "This discount won't run as it stands. These are the figures if it did."
 }
 
-view AuthorsButtons(review: Review, ends_today: Bool) {
+view ActionButtons(review: Review, ends_today: Bool) {
   live decision = calls.deciding_on(review.discount)
 
   if review.allowed.has(:withdraw) {
