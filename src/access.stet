@@ -190,9 +190,9 @@ table role_rules(action: Action, is_manager: Bool, is_author: Bool) -> Str? {
   :approve or :decline | false | _     => "Only a manager can approve or decline a discount."
   :approve or :decline | true  | true  => "Another manager has to decide on your own book."
   :approve or :decline | true  | false => none
-  :end_early | true | _ => none
-  _ | _     | true  => none
-  _ | _     | false => "Only a book's author can do that."
+  :end_early           | true  | _     => none
+  _                    | _     | true  => none
+  _                    | _     | false => "Only a book's author can do that."
 }
 
 // Its author may have left, so a manager has a way to stop any discount that could change a price.

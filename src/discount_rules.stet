@@ -75,7 +75,9 @@ pub fn Change.proposes_no_past_day(self, today: Date) -> Bool {
 pub fn Change.is_by_author_or_a_manager(self, user_id: Str, is_manager: Bool) -> Bool {
   if user_id == @author_id { return true }
   (some(before), some(after)) = (@before, @after) else return false
-  is_manager and after.terms == before.terms and after.status is :approved | :declined | :cut_short(_)
+  is_manager
+    and after.terms == before.terms
+    and after.status is :approved | :declined | :cut_short(_)
 }
 
 pub fn Change.sends_edits_back(self) -> Bool {

@@ -9,10 +9,11 @@
 .names { display: grid; grid-auto-rows: var(--row); padding-top: var(--axis); font-weight: 550 }
 .names span {
   align-self: end;
+  max-height: var(--row);
   padding-bottom: 0.375rem;
   overflow: hidden;
-  text-overflow: ellipsis;
-  white-space: nowrap;
+  overflow-wrap: anywhere;
+  line-height: 1.1;
 }
 
 .plot { position: relative; padding-top: var(--axis); cursor: pointer }
