@@ -1,5 +1,7 @@
-import test_tabs { css }
-import server/scenarios
+import calls { Edit }
+import test_tabs { BrowserTab, css }
+import server/scenarios { wait }
+import ../account { signed_in }
 import ../main { play }
 import ./studio { open_studio }
 
@@ -40,5 +42,30 @@ test "an author's list has only her own, and a book's screen has only that book'
       "Mar 12 – Mar 21 $2.99 Paperlark Approved",
       "Mar 27 – Mar 31 Free Riverbend Declined",
     ]
+  })
+}
+
+// Opens the Author filter, whose choices each have a name and a number of discounts.
+fn open_author_filter(tab: BrowserTab) { tab.click(css("button[popovertarget]", text: "Author")) }
+
+fn choices(tab: BrowserTab) -> List<Text> { tab.texts(css("[popover] label")) }
+fn titles(tab: BrowserTab) -> List<Text> { tab.texts(css("tbody .row-link")) }
+
+test "the list's Author filter keeps namesakes apart, and follows a rename" {
+  play(() => {
+    (studio, june) = (open_studio(), signed_in("june"))
+    _ = june.send(Server.account.rename(Edit.of("June Okafor", "Rosa Linden")))
+    tab = studio.mara.open_tab("/discounts")
+    open_author_filter(tab)
+    expect choices(tab) == ["Rosa Linden 6", "Rosa Linden 1"]
+    tab.click(css("label", text: "Rosa Linden 1"))
+    expect titles(tab) == ["Kiss of the Cowboy"]
+
+    _ = june.send(Server.account.rename(Edit.of("Rosa Linden", "Zoe")))
+    wait(5s)
+    expect titles(tab) == ["Kiss of the Cowboy"]
+    tab.click(css("label", text: "Zoe 1"))
+    tab.click(css("label", text: "Rosa Linden 6"))
+    expect titles(tab).size == 6 and not titles(tab).has("Kiss of the Cowboy")
   })
 }
