@@ -1,7 +1,9 @@
 import calls { Edit }
 import test_tabs { BrowserTab, css }
 import server/scenarios { wait }
-import ../account { signed_in }
+import ../../share/catalog { BookDetails }
+import ../account { joined, signed_in }
+import ../books
 import ../main { play }
 import ./studio { open_studio }
 
@@ -67,5 +69,34 @@ test "the list's Author filter keeps namesakes apart, and follows a rename" {
     tab.click(css("label", text: "Zoe 1"))
     tab.click(css("label", text: "Rosa Linden 6"))
     expect titles(tab).size == 6 and not titles(tab).has("Kiss of the Cowboy")
+  })
+}
+
+test "each author is one choice in the list, and it's searched and sorted by what she's called now" {
+  (before, after) = (each("Rosa Linden", "Ann", "Zoe"), each("Rosa Linden", "Bea", "Una"))
+  play(() => {
+    (studio, june) = (open_studio(), signed_in("june"))
+    _ = june.send(Server.account.rename(Edit.of("June Okafor", before)))
+    _ = joined("bo").send(Server.books.add(BookDetails { title: "Never Discounted", price: 3 }))
+    tab = studio.mara.open_tab("/discounts")
+    open_author_filter(tab)
+    expect choices(tab).sorted() == ["{before} 1", "Rosa Linden 6"].sorted()
+    tab.click(css("label", text: "{before} 1"))
+    _ = june.send(Server.account.rename(Edit.of(before, after)))
+    wait(5s)
+    expect titles(tab) == ["Kiss of the Cowboy"]
+    expect choices(tab).sorted() == ["{after} 1", "Rosa Linden 6"].sorted()
+
+    tab.press("escape")
+    tab.click("Reset")
+    tab.click(css("th button", text: "Author"))
+    authors = tab.texts(css("tbody td:nth-child(2)"))
+    expect authors.size == 7 and authors == authors.sorted()
+    tab.type(css("input[type=search]"), after)
+    wait(1s)
+    expect titles(tab).size == if after == "Rosa Linden" { 7 } else { 1 }
+
+    tab.click("Columns")
+    expect choices(tab) == ["Author", "Days", "Price", "Stores", "Status"]
   })
 }
