@@ -51,7 +51,7 @@ Stores and books:
 - A store's first band starts at $0.00, and each band runs up to a cent below the next. No two stores share a name.
 - The map shows a store's name whole if it has up to 24 characters, on up to three lines, and in smaller type if its letters are wide. A longer one keeps its first 11 and its last 12.
 - A book has one regular price, of $0.01 to $999.99, and is sold in every store but those that its author leaves out. A store that doesn't sell it passes no price on.
-- Anyone can change their own name, even to someone else's, and a history shows today's names.
+- Anyone can change their own name, even to someone else's, and a history shows today's names. The Author filters keep namesakes apart, and follow a rename.
 - Managers don't list books. An author who is made a manager keeps hers.
 - While a discount is waiting, approved or running, its book and its stores can't be removed, the book can't leave those stores, and the regular price has to stay above the discount's.
 - A pricing edit sends each of the book's approved discounts that hasn't begun back to wait, in the same save. Each gets one history entry in the author's name, even if its history is full. Changing the book back doesn't restore an approval. The book's form lists them before she saves.

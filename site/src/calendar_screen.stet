@@ -5,6 +5,7 @@ import time { Date }
 import ../../share/catalog { Book }
 import ../../share/outlook { is_counted }
 import ../../src/planner { Overview }
+import ./authors { authors_of }
 import ./books_screen { NoBooks }
 import ./controls { Stepper }
 import ./day_panel { DayPanel }
@@ -85,13 +86,4 @@ view AuthorChoice(books: [Book], edit author: Text) {
       for choice in @authors { <option value={choice.id}>{choice.name}</option> }
     </select>
   }
-}
-
-data Author { key id: Text, name: Text }
-
-fn authors_of(books: [Book]) -> List<Author> {
-  names = Map.of(books, book => (copy book.author_id, copy book.author))
-  var authors = names.map((id, name) => Author { id, name })
-  locale.sort_by(edit authors, author => copy author.name)
-  authors
 }

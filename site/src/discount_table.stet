@@ -1,17 +1,19 @@
 // A list of discounts, with those that need attention first.
 import fields
 import time { Date }
-import extra/data_table { DataTable, FilterOption }
+import extra/data_table { DataTable, FilterOption, Query }
 import ../../share/catalog { Book }
 import ../../share/discount { Discount, Stage }
 import ../../share/money { Price }
 import ../../src/planner { Overview }
+import ./authors { authors_of }
 import ./stage_badge { stage_label, StageBadge }
 import ./wording { days_of, sale_price, store_names }
 
 data DiscountRow {
   id: Text,
   title: Text,
+  author_id: Text,
   author: Text,
   price: Price,
   stores: Text,
@@ -32,6 +34,7 @@ fn row_of(discount: Discount, book: Book, overview: Overview) -> DiscountRow {
   DiscountRow {
     id: discount.id,
     title: book.details.title,
+    author_id: book.author_id,
     author: book.author,
     price: discount.terms.price,
     stores: store_names(overview.stores, discount.terms.stores),
@@ -45,31 +48,59 @@ const usual_order = "stage,first_day"
 
 // Every discount that this person may see, to search and filter.
 pub view AllDiscounts(overview: Overview) {
+  var query = Query {}
+  live rows = rows_of(overview.books, overview)
+  live chosen_authors = @query.filter_values("author_id")
   live stages =
     Stage.all.map(stage => FilterOption { value: stage.name, label: stage_label(stage) })
   live columns = [
     data_table.column("title", "Book", cell_class: "wrap"),
-    data_table.column(
-      "author",
-      "Author",
-      filter: overview.is_manager,
-      hidden: not overview.is_manager,
-    ),
+    data_table.column("author", "Author", hidden: not overview.is_manager),
     data_table.column("first_day", "Days"),
     data_table.column("price", "Price"),
     data_table.column("stores", "Stores", cell_class: "wrap"),
     data_table.column("stage", "Status", options: @stages, cell_class: "card-top"),
   ]
   live table = data_table.table(
-    rows_of(overview.books, overview),
+    @rows.filter(row => @chosen_authors.is_empty() or @chosen_authors.has(row.author_id)),
     row => copy row.id,
     @columns,
+    @query,
     default_sort: usual_order,
+    own_filters: ["author_id"],
+    on.query: @query = value,
+  )
+
+  // A column sorts and filters by the same field, and authors sort by name but are chosen by id. So
+  // their filter belongs to a table that isn't drawn, which has a column of ids.
+  live with_ids = data_table.table(
+    @rows,
+    row => copy row.id,
+    @columns + [
+      data_table.column(
+        "author_id",
+        "Author",
+        options: author_options(overview),
+        searchable: false,
+      ),
+    ],
+    @query,
+    on.query: @query = value,
   )
 
   <DataTable table={@table} label="Discounts" empty="No discounts have been proposed yet.">
+    view filters() {
+      if overview.is_manager { <data_table.Filter table={@with_ids} field="author_id"/> }
+    }
     view cell(row, field) { <Cell row={row} field={field} link="title"/> }
   </DataTable>
+}
+
+// The authors who have a discount.
+fn author_options(overview: Overview) -> List<FilterOption> {
+  discounted = Set.of(overview.discounts.map(discount => copy discount.book_id))
+  authors_of(overview.books.filter(book => discounted.has(book.id)))
+    .map(author => FilterOption { value: author.id, label: author.name })
 }
 
 pub view BookDiscounts(book: Book, overview: Overview) {

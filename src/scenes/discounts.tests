@@ -100,3 +100,21 @@ test "each author is one choice in the list, and it's searched and sorted by wha
     expect choices(tab) == ["Author", "Days", "Price", "Stores", "Status"]
   })
 }
+
+test "the Author filter works together with the Status filter, and is only a manager's" {
+  play(() => {
+    studio = open_studio()
+    expect studio.rosa.open_tab("/discounts").count(css("button[popovertarget]", text: "Author"))
+      == 0
+    tab = studio.mara.open_tab("/discounts")
+    tab.click(css("button[popovertarget]", text: "Status"))
+    tab.click(css("label", text: "Approved 2"))
+    tab.press("escape")
+    open_author_filter(tab)
+    expect choices(tab) == ["June Okafor 0", "Rosa Linden 2"]
+    tab.click(css("label", text: "June Okafor 0"))
+    expect titles(tab) == [] and not tab.screen().contains("No discounts have been proposed")
+    tab.click(css("label", text: "Rosa Linden 2"))
+    expect titles(tab) == ["The Duke's Last Waltz", "The Duke's Last Waltz"]
+  })
+}
