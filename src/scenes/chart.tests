@@ -1,7 +1,9 @@
 import test_tabs { BrowserTab, css }
 import server/scenarios
+import ../decisions { approve_now }
 import ../main { play }
-import ./studio { open_studio }
+import ./map { are_apart }
+import ./studio { open_studio, propose }
 
 with scenarios, test_tabs
 
@@ -81,5 +83,30 @@ test "the chart moves by eight weeks, and can go to either end of the calendar" 
     expect bars(tab, "Orchard").size == 1
     tab.click("Today")
     expect tab.is_visible("Monday, March 1, 2027")
+  })
+}
+
+// The amounts in a store's row that are over the middle of a day, where 0 is the chart's first.
+fn amounts_over(tab: BrowserTab, store: Str, day: Int) -> List<Text> {
+  (plot, amounts) = (tab.bounding_box(css(".plot")), css("[aria-label={store}] .amount"))
+  middle = plot.x + (F64(day) + 0.5) * plot.width / 56.0
+  (texts, boxes) = (tab.texts(amounts), tab.bounding_boxes(amounts))
+  var found = List<Text>()
+  for at, box in boxes {
+    if box.x < middle < box.x + box.width { found.push(texts[at]) }
+  }
+
+  found
+}
+
+test "a sale of one day has its royalty in each store that it reaches" {
+  play(() => {
+    studio = open_studio()
+    approve_now(studio.mara, propose(studio.rosa, studio.duke, 0.99, "Orchard", 25, 25))
+    tab = studio.rosa.open_tab("/books/{studio.duke}")
+    stores = ["Orchard", "Riverbend", "Kestrel", "Nightstand"]
+    expect stores.flat_map(store => amounts_over(tab, store, 24))
+      == ["$0.69", "$0.34", "$0.44", "$0.39"]
+    expect are_apart(tab.bounding_boxes(css(".amount")))
   })
 }
