@@ -64,6 +64,7 @@ Discounts:
 - A discount may be free, has to be below the regular price, and can't begin before today. Its first and last days both count.
 - Where discounts overlap, each store takes the lowest price that reaches it.
 - Only approved discounts change the figures, unless "Count waiting discounts" is on. A discount's own screen shows what it would do beside the approved ones.
+- In a window of 1280 pixels or more, a book's chart gives the royalty of even a one-day sale. Where amounts would collide, the regular royalty gives way first, then the higher one, and of two that are equal the later. It moves along its bar if it can, and is otherwise left out. A narrow chart only gives the amounts that fit their bars.
 - A proposal that's still undecided when its first day ends is missed, and needs new dates.
 - If a discount or its book changes while a manager has it open, they have to open the new version before they can decide. A book that's been changed back doesn't count. The discount stays open until they decide or close the tab, even if they visit another screen or reload.
 - Until an approved discount begins, its author can edit or withdraw it, and a manager can take back the approval. After that she or any manager can only end it early, which makes today its last day. The history names whoever did.

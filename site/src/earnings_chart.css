@@ -16,7 +16,7 @@
   line-height: 1.1;
 }
 
-.plot { position: relative; padding-top: var(--axis); cursor: pointer }
+.plot { container: plot / inline-size; position: relative; padding-top: var(--axis); cursor: pointer }
 .weeks {
   position: absolute;
   inset: 0;
@@ -60,6 +60,20 @@
 .regular .bar { background: color-mix(in srgb, var(--tone) 30%, transparent) }
 @container (width < 2.2rem) {
   .amount { visibility: hidden }
+}
+
+/* On a wide chart each amount has a spot, from amount_spots.stet. That relies on a digit's taking
+   no more than this share of the chart's width, whatever the font. */
+@container plot (width >= 44rem) {
+  .stretch { container-type: normal }
+  .amount {
+    position: absolute;
+    padding: 0;
+    translate: -50%;
+    font-size: min(0.75rem, 1.4cqw);
+    font-size-adjust: ch-width 0.56;
+  }
+  .gives-way { visibility: hidden }
 }
 
 .chosen {

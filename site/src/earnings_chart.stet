@@ -3,6 +3,7 @@ import time { Date }
 import ../../share/forecast { Plan }
 import ../../share/money { dollars, Price }
 import ../../share/outlook { day_count }
+import ./amount_spots { Spot, spots_for }
 import ./days { shifted }
 import ./earnings { bar_length, top_royalty }
 import ./stretches { Stretch, stretches_by_store }
@@ -45,9 +46,11 @@ pub view EarningsChart(
       </div>
       for at, store in plan.stores {
         <div class="store-row" role="group" aria-label={store.name}>
-          for stretch in @rows[at] {
+          spots = spots_for(@rows[at])
+          for position, stretch in @rows[at] {
             <Bar
               stretch={stretch}
+              spot={spots[position]}
               top={@top}
               today={today}
               style.width="{width_of(day_count(stretch.first_day, stretch.last_day))}%"
@@ -64,7 +67,7 @@ pub view EarningsChart(
   </div>
 }
 
-view Bar(stretch: Stretch, top: Price, today: Date, ...div) {
+view Bar(stretch: Stretch, spot: Spot?, top: Price, today: Date, ...div) {
   live row = stretch.earnings
   live days = day_range(stretch.first_day, stretch.last_day, today)
   live description =
@@ -77,7 +80,17 @@ view Bar(stretch: Stretch, top: Price, today: Date, ...div) {
     data-tip={@description}
     ...
   >
-    <span class="amount">{dollars(@row.royalty)}</span>
-    <span class="bar" style.height="{0.4 * F64(bar_length(@row.royalty, top))}px"></span>
+    <span
+      class="amount"
+      class.gives-way={spot is none}
+      style.left="{spot?.middle else 0.0}%"
+      style.bottom="{bar_height(spot?.clears else 0, top) + 2.0}px"
+    >
+      {dollars(@row.royalty)}
+    </span>
+    <span class="bar" style.height="{bar_height(@row.royalty, top)}px"></span>
   </div>
 }
+
+// In pixels, without the line along its top.
+fn bar_height(royalty: Price, top: Price) -> F64 { 0.4 * F64(bar_length(royalty, top)) }

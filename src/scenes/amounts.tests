@@ -109,3 +109,18 @@ test "the regular royalty gives way first, even where it's the lower, and then t
     check_amounts(tab, "Riverbend")
   })
 }
+
+test "sales that are two days apart all have their amounts, even at the chart's edge" {
+  play(() => {
+    shop = open_shop()
+    for (price, first, days) in [
+      (Price(0.99), 0, 1), (Price(1.99), 2, 2), (Price(2.99), 20, 2), (Price(3.99), 22, 2),
+    ] {
+      approve_sale(shop, price, first, days)
+    }
+
+    tab = shop.ann.open_tab("/books/{shop.book}")
+    expect tab.texts(css(".discounted .amount")) == ["$0.34", "$0.69", "$1.04", "$1.39"]
+    check_amounts(tab, "River")
+  })
+}
