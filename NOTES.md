@@ -2,17 +2,7 @@
 
 ## Open questions
 
-The brief is silent on these, so each has the answer that the app gives today. The first allows a harm, and needs the owner's answer before a release.
-
-- **What if the server's clock is set back over a midnight?** The app goes by the earlier day. A discount that was over runs again, and one that had just begun can be edited, withdrawn or declined, even if it was ended early. Saving the latest day would stop that, but a clock that once ran ahead would then leave the app in the future.
-- **Should a change to a store's terms stop a decision that's open?** It doesn't, though the figures on the manager's screen follow it. Nor does the approval of an overlapping discount.
-
-- **Which way does a royalty round?** Down, so that the plan never promises a cent that a store doesn't pay. 35% of $0.99 is $0.34.
-- **Is there one author or several?** Several, who share their managers and their stores. Nobody joins without a manager's invitation.
-- **How quickly does a store match?** On the same day, and it goes back up on the day that its rival does.
-- **Whose day is it?** Days change at midnight Pacific time, and all prices are in US dollars.
-- **Should past days keep the terms of their time?** They don't. This is a planner, so every day is figured with today's regular prices and store terms.
-- **How much may one author save?** Up to 1,000 books and 5,000 discounts, counting old ones, which go only with their book. A discount can't be edited once its history has 50 entries. Without limits she could lock the managers out, since they load everything. An author who set out to fill all that would still take about 1.4 GB of memory, and nobody else can remove her rows.
+None.
 
 ## Rules that always hold
 
@@ -44,7 +34,17 @@ Money:
 
 People:
 
+- There are several authors, who share their managers and their stores. Nobody joins without a manager's invitation.
+- An author may save up to 1,000 books and 5,000 discounts, counting old ones, which go only with their book. She can't edit a discount once its history has 50 entries. Nobody else can remove her rows.
 - When a manager is disabled or made an author, each unaccepted invitation that they were the last to send is deleted, as if under People. Restoring the manager doesn't bring it back, and people who have already joined stay. Changing an invited person's role doesn't count as sending.
+
+Days and prices:
+
+- Days change at midnight Pacific time, and all prices are in US dollars.
+- A royalty rounds down, so that the plan never promises a cent that a store doesn't pay. 35% of $0.99 is $0.34.
+- A store matches on the same day, and goes back up on the day that its rival does.
+- Every day, even a past one, is figured with today's regular prices and store terms.
+- If the server's clock is set back over a midnight, the app goes by the earlier day. A discount that was over runs again, and one that had just begun can be edited, withdrawn or declined, even if it was ended early.
 
 Stores and books:
 
@@ -67,5 +67,6 @@ Discounts:
 - In a window of 1280 pixels or more, a book's chart gives the royalty of even a one-day sale. Where amounts would collide, the regular royalty gives way first, then the higher one, and of two that are equal the later. It moves along its bar if it can, and is otherwise left out. A narrow chart only gives the amounts that fit their bars.
 - A proposal that's still undecided when its first day ends is missed, and needs new dates.
 - If a discount or its book changes while a manager has it open, they have to open the new version before they can decide. A book that's been changed back doesn't count. The discount stays open until they decide or close the tab, even if they visit another screen or reload.
+- A change to a store's terms doesn't stop a decision that's open, and nor does the approval of an overlapping discount. The figures on the manager's screen follow both.
 - Until an approved discount begins, its author can edit or withdraw it, and a manager can take back the approval. After that she or any manager can only end it early, which makes today its last day. The history names whoever did.
 - Saving an approved discount unchanged keeps its approval. Saving a declined or withdrawn one sends it to the manager again.

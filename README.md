@@ -81,7 +81,7 @@ The server refuses a change that breaks one of these, but they aren't proved:
 - share/ has the pricing: royalty.stet, matching.stet, forecast.stet and outlook.stet, in that order. The page works out its figures with these, and none is saved.
 - src/ is the server. Start with state.stet, which has the data and its rules, and access.stet, which says who may do what.
 - site/ is the page, which starts in site/src/app.stet.
-- NOTES.md has the rules in a user's words, and the questions that the brief leaves open.
+- NOTES.md has the rules in a user's words, including those that the brief is silent on.
 
 The page uses Stet's look, data tables, dialogs, toasts, tabs, tooltips and MultiSelect. Stet has no chart or calendar, so those are drawn here. Three parts that might have fitted were left: extra/sortable, since bands are ordered by their prices; extra/zoomable, since the map fits on the screen; and uploads, since covers are only drawn from their titles. The short lists in cards and on the People screen aren't data tables, as they have no columns to sort.
 
