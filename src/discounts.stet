@@ -43,9 +43,10 @@ export mutation revise(
   id: Text,
   change: Edit<Terms>,
 ) -> Terms {
-  var saved = access.discount_to_change(db, user, id, :revise, today(tx.now))
+  day = today(tx.now)
+  var saved = access.discount_to_change(db, user, id, :revise, day)
   book = access.own_book(db, user, saved.book_id)
-  terms = checked(db, book.details, change.over(saved.terms), today(tx.now))
+  terms = checked(db, book.details, change.over(saved.terms), day)
 
   // Saving the form as it was mustn't cost her an approval.
   if terms == saved.terms and saved.status is :waiting | :approved { return terms }
