@@ -43,7 +43,7 @@ These are in `State.rules` (src/state.stet), so they cover mutations that are ad
 - After a pricing edit, which changes a book's regular price or puts it back in a store, none of its discounts is approved or running. Only such an edit sends an approved discount back to wait with the same terms, and its history says so. Sending a book's discounts back touches no other (src/repricing.stet).
 - An author adds no book or discount past her limit, and edits no discount whose history is full (src/quotas.stet).
 
-These are about changes, and not about rows that another release saved. They take the date from `today`, whose time zone is only tested. If the server's clock is set back over a midnight, they go by the earlier day: a discount that had just begun can be changed again, and one that was over or missed can be open again though it no longer suits its book. Such a one can't be approved.
+These are about changes, and not about rows that another release saved. They take the date from `today`, whose time zone is only tested. If the server's clock is set back over a midnight, they go by the earlier day: a discount that had just begun can be changed again, and one that was over or missed can be open again though its book has had a pricing edit since, or no longer suits it. One that doesn't suit its book can't be approved.
 
 ### Decisions
 
@@ -69,7 +69,7 @@ The server refuses a change that breaks one of these, but they aren't proved:
 ## What's only tested
 
 - That a proper request succeeds. src/model.tests compares what's allowed and saved with a plain model, through stale screens, passing days and crashes, and src/races.tests does so for three callers at once. src/quotas.tests goes right up to each of an author's limits.
-- That a refused pricing edit names the first day on which it would be saved (src/repricing.tests).
+- That a refused pricing edit names the first day on which it would be saved (src/repricing.tests), and that the book's form lists the approvals that a save would cost.
 - That an approval is saved once through lost replies, crashes and a failing disk.
 - That a store's bands and rivals are saved as the manager entered them.
 - That every route refuses a visitor, but for those that let someone in, that only a manager invites people, and that no other reply gives away an author's plans (src/access.tests).
@@ -94,3 +94,5 @@ For a hosting service, run `stet release --verify --target x86_64-linux-gnu` and
 - DATA is the folder that it saves in, which has to be on a disk that lasts. After the first start, set DATA_THERE=1, so that it won't start empty if that disk is missing. Back it up with `out/backup --from FOLDER --to NEW_FOLDER`, and never with cp.
 - ADMIN_EMAIL and ADMIN_PASSWORD add the first manager. Use an address that's yours, since its mail can reset the password. If no manager can sign in, a new address adds another.
 - SMTP is the mail relay's HOST:PORT, and SMTP_LOGIN is user:password@HOST if it needs a login. MAIL_FROM is the sender's address, and SITE_URL is where a mail's links lead. Nobody can be invited without them, unless SMTP=log, which prints each mail.
+
+An author who set out to fill all her limits would take about 1.4 GB of memory. One save can write 64 MiB, so a pricing edit that would send back some 600 approved discounts with the longest histories and notes is refused, and changes nothing, until she withdraws some.
