@@ -12,7 +12,7 @@ Who may see and do what:
 - An author sees the stores' terms, and her own books and discounts. She sees nothing of another author's.
 - A manager sees every author's books and discounts, and invites people.
 - Nobody joins by an invitation whose sender has since stopped being a manager, apart from one that was sent before senders were saved.
-- Only a manager changes a store's royalty bands, or the rivals that it matches.
+- Only a manager changes a store's royalty bands, the rivals that it matches, or its days to go back up.
 - Only a book's author changes it, or proposes, edits or withdraws its discounts.
 
 Approval:
@@ -22,13 +22,16 @@ Approval:
 - An edited discount always waits for approval again.
 - No discount stays approved or running through a *pricing edit* of its book, which is one that changes its regular price or puts it back in a store.
 - A discount that was ended early never gets its days back.
+- A book isn't put back in a store while a finished discount would then have lingering days left, whatever the regular price. A price *lingers* in a store that still has it after the discount's last day.
 - A discount's history says who did what and when, and is never rewritten.
 
 Money:
 
 - A royalty is a whole number of cents, figured on the price that's left after all matching, at the rate of that price's band.
-- A store charges the lowest price of any rival that it matches, including a price that the rival has itself matched.
+- On every day, lingering or not, no store is dearer than a rival that it matches, even if the rival has itself matched that price.
 - No store's price drops unless a chain of matches leads from it to a discount.
+- Every price goes back up. No discount outlasts its last day by more than all the stores' days added together, however they match.
+- With every store at 0 days, nothing lingers.
 
 ## Other rules that a user would notice
 
@@ -42,9 +45,21 @@ Days and prices:
 
 - Days change at midnight Pacific time, and all prices are in US dollars.
 - A royalty rounds down, so that the plan never promises a cent that a store doesn't pay. 35% of $0.99 is $0.34.
-- A store matches on the same day, and goes back up on the day that its rival does.
+- A store matches on the same day.
 - Every day, even a past one, is figured with today's regular prices and store terms.
 - If the server's clock is set back over a midnight, the app goes by the earlier day. A discount that was over runs again, and one that had just begun can be edited, withdrawn or declined, even if it was ended early.
+
+Lingering:
+
+- A store's days to go back up are a whole number from 0 to 30, and start at 0.
+- A store keeps a matched price for its days after its rival's last day with it. Days add up along a chain, and the longest chain counts. A store that the discount names goes back up on time, unless it also matches a rival that has the price.
+- Stores that match one another, directly or through others, are a ring. It goes back up together, after all of its stores' days added up. A store that doesn't sell the book is in no chain and no ring.
+- Each discount is followed by itself, from its new last day if it was ended early. A store takes the lowest price that it has from any of them, and never more than the regular price.
+- A lingering store's reason gives its last day, and the later one if two discounts linger at one price. If a running discount gives the same price, that's the reason. The map marks no arrow into a lingering store.
+- A discount's screen and its preview go on through its last lingering day, and list where it would linger by itself. The notice of another approved discount counts both discounts' lingering days.
+- A bar on the calendar has a tail through its last lingering day. A waiting discount's bar always has its tail, though it changes the figures only where it's counted.
+- A price that isn't below the regular price is shown as lingering nowhere: it has no list, no tail and no days in "Try a sale". Nothing lingers past December 31, 9999.
+- A discount is finished after its last day, and lingering can't be ended early. It stops no change but putting the book back in a store.
 
 Stores and books:
 
@@ -55,7 +70,8 @@ Stores and books:
 - Managers don't list books. An author who is made a manager keeps hers.
 - While a discount is waiting, approved or running, its book and its stores can't be removed, the book can't leave those stores, and the regular price has to stay above the discount's.
 - A pricing edit sends each of the book's approved discounts that hasn't begun back to wait, in the same save. Each gets one history entry in the author's name, even if its history is full. Changing the book back doesn't restore an approval. The book's form lists them before she saves.
-- A pricing edit is refused while one of the book's discounts is running. The refusal names the first day on which that edit would be saved as things stand, so it looks past discounts that overlap or follow on, and past any that the edit doesn't suit. One that was ended early counts as running through its last day, even if the clock is set back.
+- A pricing edit is refused while one of the book's discounts is running. One that was ended early counts as running through its last day, even if the clock is set back.
+- Every refused pricing edit names the first day on which it would be saved as things stand. That looks past discounts that overlap or follow on, past any that the edit doesn't suit, and, if the book goes back in a store, past the days that they would then linger.
 - Any other change to a book, and any change to the stores, leaves approvals standing, and the figures follow it.
 - Removing a book removes its old discounts, and their histories. Removing a store stops the others from matching it.
 
