@@ -5,8 +5,17 @@ import ./royalty { Bands }
 pub type StoreName = Text
   where not it.is_blank() and it.char_count() <= 40, "Enter a name of up to 40 characters."
 
-// `rivals` has the ids of the stores whose prices this one matches.
-pub data Store { key id: Text, name: StoreName, bands: Bands, rivals: List<Text> }
+pub type DaysToGoUp = Int where 0 <= it <= 30, "Enter a whole number of days from 0 to 30."
+
+// `rivals` has the ids of the stores whose prices this one matches. It keeps such a price for
+// `days_to_go_up` after the rival's last day with it.
+pub data Store {
+  key id: Text,
+  name: StoreName,
+  bands: Bands,
+  rivals: List<Text>,
+  days_to_go_up: DaysToGoUp = 0,
+}
 
 // Returns the chosen ids that are stores', once each and in the stores' own order.
 pub fn known_ids(stores: [Store], chosen: [Text]) -> List<Text> {

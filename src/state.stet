@@ -6,7 +6,7 @@ import server/members
 import server/private_rows { Private }
 import server/saved_state
 import server/store
-import ../share/catalog { BookDetails, StoreName }
+import ../share/catalog { BookDetails, DaysToGoUp, StoreName }
 import ../share/royalty { Bands }
 import ./discount_rules { Change, is_in_force, is_open, suits }
 import ./quotas
@@ -20,7 +20,7 @@ pub type UserName = Text
   where not it.is_blank() and it.char_count() <= 100, "Enter a name of up to 100 characters."
 
 // `rivals` has the ids of the stores whose prices this one matches.
-pub data SavedStore { name: StoreName, bands: Bands, rivals: List<Text> }
+pub data SavedStore { name: StoreName, bands: Bands, rivals: List<Text>, days_to_go_up: DaysToGoUp = 0 }
 
 // A book is private, and its owner is its author.
 pub data SavedBook { details: BookDetails }

@@ -3,7 +3,7 @@ import calls { Edit, Seen }
 import time { Date }
 import unicode
 import server/backend { Staff, Tx, User }
-import ../share/catalog { known_ids, Store, StoreName }
+import ../share/catalog { DaysToGoUp, known_ids, Store, StoreName }
 import ../share/money { dollars, Percent, Price }
 import ../share/royalty { Band, Bands }
 import ./access
@@ -18,6 +18,7 @@ pub data StoreForm {
   base_percent: Percent,
   higher_bands: List<BandRow> = [],
   rivals: List<Text> = [],
+  days_to_go_up: DaysToGoUp = 0,
 }
 
 // `id` only tells a form's rows apart, and isn't saved.
@@ -117,6 +118,7 @@ fn form_of(store: Store) -> StoreForm {
       percent: band.percent,
     }),
     rivals: store.rivals,
+    days_to_go_up: store.days_to_go_up,
   }
 }
 
@@ -128,7 +130,12 @@ fn save(edit db: State, id: Str, entered: StoreForm) {
 
   // A rival that was removed while the form was open is left out, as its removal would have done.
   rivals = known_ids(others, entered.rivals)
-  db.stores.put(id, SavedStore { name: entered.name, bands: bands_of(entered), rivals })
+  db.stores.put(id, SavedStore {
+    name: entered.name,
+    bands: bands_of(entered),
+    rivals,
+    days_to_go_up: entered.days_to_go_up,
+  })
 }
 
 fn bands_of(entered: StoreForm) -> Bands {

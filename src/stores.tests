@@ -12,6 +12,14 @@ pub fn store_named(user: TestClient, name: Str) -> Store {
   copy (user.send(Server.stores.list()).first_where(it => it.name == name) else panic("no {name}"))
 }
 
+pub fn edit_store(manager: TestClient, name: Str, change: fn(edit StoreForm)) {
+  id = store_named(manager, name).id
+  was = manager.send(Server.stores.to_edit(id)).form
+  var form = copy was
+  change(edit form)
+  _ = manager.send(Server.stores.update(id, Edit.of(was, form)))
+}
+
 test "bands are saved in order, and two can't start at the same price" {
   play(() => {
     manager = signed_in("manager")
@@ -79,6 +87,8 @@ test "an author can't change a store, and a visitor can't see one" {
     ann = joined("ann")
     raise = Server.stores.update(id, Edit.of(flat("River", 35), flat("River", 100)))
     expect ann.send(raise) fails e and e.kind is :forbidden
+    slower = Edit.of(flat("River", 35), StoreForm { ..flat("River", 35), days_to_go_up: 3 })
+    expect ann.send(Server.stores.update(id, slower)) fails e and e.kind is :forbidden
     expect ann.send(Server.stores.add(flat("Lake", 100))) fails e and e.kind is :forbidden
     expect ann.send(Server.stores.remove(Seen.of(store_named(ann, "River")))) fails e
       and e.kind is :forbidden
@@ -100,5 +110,29 @@ test "the example stores are added once, by a manager, and only where there are 
     expect manager.send(Server.stores.add_examples()) fails e
       and e.message == "There are stores already, so no examples were added."
     expect ann.send(Server.stores.list()) == stores
+  })
+}
+
+test "a store's days start at 0, and last through a change to its other terms" {
+  play(() => {
+    manager = signed_in("manager")
+    manager.send(Server.stores.add_examples())
+    edit_store(manager, "Kestrel", form => { form.days_to_go_up = 30 })
+    edit_store(manager, "Kestrel", form => { form.base_percent = 50 })
+    manager.send(Server.stores.remove(Seen.of(store_named(manager, "Riverbend"))))
+    expect joined("ann").send(Server.stores.list()).map(it => it.days_to_go_up) == [0, 0, 30, 0]
+  })
+}
+
+test "the server refuses any days but a whole number from 0 to 30" {
+  (days, is_valid) = each(("-1", false), ("1.5", false), ("31", false), ("0", true), ("30", true))
+  play(() => {
+    manager = signed_in("manager")
+    var adding =
+      manager.new_call(Server.stores.add(StoreForm { ..flat("River", 35), days_to_go_up: 7 }))
+    adding.body = adding.body.replace(`"days_to_go_up":7`, `"days_to_go_up":` + days)
+    expect adding.send().status() == if is_valid { 200 } else { 400 }
+    expect manager.send(Server.stores.list()).map(it => "{it.days_to_go_up}")
+      == if is_valid { [Text(days)] } else { [] }
   })
 }

@@ -111,6 +111,13 @@ view StoreFields(edit draft: Draft<StoreForm>, others: [Store]) {
     stores={others}
     chosen={edit @draft.rivals}
   />
+  <div>
+    <label>
+      "Days to go back up"
+      <input aria-label="Days to go back up" inputmode="numeric" required value={edit @draft.days_to_go_up}/>
+      <small>"How long it keeps a matched price after the rival's last day with it, from 0 to 30."</small>
+    </label>
+  </div>
 }
 
 view BandFields(number: Int, edit band: Draft<BandRow>, on.remove) {

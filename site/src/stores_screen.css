@@ -9,12 +9,7 @@
   margin: 0;
   text-align: end;
 }
-.rivals {
-  display: flex;
-  gap: 0.375rem;
-  margin-top: auto;
-  padding-top: 0.75rem;
-  border-top: 1px solid var(--border);
-}
+.rivals, .delay { display: flex; gap: 0.375rem }
+.rivals { margin-top: auto; padding-top: 0.75rem; border-top: 1px solid var(--border) }
 .store > .row { flex-wrap: nowrap }
 .store > .row > a { flex: none }

@@ -68,6 +68,27 @@ test "a manager adds a store, is told of a mistake, changes it and removes it" {
   })
 }
 
+test "a manager gives a store from 0 to 30 days to go back up, and an author sees them" {
+  play(() => {
+    manager = signed_in("manager")
+    manager.send(Server.stores.add_examples())
+    office = manager.open_tab("/stores")
+    office.click("Edit Riverbend")
+    expect office.value("Days to go back up") == "0"
+    for typed in ["-1", "1.5", "31", "soon", ""] {
+      office.type("Days to go back up", typed)
+      office.click("Save")
+      expect office.attribute("Days to go back up", "aria-invalid") == "true"
+      expect store_named(manager, "Riverbend").days_to_go_up == 0
+    }
+
+    office.type("Days to go back up", "3")
+    office.click("Save")
+    expect joined("ann").open_tab("/stores").texts(css(".delay"))
+      == [0, 0, 3, 0, 0].map(days => "Days to go back up: {days}")
+  })
+}
+
 test "a trial sale is followed from store to store, in the table and on the map" {
   play(() => {
     signed_in("manager").send(Server.stores.add_examples())
