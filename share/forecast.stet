@@ -1,7 +1,9 @@
 // What one book earns per copy in each store on a given day. This is where the discounts, the
-// matching and the royalty bands come together.
+// matching, the lingering and the royalty bands come together.
 import time { Date }
 import ./catalog { Store }
+import ./days { shifted }
+import ./lingering { all_days, Network }
 import ./matching
 import ./matching { Listing }
 import ./money { Percent, Price }
@@ -14,8 +16,39 @@ pub data Sale { price: Price, stores: List<Text>, first_day: Date, last_day: Dat
 pub data Plan { stores: List<Store>, regular_price: Price, sales: List<Sale> }
 
 // One store's figures. `chain` has the positions of the stores that its price came through, from
-// the one that set it to this one.
-pub data Quote { price: Price, percent: Percent, royalty: Price, chain: List<Int> }
+// the one that set it to this one. A price that only lingers has no chain, but has its last day.
+pub data Quote {
+  price: Price,
+  percent: Percent,
+  royalty: Price,
+  chain: List<Int>,
+  lingers_until: Date? = none,
+}
+
+// What's left of a sale after its last day. `last_days` has each store's last day with the price,
+// which is the sale's own in a store where it doesn't linger.
+pub data Tail { sale: Sale, last_days: List<Date> }
+
+pub fn Tail.last_day(self) -> Date { @last_days.max() else @sale.last_day }
+
+// Follows each of these sales by itself.
+pub fn Plan.tails_of(self, sales: [Sale]) -> List<Tail> {
+  if sales.is_empty() { return [] }
+  network = Network.of(@stores)
+  sales.map(sale => {
+    // No store charges a price that isn't below the regular one, so none keeps it.
+    days = network.lingering_days(if sale.price < @regular_price { sale.stores } else { [] })
+    Tail { sale: copy sale, last_days: days.map(count => shifted(sale.last_day, count)) }
+  })
+}
+
+// The tails of the plan's sales that could be lingering on any of these days.
+pub fn Plan.tails(self, first_day: Date, last_day: Date) -> List<Tail> {
+  longest = all_days(@stores)
+  @tails_of(@sales.filter(sale => {
+    sale.last_day < last_day and time.days_between(sale.last_day, first_day) <= longest
+  }))
+}
 
 spec fn is_in_force(sale: Sale, store: Store, day: Date) -> Bool {
   sale.first_day <= day and day <= sale.last_day and sale.stores.has(store.id)
@@ -97,14 +130,41 @@ pub fn Plan.quotes_on(self, day: Date) -> List<Quote> {
     every quote in result { quote.price == @regular_price }
   }
 
+  @quotes_with(@tails(day, day), day)
+}
+
+// The same, for a caller that has found the tails once for many days.
+pub fn Plan.quotes_with(self, tails: [Tail], day: Date) -> List<Quote> {
   listings =
     @stores.map(store => Listing { price: @listed_price(store, day), rivals: @rivals_of(store) })
   settled = matching.settle(listings)
   List.filled_by(@stores.size, at => {
-    (price, chain) = (settled[at].price, copy settled[at].chain)
-    percent = percent_at(@stores[at].bands, price)
-    Quote { price, percent, royalty: royalty(price, percent), chain }
+    match lowest_lingering(tails, at, day) {
+      some((price, until)) if price < settled[at].price => quote_for(@stores[at], price, [], until)
+      else => quote_for(@stores[at], settled[at].price, settled[at].chain, none)
+    }
   })
+}
+
+fn quote_for(store: Store, price: Price, chain: [Int], lingers_until: Date?) -> Quote {
+  percent = percent_at(store.bands, price)
+  Quote { price, percent, royalty: royalty(price, percent), chain, lingers_until }
+}
+
+// The lowest price that lingers in a store on this day, and the latest day that it lingers until.
+fn lowest_lingering(tails: [Tail], at: Int, day: Date) -> (Price, Date)? {
+  var lowest: (Price, Date)? = none
+  for tail in tails {
+    (price, until) = (tail.sale.price, tail.last_days[at])
+    if not (tail.sale.last_day < day <= until) { continue }
+    if lowest is some((low, latest)) and (low < price or (low == price and until <= latest)) {
+      continue
+    }
+
+    lowest = (price, until)
+  }
+
+  lowest
 }
 
 // What a store would charge if it matched nobody. Where discounts overlap, the lowest wins.

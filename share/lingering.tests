@@ -78,7 +78,7 @@ pub fn longest_chains(stores: [Store], named: [Text]) -> List<Int?> {
 pub type Position = Int where 0 <= it <= 5
 
 // Six stores, where the first of each pair matches the second.
-pub fn six_stores(days: [DaysToGoUp; 6], matches: [(Position, Position)]) -> List<Store> {
+pub fn six_stores(days: [DaysToGoUp], matches: [(Position, Position)]) -> List<Store> {
   stores_with(List.filled_by(6, store => {
     (days[store], matches.filter(it => it.0 == store and it.1 != store).map(it => Int(it.1)))
   }))

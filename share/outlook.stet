@@ -2,7 +2,7 @@
 import time { Date }
 import ./catalog { Book, Store, stores_selling }
 import ./discount { Discount, Terms }
-import ./forecast { Plan, Quote, Sale }
+import ./forecast { Plan, Quote, Sale, Tail }
 
 // A book's plan, with those of its own discounts that count.
 pub fn plan_for(
@@ -123,7 +123,8 @@ pub spec fn is_day_before(earlier: Date, later: Date) -> Bool {
   earlier < later and every day: Date { day <= earlier or later <= day }
 }
 
-// Prices only change where a sale begins or ends, so a long stretch costs no more than a short one.
+// Prices only change where a sale begins, ends or stops lingering, so a long stretch costs no more
+// than a short one.
 pub fn periods(plan: Plan, first_day: Date, last_day: Date) -> List<Period> {
   require first_day <= last_day
   claim spans(result, first_day, last_day)
@@ -133,8 +134,11 @@ pub fn periods(plan: Plan, first_day: Date, last_day: Date) -> List<Period> {
     }
   }
 
-  turns = turning_days(plan, first_day, last_day)
-  var found: List<Period> = [Period { first_day, last_day, quotes: plan.quotes_on(first_day) }]
+  tails = plan.tails(first_day, last_day)
+  turns = turning_days(plan, tails, first_day, last_day)
+  var found: List<Period> = [
+    Period { first_day, last_day, quotes: plan.quotes_with(tails, first_day) },
+  ]
   proof holds_until_next_turn(plan, turns, first_day, first_day, last_day)
   for at, turn in turns {
     invariant spans(found, first_day, last_day)
@@ -153,7 +157,7 @@ pub fn periods(plan: Plan, first_day: Date, last_day: Date) -> List<Period> {
     }
 
     proof holds_until_next_turn(plan, turns, turn, first_day, last_day)
-    quotes = plan.quotes_on(turn)
+    quotes = plan.quotes_with(tails, turn)
     edit latest = found[found.size - 1]
     if quotes == latest.quotes { continue }
     latest.last_day = day_before(turn) else panic("there's an earlier day")
@@ -163,17 +167,17 @@ pub fn periods(plan: Plan, first_day: Date, last_day: Date) -> List<Period> {
   found
 }
 
-// The days after the first on which a sale begins, or has just ended.
-fn turning_days(plan: Plan, first_day: Date, last_day: Date) -> List<Date> {
+// The days after the first on which a sale begins, has just ended or has just left a store.
+fn turning_days(plan: Plan, tails: [Tail], first_day: Date, last_day: Date) -> List<Date> {
   claim has_every_turn(plan, result, first_day, last_day)
   claim every turn in result { first_day < turn <= last_day }
   claim every later in 0..result.size {
     every earlier in 0..later { result[earlier] <= result[later] }
   }
 
-  turns =
-    plan.sales.map(sale => sale.first_day) + plan.sales.filter_map(sale => day_after(sale.last_day))
-  turns.filter(day => first_day < day <= last_day).sorted()
+  ends = plan.sales.map(sale => sale.last_day) + tails.flat_map(tail => copy tail.last_days)
+  turns = plan.sales.map(sale => sale.first_day) + ends.filter_map(day => day_after(day))
+  Set.of(turns.filter(day => first_day < day <= last_day)).keys().sorted()
 }
 
 spec fn has_every_turn(plan: Plan, turns: [Date], first_day: Date, last_day: Date) -> Bool {

@@ -1,6 +1,6 @@
 import ./catalog { BookDetails }
 import ./discount { march, Status }
-import ./forecast { four_stores, plan_with, sale_in }
+import ./forecast { four_stores, plan_with, sale_in, slow_plan_with }
 import ./money { Price }
 
 fn discount_of(book_id: Str, price: Price, status: Status, first: Int = 3) -> Discount {
@@ -35,9 +35,11 @@ type StoreNumber = Int where 0 <= it <= 3
 test "periods agree with quoting each day by itself" (
   drawn: [(StoreNumber, Price, MarchDay, MarchDay); 4],
 ) {
-  plan = plan_with(drawn.map(((store, price, a, b)) => {
+  sales = drawn.map(((store, price, a, b)) => {
     sale_in(four_stores[store].id, price % 6.00, min(a, b), max(a, b))
-  }))
+  })
+
+  plan = if each(true, false) { slow_plan_with(sales) } else { plan_with(sales) }
 
   found = periods(plan, march(5), march(25))
   expect found.flat_map(period => period.first_day.through(period.last_day))
@@ -56,4 +58,11 @@ test "a sale can run to the last day that there is" {
   plan = plan_with([Sale { ..sale_in("nook", 0, 3, 3), last_day: end_of_time }])
   expect periods(plan, march(1), end_of_time).map(it => (it.first_day, it.quotes[3].price))
     == [(march(1), 4.99), (march(3), 0)]
+}
+
+test "a price lingers no further than the last day that there is" {
+  (ends, end_of_time) = (Date.of(9999, 12, 30) else never, Date.of(9999, 12, 31) else never)
+  plan = slow_plan_with([Sale { ..sale_in("orchard", 0, 3, 3), last_day: ends }])
+  expect periods(plan, ends, end_of_time).map(it => it.quotes[0].lingers_until)
+    == [none, some(end_of_time)]
 }

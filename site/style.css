@@ -106,7 +106,7 @@ fieldset[name=code] { display: contents }
   background: var(--tone, var(--chart-1));
 }
 
-/* Why a store has its price. The same three colors are used in every table, chart and map. */
+/* Why a store has its price. The same four colors are used in every table, chart and map. */
 .regular {
   --tone: light-dark(#9db3ad, #5b736d);
   --tone-soft: light-dark(#e9f0ee, #25302d);
@@ -121,6 +121,11 @@ fieldset[name=code] { display: contents }
   --tone: var(--warning-mark);
   --tone-soft: var(--warning-soft);
   --tone-text: var(--warning);
+}
+.lingering {
+  --tone: light-dark(#4f6fd0, #8aa2f0);
+  --tone-soft: light-dark(#e9eefc, #222a45);
+  --tone-text: light-dark(#3a55ab, #a9bbf5);
 }
 
 /* Two columns on a wide screen, and one elsewhere */

@@ -28,8 +28,13 @@ spec fn may_see<T>(user: User, row: Private<T>?) -> Bool {
 
 // Whether these are all the stores, with the terms that were saved for them.
 pub spec fn are_the_stores(db: State, listed: [Store]) -> Bool {
-  listed == db.stores.entries()
-    .map(((id, saved)) => Store { id, name: saved.name, bands: saved.bands, rivals: saved.rivals, days_to_go_up: saved.days_to_go_up })
+  listed == db.stores.entries().map(((id, saved)) => Store {
+    id,
+    name: saved.name,
+    bands: saved.bands,
+    rivals: saved.rivals,
+    days_to_go_up: saved.days_to_go_up,
+  })
 }
 
 // Everyone who is signed in may read every store's terms. The oldest store comes first.
@@ -50,7 +55,13 @@ pub fn store_to_change(db: State, _manager: Staff, id: Str) -> Store {
 }
 
 fn shown_store(id: Str, saved: SavedStore) -> Store {
-  Store { id, name: saved.name, bands: saved.bands, rivals: saved.rivals, days_to_go_up: saved.days_to_go_up }
+  Store {
+    id,
+    name: saved.name,
+    bands: saved.bands,
+    rivals: saved.rivals,
+    days_to_go_up: saved.days_to_go_up,
+  }
 }
 
 // ## Books

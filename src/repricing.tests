@@ -8,23 +8,23 @@ import ./decisions { approve_now }
 import ./discounts { open_shop, Shop }
 import ./main { play }
 import ./planner
-import ./scenes/studio { open_studio }
+import ./scenes/studio { book_titled, open_studio }
 import ./stores { store_named, StoreForm }
 
 with scenarios
 
-fn edit_book(author: TestClient, id: Str, change: fn(edit BookDetails)) {
+pub fn edit_book(author: TestClient, id: Str, change: fn(edit BookDetails)) {
   was = author.send(Server.books.one(id)).details
   var details = copy was
   change(edit details)
   _ = author.send(Server.books.update(id, Edit.of(was, details)))
 }
 
-fn reprice(author: TestClient, id: Str, price: RegularPrice) {
+pub fn reprice(author: TestClient, id: Str, price: RegularPrice) {
   edit_book(author, id, book => { book.price = price })
 }
 
-fn discounts_of(user: TestClient, book_id: Str) -> List<Discount> {
+pub fn discounts_of(user: TestClient, book_id: Str) -> List<Discount> {
   user.send(Server.planner.overview()).discounts.filter(it => it.book_id == book_id)
 }
 
@@ -33,10 +33,7 @@ fn standing(user: TestClient, book_id: Str) -> List<(Status, Int)> {
   discounts_of(user, book_id).map(it => (it.status, it.revision))
 }
 
-fn harbor_lights(user: TestClient) -> Text {
-  books = user.send(Server.planner.overview()).books
-  books.first_where(it => it.details.title == "Harbor Lights")?.id else panic("it's in the studio")
-}
+pub fn harbor_lights(user: TestClient) -> Text { book_titled(user, "Harbor Lights") }
 
 fn approved_in(shop: Shop, terms: Terms) -> Text {
   id = shop.propose(terms)

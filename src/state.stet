@@ -20,7 +20,12 @@ pub type UserName = Text
   where not it.is_blank() and it.char_count() <= 100, "Enter a name of up to 100 characters."
 
 // `rivals` has the ids of the stores whose prices this one matches.
-pub data SavedStore { name: StoreName, bands: Bands, rivals: List<Text>, days_to_go_up: DaysToGoUp = 0 }
+pub data SavedStore {
+  name: StoreName,
+  bands: Bands,
+  rivals: List<Text>,
+  days_to_go_up: DaysToGoUp = 0,
+}
 
 // A book is private, and its owner is its author.
 pub data SavedBook { details: BookDetails }

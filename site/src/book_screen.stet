@@ -3,6 +3,7 @@ import icons { Icon }
 import locale
 import time { Date }
 import ../../share/catalog { Book, known_ids }
+import ../../share/days { shifted }
 import ../../share/money { dollars }
 import ../../share/outlook { plan_for }
 import ../../src/books
@@ -10,7 +11,6 @@ import ../../src/planner { Overview }
 import ./books_screen { byline }
 import ./controls { PastDayNote, Stepper, WaitingSwitch }
 import ./cover { Cover }
-import ./days { shifted }
 import ./discount_table { BookDiscounts }
 import ./earnings { earnings_of }
 import ./earnings_chart { EarningsChart }
@@ -73,7 +73,11 @@ view BookScreen(
       if @chosen < @today { <PastDayNote/> }
       <div class="map-and-table" class.many={@plan.stores.size > 7}>
         <MatchMap plan={@plan} quotes={@quotes}/>
-        <EarningsTable label="Earnings on this day" rows={earnings_of(@plan, @quotes)}/>
+        <EarningsTable
+          label="Earnings on this day"
+          rows={earnings_of(@plan, @quotes)}
+          today={@today}
+        />
       </div>
     </section>
   }

@@ -50,7 +50,7 @@ pub view DayPanel(books: [Book], overview: Overview, day: Date, edit with_waitin
             {sale.book.details.title}
           </a>
         </h3>
-        <StoreList rows={sale.rows}/>
+        <StoreList rows={sale.rows} today={overview.today}/>
       </div>
     }
     if not overview.is_manager and day >= overview.today {
@@ -61,11 +61,11 @@ pub view DayPanel(books: [Book], overview: Overview, day: Date, edit with_waitin
   </aside>
 }
 
-view StoreList(rows: [Earnings]) {
+view StoreList(rows: [Earnings], today: Date) {
   <ul class="stores">
     for row in rows {
       <li>
-        <StoreAndReason row={row}/>
+        <StoreAndReason row={row} today={today}/>
         <span class="amounts">
           <RoyaltyBar row={row} top={top_royalty(rows)}/>
           <small class="muted">"{percentage(row.percent)} of {dollars(row.price)}"</small>

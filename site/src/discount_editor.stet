@@ -4,11 +4,11 @@ import router
 import time { Date }
 import widgets/toasts
 import ../../share/catalog { Book }
+import ../../share/days { shifted }
 import ../../share/discount { refusal, Terms }
 import ../../src/discounts
 import ../../src/planner { Overview }
 import ./books_screen { NoBooks }
-import ./days { shifted }
 import ./layout { Shell }
 import ./stores_screen { NoStores }
 import ./terms_fields { Preview, TermsFields }

@@ -1,21 +1,25 @@
 // A store's quote, put beside what the book usually earns there and into words.
 import fields
+import time { Date }
 import ../../share/forecast { Plan, Quote }
 import ../../share/money { Percent, Price, Usd }
 import ../../share/royalty { percent_at, royalty }
+import ./wording { day_name }
 
 // Why a store has the price that it does. Each has a color, by the class of the same name.
 pub table Cause | label: Str {
   regular       | "Regular price"
   discounted    | "Discount"
   matched       | "Price match"
+  lingering     | "Lingering price"
 }
 
 pub data Earnings {
   key store_id: Text,
   store: Text,
   cause: Cause,
-  reason: Text,
+  chain: List<Text>,  // the names of the stores that the price came through
+  lingers_until: Date?,
   price: Price,
   percent: Percent,
   royalty: Price,
@@ -38,6 +42,8 @@ pub spec fn Earnings.shows(self, plan: Plan, at: Int, quote: Quote) -> Bool {
     and @usual_royalty == royalty(plan.regular_price, @usual_percent)
     and @change.units == @royalty.units - @usual_royalty.units
     and (@cause is :regular) == (quote.price == plan.regular_price)
+    and @lingers_until == quote.lingers_until
+    and (@cause is :lingering) == (quote.price != plan.regular_price and quote.chain.is_empty())
     and (@cause is :discounted) == (quote.price != plan.regular_price and quote.chain.size == 1)
 }
 
@@ -58,7 +64,8 @@ pub fn earnings_at(plan: Plan, at: Int, quote: Quote) -> Earnings {
     store_id: store.id,
     store: store.name,
     cause: cause_of(plan, quote),
-    reason: reason_for(plan, quote),
+    chain: quote.chain.map(step => Text(plan.stores[step].name)),
+    lingers_until: quote.lingers_until,
     price: quote.price,
     percent: quote.percent,
     royalty: quote.royalty,
@@ -70,16 +77,20 @@ pub fn earnings_at(plan: Plan, at: Int, quote: Quote) -> Earnings {
 
 fn cause_of(plan: Plan, quote: Quote) -> Cause {
   if quote.price == plan.regular_price { return :regular }
-  if quote.chain.size == 1 { :discounted } else { :matched }
+  match quote.chain.size {
+    0 => :lingering
+    1 => :discounted
+    else => :matched
+  }
 }
 
-fn reason_for(plan: Plan, quote: Quote) -> Text {
-  names = quote.chain.map(at => Text(plan.stores[at].name))
-  match cause_of(plan, quote) {
+pub fn Earnings.reason(self, today: Date) -> Text {
+  match @cause {
     :regular => "Regular price"
     :discounted => "Discounted here"
-    :matched if names.size == 2 => "Matches {names[0]}"
-    :matched => "Matches {names[0]} via {names[1..names.size - 1].join(", then ")}"
+    :matched if @chain.size == 2 => "Matches {@chain[0]}"
+    :matched => "Matches {@chain[0]} via {@chain[1..@chain.size - 1].join(", then ")}"
+    :lingering => "Lingers until {day_name(@lingers_until else panic("it has a last day"), today)}"
   }
 }
 

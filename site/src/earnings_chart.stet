@@ -1,10 +1,10 @@
 // Earnings per copy over some weeks, with a row for each store. All the rows share one scale.
 import time { Date }
+import ../../share/days { shifted }
 import ../../share/forecast { Plan }
 import ../../share/money { dollars, Price }
 import ../../share/outlook { day_count }
 import ./amount_spots { Spot, spots_for }
-import ./days { shifted }
 import ./earnings { bar_length, top_royalty }
 import ./stretches { Stretch, stretches_by_store }
 import ./wording { day_name, day_range }
@@ -71,7 +71,7 @@ view Bar(stretch: Stretch, spot: Spot?, top: Price, today: Date, ...div) {
   live row = stretch.earnings
   live days = day_range(stretch.first_day, stretch.last_day, today)
   live description =
-    "{@days}: {dollars(@row.royalty)} a copy at {dollars(@row.price)}. {@row.reason}."
+    "{@days}: {dollars(@row.royalty)} a copy at {dollars(@row.price)}. {@row.reason(today)}."
 
   <div
     class="stretch {@row.cause.name}"

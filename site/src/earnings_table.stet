@@ -1,10 +1,11 @@
 // What one copy earns in each store, as a table with a bar for each.
 import icons { Icon }
+import time { Date }
 import extra/data_table
 import ../../share/money { dollars, percentage, Price }
 import ./earnings { bar_length, Cause, Earnings, top_royalty }
 
-pub view EarningsTable(label: Str, rows: List<Earnings>) {
+pub view EarningsTable(label: Str, rows: List<Earnings>, today: Date) {
   live columns = [
     data_table.column("store", "Store", cell_class: "wrap"),
     data_table.column("price", "Price"),
@@ -28,7 +29,7 @@ pub view EarningsTable(label: Str, rows: List<Earnings>) {
     >
       view cell(row, field) {
         match field {
-          "store" => <StoreAndReason row={row}/>
+          "store" => <StoreAndReason row={row} today={today}/>
           "price" => "{dollars(row.price)}"
           "percent" => <Rate row={row}/>
           "royalty" => <RoyaltyBar row={row} top={@top}/>
@@ -45,9 +46,9 @@ pub view EarningsTable(label: Str, rows: List<Earnings>) {
   </div>
 }
 
-pub view StoreAndReason(row: Earnings) {
+pub view StoreAndReason(row: Earnings, today: Date) {
   <span class="store-and-reason {row.cause.name}">
-    <b>{row.store}</b>" "<small>{row.reason}</small>
+    <b>{row.store}</b>" "<small>{row.reason(today)}</small>
   </span>
 }
 

@@ -34,7 +34,11 @@ pub view Impact(book: Book, overview: Overview, sale: Sale, replaces: Str = "") 
       </p>
     }
     if @parts.size == 1 {
-      <Figures rows={@rows} days={day_count(@shown.first_day, @shown.last_day)}/>
+      <Figures
+        rows={@rows}
+        days={day_count(@shown.first_day, @shown.last_day)}
+        today={overview.today}
+      />
     } else {
       <tabs.Tabs
         id="parts"
@@ -46,13 +50,17 @@ pub view Impact(book: Book, overview: Overview, sale: Sale, replaces: Str = "") 
         view label(part) { "{day_range(part.first_day, part.last_day, overview.today)}" }
       </tabs.Tabs>
       <tabs.Panel id="parts">
-        <Figures rows={@rows} days={day_count(@shown.first_day, @shown.last_day)}/>
+        <Figures
+          rows={@rows}
+          days={day_count(@shown.first_day, @shown.last_day)}
+          today={overview.today}
+        />
       </tabs.Panel>
     }
   </div>
 }
 
-view Figures(rows: List<Earnings>, days: Int) {
+view Figures(rows: List<Earnings>, days: Int, today: Date) {
   live matched = rows.count(row => row.cause is :matched)
 
   <div class="stack">
@@ -71,7 +79,7 @@ view Figures(rows: List<Earnings>, days: Int) {
       }
       <div><dt>"These figures hold for"</dt><dd>{days.with_noun("day", "days")}</dd></div>
     </dl>
-    <EarningsTable label="Earnings during this discount" rows={rows}/>
+    <EarningsTable label="Earnings during this discount" rows={rows} today={today}/>
   </div>
 }
 

@@ -2,11 +2,11 @@
 import locale
 import time { Date }
 import ../../share/catalog { Book }
+import ../../share/days { shifted }
 import ../../share/discount { Discount }
 import ../../share/outlook { day_count }
 import ../../src/planner { Overview }
 import ./cover { hue_of }
-import ./days { shifted }
 import ./stage_badge { stage_label }
 import ./wording { days_of, sale_price, store_names }
 

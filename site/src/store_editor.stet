@@ -114,8 +114,15 @@ view StoreFields(edit draft: Draft<StoreForm>, others: [Store]) {
   <div>
     <label>
       "Days to go back up"
-      <input aria-label="Days to go back up" inputmode="numeric" required value={edit @draft.days_to_go_up}/>
-      <small>"How long it keeps a matched price after the rival's last day with it, from 0 to 30."</small>
+      <input
+        aria-label="Days to go back up"
+        inputmode="numeric"
+        required
+        value={edit @draft.days_to_go_up}
+      />
+      <small>
+        "How long it keeps a matched price after the rival's last day with it, from 0 to 30."
+      </small>
     </label>
   </div>
 }

@@ -75,7 +75,9 @@ view StoreCard(store: Store, all_stores: [Store], may_edit: Bool) {
       <Icon name={icons.corner_down_right}/>
       if @rivals.is_empty() { "Matches no other store" } else { "Matches {locale.list(@rivals)}" }
     </p>
-    <p class="delay muted"><Icon name={icons.hourglass}/>"Days to go back up: {store.days_to_go_up}"</p>
+    <p class="delay muted">
+      <Icon name={icons.hourglass}/>"Days to go back up: {store.days_to_go_up}"
+    </p>
   </li>
 }
 

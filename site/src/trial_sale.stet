@@ -32,7 +32,11 @@ pub view TrialSale(stores: List<Store>, today: Date) {
       quotes = plan.quotes_on(today)
       <div class="map-and-table" class.many={plan.stores.size > 7}>
         <MatchMap plan={plan} quotes={quotes}/>
-        <EarningsTable label="Earnings in this sale" rows={earnings_of(plan, quotes)}/>
+        <EarningsTable
+          label="Earnings in this sale"
+          rows={earnings_of(plan, quotes)}
+          today={today}
+        />
       </div>
     } else {
       <p class="empty">

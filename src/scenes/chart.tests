@@ -8,7 +8,7 @@ import ./studio { open_studio, propose }
 with scenarios, test_tabs
 
 // What each of a store's bars says of itself, from left to right.
-fn bars(tab: BrowserTab, store: Str) -> List<Text> {
+pub fn bars(tab: BrowserTab, store: Str) -> List<Text> {
   row = ".store-row[aria-label={store}]"
   List.filled_by(tab.count(css("{row} .stretch")), at => {
     tab.attribute(css("{row} .stretch:nth-child({at + 1})"), "aria-label") else ""

@@ -10,7 +10,8 @@ import ../account { joined, signed_in }
 import ../books
 import ../decisions { approve_now, opened }
 import ../discounts
-import ../stores { store_named }
+import ../planner
+import ../stores { edit_store, store_named }
 
 pub data Studio {
   mara: TestClient,
@@ -51,6 +52,25 @@ pub fn open_studio() -> Studio {
   _ = propose(rosa, boxed_set, 9.99, "Riverbend", 25, 31)
   _ = propose(june, cowboy, 0.99, "Paperlark", 10, 12)
   Studio { mara, rosa, duke, winter, duke_sale, winter_sale }
+}
+
+// The same, once Mara has given Riverbend 3 days to go back up, Kestrel 2 and Nightstand 4.
+pub fn open_slow_studio() -> Studio {
+  studio = open_studio()
+  edit_store(studio.mara, "Riverbend", form => { form.days_to_go_up = 3 })
+  edit_store(studio.mara, "Kestrel", form => { form.days_to_go_up = 2 })
+  edit_store(studio.mara, "Nightstand", form => { form.days_to_go_up = 4 })
+  studio
+}
+
+pub fn Studio.add_rival(self, store: Str, rival: Str) {
+  id = store_named(@mara, rival).id
+  edit_store(@mara, store, form => form.rivals.push(id))
+}
+
+pub fn book_titled(user: TestClient, title: Str) -> Text {
+  books = user.send(Server.planner.overview()).books
+  books.first_where(it => it.details.title == title)?.id else panic("there's no {title}")
 }
 
 fn author(login: Str, name: Str) -> TestClient {
