@@ -42,6 +42,8 @@ pub fn Plan.tails_of(self, sales: [Sale]) -> List<Tail> {
   })
 }
 
+pub fn Plan.tail_of(self, sale: Sale) -> Tail { @tails_of([copy sale])[0] }
+
 // The tails of the plan's sales that could be lingering on any of these days.
 pub fn Plan.tails(self, first_day: Date, last_day: Date) -> List<Tail> {
   longest = all_days(@stores)

@@ -89,7 +89,7 @@ test "a running sale at the same price is the reason, and of two lingering ones 
 
 test "a price doesn't linger at the regular price or above it" {
   plan = slow_plan_with([sale_in("orchard", each(4.99, 5.99), 3, 5)])
-  expect in_river(plan, 6) == (4.99, none) and plan.tails_of(plan.sales)[0].last_day() == march(5)
+  expect in_river(plan, 6) == (4.99, none) and plan.tail_of(plan.sales[0]).last_day() == march(5)
 }
 
 pub type FewDays = Int where 0 <= it <= 3

@@ -3,13 +3,14 @@
 import time { Date }
 import widgets/tabs
 import ../../share/catalog { Book }
-import ../../share/forecast { Plan, Sale }
+import ../../share/forecast { Plan, Sale, Tail }
 import ../../share/money { dollars, Price }
 import ../../share/outlook { day_count, periods, plan_for }
 import ../../src/planner { Overview }
 import ./earnings { Earnings, earnings_of }
 import ./earnings_table { EarningsTable }
-import ./wording { day_range }
+import ./lingering_list { LingeringList, Stay }
+import ./wording { day_name, day_range }
 
 // `replaces` is the id of the saved discount that the sale stands for, if there is one.
 pub view Impact(book: Book, overview: Overview, sale: Sale, replaces: Str = "") {
@@ -21,17 +22,20 @@ pub view Impact(book: Book, overview: Overview, sale: Sale, replaces: Str = "") 
     overview.today,
   )
   live plan = Plan { ..@others, sales: @others.sales + [sale] }
-  live parts = periods(@plan, sale.first_day, sale.last_day)
+  live tail = @plan.tail_of(sale)
+  live stays = stays_of(@plan, @tail, overview.today)
+  live parts = periods(@plan, sale.first_day, @tail.last_day())
   live shown = @parts.first_where(part => part.first_day == @picked) else @parts[0]
   live rows = earnings_of(@plan, @shown.quotes)
 
   <div class="stack">
-    if @others.sales.any(
-      other => other.first_day <= sale.last_day and sale.first_day <= other.last_day
-    ) {
+    if overlap(@others, sale.first_day, @tail.last_day()) is some(verb) {
       <p class="alert">
-        "Another approved discount runs on some of these days. It's counted here, and the lowest price wins."
+        "Another approved discount {verb} on some of these days. It's counted here, and the lowest price wins."
       </p>
+    }
+    if not @stays.is_empty() {
+      <LingeringList title="After its last day, this price lingers in" stays={@stays}/>
     }
     if @parts.size == 1 {
       <Figures
@@ -60,17 +64,44 @@ pub view Impact(book: Book, overview: Overview, sale: Sale, replaces: Str = "") 
   </div>
 }
 
+// What the book's other discounts do on these days, if anything.
+fn overlap(others: Plan, first_day: Date, last_day: Date) -> Text? {
+  if others.sales.any(other => other.first_day <= last_day and first_day <= other.last_day) {
+    return "runs"
+  }
+
+  if others.tails(first_day, last_day).any(tail => first_day <= tail.last_day()) { return "lingers" }
+  none
+}
+
+// The stores in which the sale lingers.
+fn stays_of(plan: Plan, tail: Tail, today: Date) -> List<Stay> {
+  var stays = List<Stay>()
+  for at, store in plan.stores {
+    until = tail.last_days[at]
+    if tail.sale.last_day < until {
+      stays.push(Stay { store_id: store.id, store: store.name, how_long: "until {day_name(until, today)}" })
+    }
+  }
+
+  stays
+}
+
 view Figures(rows: List<Earnings>, days: Int, today: Date) {
   live matched = rows.count(row => row.cause is :matched)
+  live lingering = rows.count(row => row.cause is :lingering)
 
   <div class="stack">
     <dl class="stats">
       <div>
         <dt>"Stores on sale"</dt>
         <dd>"{rows.count(row => row.cause is not :regular)} of {rows.size}"</dd>
-        <dd class.warning={@matched > 0}>
-          if @matched > 0 { "{@matched} by matching" } else { "None by matching" }
-        </dd>
+        if @matched > 0 {
+          <dd class="warning">"{@matched} by matching"</dd>
+        } else if @lingering == 0 {
+          <dd>"None by matching"</dd>
+        }
+        if @lingering > 0 { <dd class="warning">"{@lingering} lingering"</dd> }
       </div>
       if rows.min_by(row => row.royalty) is some(least) {
         <div>
