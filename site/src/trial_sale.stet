@@ -6,6 +6,7 @@ import ../../share/money { Price }
 import ./earnings { earnings_of }
 import ./earnings_table { EarningsTable }
 import ./layout { PriceField }
+import ./lingering_list { LingeringList, Stay }
 import ./match_map { MatchMap }
 
 pub view TrialSale(stores: List<Store>, today: Date) {
@@ -38,12 +39,21 @@ pub view TrialSale(stores: List<Store>, today: Date) {
           today={today}
         />
       </div>
+      <LingeringList title="After the sale, its price lingers for" stays={stays_in(plan)}/>
     } else {
       <p class="empty">
         "Enter two prices such as 2.99, choose a store, and the figures appear here."
       </p>
     }
   </section>
+}
+
+fn stays_in(plan: Plan) -> List<Stay> {
+  tail = plan.tail_of(plan.sales[0])
+  List.filled_by(plan.stores.size, at => {
+    days = time.days_between(tail.sale.last_day, tail.last_days[at])
+    Stay { store_id: plan.stores[at].id, store: plan.stores[at].name, how_long: days.with_noun("day", "days") }
+  })
 }
 
 fn trial_plan(

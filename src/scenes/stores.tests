@@ -4,6 +4,8 @@ import server/scenarios
 import ../account { joined, signed_in }
 import ../main { play }
 import ../stores { store_named }
+import ./lingering_discounts { stays }
+import ./studio { open_slow_studio }
 
 with scenarios, test_tabs
 
@@ -115,6 +117,20 @@ test "a trial sale is followed from store to store, in the table and on the map"
     tab.type("Sale price", "0")
     expect tab.texts(css(".earnings tbody tr"))[2]
       == "Riverbend Discounted here $0.00 35% $0.00 −$4.54 Never"
+  })
+}
+
+test "a trial sale gives each store's lingering days" {
+  play(() => {
+    tab = open_slow_studio().rosa.open_tab("/stores")
+    expect stays(tab) == [
+      "Orchard 0 days", "Paperlark 0 days", "Riverbend 3 days", "Kestrel 5 days",
+      "Nightstand 9 days",
+    ]
+    tab.type("Discounted in", "Riverbend")
+    expect stays(tab)[2..] == ["Riverbend 0 days", "Kestrel 2 days", "Nightstand 6 days"]
+    tab.type("Sale price", "4.99")
+    expect stays(tab)[2..] == ["Riverbend 0 days", "Kestrel 0 days", "Nightstand 0 days"]
   })
 }
 
