@@ -47,9 +47,15 @@ pub fn Plan.tail_of(self, sale: Sale) -> Tail { @tails_of([copy sale])[0] }
 // The tails of the plan's sales that could be lingering on any of these days.
 pub fn Plan.tails(self, first_day: Date, last_day: Date) -> List<Tail> {
   longest = all_days(@stores)
-  @tails_of(@sales.filter(sale => {
-    sale.last_day < last_day and time.days_between(sale.last_day, first_day) <= longest
-  }))
+  @tails_of(
+    @sales.filter(sale => sale.last_day < last_day and sale.may_last_to(first_day, longest))
+  )
+}
+
+// Whether a sale's price could still be in a store on this day, if it lingers for `longest` at
+// most.
+pub fn Sale.may_last_to(self, day: Date, longest: Int) -> Bool {
+  time.days_between(@last_day, day) <= longest
 }
 
 spec fn is_in_force(sale: Sale, store: Store, day: Date) -> Bool {

@@ -3,14 +3,15 @@ import icons { Icon }
 import locale
 import time { Date }
 import ../../share/catalog { Book }
-import ../../share/outlook { is_counted }
+import ../../share/lingering { all_days }
+import ../../share/outlook { is_counted, plan_for, sale_for }
 import ../../src/planner { Overview }
 import ./authors { authors_of }
 import ./books_screen { NoBooks }
 import ./controls { Stepper }
 import ./day_panel { DayPanel }
 import ./layout { Shell }
-import ./month_grid { BarLegend, Entry, MonthGrid }
+import ./month_grid { BarLegend, days_shown, Entry, MonthGrid }
 import ./stores_screen { NoStores }
 
 // `author` is her id, or empty for all of them.
@@ -21,6 +22,7 @@ view CalendarScreen(
 ) at "/" in Shell {
   live overview = await Server.planner.overview()
   live chosen = @day else @overview.today
+  live days = days_shown(@chosen)
   live books = @overview.books.filter(book => @author.is_empty() or book.author_id == @author)
 
   <title>"Calendar"</title>
@@ -49,7 +51,7 @@ view CalendarScreen(
     <div class="figures-and-aside">
       <div class="stack">
         <MonthGrid
-          entries={entries_of(@books, @overview)}
+          entries={entries_of(@books, @overview, @days.0, @days.1)}
           chosen={@chosen}
           overview={@overview}
           on.choose={@day = value}
@@ -66,13 +68,25 @@ view CalendarScreen(
   }
 }
 
-// The discounts that are approved or waiting, earliest first.
-fn entries_of(books: [Book], overview: Overview) -> List<Entry> {
-  overview.discounts
-    .filter(discount => is_counted(discount, overview.today, with_waiting: true))
-    .filter_map(discount => {
-      book = try books.first_where(it => it.id == discount.book_id)
-      some(Entry { id: discount.id, discount: copy discount, book: copy book })
+// The approved and waiting discounts that could run or linger on these days, earliest first.
+fn entries_of(books: [Book], overview: Overview, first_day: Date, last_day: Date) -> List<Entry> {
+  longest = all_days(overview.stores)
+  nearby = overview.discounts.filter(discount => {
+    is_counted(discount, overview.today, with_waiting: true)
+      and discount.terms.first_day <= last_day
+      and sale_for(discount).may_last_to(first_day, longest)
+  })
+
+  books
+    .flat_map(book => {
+      own = nearby.filter(discount => discount.book_id == book.id)
+      tails = plan_for(book, overview.stores, [], overview.today).tails_of(own.map(sale_for))
+      List.filled_by(own.size, at => Entry {
+        id: own[at].id,
+        discount: copy own[at],
+        book: copy book,
+        tail_end: tails[at].last_day(),
+      })
     })
     .sorted_by(entry => entry.discount.terms.first_day)
 }

@@ -70,7 +70,10 @@ fn overlap(others: Plan, first_day: Date, last_day: Date) -> Text? {
     return "runs"
   }
 
-  if others.tails(first_day, last_day).any(tail => first_day <= tail.last_day()) { return "lingers" }
+  if others.tails(first_day, last_day).any(tail => first_day <= tail.last_day()) {
+    return "lingers"
+  }
+
   none
 }
 
@@ -80,7 +83,11 @@ fn stays_of(plan: Plan, tail: Tail, today: Date) -> List<Stay> {
   for at, store in plan.stores {
     until = tail.last_days[at]
     if tail.sale.last_day < until {
-      stays.push(Stay { store_id: store.id, store: store.name, how_long: "until {day_name(until, today)}" })
+      stays.push(Stay {
+        store_id: store.id,
+        store: store.name,
+        how_long: "until {day_name(until, today)}",
+      })
     }
   }
 

@@ -45,41 +45,59 @@
   font-weight: 600;
 }
 
+/* A bar has the discount's own days, and then a paler tail for those on which it lingers. */
 .bar {
   --ink: light-dark(hsl(var(--hue, 338) 45% 32%), hsl(var(--hue, 338) 55% 78%));
   position: relative;
+  display: grid;
+  grid-template-columns: subgrid;
   margin-inline: 4px;
+  overflow: hidden;
+  border-radius: 6px;
+  font-size: 0.8rem;
+  text-decoration: none;
+}
+.bar > span {
   padding: 0.15rem 0.45rem;
   overflow: hidden;
   border: 1.5px solid transparent;
-  border-radius: 6px;
-  background: hsl(var(--hue, 338) 45% 34%);
-  color: #fff;
-  font-size: 0.8rem;
-  text-decoration: none;
   text-overflow: ellipsis;
   white-space: nowrap;
 }
+.own-days { background: hsl(var(--hue, 338) 45% 34%); color: #fff }
+.tail {
+  grid-column-end: -1;
+  background: light-dark(hsl(var(--hue, 338) 45% 86%), hsl(var(--hue, 338) 22% 24%));
+  color: var(--ink);
+}
 a.bar:hover { filter: brightness(1.12) }
-.bar.waiting { border: 1.5px dashed var(--ink); background: var(--card); color: var(--ink) }
-.bar.begun-earlier {
-  margin-inline-start: 0;
+.bar.waiting > span { border: 1.5px dashed var(--ink); border-radius: inherit }
+.bar.waiting > .own-days { background: var(--card); color: var(--ink) }
+.bar.waiting > .tail {
+  border-color: color-mix(in srgb, var(--ink) 40%, transparent);
+  background: light-dark(hsl(var(--hue, 338) 45% 94%), hsl(var(--hue, 338) 15% 18%));
+}
+.bar.waiting > :not(:last-child) { border-start-end-radius: 0; border-end-end-radius: 0 }
+.bar.waiting > :not(:first-child) {
   border-inline-start: 0;
   border-start-start-radius: 0;
   border-end-start-radius: 0;
 }
-.bar.ends-later {
-  margin-inline-end: 0;
-  border-inline-end: 0;
-  border-start-end-radius: 0;
-  border-end-end-radius: 0;
+.bar.begun-earlier {
+  margin-inline-start: 0;
+  border-start-start-radius: 0;
+  border-end-start-radius: 0;
 }
+.bar.begun-earlier > :first-child { border-inline-start: 0 }
+.bar.ends-later { margin-inline-end: 0; border-start-end-radius: 0; border-end-end-radius: 0 }
+.bar.ends-later > :last-child { border-inline-end: 0 }
 
 .key, .key > span { display: flex; align-items: center; font-size: 0.85rem }
-.key { gap: 1rem }
-.key .bar { width: 1.5rem; height: 0.85rem; margin-inline: 0 0.375rem; border-radius: 4px }
+.key { flex-wrap: wrap; gap: 0.25rem 1rem }
+.key .bar { flex: none; grid-template-columns: 1fr; width: 1.5rem; height: 0.85rem; margin-inline: 0 0.375rem; border-radius: 4px }
 
 @media (width < 48rem) {
   .week { min-height: 4rem }
-  a.bar { padding-inline: 0.2rem; margin-inline: 2px; font-size: 0.72rem }
+  a.bar { margin-inline: 2px; font-size: 0.72rem }
+  a.bar > span { padding-inline: 0.2rem }
 }

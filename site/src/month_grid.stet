@@ -8,15 +8,24 @@ import ../../share/outlook { day_count }
 import ../../src/planner { Overview }
 import ./cover { hue_of }
 import ./stage_badge { stage_label }
-import ./wording { days_of, sale_price, store_names }
+import ./wording { day_name, days_of, sale_price, store_names }
 
-pub data Entry { key id: Text, discount: Discount, book: Book }
+// `tail_end` is the discount's last lingering day, or its own last day if it doesn't linger.
+pub data Entry { key id: Text, discount: Discount, book: Book, tail_end: Date }
 
-// Shows the month that `chosen` is in. Weeks begin on Monday.
+// The first and last days of the weeks that have `chosen`'s month. Weeks begin on Monday.
+pub fn days_shown(chosen: Date) -> (Date, Date) {
+  month = chosen.year_month()
+  first_monday = shifted(month.first_day(), 1 - month.first_day().weekday())
+  week_count = day_count(first_monday, month.last_day()).ceil_div(7)
+  (first_monday, shifted(first_monday, 7 * week_count - 1))
+}
+
+// Shows the month that `chosen` is in.
 pub view MonthGrid(entries: [Entry], chosen: Date, overview: Overview, on.choose: Date) {
-  live month = chosen.year_month()
-  live first_monday = shifted(@month.first_day(), 1 - @month.first_day().weekday())
-  live week_count = day_count(@first_monday, @month.last_day()).ceil_div(7)
+  live days = days_shown(chosen)
+  live first_monday = @days.0
+  live week_count = day_count(@first_monday, @days.1).ceil_div(7)
 
   <div class="month">
     <div class="weekdays" aria-hidden="true">
@@ -34,7 +43,7 @@ pub view MonthGrid(entries: [Entry], chosen: Date, overview: Overview, on.choose
           }
         </div>
         for entry in entries
-            if entry.discount.terms.first_day <= sunday and monday <= entry.discount.last_day() {
+            if entry.discount.terms.first_day <= sunday and monday <= entry.tail_end {
           <Bar entry={entry} monday={monday} overview={overview}/>
         }
       </div>
@@ -55,15 +64,23 @@ view DayButton(day: Date, chosen: Date, today: Date, ...button) {
   </button>
 }
 
-// The part of a discount that falls in one week.
+// The part of a discount and its tail that falls in one week.
 view Bar(entry: Entry, monday: Date, overview: Overview) {
   live discount = entry.discount
   live first = time.days_between(monday, @discount.terms.first_day)
-  live last = time.days_between(monday, @discount.last_day())
+  live last = time.days_between(monday, entry.tail_end)
+  live own_days = min(time.days_between(monday, @discount.last_day()), 6) + 1 - max(@first, 0)
+  live has_tail = @discount.last_day() < entry.tail_end
   live stage = @discount.stage(overview.today)
   live price = sale_price(@discount.terms.price)
   live stores = store_names(overview.stores, @discount.terms.stores)
-  live description = "{entry.book.details.title}: {@price} in {@stores}, {days_of(@discount, overview.today)}. {stage_label(@stage)}."
+  live lingers = if @has_tail {
+    " Lingers until {day_name(entry.tail_end, overview.today)}."
+  } else {
+    ""
+  }
+
+  live description = "{entry.book.details.title}: {@price} in {@stores}, {days_of(@discount, overview.today)}. {stage_label(@stage)}.{@lingers}"
 
   <a
     class="bar"
@@ -77,13 +94,28 @@ view Bar(entry: Entry, monday: Date, overview: Overview) {
     aria-label={@description}
     data-tip={@description}
   >
-    <b>{@price}</b>" {entry.book.details.title}"
+    if @own_days > 0 {
+      <span class="own-days" style.grid-column-end="span {@own_days}">
+        <b>{@price}</b>" {entry.book.details.title}"
+      </span>
+    }
+    if @has_tail and @discount.last_day() < shifted(monday, 6) {
+      <span class="tail" style.grid-column-start="{max(@own_days, 0) + 1}">
+        if @own_days <= 0 { <b>{@price}</b>" {entry.book.details.title}" }
+      </span>
+    }
   </a>
 }
 
 pub view BarLegend() {
   <p class="key muted">
-    <span><span class="bar"></span>"Approved"</span>
-    <span><span class="bar waiting"></span>"Waiting for approval"</span>
+    <span><span class="bar"><span class="own-days"></span></span>"Approved"</span>
+    <span>
+      <span class="bar waiting"><span class="own-days"></span></span>"Waiting for approval"
+    </span>
+    <span>
+      <span class="bar"><span class="tail"></span></span>
+      "Its price lingers in some stores"
+    </span>
   </p>
 }

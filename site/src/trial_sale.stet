@@ -52,7 +52,11 @@ fn stays_in(plan: Plan) -> List<Stay> {
   tail = plan.tail_of(plan.sales[0])
   List.filled_by(plan.stores.size, at => {
     days = time.days_between(tail.sale.last_day, tail.last_days[at])
-    Stay { store_id: plan.stores[at].id, store: plan.stores[at].name, how_long: days.with_noun("day", "days") }
+    Stay {
+      store_id: plan.stores[at].id,
+      store: plan.stores[at].name,
+      how_long: days.with_noun("day", "days"),
+    }
   })
 }
 

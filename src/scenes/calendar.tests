@@ -5,16 +5,16 @@ import ../account { joined, signed_in }
 import ../decisions { approve_now }
 import ../discounts
 import ../main { play }
-import ./studio { open_studio, propose }
+import ../repricing { discounts_of, harbor_lights, reprice }
+import ./studio { open_slow_studio, open_studio, propose }
 
 with scenarios, test_tabs
 
 // The first and last weekdays under each of a week's bars, where 1 is Monday.
-fn spans(tab: BrowserTab, week: Int) -> List<(Int, Int)> {
+fn spans(tab: BrowserTab, week: Int, part: Str = ".bar") -> List<(Int, Int)> {
   row = ".week:nth-child({week + 1})"
   whole = tab.bounding_box(css(row))
-  List.filled_by(tab.count(css("{row} .bar")), at => {
-    bar = tab.bounding_box(css("{row} .bar:nth-of-type({at + 1})"))
+  tab.bounding_boxes(css("{row} {part}")).map(bar => {
     (left, right) = ((bar.x - whole.x) / whole.width, (bar.x + bar.width - whole.x) / whole.width)
     ((left * 7.0).round().to_int_clamped(0, 7) + 1, (right * 7.0).round().to_int_clamped(0, 7))
   })
@@ -60,6 +60,52 @@ test "a bar covers a lone Sunday or Monday, and stops where its discount was end
     tab = studio.rosa.open_tab("/")
     expect spans(tab, 1).sorted() == [(1, 1), (1, 5), (7, 7)]
     expect spans(tab, 2) == [(1, 1), (1, 7), (5, 7)]
+  })
+}
+
+test "a bar has a tail through its last lingering day, and none if it lingers nowhere" {
+  play(() => {
+    studio = open_slow_studio()
+    approve_now(studio.mara, studio.winter_sale)
+    tab = studio.rosa.open_tab("/")
+    expect spans(tab, 1, part: ".own-days") == [(1, 5)] and spans(tab, 1, part: ".tail") == [(6, 7)]
+    expect spans(tab, 2, part: ".own-days") == [(1, 7), (5, 7)]
+      and spans(tab, 2, part: ".tail") == [(1, 2)]
+
+    // The Duke's two linger until March 23 and 30, and A Winter of Letters ends on March 24.
+    expect spans(tab, 4, part: ".own-days") == [(1, 3), (4, 7)]
+    expect spans(tab, 4, part: ".tail") == [(1, 2), (1, 7)]
+    expect tab.texts(css(".week:nth-child(6) .tail")).first() == "$2.99 The Duke's Last Waltz"
+    expect tab.attribute(css(".week:nth-child(2) .bar"), "aria-label")
+      == "Harbor Lights: $1.99 in Kestrel, Mar 1 – Mar 5. Running. Lingers until Mar 9."
+    expect tab.has_text(css(".key"), "Its price lingers in some stores")
+  })
+}
+
+test "a tail goes on into the next month, even for a discount that's waiting" {
+  play(() => {
+    studio = open_slow_studio()
+    id = propose(studio.rosa, studio.duke, 3.99, "Orchard", 28, 29)
+    (tab, tail) = (studio.rosa.open_tab("/?day=2027-04-01"), `[href$="` + id + `"] .tail`)
+    expect spans(tab, 1, part: tail) == [(2, 7)] and spans(tab, 2, part: tail) == [(1, 3)]
+    expect tab.count(css(tail)) == 2
+  })
+}
+
+test "a tail follows a discount that's ended early, and goes if the regular price is no higher" {
+  play(() => {
+    rosa = open_slow_studio().rosa
+    harbor = harbor_lights(rosa)
+    scenarios.move_clock(48h)
+    rosa.send(Server.discounts.end_early(Seen.of(discounts_of(rosa, harbor)[0])))
+    scenarios.move_clock(24h)
+    tab = rosa.open_tab("/")
+    expect spans(tab, 1, part: ".own-days") == [(1, 3)] and spans(tab, 1, part: ".tail") == [(4, 7)]
+    expect tab.count(css(".week:nth-child(3) .tail")) == 0
+
+    reprice(rosa, harbor, 1.99)
+    tab.reload()
+    expect spans(tab, 1) == [(1, 3)]
   })
 }
 
