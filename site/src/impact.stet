@@ -28,7 +28,7 @@ pub view Impact(book: Book, overview: Overview, sale: Sale, replaces: Str = "") 
   live shown = @parts.first_where(part => part.first_day == @picked) else @parts[0]
   live rows = earnings_of(@plan, @shown.quotes)
 
-  <div class="stack">
+  <div class="stack impact">
     if overlap(@others, sale.first_day, @tail.last_day()) is some(verb) {
       <p class="alert">
         "Another approved discount {verb} on some of these days. It's counted here, and the lowest price wins."

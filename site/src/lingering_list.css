@@ -6,7 +6,7 @@
 .stays h3 { margin: 0 0 0.375rem; color: var(--tone-text); font-size: 0.9rem }
 .stays ul {
   display: grid;
-  grid-template-columns: repeat(auto-fill, minmax(min(100%, 12rem), 1fr));
+  grid-template-columns: repeat(auto-fill, minmax(min(100%, 11rem), 1fr));
   gap: 0.25rem 1rem;
   margin: 0;
   padding: 0;

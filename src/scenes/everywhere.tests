@@ -6,7 +6,7 @@ import ../account { joined }
 import ../books
 import ../main { play }
 import ../stores { store_named }
-import ./studio { open_studio, propose }
+import ./studio { open_slow_studio, open_studio, propose }
 
 with scenarios, test_tabs
 
@@ -54,6 +54,19 @@ test "no figure in a table of earnings is cut off, at any width" {
     for width in [360, 600, 800, 1024, 1200, 1280, 1440] {
       tab.resize(width, 800)
       expect not tab.overflows_horizontally(css(".earnings"))
+    }
+  })
+}
+
+test "none of a lingering discount's tabs or stores is out of sight, at any width" {
+  play(() => {
+    studio = open_slow_studio()
+    tab = studio.mara.open_tab("/discounts/{studio.duke_sale}")
+    for width in [360, 800, 1280] {
+      tab.resize(width, 800)
+      for part in ["html", "[role=tablist]", ".stays"] {
+        expect not tab.overflows_horizontally(css(part))
+      }
     }
   })
 }
