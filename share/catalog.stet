@@ -46,6 +46,9 @@ pub fn stores_selling(stores: [Store], book: BookDetails) -> List<Store> {
 
 // Whether an edit changes a book's regular price, or puts it back in one of these stores.
 pub fn is_pricing_edit(was: BookDetails, now: BookDetails, stores: [Store]) -> Bool {
-  now.price != was.price
-    or stores.any(store => was.not_sold_in.has(store.id) and not now.not_sold_in.has(store.id))
+  now.price != was.price or is_put_back(was, now, stores)
+}
+
+pub fn is_put_back(was: BookDetails, now: BookDetails, stores: [Store]) -> Bool {
+  stores.any(store => was.not_sold_in.has(store.id) and not now.not_sold_in.has(store.id))
 }

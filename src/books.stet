@@ -36,7 +36,12 @@ export mutation update(
   (was, day) = (access.own_book(db, user, id).details, today(tx.now))
   details = with_known_stores(db, change.over(was))
   if is_priced_anew(db, was, details) {
-    repricing.check_none_running(open_discounts(db, user, id, day), details, day)
+    open = open_discounts(db, user, id, day)
+    lingering =
+      repricing.lingering_after(was, details, access.stores(db), access.discounts_of(db, user, id))
+    advice = repricing.advice_for(details, open, lingering, day)
+    repricing.check_none_running(open, day, advice)
+    repricing.check_none_lingering(lingering, day, advice)
     repricing.send_approvals_back(edit db, user, tx, id, day)
     prove every other: Text {
       if db.discount_at(other) is some(saved) and saved.book_id == id {

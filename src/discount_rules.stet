@@ -3,6 +3,7 @@
 import time { Date }
 import ../share/catalog { BookDetails }
 import ../share/discount { Status, Terms }
+import ../share/lingering { Network }
 import ./quotas
 import ./saved_discount { EventKind, SavedDiscount }
 
@@ -26,6 +27,15 @@ pub fn is_open(discount: SavedDiscount, today: Date) -> Bool {
 // Whether a discount is approved or running.
 pub fn is_in_force(discount: SavedDiscount, today: Date) -> Bool {
   is_agreed(discount.status) and is_open(discount, today)
+}
+
+// Whether a discount is finished, and still has lingering days in one of these stores.
+pub fn is_lingering(discount: SavedDiscount, network: Network, today: Date) -> Bool {
+  last_day = if discount.status is :cut_short(day) { day } else { discount.terms.last_day }
+  is_agreed(discount.status)
+    and last_day < today
+    and network.lingering_days(discount.terms.stores)
+      .any(days => time.days_between(last_day, today) <= days)
 }
 
 // Whether these terms lower this book's price, and only in stores that it isn't left out of.

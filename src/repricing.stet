@@ -4,8 +4,10 @@ import calls
 import time { Date }
 import server/backend { Tx, User }
 import server/private_rows { Private }
-import ../share/catalog { BookDetails }
+import ../share/catalog { BookDetails, is_put_back, Store, stores_selling }
+import ../share/days { shifted }
 import ../share/discount { Discount }
+import ../share/lingering { Network }
 import ./access
 import ./discount_rules { suits }
 import ./saved_discount { Event }
@@ -18,26 +20,56 @@ fn has_begun(discount: Discount, today: Date) -> Bool {
 }
 
 // `open` has the book's discounts that are waiting, approved or running.
-pub fn check_none_running(open: [Discount], details: BookDetails, today: Date) {
+pub fn check_none_running(open: [Discount], today: Date, advice: Str) {
   claim if succeeds {
     every discount in open { not has_begun(discount, today) }
   }
 
   if not open.any(discount => has_begun(discount, today)) { return }
-  taken = open.filter_map(discount => days_in_the_way(discount, details, today))
-  advice = match first_day_outside(taken, today) {
-    some(day) => "You can make this change on {in_words(day)}."
-    none => "Its discounts run to the end of the calendar, so end them early first."
-  }
-
   fail calls.invalid(
     "This book can't change its regular price or go back in a store while it has a discount running. {advice}"
   )
 }
 
+pub fn check_none_lingering(lingering: [Days], today: Date, advice: Str) {
+  if not lingering.any(days => days.first <= today <= days.last) { return }
+  fail calls.invalid(
+    "This book can't go back in a store while a finished discount's price would still linger. {advice}"
+  )
+}
+
+// If an edit puts a book back in a store, returns the days on which each of its approved discounts
+// would then linger. The regular price plays no part, since it could be raised again at once.
+pub fn lingering_after(
+  was: BookDetails,
+  now: BookDetails,
+  stores: [Store],
+  discounts: [Discount],
+) -> List<Days> {
+  if not is_put_back(was, now, stores) { return [] }
+  network = Network.of(stores_selling(stores, now))
+  discounts.filter(it => it.status.is_approved()).filter_map(discount => {
+    longest = try network.lingering_days(discount.terms.stores).max()
+    if longest == 0 { return none }
+    some(Days {
+      first: try discount.last_day().plus_days(1),
+      last: shifted(discount.last_day(), longest),
+    })
+  })
+}
+
+// Says when a pricing edit would be saved, as things stand.
+pub fn advice_for(details: BookDetails, open: [Discount], lingering: [Days], today: Date) -> Text {
+  taken = open.filter_map(discount => days_in_the_way(discount, details, today)) + lingering
+  match first_day_outside(taken, today) {
+    some(day) => "You can make this change on {in_words(day)}."
+    none => "Its discounts run to the end of the calendar, so end them early first."
+  }
+}
+
 fn in_words(day: Date) -> Text { "{time.month_names[day.month - 1]} {day.day}, {day.year}" }
 
-data Days { first: Date, last: Date }
+pub data Days { first: Date, last: Date }
 
 // The days on which an open discount stops the edit. That's while it runs, or for as long as it's
 // open if it doesn't suit the edited book.

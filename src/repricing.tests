@@ -1,15 +1,16 @@
 import calls { Edit, Seen }
 import server/scenarios { move_clock, TestClient }
-import ../share/catalog { RegularPrice }
+import ../share/catalog { DaysToGoUp, RegularPrice }
 import ../share/discount { march, Status, Terms }
 import ../share/money { Price }
+import ./account { signed_in }
 import ./books
 import ./decisions { approve_now }
 import ./discounts { open_shop, Shop }
 import ./main { play }
 import ./planner
-import ./scenes/studio { book_titled, open_studio }
-import ./stores { store_named, StoreForm }
+import ./scenes/studio { book_titled, open_slow_studio, open_studio }
+import ./stores { edit_store, store_named, StoreForm }
 
 with scenarios
 
@@ -108,9 +109,18 @@ pub type ExtraDays = Int where 0 <= it <= 2
 // One that's `too_dear` is above the price that the book is about to be given.
 data Planned { first: Day, extra_days: ExtraDays, is_approved: Bool, is_too_dear: Bool }
 
-test "the day that a refusal names is the first on which the edit is saved" (plans: [Planned; 4]) {
+test "the day that a refusal names is the first on which the edit is saved" (
+  plans: [Planned; 4],
+  lake_days: ExtraDays,
+  is_put_back: Bool,
+) {
   play(() => {
     shop = open_shop()
+    edit_store(shop.manager, "Lake", form => {
+      form.rivals = [copy shop.river]
+      form.days_to_go_up = DaysToGoUp(lake_days)
+    })
+
     _ = approved_in(shop, shop.terms(first: 1, last: 2))
     for plan in plans {
       price: Price = if plan.is_too_dear { 3.99 } else { 0.99 }
@@ -120,25 +130,90 @@ test "the day that a refusal names is the first on which the edit is saved" (pla
 
     as_it_was = shop.ann.send(Server.planner.overview())
     var refusals = List<Text>()
-    while not is_repriced(shop, edit refusals) {
+    while not is_repriced(shop, is_put_back, edit refusals) {
       seen = shop.ann.send(Server.planner.overview())
       expect seen.books == as_it_was.books and seen.discounts == as_it_was.discounts
       move_clock(24h)
     }
 
-    naming_a_day = refusals.filter(it => it.contains("has a discount running"))
+    naming_a_day = refusals.filter(
+      it => it.contains("has a discount running") or it.contains("would still linger")
+    )
     expect naming_a_day.size >= 2
     expect naming_a_day.all(it => it.ends_with("on March {refusals.size + 1}, 2027."))
   })
 }
 
-fn is_repriced(shop: Shop, edit refusals: List<Text>) -> Bool {
-  reprice(shop.ann, shop.book, 2.99) catch calls.CallError(refusal) {
+fn is_repriced(shop: Shop, is_put_back: Bool, edit refusals: List<Text>) -> Bool {
+  edit_book(shop.ann, shop.book, book => {
+    book.price = 2.99
+    if is_put_back { book.not_sold_in.clear() }
+  }) catch calls.CallError(refusal) {
     refusals.push(refusal.message)
     return false
   }
 
   true
+}
+
+fn put_back(author: TestClient, id: Str) { edit_book(author, id, book => book.not_sold_in.clear()) }
+
+test "a book isn't put back in a store until its discount would have stopped lingering" {
+  play(() => {
+    studio = open_slow_studio()
+    var rosa = copy studio.rosa
+    winter = copy studio.winter
+    approve_now(studio.mara, studio.winter_sale)
+    move_clock(24h * 19)
+    expect reprice(rosa, winter, 6.99) fails e and e.message.ends_with("on March 25, 2027.")
+    expect put_back(rosa, winter) fails e and e.message.ends_with("on April 3, 2027.")
+
+    // On March 28 a regular price that's below the discount's makes no difference.
+    move_clock(24h * 8)
+    expect put_back(rosa, winter) fails e
+      and e.message
+        == "This book can't go back in a store while a finished discount's price would still linger. You can make this change on April 3, 2027."
+    reprice(rosa, winter, 0.99)
+    move_clock(24h * 5)
+    rosa = signed_in("rosa")  // Her session has run out by now.
+    expect put_back(rosa, winter) fails e and e.message.ends_with("on April 3, 2027.")
+
+    move_clock(24h)
+    put_back(rosa, winter)
+    expect rosa.send(Server.books.one(winter)).details.not_sold_in.is_empty()
+  })
+}
+
+test "a book is put back if the same edit leaves its discount nowhere to linger" {
+  play(() => {
+    studio = open_slow_studio()
+    approve_now(studio.mara, studio.winter_sale)
+    move_clock(24h * 24)
+    orchard = store_named(studio.rosa, "Orchard").id
+    edit_book(studio.rosa, studio.winter, book => { book.not_sold_in = [copy orchard] })
+    expect put_back(studio.rosa, studio.winter) fails e and e.message.ends_with("on April 3, 2027.")
+  })
+}
+
+test "lingering stops no other change to a book or a store" {
+  play(() => {
+    studio = open_slow_studio()
+    (mara, rosa) = (copy studio.mara, copy studio.rosa)
+    harbor = harbor_lights(rosa)
+    edit_store(mara, "Nightstand", form => { form.days_to_go_up = 30 })
+    expect standing(rosa, studio.duke) == [(:approved, 2), (:approved, 2), (:declined, 2)]
+
+    move_clock(24h * 5)
+    (nightstand, kestrel) = (store_named(mara, "Nightstand").id, store_named(mara, "Kestrel"))
+    match each(0..4) {
+      0 => reprice(rosa, harbor, 4.99)
+      1 => edit_book(rosa, harbor, book => book.not_sold_in.push(nightstand))
+      2 => rosa.send(
+        Server.books.remove(harbor, Seen.of(rosa.send(Server.books.one(harbor)).details))
+      )
+      else => mara.send(Server.stores.remove(Seen.of(kestrel)))
+    }
+  })
 }
 
 test "a discount that runs to the end of the calendar leaves no day to name" {

@@ -6,9 +6,11 @@ import server/members
 import server/private_rows { Private }
 import server/saved_state
 import server/store
-import ../share/catalog { BookDetails, DaysToGoUp, StoreName }
+import ../share/catalog { BookDetails, DaysToGoUp, StoreName, stores_selling }
+import ../share/lingering { Network }
 import ../share/royalty { Bands }
-import ./discount_rules { Change, is_in_force, is_open, suits }
+import ./access
+import ./discount_rules { Change, is_in_force, is_lingering, is_open, suits }
 import ./quotas
 import ./roles
 import ./roles { Role }
@@ -190,6 +192,12 @@ pub State is saved_state.Stored {
     kept_as_approved = tx.keeps_rule("no approval lasts through a pricing edit", as_approved)
     proved require kept_as_approved
 
+    none_lingering = books.all_changes(before.books, (id, _, _) => {
+      not is_put_back(before, after, id) or has_none_lingering(after, id, day)
+    })
+
+    tx.guard_rule("a book isn't put back while a discount would linger", none_lingering)
+
     for_a_reason = all_discounts(before, after, change => {
       discount = change.after else return true
       not change.is_sent_back()
@@ -312,12 +320,16 @@ fn suits_open_discounts(db: State, book_id: Str, book: BookDetails, day: Date) -
   })
 }
 
-// Whether a book has a new regular price, or is sold in a store that didn't sell it. A store that
-// has been removed sells nothing, though a book may still list it.
 fn is_repriced(before: State, after: State, book_id: Str) -> Bool {
   (some(was), some(now)) = (book_in(before, book_id), book_in(after, book_id)) else return false
-  now.price != was.price
-    or was.not_sold_in.any(id => after.stores.has(id) and not now.not_sold_in.has(id))
+  now.price != was.price or is_put_back(before, after, book_id)
+}
+
+// Whether a book is sold in a store that didn't sell it. A store that has been removed sells
+// nothing, though a book may still list it.
+fn is_put_back(before: State, after: State, book_id: Str) -> Bool {
+  (some(was), some(now)) = (book_in(before, book_id), book_in(after, book_id)) else return false
+  was.not_sold_in.any(id => after.stores.has(id) and not now.not_sold_in.has(id))
 }
 
 fn book_in(db: State, id: Str) -> BookDetails? { unsealed(try db.books.get(id))?.details }
@@ -332,6 +344,15 @@ fn has_none_in_force(db: State, book_id: Str, day: Date) -> Bool {
   db.discount_ids_of(book_id).all(id => {
     saved = open_discount(db, id, day) else return true
     not is_in_force(saved, day)
+  })
+}
+
+fn has_none_lingering(db: State, book_id: Str, day: Date) -> Bool {
+  book = book_in(db, book_id) else return false
+  network = Network.of(stores_selling(access.stores(db), book))
+  db.discount_ids_of(book_id).all(id => {
+    row = db.discounts.get(id) else return false
+    unsealed(row) is some(saved) and not is_lingering(saved, network, day)
   })
 }
 

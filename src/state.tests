@@ -415,6 +415,30 @@ test "only a pricing edit sends the same terms back, and the history says that i
   expect sending_back == answer
 }
 
+test "a book isn't put back while a discount would linger" {
+  (book, _) = book_edits()
+  is_back_in_lake = unsealed(book)?.details.not_sold_in.has("lake") == false
+  (sale, day, would_linger) = each(
+    (waiting(), 7, false),
+    (approved(), 7, true),
+    (approved(), 8, true),
+    (approved(), 9, false),
+    (ended_on(4), 6, true),
+    (ended_on(4), 7, false),
+  )
+  saving = verdict(Person { ..promoted_ann, day }, sale: sale, db => {
+    db.stores.put("lake", SavedStore { ..store_named("Lake", ["river"]), days_to_go_up: 2 })
+    db.books.put("duke", book)
+  })
+
+  expect saving
+    == if is_back_in_lake and would_linger {
+      "a book isn't put back while a discount would linger"
+    } else {
+      allowed
+    }
+}
+
 test "dropping a removed store from a book's list doesn't put the book back in it" {
   dropping = verdict(promoted_ann, sale: approved(), db => {
     db.stores.remove("lake")
