@@ -35,6 +35,7 @@ export mutation update(
 ) -> BookDetails {
   (was, day) = (access.own_book(db, user, id).details, today(tx.now))
   details = with_known_stores(db, change.over(was))
+  var advice = ""
   if is_priced_anew(db, was, details) {
     open = open_discounts(db, user, id, day)
     lingering =
@@ -50,7 +51,7 @@ export mutation update(
     }
   }
 
-  check_open_discounts_fit(db, user, id, details, day)
+  check_open_discounts_fit(db, user, id, details, day, advice)
   db.books.put(id, Private(user.id, SavedBook { details }))
   details
 }
@@ -94,7 +95,15 @@ fn open_discounts(db: State, user: User, book_id: Str, day: Date) -> List<Discou
   access.discounts_of(db, user, book_id).filter(discount => discount.stage(day).is_open())
 }
 
-fn check_open_discounts_fit(db: State, user: User, book_id: Str, details: BookDetails, day: Date) {
+// `advice` ends a refusal, and is empty unless this is a pricing edit.
+fn check_open_discounts_fit(
+  db: State,
+  user: User,
+  book_id: Str,
+  details: BookDetails,
+  day: Date,
+  advice: Str,
+) {
   claim if succeeds {
     every id: Text {
       if db.discount_at(id) is some(saved) and saved.book_id == book_id and is_open(saved, day) {
@@ -107,21 +116,21 @@ fn check_open_discounts_fit(db: State, user: User, book_id: Str, details: BookDe
   for at, discount in open {
     invariant every earlier in open[..at] { suits(earlier.terms, details) }
 
-    check_still_fits(discount.terms, details)
+    check_still_fits(discount.terms, details, advice)
   }
 }
 
-fn check_still_fits(terms: Terms, details: BookDetails) {
+fn check_still_fits(terms: Terms, details: BookDetails, advice: Str) {
   if details.price <= terms.price {
     fail calls.invalid(
-      "The regular price has to stay above your {dollars(terms.price)} discount until that's withdrawn or over.",
+      "The regular price has to stay above your {dollars(terms.price)} discount until that's withdrawn or over. {advice}".trim(),
       field: "price",
     )
   }
 
   if terms.stores.any(id => details.not_sold_in.has(id)) {
     fail calls.invalid(
-      "The book can't leave a store until your {dollars(terms.price)} discount there is withdrawn or over.",
+      "The book can't leave a store until your {dollars(terms.price)} discount there is withdrawn or over. {advice}".trim(),
       field: "not_sold_in",
     )
   }

@@ -49,6 +49,7 @@ test "a new price sends just that book's approved discounts back, and the old on
     others = rosa.send(Server.planner.overview()).discounts.filter(it => it.book_id != duke)
     expect reprice(rosa, duke, 2.99) fails e
       and e.message.contains("has to stay above your $2.99 discount")
+      and e.message.ends_with("on March 22, 2027.")
     expect standing(rosa, duke) == [(:approved, 2), (:approved, 2), (:declined, 2)]
 
     for price in [RegularPrice(5.99), RegularPrice(4.99)] {
@@ -136,11 +137,8 @@ test "the day that a refusal names is the first on which the edit is saved" (
       move_clock(24h)
     }
 
-    naming_a_day = refusals.filter(
-      it => it.contains("has a discount running") or it.contains("would still linger")
-    )
-    expect naming_a_day.size >= 2
-    expect naming_a_day.all(it => it.ends_with("on March {refusals.size + 1}, 2027."))
+    expect refusals.size >= 2
+    expect refusals.all(it => it.ends_with("on March {refusals.size + 1}, 2027."))
   })
 }
 
