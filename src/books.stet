@@ -4,8 +4,7 @@ import time { Date }
 import server/backend { Tx, User }
 import server/private_rows { Private }
 import ../share/catalog { Book, BookDetails, is_pricing_edit, known_ids }
-import ../share/discount { Discount, Terms }
-import ../share/money { dollars }
+import ../share/discount { Discount }
 import ./access
 import ./discount_rules { is_in_force, is_open, suits }
 import ./quotas { most_books }
@@ -35,14 +34,8 @@ export mutation update(
 ) -> BookDetails {
   (was, day) = (access.own_book(db, user, id).details, today(tx.now))
   details = with_known_stores(db, change.over(was))
-  var advice = ""
   if is_priced_anew(db, was, details) {
-    open = open_discounts(db, user, id, day)
-    lingering =
-      repricing.lingering_after(was, details, access.stores(db), access.discounts_of(db, user, id))
-    advice = repricing.advice_for(details, open, lingering, day)
-    repricing.check_none_running(open, day, advice)
-    repricing.check_none_lingering(lingering, day, advice)
+    repricing.check_edit(was, details, access.stores(db), access.discounts_of(db, user, id), day)
     repricing.send_approvals_back(edit db, user, tx, id, day)
     prove every other: Text {
       if db.discount_at(other) is some(saved) and saved.book_id == id {
@@ -51,7 +44,7 @@ export mutation update(
     }
   }
 
-  check_open_discounts_fit(db, user, id, details, day, advice)
+  check_open_discounts_fit(db, user, id, details, day)
   db.books.put(id, Private(user.id, SavedBook { details }))
   details
 }
@@ -95,15 +88,7 @@ fn open_discounts(db: State, user: User, book_id: Str, day: Date) -> List<Discou
   access.discounts_of(db, user, book_id).filter(discount => discount.stage(day).is_open())
 }
 
-// `advice` ends a refusal, and is empty unless this is a pricing edit.
-fn check_open_discounts_fit(
-  db: State,
-  user: User,
-  book_id: Str,
-  details: BookDetails,
-  day: Date,
-  advice: Str,
-) {
+fn check_open_discounts_fit(db: State, user: User, book_id: Str, details: BookDetails, day: Date) {
   claim if succeeds {
     every id: Text {
       if db.discount_at(id) is some(saved) and saved.book_id == book_id and is_open(saved, day) {
@@ -116,23 +101,7 @@ fn check_open_discounts_fit(
   for at, discount in open {
     invariant every earlier in open[..at] { suits(earlier.terms, details) }
 
-    check_still_fits(discount.terms, details, advice)
-  }
-}
-
-fn check_still_fits(terms: Terms, details: BookDetails, advice: Str) {
-  if details.price <= terms.price {
-    fail calls.invalid(
-      "The regular price has to stay above your {dollars(terms.price)} discount until that's withdrawn or over. {advice}".trim(),
-      field: "price",
-    )
-  }
-
-  if terms.stores.any(id => details.not_sold_in.has(id)) {
-    fail calls.invalid(
-      "The book can't leave a store until your {dollars(terms.price)} discount there is withdrawn or over. {advice}".trim(),
-      field: "not_sold_in",
-    )
+    repricing.check_still_fits(discount.terms, details)
   }
 }
 

@@ -6,8 +6,9 @@ import server/backend { Tx, User }
 import server/private_rows { Private }
 import ../share/catalog { BookDetails, is_put_back, Store, stores_selling }
 import ../share/days { shifted }
-import ../share/discount { Discount }
+import ../share/discount { Discount, Terms }
 import ../share/lingering { Network }
+import ../share/money { dollars }
 import ./access
 import ./discount_rules { suits }
 import ./saved_discount { Event }
@@ -19,28 +20,64 @@ fn has_begun(discount: Discount, today: Date) -> Bool {
   discount.stage(today) is :running or discount.status is :cut_short(_)
 }
 
-// `open` has the book's discounts that are waiting, approved or running.
-pub fn check_none_running(open: [Discount], today: Date, advice: Str) {
+// Refuses a pricing edit that can't be saved today, and names the first day on which it would be.
+// `discounts` has all of the book's.
+pub fn check_edit(
+  was: BookDetails,
+  now: BookDetails,
+  stores: [Store],
+  discounts: [Discount],
+  today: Date,
+) {
   claim if succeeds {
-    every discount in open { not has_begun(discount, today) }
+    every discount in discounts {
+      if discount.stage(today).is_open() { not has_begun(discount, today) }
+    }
   }
 
-  if not open.any(discount => has_begun(discount, today)) { return }
-  fail calls.invalid(
-    "This book can't change its regular price or go back in a store while it has a discount running. {advice}"
-  )
+  open = discounts.filter(discount => discount.stage(today).is_open())
+  lingering = lingering_after(was, now, stores, discounts)
+  taken = open.filter_map(discount => days_in_the_way(discount, now, today)) + lingering
+  advice = match first_day_outside(taken, today) {
+    some(day) => "You can make this change on {in_words(day)}."
+    none => "Its discounts run to the end of the calendar, so end them early first."
+  }
+
+  if open.any(discount => has_begun(discount, today)) {
+    fail calls.invalid(
+      "This book can't change its regular price or go back in a store while it has a discount running. {advice}"
+    )
+  }
+
+  if lingering.any(days => days.first <= today <= days.last) {
+    fail calls.invalid(
+      "This book can't go back in a store while a finished discount's price would still linger. {advice}"
+    )
+  }
+
+  for discount in open { check_still_fits(discount.terms, now, advice: advice) }
 }
 
-pub fn check_none_lingering(lingering: [Days], today: Date, advice: Str) {
-  if not lingering.any(days => days.first <= today <= days.last) { return }
-  fail calls.invalid(
-    "This book can't go back in a store while a finished discount's price would still linger. {advice}"
-  )
+// Any edit to a book has to pass this, for each of its open discounts.
+pub fn check_still_fits(terms: Terms, details: BookDetails, advice: Str = "") {
+  if details.price <= terms.price {
+    fail calls.invalid(
+      "The regular price has to stay above your {dollars(terms.price)} discount until that's withdrawn or over. {advice}".trim(),
+      field: "price",
+    )
+  }
+
+  if terms.stores.any(id => details.not_sold_in.has(id)) {
+    fail calls.invalid(
+      "The book can't leave a store until your {dollars(terms.price)} discount there is withdrawn or over. {advice}".trim(),
+      field: "not_sold_in",
+    )
+  }
 }
 
 // If an edit puts a book back in a store, returns the days on which each of its approved discounts
 // would then linger. The regular price plays no part, since it could be raised again at once.
-pub fn lingering_after(
+fn lingering_after(
   was: BookDetails,
   now: BookDetails,
   stores: [Store],
@@ -58,18 +95,9 @@ pub fn lingering_after(
   })
 }
 
-// Says when a pricing edit would be saved, as things stand.
-pub fn advice_for(details: BookDetails, open: [Discount], lingering: [Days], today: Date) -> Text {
-  taken = open.filter_map(discount => days_in_the_way(discount, details, today)) + lingering
-  match first_day_outside(taken, today) {
-    some(day) => "You can make this change on {in_words(day)}."
-    none => "Its discounts run to the end of the calendar, so end them early first."
-  }
-}
-
 fn in_words(day: Date) -> Text { "{time.month_names[day.month - 1]} {day.day}, {day.year}" }
 
-pub data Days { first: Date, last: Date }
+data Days { first: Date, last: Date }
 
 // The days on which an open discount stops the edit. That's while it runs, or for as long as it's
 // open if it doesn't suit the edited book.

@@ -193,7 +193,8 @@ pub State is saved_state.Stored {
     proved require kept_as_approved
 
     none_lingering = books.all_changes(before.books, (id, _, _) => {
-      not is_put_back(before, after, id) or has_none_lingering(after, id, day)
+      (some(was), some(now)) = (book_in(before, id), book_in(after, id)) else return true
+      not is_put_back(after, was, now) or has_none_lingering(after, id, now, day)
     })
 
     tx.guard_rule("a book isn't put back while a discount would linger", none_lingering)
@@ -320,16 +321,16 @@ fn suits_open_discounts(db: State, book_id: Str, book: BookDetails, day: Date) -
   })
 }
 
+// Whether a book has a new regular price, or is back in a store.
 fn is_repriced(before: State, after: State, book_id: Str) -> Bool {
   (some(was), some(now)) = (book_in(before, book_id), book_in(after, book_id)) else return false
-  now.price != was.price or is_put_back(before, after, book_id)
+  now.price != was.price or is_put_back(after, was, now)
 }
 
 // Whether a book is sold in a store that didn't sell it. A store that has been removed sells
 // nothing, though a book may still list it.
-fn is_put_back(before: State, after: State, book_id: Str) -> Bool {
-  (some(was), some(now)) = (book_in(before, book_id), book_in(after, book_id)) else return false
-  was.not_sold_in.any(id => after.stores.has(id) and not now.not_sold_in.has(id))
+fn is_put_back(db: State, was: BookDetails, now: BookDetails) -> Bool {
+  was.not_sold_in.any(id => db.stores.has(id) and not now.not_sold_in.has(id))
 }
 
 fn book_in(db: State, id: Str) -> BookDetails? { unsealed(try db.books.get(id))?.details }
@@ -347,8 +348,7 @@ fn has_none_in_force(db: State, book_id: Str, day: Date) -> Bool {
   })
 }
 
-fn has_none_lingering(db: State, book_id: Str, day: Date) -> Bool {
-  book = book_in(db, book_id) else return false
+fn has_none_lingering(db: State, book_id: Str, book: BookDetails, day: Date) -> Bool {
   network = Network.of(stores_selling(access.stores(db), book))
   db.discount_ids_of(book_id).all(id => {
     row = db.discounts.get(id) else return false
