@@ -2,12 +2,12 @@
 // matching, the lingering and the royalty bands come together.
 import time { Date }
 import ./catalog { Store }
-import ./days { shifted }
-import ./lingering { all_days, Network }
 import ./matching
 import ./matching { Listing }
 import ./money { Percent, Price }
 import ./royalty { percent_at, royalty }
+
+part tails
 
 // A lower price that's in force in some stores. Both days are part of it.
 pub data Sale { price: Price, stores: List<Text>, first_day: Date, last_day: Date }
@@ -23,39 +23,6 @@ pub data Quote {
   royalty: Price,
   chain: List<Int>,
   lingers_until: Date? = none,
-}
-
-// What's left of a sale after its last day. `last_days` has each store's last day with the price,
-// which is the sale's own in a store where it doesn't linger.
-pub data Tail { sale: Sale, last_days: List<Date> }
-
-pub fn Tail.last_day(self) -> Date { @last_days.max() else @sale.last_day }
-
-// Follows each of these sales by itself.
-pub fn Plan.tails_of(self, sales: [Sale]) -> List<Tail> {
-  if sales.is_empty() { return [] }
-  network = Network.of(@stores)
-  sales.map(sale => {
-    // No store charges a price that isn't below the regular one, so none keeps it.
-    days = network.lingering_days(if sale.price < @regular_price { sale.stores } else { [] })
-    Tail { sale: copy sale, last_days: days.map(count => shifted(sale.last_day, count)) }
-  })
-}
-
-pub fn Plan.tail_of(self, sale: Sale) -> Tail { @tails_of([copy sale])[0] }
-
-// The tails of the plan's sales that could be lingering on any of these days.
-pub fn Plan.tails(self, first_day: Date, last_day: Date) -> List<Tail> {
-  longest = all_days(@stores)
-  @tails_of(
-    @sales.filter(sale => sale.last_day < last_day and sale.may_last_to(first_day, longest))
-  )
-}
-
-// Whether a sale's price could still be in a store on this day, if it lingers for `longest` at
-// most.
-pub fn Sale.may_last_to(self, day: Date, longest: Int) -> Bool {
-  time.days_between(@last_day, day) <= longest
 }
 
 spec fn is_in_force(sale: Sale, store: Store, day: Date) -> Bool {
@@ -97,16 +64,62 @@ spec fn Plan.misses_no_match(self, quotes: [Quote]) -> Bool {
   }
 }
 
-// No price is lower than it has to be: each is offered at the start of a chain of matches.
+// Of two sales that linger at a store's price, it gives the later day.
+spec fn Plan.misses_no_lingering(self, day: Date, quotes: [Quote]) -> Bool {
+  every at, quote in quotes {
+    every sale in @sales {
+      if @lingers(sale, at, day) {
+        quote.price <= sale.price
+          and if quote.price == sale.price and quote.lingers_until is some(until) {
+            @last_day_in(sale, at) <= until
+          }
+      }
+    }
+  }
+}
+
+// A price is only said to linger if no running sale gives it, here or through a rival.
+spec fn Plan.puts_running_sales_first(self, day: Date, quotes: [Quote]) -> Bool {
+  every at, quote in quotes {
+    if quote.lingers_until is not none {
+      quote.price < @regular_price
+        and not @is_offered(@stores[at], day, quote.price)
+        and every rival, other in quotes {
+          if @does_match(at, rival) and other.price == quote.price {
+            other.lingers_until is not none
+          }
+        }
+    }
+  }
+}
+
+// No price is lower than it has to be: each lingers from a sale, or is offered at the start of a
+// chain of matches.
 spec fn Plan.explains_each_price(self, day: Date, quotes: [Quote]) -> Bool {
   every at, quote in quotes {
-    not quote.chain.is_empty()
-      and quote.chain[quote.chain.size - 1] == at
-      and (every step in 1..quote.chain.size {
-        @does_match(quote.chain[step], quote.chain[step - 1])
-      })
-      and 0 <= quote.chain[0] < @stores.size
-      and @is_offered(@stores[quote.chain[0]], day, quote.price)
+    if quote.lingers_until is none {
+      @comes_by_its_chain(day, at, quote)
+    } else {
+      @is_left_by_a_sale(day, at, quote)
+    }
+  }
+}
+
+spec fn Plan.comes_by_its_chain(self, day: Date, at: Int, quote: Quote) -> Bool {
+  not quote.chain.is_empty()
+    and quote.chain[quote.chain.size - 1] == at
+    and (every step in 1..quote.chain.size {
+      @does_match(quote.chain[step], quote.chain[step - 1])
+    })
+    and 0 <= quote.chain[0] < @stores.size
+    and @is_offered(@stores[quote.chain[0]], day, quote.price)
+}
+
+spec fn Plan.is_left_by_a_sale(self, day: Date, at: Int, quote: Quote) -> Bool {
+  quote.chain.is_empty() and any sale in @sales {
+    @lingers(sale, at, day)
+      and sale.price == quote.price
+      and quote.lingers_until == @last_day_in(sale, at)
   }
 }
 
@@ -116,14 +129,19 @@ pub spec fn Plan.is_quoted_by(self, day: Date, quotes: [Quote]) -> Bool {
     and @pays_on_final_prices(quotes)
     and @misses_no_discount(day, quotes)
     and @misses_no_match(quotes)
+    and @misses_no_lingering(day, quotes)
+    and @puts_running_sales_first(day, quotes)
     and @explains_each_price(day, quotes)
 }
 
-// One day's figures are right for any other day that has the same sales.
+// One day's figures are right for any other day on which the same sales run and linger.
 pub proof fn same_sales_same_quotes(plan: Plan, day: Date, other: Date, quotes: [Quote]) {
   require plan.is_quoted_by(day, quotes)
   require every sale in plan.sales {
     (sale.first_day <= day <= sale.last_day) == (sale.first_day <= other <= sale.last_day)
+      and every at in 0..plan.stores.size {
+        plan.lingers(sale, at, day) == plan.lingers(sale, at, other)
+      }
   }
 
   claim plan.is_quoted_by(other, quotes)
@@ -133,46 +151,95 @@ pub proof fn same_sales_same_quotes(plan: Plan, day: Date, other: Date, quotes: 
 pub fn Plan.quotes_on(self, day: Date) -> List<Quote> {
   claim @is_quoted_by(day, result)
 
-  // On a day with no discount, nobody's price moves at all.
-  claim if every sale in @sales { day < sale.first_day or sale.last_day < day } {
+  // Every price goes back up: if each sale is still to come, or has been over for more than all the
+  // stores' days, nobody's price moves at all.
+  spec longest = @stores.sum(store => Int(store.days_to_go_up))
+  claim if every sale in @sales {
+    (day < sale.first_day and day <= sale.last_day)
+      or time.days_between(sale.last_day, day) > longest
+  } {
     every quote in result { quote.price == @regular_price }
   }
+
+  // With every store at 0 days, all that's left of `is_quoted_by` is the running sales.
+  claim if every store in @stores { store.days_to_go_up == 0 } {
+    every quote in result { quote.lingers_until is none }
+  }
+
+  prove every sale in @sales {
+    every at in 0..@stores.size {
+      if @lingers(sale, at, day) { 0 < time.days_between(sale.last_day, day) <= longest }
+    }
+  } by {
+    no_sale_lingers_for_ever(self, sale)
+  }
+
+  prove longest >= 0
 
   @quotes_with(@tails(day, day), day)
 }
 
 // The same, for a caller that has found the tails once for many days.
 pub fn Plan.quotes_with(self, tails: [Tail], day: Date) -> List<Quote> {
+  proved require @are_its_tails(tails, day, day)
+  claim @is_quoted_by(day, result)
+
+  prove every sale in @sales {
+    every at in 0..@stores.size {
+      every rival in 0..@stores.size {
+        if @does_match(at, rival) and @lingers(sale, rival, day) { @lingers(sale, at, day) }
+      }
+    }
+  } by {
+    followers_linger_as_long(self, sale)
+  }
+
+  running = @running_quotes(day)
+  quotes = List.filled_by(@stores.size, at => {
+    match lowest_lingering(tails, at, day) {
+      some((price, until)) if price < running[at].price => {
+        percent = percent_at(@stores[at].bands, price)
+        Quote { price, percent, royalty: royalty(price, percent), chain: [], lingers_until: until }
+      }
+      else => copy running[at]
+    }
+  })
+
+  prove every at, quote in quotes { @keeps_or_undercuts(day, at, quote, running[at]) }
+  prove @misses_no_lingering(day, quotes)
+  prove @misses_no_match(quotes)
+  prove @explains_each_price(day, quotes)
+  prove @puts_running_sales_first(day, quotes)
+  quotes
+}
+
+// A store either keeps the figures that the running sales give it, or has a lower price that
+// lingers.
+spec fn Plan.keeps_or_undercuts(self, day: Date, at: Int, quote: Quote, running: Quote) -> Bool {
+  if quote.lingers_until is none {
+    identical(quote, running)
+  } else {
+    quote.price < running.price and @is_left_by_a_sale(day, at, quote)
+  }
+}
+
+// The figures if every store went back up on time.
+fn Plan.running_quotes(self, day: Date) -> List<Quote> {
+  claim result.size == @stores.size
+    and @pays_on_final_prices(result)
+    and @misses_no_discount(day, result)
+    and @misses_no_match(result)
+    and @explains_each_price(day, result)
+  claim every quote in result { quote.lingers_until is none }
+
   listings =
     @stores.map(store => Listing { price: @listed_price(store, day), rivals: @rivals_of(store) })
   settled = matching.settle(listings)
   List.filled_by(@stores.size, at => {
-    match lowest_lingering(tails, at, day) {
-      some((price, until)) if price < settled[at].price => quote_for(@stores[at], price, [], until)
-      else => quote_for(@stores[at], settled[at].price, settled[at].chain, none)
-    }
+    (price, chain) = (settled[at].price, copy settled[at].chain)
+    percent = percent_at(@stores[at].bands, price)
+    Quote { price, percent, royalty: royalty(price, percent), chain }
   })
-}
-
-fn quote_for(store: Store, price: Price, chain: [Int], lingers_until: Date?) -> Quote {
-  percent = percent_at(store.bands, price)
-  Quote { price, percent, royalty: royalty(price, percent), chain, lingers_until }
-}
-
-// The lowest price that lingers in a store on this day, and the latest day that it lingers until.
-fn lowest_lingering(tails: [Tail], at: Int, day: Date) -> (Price, Date)? {
-  var lowest: (Price, Date)? = none
-  for tail in tails {
-    (price, until) = (tail.sale.price, tail.last_days[at])
-    if not (tail.sale.last_day < day <= until) { continue }
-    if lowest is some((low, latest)) and (low < price or (low == price and until <= latest)) {
-      continue
-    }
-
-    lowest = (price, until)
-  }
-
-  lowest
 }
 
 // What a store would charge if it matched nobody. Where discounts overlap, the lowest wins.

@@ -53,8 +53,9 @@ spec fn stands_for(sale: Sale, discount: Discount) -> Bool {
       == if discount.status is :cut_short(day) { day } else { discount.terms.last_day }
 }
 
-// From the author's side: her price falls only on a day that her manager agreed to, only as far as
-// they agreed, and only for that book. And a discount that they did agree to is never left out.
+// From the author's side: her price falls only on a day that her manager agreed to, or within all
+// the stores' days after one, only as far as they agreed, and only for that book. And a discount
+// that they did agree to is never left out.
 pub proof fn only_approval_lowers_a_price(
   book: Book,
   stores: [Store],
@@ -65,8 +66,12 @@ pub proof fn only_approval_lowers_a_price(
   spec plan = plan_for(book, stores, discounts, today)
   claim every quote in plan.quotes_on(day) {
     quote.price == book.details.price or any discount in discounts {
-      is_running(discount, book, plan.stores[quote.chain[0]], day)
-        and quote.price == discount.terms.price
+      quote.price == discount.terms.price
+        and if quote.lingers_until is none {
+          is_running(discount, book, plan.stores[quote.chain[0]], day)
+        } else {
+          is_just_over(discount, book, plan.stores, day)
+        }
     }
   }
 
@@ -75,6 +80,27 @@ pub proof fn only_approval_lowers_a_price(
       if is_running(discount, book, plan.stores[at], day) { quote.price <= discount.terms.price }
     }
   }
+
+  prove every sale in plan.sales {
+    every at in 0..plan.stores.size {
+      if plan.lingers(sale, at, day) {
+        0 < time.days_between(sale.last_day, day) <= plan.stores.sum(it => Int(it.days_to_go_up))
+      }
+    }
+  } by {
+    forecast.no_sale_lingers_for_ever(plan, sale)
+  }
+}
+
+spec fn is_just_over(discount: Discount, book: Book, stores: [Store], day: Date) -> Bool {
+  last_day = match discount.status {
+    :approved => discount.terms.last_day
+    :cut_short(ended_on) => ended_on
+    :waiting | :declined | :withdrawn => return false
+  }
+
+  discount.book_id == book.id
+    and 0 < time.days_between(last_day, day) <= stores.sum(it => Int(it.days_to_go_up))
 }
 
 spec fn is_running(discount: Discount, book: Book, store: Store, day: Date) -> Bool {
@@ -139,11 +165,10 @@ pub fn periods(plan: Plan, first_day: Date, last_day: Date) -> List<Period> {
   var found: List<Period> = [
     Period { first_day, last_day, quotes: plan.quotes_with(tails, first_day) },
   ]
-  proof holds_until_next_turn(plan, turns, first_day, first_day, last_day)
+  proof holds_until_next_turn(plan, turns, first_day, found[0].quotes, first_day, last_day)
   for at, turn in turns {
     invariant spans(found, first_day, last_day)
-    invariant found[found.size - 1].quotes == plan.quotes_on(found[found.size - 1].first_day)
-    invariant at == turns.size or found[found.size - 1].first_day <= turns[at]
+    invariant at == turns.size or found[found.size - 1].first_day < turns[at]
     invariant every period in found {
       every day: Date {
         if period.first_day <= day <= period.last_day and (at == turns.size or day < turns[at]) {
@@ -156,8 +181,8 @@ pub fn periods(plan: Plan, first_day: Date, last_day: Date) -> List<Period> {
       period.last_day < found[found.size - 1].first_day
     }
 
-    proof holds_until_next_turn(plan, turns, turn, first_day, last_day)
     quotes = plan.quotes_with(tails, turn)
+    proof holds_until_next_turn(plan, turns, turn, quotes, first_day, last_day)
     edit latest = found[found.size - 1]
     if quotes == latest.quotes { continue }
     latest.last_day = day_before(turn) else panic("there's an earlier day")
@@ -169,23 +194,59 @@ pub fn periods(plan: Plan, first_day: Date, last_day: Date) -> List<Period> {
 
 // The days after the first on which a sale begins, has just ended or has just left a store.
 fn turning_days(plan: Plan, tails: [Tail], first_day: Date, last_day: Date) -> List<Date> {
+  proved require plan.are_its_tails(tails, first_day, last_day)
   claim has_every_turn(plan, result, first_day, last_day)
   claim every turn in result { first_day < turn <= last_day }
   claim every later in 0..result.size {
-    every earlier in 0..later { result[earlier] <= result[later] }
+    every earlier in 0..later { result[earlier] < result[later] }
   }
 
-  ends = plan.sales.map(sale => sale.last_day) + tails.flat_map(tail => copy tail.last_days)
+  var ends = plan.sales.map(sale => sale.last_day)
+  for at, tail in tails {
+    invariant every sale in plan.sales { ends.has(sale.last_day) }
+    invariant every earlier in tails[..at] {
+      every day in earlier.last_days { ends.has(day) }
+    }
+
+    ends += tail.last_days
+  }
+
   turns = plan.sales.map(sale => sale.first_day) + ends.filter_map(day => day_after(day))
-  Set.of(turns.filter(day => first_day < day <= last_day)).keys().sorted()
+  found = Set.of(turns.filter(day => first_day < day <= last_day)).keys().sorted()
+  prove every turn in turns {
+    if first_day < turn <= last_day { found.has(turn) }
+  }
+
+  prove every end in ends { turns_after(found, end, first_day, last_day) }
+  prove every sale in plan.sales { ends.has(sale.last_day) }
+  prove every sale in plan.sales {
+    every at in 0..plan.stores.size {
+      if sale.last_day < last_day and first_day <= plan.last_day_in(sale, at) {
+        ends.has(plan.last_day_in(sale, at))
+      }
+    }
+  }
+
+  found
 }
 
 spec fn has_every_turn(plan: Plan, turns: [Date], first_day: Date, last_day: Date) -> Bool {
   every sale in plan.sales {
     (if first_day < sale.first_day <= last_day { turns.has(sale.first_day) })
-      and if first_day <= sale.last_day < last_day {
-        any turn in turns { is_day_before(sale.last_day, turn) }
+      and turns_after(turns, sale.last_day, first_day, last_day)
+      and every at in 0..plan.stores.size {
+        if sale.last_day < plan.last_day_in(sale, at) {
+          turns_after(turns, plan.last_day_in(sale, at), first_day, last_day)
+        }
       }
+  }
+}
+
+spec fn turns_after(turns: [Date], end: Date, first_day: Date, last_day: Date) -> Bool {
+  if first_day <= end < last_day {
+    any turn in turns { is_day_before(end, turn) }
+  } else {
+    true
   }
 }
 
@@ -193,14 +254,18 @@ proof fn holds_until_next_turn(
   plan: Plan,
   turns: [Date],
   start: Date,
+  quotes: [Quote],
   first_day: Date,
   last_day: Date,
 ) {
   require has_every_turn(plan, turns, first_day, last_day) and first_day <= start
+  require plan.is_quoted_by(start, quotes)
   claim every day: Date {
     if start <= day <= last_day and every turn in turns { turn <= start or day < turn } {
-      plan.is_quoted_by(day, plan.quotes_on(start))
+      plan.is_quoted_by(day, quotes)
     }
+  } by {
+    forecast.same_sales_same_quotes(plan, start, day, quotes)
   }
 }
 
