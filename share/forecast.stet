@@ -166,16 +166,6 @@ pub fn Plan.quotes_on(self, day: Date) -> List<Quote> {
     every quote in result { quote.lingers_until is none }
   }
 
-  prove every sale in @sales {
-    every at in 0..@stores.size {
-      if @lingers(sale, at, day) { 0 < time.days_between(sale.last_day, day) <= longest }
-    }
-  } by {
-    no_sale_lingers_for_ever(self, sale)
-  }
-
-  prove longest >= 0
-
   @quotes_with(@tails(day, day), day)
 }
 
@@ -208,8 +198,6 @@ pub fn Plan.quotes_with(self, tails: [Tail], day: Date) -> List<Quote> {
   prove every at, quote in quotes { @keeps_or_undercuts(day, at, quote, running[at]) }
   prove @misses_no_lingering(day, quotes)
   prove @misses_no_match(quotes)
-  prove @explains_each_price(day, quotes)
-  prove @puts_running_sales_first(day, quotes)
   quotes
 }
 

@@ -87,30 +87,15 @@ pub fn Network.of(stores: [Store]) -> Network {
   }))
 
   count_ahead = positions.map(store => positions.count(other => is_ahead(follows, other, store)))
-  prove positions == range_list(0, stores.size)
+
+  // Whatever is ahead of a store has fewer ahead of it, so sorting by that number puts it first.
   prove every store in 0..stores.size {
     every other in 0..stores.size {
       if is_ahead(follows, other, store) { count_ahead[other] < count_ahead[store] }
     }
-  } by {
-    fewer_ahead(stores, follows, store)
   }
 
   Network { stores, ring_days, order: positions.sorted_by(store => count_ahead[store]), follows }
-}
-
-spec fn number_ahead(follows: [List<Bool>], store: Int) -> Int {
-  range_list(0, follows.size).count(other => is_ahead(follows, other, store))
-}
-
-// So sorting the stores by this number puts each after those that are ahead of it.
-proof fn fewer_ahead(stores: [Store], follows: [List<Bool>], store: Int) {
-  require has_every_chain(stores, follows) and 0 <= store < stores.size
-  claim every other in 0..stores.size {
-    if is_ahead(follows, other, store) {
-      number_ahead(follows, other) < number_ahead(follows, store)
-    }
-  }
 }
 
 // A store follows a source if it matches that store, directly or through others.

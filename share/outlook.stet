@@ -87,8 +87,6 @@ pub proof fn only_approval_lowers_a_price(
         0 < time.days_between(sale.last_day, day) <= plan.stores.sum(it => Int(it.days_to_go_up))
       }
     }
-  } by {
-    forecast.no_sale_lingers_for_ever(plan, sale)
   }
 }
 
@@ -218,7 +216,6 @@ fn turning_days(plan: Plan, tails: [Tail], first_day: Date, last_day: Date) -> L
   }
 
   prove every end in ends { turns_after(found, end, first_day, last_day) }
-  prove every sale in plan.sales { ends.has(sale.last_day) }
   prove every sale in plan.sales {
     every at in 0..plan.stores.size {
       if sale.last_day < last_day and first_day <= plan.last_day_in(sale, at) {

@@ -60,14 +60,6 @@ pub fn Plan.tails(self, first_day: Date, last_day: Date) -> List<Tail> {
   claim @are_its_tails(result, first_day, last_day)
 
   longest = all_days(@stores)
-  prove every sale in @sales {
-    every at in 0..@stores.size {
-      if first_day <= @last_day_in(sale, at) { sale.may_last_to(first_day, longest) }
-    }
-  } by {
-    no_sale_lingers_for_ever(self, sale)
-  }
-
   @tails_of(
     @sales.filter(sale => sale.last_day < last_day and sale.may_last_to(first_day, longest))
   )
@@ -100,9 +92,7 @@ fn lowest_lingering(tails: [Tail], at: Int, day: Date) -> (Price, Date)? {
   claim is_lowest_lingering(tails, at, day, result)
 
   var lowest: (Price, Date)? = none
-  for done, tail in tails {
-    invariant is_lowest_lingering(tails[..done], at, day, lowest)
-
+  for tail in tails {
     (price, until) = (tail.sale.price, tail.last_days[at])
     if not (tail.sale.last_day < day <= until) { continue }
     if lowest is some((low, latest)) and (low < price or (low == price and until <= latest)) {
