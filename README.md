@@ -1,9 +1,9 @@
 # Book Price and Royalty Planner
 
-A discount calendar for authors and their manager. It shows what a copy earns in each store once the stores have matched one another's sale prices.
+A discount calendar for authors and their manager. It shows what a copy earns in each store once the stores have matched one another's sale prices, and until each has gone back up.
 
-- **A manager** enters each store's royalty bands and the rivals that it matches, invites authors, approves or declines their discounts, and can end a running one early.
-- **An author** lists her books and proposes dated discounts. As she types, she sees how far the price will travel, and which royalty bands it will drop her out of.
+- **A manager** enters each store's royalty bands, the rivals that it matches and its days to go back up, invites authors, approves or declines their discounts, and can end a running one early.
+- **An author** lists her books and proposes dated discounts. As she types, she sees how far the price will travel, how long it will linger, and which royalty bands it will drop her out of.
 - **Both** get a month's calendar, a chart of each book's earnings per copy in every store, and a map of who matches whom.
 
 ## Starting it
@@ -20,14 +20,17 @@ Open http://127.0.0.1:8081 and sign in with those, which makes you the manager. 
 
 For a book on any day (share/, and earnings.stet and stretches.stet in site/src/):
 
-- The stores are just those that sell the book. The discounts are just its own approved ones, and its waiting ones if they're asked for. One that was ended early stops on that day.
-- Matching always comes to an end. No store is left dearer than its own discount or than a rival that it matches, however many stores the price passes through.
-- No price is lower than that: each is the regular price or a discount's, and reaches the store by a real chain of matches.
+- The stores are just those that sell the book. The discounts are just its own approved ones, and its waiting ones if they're asked for. One that was ended early stops on that day, and lingers from there.
+- Matching always comes to an end. On every day, lingering or not, no store is left dearer than the regular price, its own discount, a price that lingers there or a rival that it matches, however many stores the price passes through.
+- No price is lower than that: each is the regular price, or that of a discount that's running or still lingering there, and reaches the store by a real chain of matches.
+- A discount lingers only in a store that matches one that it names, directly or through others. It lasts there as long as in the slowest store that passes it on from outside the store's ring, and then for the days of the whole ring. A store in no ring counts as a ring of one. That this comes to the longest chain, with each store's days counted once, is only tested (share/lingering.tests).
+- Every price goes back up: no discount outlasts its last day by more than all the stores' days added together. With every store at 0 days nothing lingers, so the figures are those of the running discounts alone.
+- A price is marked as lingering only if no running discount gives it, and its last day is the latest of the discounts that linger there at that price.
 - The royalty is that final price times the rate of that price's band, rounded down to a whole cent.
 - A table's row has those figures unchanged, under the right store's name. A store's bars on the chart cover each day once, and each has that day's figures.
 - The overview that the server sends for all this has every store, and the user's books and discounts, as they were saved.
 
-These stop at the values that a view is given. Which book, day and switch each screen passes in, the sale that a discount's own screen adds, and all that's then drawn or put into words are only tested.
+These stop at the values that a view is given. Which book, day and switch each screen passes in, the sale that a discount's own screen adds, the lists of where it lingers, the notice of another discount, the calendar's tails, and all that's then drawn or put into words are only tested.
 
 ### Every change that the server can save
 
@@ -48,7 +51,7 @@ These are about changes, and not about rows that another release saved. They tak
 ### Decisions
 
 - Only `approve` and `decline` (src/decisions.stet) can record a decision. Each succeeds only if the discount is still at the revision that was sent and its book's details are the same, and it leaves the terms and every other discount alone. The server never makes up a `Seen` with `Seen.of`, so that revision comes from the request.
-- At each stage at which another person's discount could still change a price, a manager is permitted to decline it or to end it early (src/access.stet). That the request then succeeds is only tested.
+- While another person's discount is waiting, approved or running, a manager is permitted to decline it or to end it early (src/access.stet). That the request then succeeds is only tested. Nobody can end its lingering early.
 - On the page, only the decision form calls them, and it sends the version that it holds as opened. That rests on Stet's experimental model of a page. That the held version changes only when the manager opens the new one is only tested, through links, Back, reloads and outages. The tab stores it, so in a browser that allows no storage it lasts only while they stay on the screen.
 
 ### Privacy
@@ -63,6 +66,7 @@ The server refuses a change that breaks one of these, but they aren't proved:
 
 - A store matches only other stores that exist, and no two stores share a name.
 - A book's discounts go with it, so it can't be removed while one of them is open.
+- A book isn't put back in a store while one of its finished discounts would then have lingering days left.
 - Only a manager sets someone else's name.
 - Whoever is saved as the last sender of an unaccepted invitation is still a manager, and isn't disabled. That each invitation's sender is saved is only tested (src/invitations.tests).
 
@@ -71,14 +75,14 @@ The server refuses a change that breaks one of these, but they aren't proved:
 - That a proper request succeeds. src/model.tests compares what's allowed and saved with a plain model, through stale screens, passing days and crashes, and src/races.tests does so for three callers at once. src/quotas.tests goes right up to each of an author's limits.
 - That a refused pricing edit names the first day on which it would be saved (src/repricing.tests), and that the book's form lists the approvals that a save would cost.
 - That an approval is saved once through lost replies, crashes and a failing disk.
-- That a store's bands and rivals are saved as the manager entered them.
+- That a store's bands, rivals and days are saved as the manager entered them.
 - That every route refuses a visitor, but for those that let someone in, that only a manager invites people, and that no other reply gives away an author's plans (src/access.tests).
 - That no request makes the server panic. That search can't get three routes to save, which it lists, so plain tests cover those.
 - Accounts, and all that the page draws. src/scenes/ reads its figures and drawings back, against answers that were worked out by hand.
 
 ## Where things are
 
-- share/ has the pricing: royalty.stet, matching.stet, forecast.stet and outlook.stet, in that order. The page works out its figures with these, and none is saved.
+- share/ has the pricing: royalty.stet, matching.stet, lingering.stet, forecast.stet with its part tails.stet, and outlook.stet, in that order. The page works out its figures with these, and none is saved.
 - src/ is the server. Start with state.stet, which has the data and its rules, and access.stet, which says who may do what.
 - site/ is the page, which starts in site/src/app.stet.
 - NOTES.md has the rules in a user's words, including those that the brief is silent on.
@@ -94,5 +98,7 @@ For a hosting service, run `stet release --verify --target x86_64-linux-gnu` and
 - DATA is the folder that it saves in, which has to be on a disk that lasts. After the first start, set DATA_THERE=1, so that it won't start empty if that disk is missing. Back it up with `out/backup --from FOLDER --to NEW_FOLDER`, and never with cp.
 - ADMIN_EMAIL and ADMIN_PASSWORD add the first manager. Use an address that's yours, since its mail can reset the password. If no manager can sign in, a new address adds another.
 - SMTP is the mail relay's HOST:PORT, and SMTP_LOGIN is user:password@HOST if it needs a login. MAIL_FROM is the sender's address, and SITE_URL is where a mail's links lead. Nobody can be invited without them, unless SMTP=log, which prints each mail.
+
+Data from a release that had no days to go back up opens with every store at 0 days. Such a release won't start on what this one has saved, so take a backup first.
 
 An author who set out to fill all her limits would take about 1.4 GB of memory. One save can write 64 MiB, so a pricing edit that would send back some 600 approved discounts with the longest histories and notes is refused, and changes nothing, until she withdraws some.

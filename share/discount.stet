@@ -48,7 +48,7 @@ pub fn Discount.stage(self, today: Date) -> Stage {
   }
 }
 
-// Whether it may still change a price.
+// Whether it may still run. One that's finished isn't open, even while its price lingers.
 pub fn Stage.is_open(self) -> Bool { self is :waiting | :scheduled | :running }
 
 pub type Action = revise | withdraw | end_early | approve | decline

@@ -206,7 +206,7 @@ table role_rules(action: Action, is_manager: Bool, is_author: Bool) -> Str? {
   _                    | _     | false => "Only a book's author can do that."
 }
 
-// Its author may have left, so a manager has a way to stop any discount that could change a price.
+// Its author may have left, so a manager has a way to stop any discount that could still run.
 pub proof fn a_manager_can_stop_it(user: User, author_id: Str, stage: Stage) {
   claim if user.role >= roles.Role.manager.rank()
       and user.id != author_id
