@@ -18,7 +18,9 @@ Who may see and do what:
 Approval:
 
 - Only a manager approves or declines a discount, and never one for a book of their own.
-- A discount is never approved if its author has edited it since the manager opened it, even if she has changed it back.
+- A discount is never approved if its author has edited it since the manager opened it, even if she has changed it back. On the list, ticking it counts as opening it too.
+- The list's button approves no discount that isn't ticked.
+- An approval from the list is like any other. It's one entry in that discount's history, in the manager's name, however often the button is pressed.
 - An edited discount always waits for approval again.
 - No discount stays approved or running through a *pricing edit* of its book, which is one that changes its regular price or puts it back in a store.
 - A discount that was ended early never gets its days back.
@@ -86,3 +88,12 @@ Discounts:
 - A change to a store's terms doesn't stop a decision that's open, and nor does the approval of an overlapping discount. The figures on the manager's screen follow both.
 - Until an approved discount begins, its author can edit or withdraw it, and a manager can take back the approval. After that she or any manager can only end it early, which makes today its last day. The history names whoever did.
 - Saving an approved discount unchanged keeps its approval. Saving a declined or withdrawn one sends it to the manager again.
+
+Approving from the list:
+
+- On a manager's Discounts screen, each waiting row has a tick box, and the heading's box ticks or unticks those of the page that's shown. A book's own list has none.
+- Ticks stay through searches, filters, sorts and pages, and go when the manager leaves the screen. A row that stops waiting loses its tick, and doesn't get it back if it waits again.
+- The button counts every tick, in sight or not, and approves those discounts with no reply. One that's refused doesn't stop the others. Afterward nothing is ticked, and the search, filters and order are as they were.
+- A message says how many were approved. If any wasn't, it names each by its book and days, says why, and stays until it's dismissed.
+- If a discount or its book changes after it's ticked, it keeps its tick but is refused, and can then be ticked again. If it changed while the manager had it open in that tab, it's refused until they open the new version on its own screen.
+- A waiting discount of a manager's own book has a box like any other, and is refused.
