@@ -1,13 +1,14 @@
 // A list of discounts, with those that need attention first.
 import fields
 import time { Date }
-import extra/data_table { DataTable, FilterOption, Query }
+import extra/data_table { FilterOption, Query }
 import ../../share/catalog { Book }
 import ../../share/discount { Discount, Stage }
 import ../../share/money { Price }
 import ../../src/planner { Overview }
 import ./authors { authors_of }
 import ./stage_badge { stage_label, StageBadge }
+import ./ticks { HeadingBox, RowBox, tick_list }
 import ./wording { days_of, sale_price, store_names }
 
 data DiscountRow {
@@ -50,9 +51,11 @@ const usual_order = "stage,first_day"
 pub view AllDiscounts(overview: Overview) {
   var query = Query {}
   live rows = rows_of(overview.books, overview)
+  live ticks = tick_list(overview)
   live chosen_authors = @query.filter_values("author_id")
   live stages =
     Stage.all.map(stage => FilterOption { value: stage.name, label: stage_label(stage) })
+  live box_column: List<data_table.Column> = if overview.is_manager { [data_table.actions_column("Ticked")] } else { [] }
   live columns = [
     data_table.column("title", "Book", cell_class: "wrap"),
     data_table.column("author", "Author", hidden: not overview.is_manager),
@@ -60,7 +63,7 @@ pub view AllDiscounts(overview: Overview) {
     data_table.column("price", "Price"),
     data_table.column("stores", "Stores", cell_class: "wrap"),
     data_table.column("stage", "Status", options: @stages, cell_class: "card-top"),
-  ]
+  ] + @box_column
   live table = data_table.table(
     @rows.filter(row => @chosen_authors.is_empty() or @chosen_authors.has(row.author_id)),
     row => copy row.id,
@@ -88,12 +91,31 @@ pub view AllDiscounts(overview: Overview) {
     on.query: @query = value,
   )
 
-  <DataTable table={@table} label="Discounts" empty="No discounts have been proposed yet.">
-    view filters() {
-      if overview.is_manager { <data_table.Filter table={@with_ids} field="author_id"/> }
-    }
-    view cell(row, field) { <Cell row={row} field={field} link="title"/> }
-  </DataTable>
+  // These are the parts of a DataTable, which has no way to put a box in the heading.
+  <div class="table-layout">
+    <data_table.Toolbar table={@table}>
+      view filters() {
+        if overview.is_manager { <data_table.Filter table={@with_ids} field="author_id"/> }
+      }
+    </data_table.Toolbar>
+    <data_table.Table table={@table} label="Discounts" empty="No discounts have been proposed yet." class="ticks">
+      view header(index, column) {
+        if column.is_actions {
+          <th scope="col" class="table-select"><HeadingBox ticks={@ticks} ids={@table.page.map(row => copy row.id)}/></th>
+        } else {
+          <data_table.Header table={@table} index={index} column={column}/>
+        }
+      }
+      view cell(row, field) {
+        if field == "actions" {
+          <RowBox ticks={@ticks} id={row.id} name="{row.title}, {row.days}"/>
+        } else {
+          <Cell row={row} field={field} link="title"/>
+        }
+      }
+    </data_table.Table>
+    <data_table.Footer table={@table}/>
+  </div>
 }
 
 // The authors who have a discount.

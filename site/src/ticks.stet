@@ -1,0 +1,67 @@
+// The waiting discounts that a manager has ticked on the list. A data table's own selection won't
+// do, since it gives every row a box, and drops the rows that a filter hides.
+import ../../src/decisions { Opened }
+import ../../src/planner { Overview }
+
+pub helper tick_list(overview: Overview) {
+  // Each one's version when it was ticked. The list follows an author's edits, but these don't.
+  var held = Map<Text, Opened>()
+  live waiting = waiting_versions(overview)
+
+  // A tick goes for good, and doesn't come back if its discount is sent again.
+  task drop_those_not_waiting {
+    restart on @waiting
+
+    @held.retain((id, _) => @waiting.has(id))
+  }
+
+  pub fn can_tick(id: Str) -> Bool { @waiting.has(id) }
+  pub fn has(id: Str) -> Bool { @held.has(id) }
+
+  // One that's already ticked keeps its version.
+  pub fn set(ids: [Text], is_ticked: Bool) {
+    for id in ids {
+      if not is_ticked {
+        _ = @held.swap_remove(id)
+      } else if @waiting.get(id) is some(version) and not @held.has(id) {
+        @held[id] = version
+      }
+    }
+  }
+}
+
+// What can be ticked, by id. For an author, that's nothing.
+fn waiting_versions(overview: Overview) -> Map<Text, Opened> {
+  var found = Map<Text, Opened>()
+  if not overview.is_manager { return found }
+  books = Map.of(overview.books, book => (copy book.id, copy book.details))
+  for discount in overview.discounts {
+    if discount.stage(overview.today) is :waiting and books.get(discount.book_id) is some(book) {
+      found[discount.id] = Opened { id: discount.id, revision: discount.revision, book }
+    }
+  }
+
+  found
+}
+
+pub view RowBox(ticks: tick_list, id: Text, name: Str) {
+  if ticks.can_tick(id) {
+    <TickBox aria-label="Tick {name}" checked={ticks.has(id)} on.change={ticks.set([id], checked)}/>
+  }
+}
+
+// `ids` are those of the page that's shown.
+pub view HeadingBox(ticks: tick_list, ids: [Text]) {
+  live waiting = ids.filter(id => ticks.can_tick(id))
+  live ticked = @waiting.count(id => ticks.has(id))
+
+  <TickBox
+    aria-label="Tick the waiting discounts on this page"
+    disabled={@waiting.is_empty()}
+    checked={0 < @ticked and @ticked == @waiting.size}
+    indeterminate={0 < @ticked < @waiting.size}
+    on.change={ticks.set(@waiting, checked)}
+  />
+}
+
+view TickBox(...input) { <label class="tick"><input type="checkbox" .../></label> }

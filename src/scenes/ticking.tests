@@ -1,0 +1,181 @@
+// The tick boxes on a manager's list of discounts.
+import calls { Edit, Seen }
+import test_tabs { BrowserTab, css }
+import time { Date }
+import server/scenarios { move_clock, wait }
+import ../../share/discount { Terms }
+import ../discounts
+import ../main { play }
+import ../stores { store_named }
+import ./studio { open_studio, Studio }
+
+with scenarios, test_tabs
+
+pub const cowboy_box = "Tick Kiss of the Cowboy, Mar 10 – Mar 12"
+pub const winter_box = "Tick A Winter of Letters, Mar 18 – Mar 24"
+pub const scandals_box = "Tick Scandals Complete, Mar 25 – Mar 31"
+pub const heading_box = "Tick the waiting discounts on this page"
+
+pub fn boxed_titles(tab: BrowserTab) -> List<Text> {
+  tab.texts(css("tbody tr:has(input) .row-link"))
+}
+
+pub fn ticked_titles(tab: BrowserTab) -> List<Text> {
+  tab.texts(css("tbody tr:has(input:checked) .row-link"))
+}
+
+pub fn search(tab: BrowserTab, words: Str) {
+  tab.type(css("input[type=search]"), words)
+  wait(1s)
+}
+
+pub fn toggle_filter(tab: BrowserTab, filter: Str, choice: Str) {
+  tab.click(css("button[popovertarget]", text: filter))
+  tab.click(css("label", text: choice))
+  tab.press("escape")
+}
+
+pub fn withdraw_winter(studio: Studio) {
+  studio.rosa.send(
+    Server.discounts.withdraw(Seen.of(studio.rosa.send(Server.discounts.one(studio.winter_sale))))
+  )
+}
+
+// One discount of The Duke's Last Waltz for each day of April.
+pub fn propose_april(studio: Studio) {
+  stores = [store_named(studio.rosa, "Orchard").id]
+  for number in 1..=30 {
+    day = Date.of(2027, 4, number) else panic("that's not in April")
+    terms = Terms { price: 3.99, stores, first_day: day, last_day: day }
+    _ = studio.rosa.send(Server.discounts.propose(studio.duke, terms))
+  }
+}
+
+test "only the waiting rows of a manager's whole list have a box" {
+  play(() => {
+    studio = open_studio()
+    tab = studio.mara.open_tab("/discounts")
+    expect boxed_titles(tab) == ["Kiss of the Cowboy", "A Winter of Letters", "Scandals Complete"]
+    tab.visit("/books/{studio.winter}")
+    expect tab.count(css(".discounts tbody tr")) == 1 and tab.count(css(".discounts input")) == 0
+
+    desk = studio.rosa.open_tab("/discounts")
+    expect desk.count(css("table input")) == 0 and desk.count(css("th")) == 5
+  })
+}
+
+test "a proposal has a box on its first day, and none once it's missed" {
+  play(() => {
+    studio = open_studio()
+    move_clock(24h * 9)
+    tab = studio.mara.open_tab("/discounts")
+    tab.click(cowboy_box)
+    move_clock(24h)
+    wait(15s)
+    expect boxed_titles(tab) == ["A Winter of Letters", "Scandals Complete"]
+    expect tab.texts(css("tbody tr:has(.danger) .row-link"))[0] == "Kiss of the Cowboy"
+  })
+}
+
+test "the heading's box ticks and unticks just the waiting rows that are shown" {
+  play(() => {
+    studio = open_studio()
+    propose_april(studio)
+    tab = studio.mara.open_tab("/discounts")
+    tab.click(winter_box)
+    expect not tab.is_checked(heading_box)
+    tab.click(heading_box)
+    expect ticked_titles(tab).size == 25 and tab.is_checked(heading_box)
+
+    tab.click("Next page")
+    expect ticked_titles(tab) == [] and not tab.is_checked(heading_box)
+    tab.click(heading_box)
+    expect ticked_titles(tab).size == 8 and tab.is_checked(heading_box)
+    tab.click(heading_box)
+    expect ticked_titles(tab) == []
+    tab.click("Previous page")
+    expect ticked_titles(tab).size == 25
+
+    search(tab, "Harbor")
+    expect tab.is_disabled(heading_box) and not tab.is_checked(heading_box)
+  })
+}
+
+test "ticks stay through a search, a filter and a sort" {
+  play(() => {
+    tab = open_studio().mara.open_tab("/discounts")
+    tab.click(cowboy_box)
+    search(tab, "Scandals")
+    tab.click(heading_box)
+    search(tab, "")
+    toggle_filter(tab, "Status", "Approved 2")
+    toggle_filter(tab, "Author", "Rosa Linden 2")
+    expect boxed_titles(tab) == []
+    tab.click("Reset")
+    tab.click(css("th button", text: "Price"))
+    expect ticked_titles(tab) == ["Kiss of the Cowboy", "Scandals Complete"]
+  })
+}
+
+test "a row that stops waiting loses its tick for good, even while it's out of sight" {
+  play(() => {
+    studio = open_studio()
+    tab = studio.mara.open_tab("/discounts")
+    tab.click(heading_box)
+    search(tab, each("", "Cowboy"))
+    withdraw_winter(studio)
+    wait(5s)
+    expect not tab.is_visible(winter_box)
+
+    terms = studio.rosa.send(Server.discounts.one(studio.winter_sale)).terms
+    _ = studio.rosa.send(Server.discounts.revise(studio.winter_sale, Edit.of(terms, terms)))
+    wait(5s)
+    search(tab, "")
+    expect tab.is_visible(winter_box)
+    expect ticked_titles(tab) == ["Kiss of the Cowboy", "Scandals Complete"]
+  })
+}
+
+type Return = by_link | by_back | by_reload
+
+test "ticks go when the manager leaves the screen" {
+  play(() => {
+    tab = open_studio().mara.open_tab("/discounts")
+    tab.click(cowboy_box)
+    tab.click(winter_box)
+    match each(Return.by_link, Return.by_back, Return.by_reload) {
+      :by_link => {
+        tab.click("Calendar")
+        tab.click(css("nav a[href='/discounts']"))
+      }
+      :by_back => {
+        tab.click("Calendar")
+        tab.back()
+      }
+      :by_reload => tab.reload()
+    }
+
+    wait(5s)
+    expect boxed_titles(tab).size == 3 and ticked_titles(tab) == []
+  })
+}
+
+test "at any width the boxes are in sight, and a tap on one or just beside it opens nothing" {
+  play(() => {
+    tab = open_studio().mara.open_tab("/discounts")
+    for width in [390, 768, 800, 1280] {
+      tab.resize(width, 800)
+      (heading, row) = (tab.bounding_box(heading_box), tab.bounding_box(cowboy_box))
+      expect (heading.x - row.x).abs() < 1 and row.x + row.width < F64(width)
+
+      tab.click(cowboy_box)
+      tab.point_at(css("tbody tr:nth-child(2) .tick"), -8, 24)
+      tab.pointer_down()
+      tab.pointer_up()
+      expect ticked_titles(tab) == ["Kiss of the Cowboy", "A Winter of Letters"]
+      tab.click(heading_box)
+      tab.click(heading_box)
+      expect tab.address() == "/discounts" and ticked_titles(tab) == []
+    }
+  })
+}
