@@ -43,6 +43,14 @@ nav .count {
 }
 .whoami .wide-only { overflow: hidden; text-overflow: ellipsis; white-space: nowrap }
 
+/* A warning may name many discounts, and stays. On a phone it mustn't hide the nav or Approve. */
+.messages [data-kind] > :not(button) { max-height: 35dvh; overflow-y: auto; white-space: pre-line }
+@media (width <= 48rem) {
+  .messages:has([data-kind=warning]), body:has(.approve-bar) .messages {
+    --toasts-inset: auto 1rem calc(7.25rem + env(safe-area-inset-bottom)) auto;
+  }
+}
+
 /* The screens that need no account */
 .porch { display: grid; grid-template-columns: 1fr 1fr; min-height: 100dvh }
 .porch > aside {

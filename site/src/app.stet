@@ -4,6 +4,7 @@ import site
 import ../../src/decisions
 import ./layout { Porch, Shell }
 import ./account_screen
+import ./approve_button
 import ./book_editor
 import ./book_screen
 import ./books_screen
@@ -21,8 +22,8 @@ import ./stores_screen
 // The page's settings, which an ordinary app leaves as they are.
 const config = site.Config {}
 
-// Only this form decides, and it proves that it sends the version that the manager opened.
-claim never uses decisions.approve except [decision_form.DecisionForm]
+// Only these decide, and each proves that it sends the version that the manager opened or ticked.
+claim never uses decisions.approve except [decision_form.DecisionForm, approve_button.ApproveButton]
 claim never uses decisions.decline except [decision_form.DecisionForm]
 
 // This takes a screen's place if there's no such address, or if a query that the screen awaits is

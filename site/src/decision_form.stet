@@ -7,6 +7,7 @@ import ../../share/discount { Note }
 import ../../src/decisions { Opened }
 import ../../src/planner { Overview }
 import ../../src/reviews { Review }
+import ./approve_button
 import ./history { History }
 import ./opened_version { as_opened }
 
@@ -15,7 +16,8 @@ type Verdict = approve | decline
 // The screen follows the author's edits as she makes them, but `opened` doesn't. It stays as it was
 // until the manager says that they've read the changes, and it's what the server is asked about.
 pub view DecisionForm(review: Review, overview: Overview, edit opened: Opened) {
-  claim never uses decisions.approve except [decide]
+  // This form doesn't draw the list's button, but the check counts every screen as in its reach.
+  claim never uses decisions.approve except [decide, approve_button.try_to_approve]
   claim never uses decisions.decline except [decide]
 
   live is_behind = @opened != as_opened(review)

@@ -6,6 +6,7 @@ import ../../share/catalog { Book }
 import ../../share/discount { Discount, Stage }
 import ../../share/money { Price }
 import ../../src/planner { Overview }
+import ./approve_button { ApproveButton }
 import ./authors { authors_of }
 import ./stage_badge { stage_label, StageBadge }
 import ./ticks { HeadingBox, RowBox, tick_list }
@@ -55,7 +56,12 @@ pub view AllDiscounts(overview: Overview) {
   live chosen_authors = @query.filter_values("author_id")
   live stages =
     Stage.all.map(stage => FilterOption { value: stage.name, label: stage_label(stage) })
-  live box_column: List<data_table.Column> = if overview.is_manager { [data_table.actions_column("Ticked")] } else { [] }
+  live box_column: List<data_table.Column> = if overview.is_manager {
+    [data_table.actions_column("Ticked")]
+  } else {
+    []
+  }
+
   live columns = [
     data_table.column("title", "Book", cell_class: "wrap"),
     data_table.column("author", "Author", hidden: not overview.is_manager),
@@ -98,10 +104,17 @@ pub view AllDiscounts(overview: Overview) {
         if overview.is_manager { <data_table.Filter table={@with_ids} field="author_id"/> }
       }
     </data_table.Toolbar>
-    <data_table.Table table={@table} label="Discounts" empty="No discounts have been proposed yet." class="ticks">
+    <data_table.Table
+      table={@table}
+      label="Discounts"
+      empty="No discounts have been proposed yet."
+      class="ticks"
+    >
       view header(index, column) {
         if column.is_actions {
-          <th scope="col" class="table-select"><HeadingBox ticks={@ticks} ids={@table.page.map(row => copy row.id)}/></th>
+          <th scope="col" class="table-select">
+            <HeadingBox ticks={@ticks} ids={@table.page.map(row => copy row.id)}/>
+          </th>
         } else {
           <data_table.Header table={@table} index={index} column={column}/>
         }
@@ -116,6 +129,7 @@ pub view AllDiscounts(overview: Overview) {
     </data_table.Table>
     <data_table.Footer table={@table}/>
   </div>
+  <ApproveButton ticks={@ticks}/>
 }
 
 // The authors who have a discount.

@@ -2,11 +2,21 @@
 // do, since it gives every row a box, and drops the rows that a filter hides.
 import ../../src/decisions { Opened }
 import ../../src/planner { Overview }
+import ./wording { days_of }
+
+// `name` has the discount's book and its days.
+pub data Tick { version: Opened, name: Text }
 
 pub helper tick_list(overview: Overview) {
   // Each one's version when it was ticked. The list follows an author's edits, but these don't.
   var held = Map<Text, Opened>()
+  pub var is_locked = false
   live waiting = waiting_versions(overview)
+
+  pub live all = overview.discounts.filter_map(discount => {
+    version = try @held.get(discount.id)
+    some(Tick { version, name: "{version.book.title}, {days_of(discount, overview.today)}" })
+  })
 
   // A tick goes for good, and doesn't come back if its discount is sent again.
   task drop_those_not_waiting {
@@ -28,6 +38,14 @@ pub helper tick_list(overview: Overview) {
       }
     }
   }
+
+  // Once they've been sent, it's too late to untick one.
+  pub fn lock() { @is_locked = true }
+
+  pub fn clear() {
+    @held.clear()
+    @is_locked = false
+  }
 }
 
 // What can be ticked, by id. For an author, that's nothing.
@@ -46,7 +64,12 @@ fn waiting_versions(overview: Overview) -> Map<Text, Opened> {
 
 pub view RowBox(ticks: tick_list, id: Text, name: Str) {
   if ticks.can_tick(id) {
-    <TickBox aria-label="Tick {name}" checked={ticks.has(id)} on.change={ticks.set([id], checked)}/>
+    <TickBox
+      aria-label="Tick {name}"
+      disabled={ticks.is_locked}
+      checked={ticks.has(id)}
+      on.change={ticks.set([id], checked)}
+    />
   }
 }
 
@@ -57,11 +80,11 @@ pub view HeadingBox(ticks: tick_list, ids: [Text]) {
 
   <TickBox
     aria-label="Tick the waiting discounts on this page"
-    disabled={@waiting.is_empty()}
+    disabled={ticks.is_locked or @waiting.is_empty()}
     checked={0 < @ticked and @ticked == @waiting.size}
     indeterminate={0 < @ticked < @waiting.size}
     on.change={ticks.set(@waiting, checked)}
   />
 }
 
-view TickBox(...input) { <label class="tick"><input type="checkbox" .../></label> }
+view TickBox(...input) {<label class="tick"><input type="checkbox" .../></label>}

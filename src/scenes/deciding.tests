@@ -17,7 +17,7 @@ fn winter_status(studio: Studio) -> Status {
   studio.rosa.send(Server.discounts.one(studio.winter_sale)).status
 }
 
-fn reprice_winter(studio: Studio, price: Price) {
+pub fn reprice_winter(studio: Studio, price: Price) {
   terms = studio.rosa.send(Server.discounts.one(studio.winter_sale)).terms
   change = Edit.of(terms, Terms { ..terms, price })
   _ = studio.rosa.send(Server.discounts.revise(studio.winter_sale, change))

@@ -1,0 +1,73 @@
+// Approves the ticked discounts, each by the call that its own screen makes, and says how it went.
+import calls { CallError, Seen }
+import icons { Icon }
+import widgets/toasts
+import ../../src/decisions { Opened }
+import ./opened_version
+import ./ticks { Tick, tick_list }
+
+pub view ApproveButton(ticks: tick_list) {
+  action approve_ticked() {
+    skip if running
+
+    claim before Server.decisions.approve(sent, reply) {
+      reply == "" and any tick in old ticks.all { tick.version == sent.value }
+    }
+
+    ticked = copy ticks.all
+    ticks.lock()
+
+    // The calls are all queued at once, so that the list isn't refreshed after each of them.
+    problems = await all_of(ticked, tick => await try_to_approve(tick.version))
+    ticks.clear()
+    report(ticked, problems)
+  }
+
+  if not ticks.all.is_empty() {
+    <div class="approve-bar">
+      <button class="primary" aria-busy={approve_ticked.running} on.click={approve_ticked()}>
+        <Icon name={icons.check}/>"Approve {ticks.all.size.with_noun("discount", "discounts")}"
+      </button>
+    </div>
+  }
+}
+
+// Returns what to say of the discount, or none if it was approved.
+fn try_to_approve(version: Opened) -> Text? {
+  // The list doesn't show what has changed, so it's no way round opening a new version.
+  if opened_version.recall(version.id) is some(opened) and opened != version {
+    return "was not approved. It has changed since you opened it, so open the new version first."
+  }
+
+  // allow(unchecked-edit): a refresh never changes a ticked version.
+  await Server.decisions.approve(Seen.of(version), "") catch failure { return outcome(failure) }
+  opened_version.forget(version.id)
+  none
+}
+
+fn outcome(failure: CallError) -> Text {
+  if failure.kind is :uncertain {
+    return "may or may not have been approved. Check its status."
+  }
+
+  if failure.code == "changed_elsewhere" {
+    return "was not approved. It or its book has changed since you ticked it."
+  }
+
+  "was not approved. {failure.message}"
+}
+
+fn report(ticked: [Tick], problems: [Text?]) {
+  approved = problems.count(problem => problem is none)
+  var message = "{approved.with_noun("discount was", "discounts were")} approved."
+  for at, problem in problems {
+    if problem is some(words) { message.add("\n\n{ticked[at].name}, {words}") }
+  }
+
+  if approved == problems.size {
+    toasts.show(message, kind: :success)
+  } else {
+    // It stays until it's dismissed, even while they open each discount that it names.
+    toasts.show(message, kind: :warning, duration: 0s)
+  }
+}
