@@ -4,29 +4,31 @@ import icons { Icon }
 import widgets/toasts
 import ../../src/decisions { Opened }
 import ./opened_version
-import ./ticks { Tick, tick_list }
+import ./ticks { tick_list }
 
 pub view ApproveButton(ticks: tick_list) {
+  claim never uses decisions.approve except [approve_ticked]
+
   action approve_ticked() {
     skip if running
 
     claim before Server.decisions.approve(sent, reply) {
-      reply == "" and any tick in old ticks.all { tick.version == sent.value }
+      (old ticks.versions).has(sent.value) and reply == ""
     }
 
-    ticked = copy ticks.all
+    (versions, names) = (copy ticks.versions, ticks.names())
     ticks.lock()
 
     // The calls are all queued at once, so that the list isn't refreshed after each of them.
-    problems = await all_of(ticked, tick => await try_to_approve(tick.version))
+    problems = await all_of(versions, version => await try_to_approve(version))
     ticks.clear()
-    report(ticked, problems)
+    report(versions, problems, names)
   }
 
-  if not ticks.all.is_empty() {
+  if not ticks.versions.is_empty() {
     <div class="approve-bar">
       <button class="primary" aria-busy={approve_ticked.running} on.click={approve_ticked()}>
-        <Icon name={icons.check}/>"Approve {ticks.all.size.with_noun("discount", "discounts")}"
+        <Icon name={icons.check}/>"Approve {ticks.versions.size.with_noun("discount", "discounts")}"
       </button>
     </div>
   }
@@ -57,11 +59,11 @@ fn outcome(failure: CallError) -> Text {
   "was not approved. {failure.message}"
 }
 
-fn report(ticked: [Tick], problems: [Text?]) {
+fn report(versions: [Opened], problems: [Text?], names: Map<Text, Text>) {
   approved = problems.count(problem => problem is none)
   var message = "{approved.with_noun("discount was", "discounts were")} approved."
   for at, problem in problems {
-    if problem is some(words) { message.add("\n\n{ticked[at].name}, {words}") }
+    if problem is some(words) { message.add("\n\n{names[versions[at].id]}, {words}") }
   }
 
   if approved == problems.size {

@@ -4,19 +4,12 @@ import ../../src/decisions { Opened }
 import ../../src/planner { Overview }
 import ./wording { days_of }
 
-// `name` has the discount's book and its days.
-pub data Tick { version: Opened, name: Text }
-
 pub helper tick_list(overview: Overview) {
   // Each one's version when it was ticked. The list follows an author's edits, but these don't.
   var held = Map<Text, Opened>()
   pub var is_locked = false
   live waiting = waiting_versions(overview)
-
-  pub live all = overview.discounts.filter_map(discount => {
-    version = try @held.get(discount.id)
-    some(Tick { version, name: "{version.book.title}, {days_of(discount, overview.today)}" })
-  })
+  pub live versions = @held.values()
 
   // A tick goes for good, and doesn't come back if its discount is sent again.
   task drop_those_not_waiting {
@@ -27,6 +20,17 @@ pub helper tick_list(overview: Overview) {
 
   pub fn can_tick(id: Str) -> Bool { @waiting.has(id) }
   pub fn has(id: Str) -> Bool { @held.has(id) }
+
+  // Each one's book and its days as they are now, by id.
+  pub fn names() -> Map<Text, Text> {
+    var found = Map<Text, Text>()
+    for discount in overview.discounts {
+      version = @held.get(discount.id) else continue
+      found[discount.id] = "{version.book.title}, {days_of(discount, overview.today)}"
+    }
+
+    found
+  }
 
   // One that's already ticked keeps its version.
   pub fn set(ids: [Text], is_ticked: Bool) {

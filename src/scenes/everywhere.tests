@@ -84,6 +84,7 @@ test "clicking and typing at random never breaks the page" {
   play(() => {
     studio = open_studio()
     user = each(copy studio.rosa, copy studio.mara)
-    user.open_tab(each("/", "/stores", "/discounts/{studio.winter_sale}")).run_random_steps(40)
+    user.open_tab(each("/", "/stores", "/discounts", "/discounts/{studio.winter_sale}"))
+      .run_random_steps(40)
   })
 }
