@@ -93,7 +93,8 @@ Approving from the list:
 
 - On a manager's Discounts screen, each waiting row has a tick box, and the heading's box ticks or unticks those of the page that's shown. A book's own list has none.
 - Ticks stay through searches, filters, sorts and pages, and go when the manager leaves the screen. A row that stops waiting loses its tick, and doesn't get it back if it waits again.
-- The button counts every tick, in sight or not, and approves those discounts with no reply. One that's refused doesn't stop the others. Afterward nothing is ticked, and the search, filters and order are as they were.
-- A message says how many were approved. If any wasn't, it names each by its book and days, says why, and stays until it's dismissed.
+- The button counts every tick, in sight or not, and approves those discounts with no reply. One that's refused doesn't stop the others. The boxes are locked until all are answered. Afterward nothing is ticked, and the search, filters and order are as they were.
+- A message says how many were approved. If any wasn't, it names each by its book and days, says why, and stays until it's dismissed. One whose answer never came is named as possibly approved.
+- The approvals are saved one by one. Going to another screen doesn't stop them, but closing the tab may, and the browser asks first.
 - If a discount or its book changes after it's ticked, it keeps its tick but is refused, and can then be ticked again. If it changed while the manager had it open in that tab, it's refused until they open the new version on its own screen.
 - A waiting discount of a manager's own book has a box like any other, and is refused.

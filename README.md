@@ -2,7 +2,7 @@
 
 A discount calendar for authors and their manager. It shows what a copy earns in each store once the stores have matched one another's sale prices, and until each has gone back up.
 
-- **A manager** enters each store's royalty bands, the rivals that it matches and its days to go back up, invites authors, approves or declines their discounts, and can end a running one early.
+- **A manager** enters each store's royalty bands, the rivals that it matches and its days to go back up, invites authors, approves or declines their discounts, approves several at once from the list, and can end a running one early.
 - **An author** lists her books and proposes dated discounts. As she types, she sees how far the price will travel, how long it will linger, and which royalty bands it will drop her out of.
 - **Both** get a month's calendar, a chart of each book's earnings per copy in every store, and a map of who matches whom.
 
@@ -52,7 +52,8 @@ These are about changes, and not about rows that another release saved. They tak
 
 - Only `approve` and `decline` (src/decisions.stet) can record a decision. Each succeeds only if the discount is still at the revision that was sent and its book's details are the same, and it leaves the terms and every other discount alone. The server never makes up a `Seen` with `Seen.of`, so that revision comes from the request.
 - While another person's discount is waiting, approved or running, a manager is permitted to decline it or to end it early (src/access.stet). That the request then succeeds is only tested. Nobody can end its lingering early.
-- On the page, only the decision form calls them, and it sends the version that it holds as opened. That rests on Stet's experimental model of a page. That the held version changes only when the manager opens the new one is only tested, through links, Back, reloads and outages. The tab stores it, so in a browser that allows no storage it lasts only while they stay on the screen.
+- On the page, only the decision form calls them, and the list's button calls `approve`. The form sends the version that it holds as opened. The button sends only versions that were held as ticked when it was pressed, and no reply. Both rest on Stet's experimental model of a page. That the form's version changes only when the manager opens the new one is only tested, through links, Back, reloads and outages. The tab stores it, so in a browser that allows no storage it lasts only while they stay on the screen.
+- An approval from the list is that same `approve`, so it adds one entry in the manager's name, and a second one of the same version is refused.
 
 ### Privacy
 
@@ -75,6 +76,7 @@ The server refuses a change that breaks one of these, but they aren't proved:
 - That a proper request succeeds. src/model.tests compares what's allowed and saved with a plain model, through stale screens, passing days and crashes, and src/races.tests does so for three callers at once. src/quotas.tests goes right up to each of an author's limits.
 - That a refused pricing edit names the first day on which it would be saved (src/repricing.tests), and that the book's form lists the approvals that a save would cost.
 - That an approval is saved once through lost replies, crashes and a failing disk.
+- That the list holds just the rows that were ticked, each at its version then, and that the button sends them all, leaves out one that has changed since it was opened, and reports each outcome. src/scenes/approving_late.tests compares the ticks and what's saved with a plain model.
 - That a store's bands, rivals and days are saved as the manager entered them.
 - That every route refuses a visitor, but for those that let someone in, that only a manager invites people, and that no other reply gives away an author's plans (src/access.tests).
 - That no request makes the server panic. That search can't get three routes to save, which it lists, so plain tests cover those.
@@ -87,7 +89,7 @@ The server refuses a change that breaks one of these, but they aren't proved:
 - site/ is the page, which starts in site/src/app.stet.
 - NOTES.md has the rules in a user's words, including those that the brief is silent on.
 
-The page uses Stet's look, data tables, dialogs, toasts, tabs, tooltips and MultiSelect. Stet has no chart or calendar, so those are drawn here. Three parts that might have fitted were left: extra/sortable, since bands are ordered by their prices; extra/zoomable, since the map fits on the screen; and uploads, since covers are only drawn from their titles. The short lists in cards and on the People screen aren't data tables, as they have no columns to sort.
+The page uses Stet's look, data tables, dialogs, toasts, tabs, tooltips and MultiSelect. Stet has no chart or calendar, so those are drawn here. Three parts that might have fitted were left: extra/sortable, since bands are ordered by their prices; extra/zoomable, since the map fits on the screen; and uploads, since covers are only drawn from their titles. The tick boxes aren't a data table's own selection, which gives every row a box and drops the rows that a filter hides. The short lists in cards and on the People screen aren't data tables, as they have no columns to sort.
 
 ## Putting it online
 Stet's pages are experimental.
@@ -102,3 +104,5 @@ For a hosting service, run `stet release --verify --target x86_64-linux-gnu` and
 Data from a release that had no days to go back up opens with every store at 0 days. Such a release won't start on what this one has saved, so take a backup first.
 
 An author who set out to fill all her limits would take about 1.4 GB of memory. One save can write 64 MiB, so a pricing edit that would send back some 600 approved discounts with the longest histories and notes is refused, and changes nothing, until she withdraws some.
+
+The list's button saves its approvals one after another, so each takes a round trip. With 5,000 discounts listed, the server also spends about 20 ms on each.
