@@ -46,7 +46,7 @@ nav .count {
 /* A warning may name many discounts, and stays. On a phone it mustn't hide the nav or Approve. */
 .messages [data-kind] > :not(button) { max-height: 35dvh; overflow-y: auto; white-space: pre-line }
 @media (width <= 48rem) {
-  .messages:has([data-kind=warning]), body:has(.approve-bar) .messages {
+  .messages:has([data-kind=warning]) {
     --toasts-inset: auto 1rem calc(7.25rem + env(safe-area-inset-bottom)) auto;
   }
 }
