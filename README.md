@@ -23,14 +23,16 @@ For a book on any day (share/, and earnings.stet and stretches.stet in site/src/
 - The stores are just those that sell the book. The discounts are just its own approved ones, and its waiting ones if they're asked for. One that was ended early stops on that day, and lingers from there.
 - Matching always comes to an end. On every day, lingering or not, no store is left dearer than the regular price, its own discount, a price that lingers there or a rival that it matches, however many stores the price passes through.
 - No price is lower than that: each is the regular price, or that of a discount that's running or still lingering there, and reaches the store by a real chain of matches.
-- A discount lingers only in a store that matches one that it names, directly or through others. It lasts there as long as in the slowest store that passes it on from outside the store's ring, and then for the days of the whole ring. A store in no ring counts as a ring of one. That this comes to the longest chain, with each store's days counted once, is only tested (share/lingering.tests).
+- A discount lingers only in a store that matches one that it names, directly or through others. That store waits for the slowest store that passes it the price, and then for its own days. Stores that match one another go back up together: they wait for the slowest store that passes the price to any of them, and then for all their own days added up. That this comes to the longest chain, with each store's days counted once, is only tested (share/lingering.tests).
 - Every price goes back up: no discount outlasts its last day by more than all the stores' days added together. With every store at 0 days nothing lingers, so the figures are those of the running discounts alone.
 - A price is marked as lingering only if no running discount gives it, and its last day is the latest of the discounts that linger there at that price.
 - The royalty is that final price times the rate of that price's band, rounded down to a whole cent.
 - A table's row has those figures unchanged, under the right store's name. A store's bars on the chart cover each day once, and each has that day's figures.
 - The overview that the server sends for all this has every store, and the user's books and discounts, as they were saved.
 
-These stop at the values that a view is given. Which book, day and switch each screen passes in, the sale that a discount's own screen adds, the lists of where it lingers, the notice of another discount, the calendar's tails, and all that's then drawn or put into words are only tested.
+Every figure uses the book and the stores as they are today. So a lingering price leaves the figures at once if the author takes the book out of the store that it came from, or a manager changes the matches or the days.
+
+Working the figures out is proved, but showing them is only tested. That includes which book, day and discounts each screen asks about, which author a book is shown under, the lists of where a price lingers, the notice of another discount, the calendar's tails, and all that's drawn or put into words.
 
 ### Every change that the server can save
 
@@ -39,8 +41,8 @@ These are in `State.rules` (src/state.stet), so they cover mutations that are ad
 - Only a manager changes a store. Only its author changes a book, and a manager lists none.
 - Only a manager approves or declines a discount, and never one of their own. They approve only what's waiting, by its first day, and can't decline what's withdrawn.
 - Only its author adds, edits, withdraws or removes a discount, and it stays with her book. New terms always wait for approval.
-- An approved discount that has begun can't be changed, except by its author or a manager, to end today. That never adds a day, and can't be undone.
-- Each change adds one entry to a discount's history, with who made it, when, what they did and the terms. Earlier entries never change.
+- An approved discount that has begun can't be changed, except by its author or a manager, to end today. That never adds a day and can't be undone, so it can't be done to one that's over and only lingers.
+- Each change adds one entry to a discount's history, with who made it, when, what they did and the terms. Earlier entries never change, but the whole history goes if the author removes the book.
 - When a proposal is saved or approved, it's below the regular price, in stores that sell the book, and not in the past.
 - While a discount is waiting, approved or running, neither it nor its stores can be removed, and no edit to its book puts the regular price at or below it, or leaves one of its stores.
 - After a pricing edit, which changes a book's regular price or puts it back in a store, none of its discounts is approved or running. Only such an edit sends an approved discount back to wait with the same terms, and its history says so. Sending a book's discounts back touches no other (src/repricing.stet).
@@ -50,10 +52,13 @@ These are about changes, and not about rows that another release saved. They tak
 
 ### Decisions
 
-- Only `approve` and `decline` (src/decisions.stet) can record a decision. Each succeeds only if the discount is still at the revision that was sent and its book's details are the same, and it leaves the terms and every other discount alone. The server never makes up a `Seen` with `Seen.of`, so that revision comes from the request.
-- While another person's discount is waiting, approved or running, a manager is permitted to decline it or to end it early (src/access.stet). That the request then succeeds is only tested. Nobody can end its lingering early.
-- On the page, only the decision form calls them, and the list's button calls `approve`. The form sends the version that it holds as opened. The button sends only versions that were held as ticked when it was pressed, and no reply. Both rest on Stet's experimental model of a page. That the form's version changes only when the manager opens the new one is only tested, through links, Back, reloads and outages. The tab stores it, so in a browser that allows no storage it lasts only while they stay on the screen.
-- An approval from the list is that same `approve`, so it adds one entry in the manager's name, and a second one of the same version is refused.
+- Only `approve` and `decline` (src/decisions.stet) can record a decision. Each succeeds only if the discount is still at the revision that was sent and its book's details are the same, and it leaves the terms and every other discount alone. That revision is always the request's, and never one that the server made up.
+- While another person's discount is waiting, approved or running, a manager is permitted to decline it or to end it early (src/access.stet). That the request then succeeds is only tested.
+- On the page, only a discount's decision form and the list's button can approve, and only the form can decline.
+- The form sends the version that the page remembers as opened. The button sends only versions that the page remembers as ticked when it's pressed, and no reply. Both rest on Stet's experimental model of a page, and the form's proof wouldn't notice if it were changed to approve through the button's code.
+- An approval from the list adds one entry in the manager's name, like any other, and a second one of the same version is refused.
+
+So the rule that a discount is never approved if it was edited since it was opened is proved only in part. That the page remembers the right versions is only tested, and so are the rules that the button approves only ticked rows and refuses one that has changed since it was opened. Each tab remembers for itself, so the list doesn't know what was opened in another. If the browser stores nothing, an opened version is forgotten when the manager leaves its screen.
 
 ### Privacy
 
@@ -76,6 +81,7 @@ The server refuses a change that breaks one of these, but they aren't proved:
 - That a proper request succeeds. src/model.tests compares what's allowed and saved with a plain model, through stale screens, passing days and crashes, and src/races.tests does so for three callers at once. src/quotas.tests goes right up to each of an author's limits.
 - That a refused pricing edit names the first day on which it would be saved (src/repricing.tests), and that the book's form lists the approvals that a save would cost.
 - That an approval is saved once through lost replies, crashes and a failing disk.
+- That the version remembered as opened changes only when the manager opens the new one, through links, Back, reloads and outages.
 - That the list holds just the rows that were ticked, each at its version then, and that the button sends them all, leaves out one that has changed since it was opened, and reports each outcome. src/scenes/approving_late.tests compares the ticks and what's saved with a plain model.
 - That a store's bands, rivals and days are saved as the manager entered them.
 - That every route refuses a visitor, but for those that let someone in, that only a manager invites people, and that no other reply gives away an author's plans (src/access.tests).
