@@ -23,6 +23,13 @@ pub fn reprice_winter(studio: Studio, price: Price) {
   _ = studio.rosa.send(Server.discounts.revise(studio.winter_sale, change))
 }
 
+pub fn edit_winter_book(studio: Studio, change: fn(edit BookDetails)) {
+  was = studio.rosa.send(Server.books.one(studio.winter)).details
+  var details = copy was
+  change(edit details)
+  _ = studio.rosa.send(Server.books.update(studio.winter, Edit.of(was, details)))
+}
+
 test "a manager reads a proposal's figures and approves it, and the author sees the reply" {
   play(() => {
     studio = open_studio()
