@@ -1,6 +1,8 @@
 // Approving from the list a discount that the manager has opened in another tab.
 import test_tabs { BrowserTab }
 import server/scenarios { wait }
+import ../../share/discount { Status }
+import ../../share/money { Price }
 import ../account { sign_in_by_form }
 import ../main { play }
 import ../people { invited }
@@ -102,5 +104,102 @@ test "signing out ends what was opened, for the same manager and for the next" {
     sign_in_by_form(second, next, "a-password")
     list.reload()
     expect approve_winter(list) == "1 discount was approved."
+  })
+}
+
+// What the manager does in one of two tabs, what the author does next, and whether the manager then
+// tries to approve it from the list in the other tab.
+type TabNumber = Int where 0 <= it <= 1
+type Move = look | open_new_version | decline | look_in_new_tab
+type Work = nothing | edit_terms | edit_book
+data Round { tab: TabNumber, move: Move, work: Work, tries_the_list: Bool }
+
+// The book has one of two series, so a second edit changes it back.
+data Version { revision: Int = 1, is_in_series: Bool = false }
+
+data Model {
+  status: Status = :waiting,
+  now: Version = Version {},
+  in_tabs: List<Version?> = [none, none],
+  last_opened: Version? = none,
+}
+
+fn Model.open(edit self, tab: TabNumber) {
+  @in_tabs[tab] = @now
+  @last_opened = @now
+}
+
+// A tab that has an older version open goes on asking. She has still seen what's waiting there.
+fn Model.look(edit self, tab: TabNumber) {
+  if (@in_tabs[tab] else @now) == @now { @open(tab) }
+  if @status is :waiting and @last_opened is none { @last_opened = @now }
+}
+
+fn Model.set(edit self, status: Status) {
+  @status = status
+  @now.revision += 1
+}
+
+fn Model.decide(edit self, tab: TabNumber, status: Status) {
+  @set(status)
+  @in_tabs[tab] = none
+  @last_opened = none
+}
+
+test "whichever tabs she uses, the list approves just what's unchanged since she last opened it" (
+  rounds: [Round; 8],
+) {
+  set_time_limit(2m)
+  play(() => {
+    studio = open_studio()
+    var tabs = [studio.mara.open_tab("/"), studio.mara.open_tab("/")], model = Model {}
+    for number, round in rounds {
+      if round.move is :look_in_new_tab {
+        tabs[round.tab].close()
+        tabs[round.tab] = studio.mara.open_tab("/")
+        model.in_tabs[round.tab] = none
+      }
+
+      tab = tabs[round.tab]
+      tab.visit("/discounts/{studio.winter_sale}")
+      wait(3s)
+      model.look(round.tab)
+      is_behind = model.in_tabs[round.tab] != model.now
+      expect tab.is_visible("Open the new version") == (is_behind and model.status is not :declined)
+      if round.move is :open_new_version and is_behind and model.status is not :declined {
+        tab.click("Open the new version")
+        model.open(round.tab)
+      } else if round.move is :decline and not is_behind and model.status is :waiting {
+        tab.click("Decline")
+        wait(10s)
+        model.decide(round.tab, :declined)
+      }
+
+      match round.work {
+        :nothing => {}
+        :edit_terms => {
+          reprice_winter(studio, Price.units(number))
+          model.set(:waiting)
+        }
+        :edit_book => {
+          model.now.is_in_series = not model.now.is_in_series
+          series = if model.now.is_in_series { "Letters" } else { "" }
+          edit_winter_book(studio, book => { book.series = series })
+        }
+      }
+
+      if round.tries_the_list and model.status is :waiting {
+        list_tab = 1 - round.tab
+        tabs[list_tab].visit("/discounts")
+        if (model.last_opened else model.now) == model.now {
+          expect approve_winter(tabs[list_tab]) == "1 discount was approved."
+          model.decide(list_tab, :approved)
+        } else {
+          expect approve_winter(tabs[list_tab]) == "0 discounts were approved. {since_opened}"
+        }
+      }
+
+      expect standing(studio)[1] == (model.status, model.now.revision)
+    }
   })
 }
