@@ -19,6 +19,7 @@ Approval:
 
 - Only a manager approves or declines a discount, and never one for a book of their own.
 - A discount is never approved if its author has edited it since the manager opened it, even if she has changed it back. On the list, ticking it counts as opening it too.
+- While a manager stays signed in, their list approves no discount that was edited since they last opened it in that browser and left it undecided.
 - The list's button approves no discount that isn't ticked.
 - An approval from the list is like any other. It's one entry in that discount's history, in the manager's name, however often the button is pressed.
 - An edited discount always waits for approval again.
@@ -84,7 +85,7 @@ Discounts:
 - Only approved discounts change the figures, unless "Count waiting discounts" is on. A discount's own screen shows what it would do beside the approved ones.
 - In a window of 1280 pixels or more, a book's chart gives the royalty of even a one-day sale. Where amounts would collide, the regular royalty gives way first, then the higher one, and of two that are equal the later. It moves along its bar if it can, and is otherwise left out. A narrow chart only gives the amounts that fit their bars.
 - A proposal that's still undecided when its first day ends is missed, and needs new dates.
-- If a discount or its book changes while a manager has it open, they have to open the new version before they can decide. A book that's been changed back doesn't count. The discount stays open until they decide or close the tab, even if they visit another screen or reload.
+- If a discount or its book changes while a manager has it open, they have to open the new version before they can decide. A book that's been changed back doesn't count. The discount stays open in that tab until they decide there, sign out or close it, even if they visit another screen, reload, or open the new version in another tab.
 - A change to a store's terms doesn't stop a decision that's open, and nor does the approval of an overlapping discount. The figures on the manager's screen follow both.
 - Until an approved discount begins, its author can edit or withdraw it, and a manager can take back the approval. After that she or any manager can only end it early, which makes today its last day. The history names whoever did.
 - Saving an approved discount unchanged keeps its approval. Saving a declined or withdrawn one sends it to the manager again.
@@ -96,5 +97,7 @@ Approving from the list:
 - The button counts every tick, in sight or not, and approves those discounts with no reply. One that's refused doesn't stop the others. The boxes are locked until all are answered. Afterward nothing is ticked, and the search, filters and order are as they were.
 - A message says how many were approved. If any wasn't, it names each by its book and days, says why, and stays until it's dismissed. One whose answer never came is named as possibly approved.
 - The approvals are saved one by one. Going to another screen doesn't stop them, but closing the tab may, and the browser asks first.
-- If a discount or its book changes after it's ticked, it keeps its tick but is refused, and can then be ticked again. If it changed while the manager had it open in that tab, it's refused until they open the new version on its own screen.
+- If a discount or its book changes after it's ticked, it keeps its tick but is refused, and can then be ticked again.
+- The list goes by the version that the manager last opened in any tab of that browser, even a closed one. If the discount or its book has changed since, it's refused until they open the new version on its own screen. Signing out ends that, and so does a decision of theirs in that browser, once its answer has come.
+- Coming back to a tab that asks about a newer version doesn't open it. But if it's waiting, and the list has no opened version to go by, the list goes by the one that's shown.
 - A waiting discount of a manager's own book has a box like any other, and is refused.

@@ -58,7 +58,7 @@ These are about changes, and not about rows that another release saved. They tak
 - The form sends the version that the page remembers as opened. The button sends only versions that the page remembers as ticked when it's pressed, and no reply. Both rest on Stet's experimental model of a page, and the form's proof wouldn't notice if it were changed to approve through the button's code.
 - An approval from the list adds one entry in the manager's name, like any other, and a second one of the same version is refused.
 
-So the rule that a discount is never approved if it was edited since it was opened is proved only in part. That the page remembers the right versions is only tested, and so are the rules that the button approves only ticked rows and refuses one that has changed since it was opened. Each tab remembers for itself, so the list doesn't know what was opened in another. If the browser stores nothing, an opened version is forgotten when the manager leaves its screen.
+So the rule that a discount is never approved if it was edited since it was opened is proved only in part. That the page remembers the right versions is only tested, and so are the rules that the button approves only ticked rows and refuses one that has changed since it was opened. The browser does the remembering, so the list knows what was opened in any of its tabs, but not what was opened or decided in another browser. If the browser stores nothing, or its storage is full, the list doesn't know what was opened, and a version is forgotten when the manager leaves its screen.
 
 ### Privacy
 
@@ -81,7 +81,7 @@ The server refuses a change that breaks one of these, but they aren't proved:
 - That a proper request succeeds. src/model.tests compares what's allowed and saved with a plain model, through stale screens, passing days and crashes, and src/races.tests does so for three callers at once. src/quotas.tests goes right up to each of an author's limits.
 - That a refused pricing edit names the first day on which it would be saved (src/repricing.tests), and that the book's form lists the approvals that a save would cost.
 - That an approval is saved once through lost replies, crashes and a failing disk.
-- That the version remembered as opened changes only when the manager opens the new one, through links, Back, reloads and outages.
+- That the version remembered as opened changes only when the manager opens the new one, through links, Back, reloads and outages, and that the list goes by the last one from any tab. src/scenes/other_tabs.tests compares that with a plain model.
 - That the list holds just the rows that were ticked, each at its version then, and that the button sends them all, leaves out one that has changed since it was opened, and reports each outcome. src/scenes/approving_late.tests compares the ticks and what's saved with a plain model.
 - That a store's bands, rivals and days are saved as the manager entered them.
 - That every route refuses a visitor, but for those that let someone in, that only a manager invites people, and that no other reply gives away an author's plans (src/access.tests).

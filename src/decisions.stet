@@ -15,7 +15,8 @@ import ./today { today }
 // regular price and its stores decide what the discount costs.
 pub data Opened { id: Text, revision: Int, book: BookDetails }
 
-pub Opened is Json
+// A browser keeps these from one release to the next.
+pub Opened is Json { is_saved = true }
 
 export mutation approve(
   user: User,

@@ -16,11 +16,11 @@ pub view ApproveButton(ticks: tick_list) {
       (old ticks.versions).has(sent.value) and reply == ""
     }
 
-    (versions, names) = (copy ticks.versions, ticks.names())
+    (versions, listed, names) = (copy ticks.versions, copy ticks.waiting, ticks.names())
     ticks.lock()
 
     // The calls are all queued at once, so that the list isn't refreshed after each of them.
-    problems = await all_of(versions, version => await try_to_approve(version))
+    problems = await all_of(versions, version => await try_to_approve(version, listed[version.id]))
     ticks.clear()
     report(versions, problems, names)
   }
@@ -34,16 +34,21 @@ pub view ApproveButton(ticks: tick_list) {
   }
 }
 
-// Returns what to say of the discount, or none if it was approved.
-fn try_to_approve(version: Opened) -> Text? {
+const changed_since_ticked = "was not approved. It or its book has changed since you ticked it."
+
+// Returns what to say of the discount, or none if it was approved. `version` is the one that was
+// ticked, and `listed` is the one that the list shows now.
+fn try_to_approve(version: Opened, listed: Opened) -> Text? {
   // The list doesn't show what has changed, so it's no way round opening a new version.
-  if opened_version.recall(version.id) is some(opened) and opened != version {
+  if opened_version.last_in_any_tab(version.id) is some(opened) and opened != version {
+    // They may have opened the new version in another tab, which leaves only the tick out of date.
+    if opened == listed or opened.revision > listed.revision { return changed_since_ticked }
     return "was not approved. It has changed since you opened it, so open the new version first."
   }
 
   // allow(unchecked-edit): a refresh never changes a ticked version.
   await Server.decisions.approve(Seen.of(version), "") catch failure { return outcome(failure) }
-  opened_version.forget(version.id)
+  opened_version.forget(version)
   none
 }
 
@@ -52,9 +57,7 @@ fn outcome(failure: CallError) -> Text {
     return "may or may not have been approved. Check its status."
   }
 
-  if failure.code == "changed_elsewhere" {
-    return "was not approved. It or its book has changed since you ticked it."
-  }
+  if failure.code == "changed_elsewhere" { return changed_since_ticked }
 
   "was not approved. {failure.message}"
 }

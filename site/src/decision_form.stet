@@ -42,7 +42,7 @@ pub view DecisionForm(review: Review, overview: Overview, edit opened: Opened) {
       :decline => await Server.decisions.decline(seen, reply)
     }
 
-    opened_version.forget(seen.value.id)
+    opened_version.forget(seen.value)
     toasts.show(if verdict is :approve { "Approved." } else { "Declined." }, kind: :success)
     router.push("/discounts")
   }

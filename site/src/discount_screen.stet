@@ -23,13 +23,21 @@ view DiscountScreen(id: Text) at "/discounts/{id}" in Shell {
   live discount = @review.discount
   live book = @review.book
   live stage = @discount.stage(@overview.today)
-  var opened = opened_version.recall(id) else as_opened(@review)
+  var opened = opened_version.in_this_tab(id) else as_opened(@review)
 
   task remember_opened {
     run while @overview.is_manager
     restart on @opened
 
-    opened_version.remember(@opened)
+    if opened_version.in_this_tab(id) != @opened {
+      opened_version.remember(@opened)
+      return
+    }
+
+    // Back first shows the screen's old results, so this asks again. If that fails, so do the
+    // screen's own queries, which say so.
+    latest = await Server.reviews.one(id) catch _ { return }
+    opened_version.come_back_to(latest)
   }
 
   <title>"{sale_price(@discount.terms.price)}: {@book.details.title}"</title>

@@ -8,7 +8,7 @@ pub helper tick_list(overview: Overview) {
   // Each one's version when it was ticked. The list follows an author's edits, but these don't.
   var held = Map<Text, Opened>()
   pub var is_locked = false
-  live waiting = waiting_versions(overview)
+  pub live waiting = waiting_versions(overview)
   pub live versions = @held.values()
 
   // A tick goes for good, and doesn't come back if its discount is sent again.

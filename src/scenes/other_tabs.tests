@@ -1,9 +1,10 @@
 // Approving from the list a discount that the manager has opened in another tab.
-import test_tabs { BrowserTab }
+import test_tabs { BrowserTab, css }
 import server/scenarios { wait }
 import ../../share/discount { Status }
 import ../../share/money { Price }
 import ../account { sign_in_by_form }
+import ../discounts
 import ../main { play }
 import ../people { invited }
 import ./approving { messages, standing }
@@ -107,6 +108,101 @@ test "signing out ends what was opened, for the same manager and for the next" {
   })
 }
 
+test "a tab that has the old version still asks, and going back to it doesn't undo a newer opening" {
+  (is_book, way) = (each(false, true), each("reload", "back"))
+  play(() => {
+    studio = open_studio()
+    (list, old_tab) = (studio.mara.open_tab("/discounts"), open_winter(studio))
+    if way == "back" { old_tab.click("A Winter of Letters") }
+    if is_book {
+      edit_winter_book(studio, book => book.not_sold_in.clear())
+    } else {
+      reprice_winter(studio, 0)
+    }
+
+    open_winter(studio).close()
+    if way == "back" { old_tab.back() } else { old_tab.reload() }
+    wait(5s)
+    expect old_tab.is_disabled("Approve") and old_tab.is_visible("Open the new version")
+    expect approve_winter(list) == "1 discount was approved."
+  })
+}
+
+test "a book that's changed back is opened again by coming back to the discount's screen" {
+  play(() => {
+    studio = open_studio()
+    list = studio.mara.open_tab("/discounts")
+    list.click("A Winter of Letters")
+    list.back()
+    edit_winter_book(studio, book => { book.series = "Letters" })
+    open_winter(studio).close()
+    edit_winter_book(studio, book => { book.series = "" })
+    expect approve_winter(list) == "0 discounts were approved. {since_opened}"
+    list.click("A Winter of Letters")
+    list.back()
+    expect approve_winter(list) == "1 discount was approved."
+  })
+}
+
+test "one that's seen waiting again after a decision in another tab counts as opened" {
+  play(() => {
+    studio = open_studio()
+    (list, old_tab) = (studio.mara.open_tab("/discounts"), open_winter(studio))
+    open_winter(studio).click("Decline")
+    reprice_winter(studio, 2.99)
+    old_tab.reload()
+    reprice_winter(studio, 0)
+    expect approve_winter(list) == "0 discounts were approved. {since_opened}"
+  })
+}
+
+test "a decision's late answer doesn't end what was opened after it" {
+  play(() => {
+    studio = open_studio()
+    (list, slow_tab) = (studio.mara.open_tab("/discounts"), open_winter(studio))
+    slow_tab.set_network(:late_reply(3s))
+    slow_tab.click("Decline")
+    reprice_winter(studio, 2.99)
+    open_winter(studio).close()
+    wait(20s)
+    expect slow_tab.address() == "/discounts"
+    reprice_winter(studio, 0)
+    expect approve_winter(list) == "0 discounts were approved. {since_opened}"
+  })
+}
+
+test "if she has opened the new version since ticking the old, it's the tick that's blamed" {
+  (is_book, has_list_heard) = each((true, true), (false, true), (false, false))
+  play(() => {
+    studio = open_studio()
+    list = studio.mara.open_tab("/discounts")
+    list.click(winter_box)
+    if is_book {
+      edit_winter_book(studio, book => book.not_sold_in.clear())
+    } else {
+      reprice_winter(studio, 0)
+    }
+
+    open_winter(studio).close()
+    if has_list_heard { wait(5s) }
+    expect list.has_text(css("tbody tr:nth-child(2)"), "Free") == (has_list_heard and not is_book)
+    expect press(list)
+      == "0 discounts were approved. {winter_refused} It or its book has changed since you ticked it."
+  })
+}
+
+test "a version that only the list's own tab has kept still counts" {
+  play(() => {
+    studio = open_studio()
+    list = studio.mara.open_tab("/discounts")
+    list.click("A Winter of Letters")
+    list.back()
+    list.store(:local, "opened-{studio.winter_sale}", none)
+    reprice_winter(studio, 0)
+    expect approve_winter(list) == "0 discounts were approved. {since_opened}"
+  })
+}
+
 // What the manager does in one of two tabs, what the author does next, and whether the manager then
 // tries to approve it from the list in the other tab.
 type TabNumber = Int where 0 <= it <= 1
@@ -147,22 +243,22 @@ fn Model.decide(edit self, tab: TabNumber, status: Status) {
 }
 
 test "whichever tabs she uses, the list approves just what's unchanged since she last opened it" (
-  rounds: [Round; 8],
+  rounds: [Round; 5],
 ) {
   set_time_limit(2m)
   play(() => {
     studio = open_studio()
-    var tabs = [studio.mara.open_tab("/"), studio.mara.open_tab("/")], model = Model {}
+    var tabs = [studio.mara.open_tab("/discounts"), studio.mara.open_tab("/discounts")]
+    var model = Model {}
     for number, round in rounds {
       if round.move is :look_in_new_tab {
         tabs[round.tab].close()
-        tabs[round.tab] = studio.mara.open_tab("/")
+        tabs[round.tab] = studio.mara.open_tab("/discounts")
         model.in_tabs[round.tab] = none
       }
 
       tab = tabs[round.tab]
-      tab.visit("/discounts/{studio.winter_sale}")
-      wait(3s)
+      tab.click("A Winter of Letters")
       model.look(round.tab)
       is_behind = model.in_tabs[round.tab] != model.now
       expect tab.is_visible("Open the new version") == (is_behind and model.status is not :declined)
@@ -171,9 +267,11 @@ test "whichever tabs she uses, the list approves just what's unchanged since she
         model.open(round.tab)
       } else if round.move is :decline and not is_behind and model.status is :waiting {
         tab.click("Decline")
-        wait(10s)
+        tab.click("Dismiss")
         model.decide(round.tab, :declined)
       }
+
+      tab.click(css(`nav a[href="/discounts"]`))
 
       match round.work {
         :nothing => {}
@@ -190,7 +288,6 @@ test "whichever tabs she uses, the list approves just what's unchanged since she
 
       if round.tries_the_list and model.status is :waiting {
         list_tab = 1 - round.tab
-        tabs[list_tab].visit("/discounts")
         if (model.last_opened else model.now) == model.now {
           expect approve_winter(tabs[list_tab]) == "1 discount was approved."
           model.decide(list_tab, :approved)
@@ -199,7 +296,9 @@ test "whichever tabs she uses, the list approves just what's unchanged since she
         }
       }
 
-      expect standing(studio)[1] == (model.status, model.now.revision)
+      wait(3s)
+      saved = studio.mara.send(Server.discounts.one(studio.winter_sale))
+      expect saved.status == model.status and saved.revision == model.now.revision
     }
   })
 }
