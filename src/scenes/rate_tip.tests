@@ -2,6 +2,8 @@
 import test_tabs { BrowserTab, css }
 import server/scenarios
 import ../../share/discount { march }
+import ../../share/money { Price }
+import ../decisions { approve_now }
 import ../main { play }
 import ./lingering { royalties }
 import ./lingering_discounts { enter_sale }
@@ -50,5 +52,64 @@ test "the tip counts the lingering days of both discounts" {
     tab = open_form(open_slow_studio())
     expect tip_for(tab, 23, 26) == warns and tip_for(tab, 2, 2) == warns
     expect tip_for(tab, 24, 26) == keeps and tip_for(tab, 1, 1) == keeps
+  })
+}
+
+const store_names: [Str] = ["Orchard", "Paperlark", "Riverbend", "Kestrel", "Nightstand"]
+const low_prices: [Price] = [0, 0.99, 1.99, 2.99]
+
+type StoreAt = Int where 0 <= it <= 4
+type PriceAt = Int where 0 <= it <= 3
+type FirstDay = Int where 1 <= it <= 27
+type MoreDays = Int where 0 <= it <= 4
+data Offer { store: StoreAt, price: PriceAt, first: FirstDay, more_days: MoreDays }
+
+fn shows_a_lower_rate(tab: BrowserTab) -> Bool {
+  tab.count(css(".lower-band")) > 0 or tab.texts(css("[role=tab]")).any(days => {
+    tab.click(css("[role=tab]", text: days))
+    tab.count(css(".lower-band")) > 0
+  })
+}
+
+test "the tip warns just when the preview at its price has a lower rate on some day" (
+  is_slow: Bool,
+  is_editing: Bool,
+  approved: Offer,
+  typed: Offer,
+) {
+  play(() => {
+    studio = if is_slow { open_slow_studio() } else { open_studio() }
+    approve_now(
+      studio.mara,
+      propose(
+        studio.rosa,
+        studio.duke,
+        low_prices[approved.price],
+        store_names[approved.store],
+        approved.first,
+        approved.first + approved.more_days,
+      ),
+    )
+
+    tab = studio.rosa.open_tab(
+      if is_editing {
+        "/discounts/{studio.duke_sale}/edit"
+      } else {
+        "/discounts/new?book={studio.duke}"
+      }
+    )
+    if not tab.is_checked(store_names[typed.store]) { tab.click(store_names[typed.store]) }
+    last = typed.first + typed.more_days
+    enter_sale(tab, "{low_prices[typed.price]}", "{march(typed.first)}", "{march(last)}")
+
+    [tip] = tab.texts(css(".rate-tip")) else return
+    tab.click(css(".rate-tip button"))
+    expect tip.ends_with(
+      if shows_a_lower_rate(tab) {
+        ", but another approved discount will still lower some rates."
+      } else {
+        " to keep every store's rate."
+      }
+    )
   })
 }
