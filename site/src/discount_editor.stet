@@ -116,7 +116,7 @@ view EditDiscount(id: Text) at "/discounts/{id}/edit" in Shell {
         router.push("/discounts/{id}")
       }
     >
-      <TermsFields draft={edit @draft} book={book} overview={@overview}/>
+      <TermsFields draft={edit @draft} book={book} overview={@overview} replaces={id}/>
       <footer>
         <button class="primary">"Send for approval"</button>
         <button type="button" on.click={router.push("/discounts/{id}")}>"Cancel"</button>

@@ -3,7 +3,7 @@
 import time { Date }
 import widgets/tabs
 import ../../share/catalog { Book }
-import ../../share/forecast { Plan, Sale, Tail }
+import ../../share/forecast { Plan, Quote, Sale, Tail }
 import ../../share/money { dollars, Price }
 import ../../share/outlook { day_count, periods, plan_for }
 import ../../src/planner { Overview }
@@ -15,12 +15,7 @@ import ./wording { day_name, day_range }
 // `replaces` is the id of the saved discount that the sale stands for, if there is one.
 pub view Impact(book: Book, overview: Overview, sale: Sale, replaces: Str = "") {
   var picked: Date? = none
-  live others = plan_for(
-    book,
-    overview.stores,
-    overview.discounts.filter(it => it.id != replaces),
-    overview.today,
-  )
+  live others = plan_without(replaces, book, overview)
   live plan = Plan { ..@others, sales: @others.sales + [sale] }
   live tail = @plan.tail_of(sale)
   live stays = stays_of(@plan, @tail, overview.today)
@@ -62,6 +57,11 @@ pub view Impact(book: Book, overview: Overview, sale: Sale, replaces: Str = "") 
       </tabs.Panel>
     }
   </div>
+}
+
+// The book's plan with all its approved discounts but the one that has this id.
+pub fn plan_without(id: Str, book: Book, overview: Overview) -> Plan {
+  plan_for(book, overview.stores, overview.discounts.filter(it => it.id != id), overview.today)
 }
 
 // What the book's other discounts do on these days, if anything.
@@ -123,17 +123,29 @@ view Figures(rows: List<Earnings>, days: Int, today: Date) {
 
 // If a sale by itself drops some store to a lower rate, returns the lowest price that wouldn't.
 pub fn price_that_keeps_rates(plan: Plan, sale: Sale) -> Price? {
-  if keeps_rates(plan, sale) { return none }
+  if keeps_rates_alone(plan, sale) { return none }
   plan.stores
     .flat_map(store => store.bands.map(band => band.from))
     .filter(
       price => sale.price < price < plan.regular_price
-        and keeps_rates(plan, Sale { ..copy sale, price })
+        and keeps_rates_alone(plan, Sale { ..copy sale, price })
     )
     .min()
 }
 
-fn keeps_rates(plan: Plan, sale: Sale) -> Bool {
+fn keeps_rates_alone(plan: Plan, sale: Sale) -> Bool {
   alone = Plan { ..plan, sales: [sale] }
-  earnings_of(alone, alone.quotes_on(sale.first_day)).all(row => row.percent >= row.usual_percent)
+  not has_lower_rate(alone, alone.quotes_on(sale.first_day))
+}
+
+// Whether every store keeps its usual rate beside the other sales, on all the days that `Impact`
+// would show for this one.
+pub fn keeps_rates_beside(others: Plan, sale: Sale) -> Bool {
+  plan = Plan { ..others, sales: others.sales + [sale] }
+  parts = periods(plan, sale.first_day, plan.tail_of(sale).last_day())
+  not parts.any(part => has_lower_rate(plan, part.quotes))
+}
+
+fn has_lower_rate(plan: Plan, quotes: [Quote]) -> Bool {
+  earnings_of(plan, quotes).any(row => row.percent < row.usual_percent)
 }

@@ -3,20 +3,18 @@ import editing { Draft }
 import icons { Icon }
 import ../../share/catalog { Book, stores_selling }
 import ../../share/discount { Terms }
-import ../../share/money { dollars }
-import ../../share/outlook { plan_for, sale_of }
+import ../../share/forecast { Plan, Sale }
+import ../../share/money { dollars, Price }
+import ../../share/outlook { sale_of }
 import ../../src/planner { Overview }
-import ./impact { Impact, price_that_keeps_rates }
+import ./impact { Impact, keeps_rates_beside, plan_without, price_that_keeps_rates }
 import ./layout { Field, PriceField }
 import ./wording { store_names }
 
-pub view TermsFields(edit draft: Draft<Terms>, book: Book, overview: Overview) {
-  live plan = plan_for(book, overview.stores, [], overview.today)
-  live better_price = if @draft.value() is some(terms) {
-    price_that_keeps_rates(@plan, sale_of(terms))
-  } else {
-    none
-  }
+// `replaces` is the id of the saved discount that's being edited, if there is one.
+pub view TermsFields(edit draft: Draft<Terms>, book: Book, overview: Overview, replaces: Str = "") {
+  live others = plan_without(replaces, book, overview)
+  live tip = if @draft.value() is some(terms) { tip_for(@others, sale_of(terms)) } else { none }
 
   <PriceField label="Sale price" value={edit @draft.price}/>
   <div class="field-row">
@@ -30,7 +28,7 @@ pub view TermsFields(edit draft: Draft<Terms>, book: Book, overview: Overview) {
     <Field label="Last day" type="date" value={edit @draft.last_day} required/>
   </div>
   <StoreChoices draft={edit @draft} book={book} overview={overview}/>
-  if @better_price is some(price) {
+  if @tip is some(Tip { price, keeps_every_rate }) {
     <p class="rate-tip">
       <Icon name={icons.lightbulb}/>
       <span>
@@ -38,13 +36,24 @@ pub view TermsFields(edit draft: Draft<Terms>, book: Book, overview: Overview) {
         <button type="button" class="link" on.click={@draft.price.set(price)}>
           "Try {dollars(price)}"
         </button>
-        " to keep every store's rate."
+        if keeps_every_rate {
+          " to keep every store's rate."
+        } else {
+          ", but another approved discount will still lower some rates."
+        }
       </span>
     </p>
   }
   <div>
     <label>"Note for your manager (optional)" <textarea value={edit @draft.note}></textarea></label>
   </div>
+}
+
+data Tip { price: Price, keeps_every_rate: Bool }
+
+fn tip_for(others: Plan, sale: Sale) -> Tip? {
+  price = try price_that_keeps_rates(others, sale)
+  Tip { price, keeps_every_rate: keeps_rates_beside(others, Sale { ..sale, price }) }
 }
 
 view StoreChoices(edit draft: Draft<Terms>, book: Book, overview: Overview) {
