@@ -1,11 +1,15 @@
 import calls { Edit }
 import test_tabs { BrowserTab, css }
+import time { Date }
 import server/scenarios { wait }
 import ../../share/catalog { BookDetails }
+import ../../share/discount { Terms }
 import ../account { joined, signed_in }
 import ../books
+import ../discounts
 import ../main { play }
-import ./studio { open_studio }
+import ../stores { store_named }
+import ./studio { open_studio, Studio }
 
 with scenarios, test_tabs
 
@@ -44,6 +48,31 @@ test "an author's list has only her own, and a book's screen has only that book'
       "Mar 12 – Mar 21 $2.99 Paperlark Approved",
       "Mar 27 – Mar 31 Free Riverbend Declined",
     ]
+  })
+}
+
+fn propose_days(studio: Studio, first: Str, last: Str) -> Text {
+  first_day = Date.parse(first) else panic("{first} is no date")
+  last_day = Date.parse(last) else panic("{last} is no date")
+  stores = [store_named(studio.rosa, "Orchard").id]
+  terms = Terms { price: 3.99, stores, first_day, last_day }
+  studio.rosa.send(Server.discounts.propose(studio.duke, terms))
+}
+
+test "days that begin and end in different years have both years" {
+  (first, last, shown) = each(
+    ("2027-04-03", "2028-04-09", "Apr 3, 2027 – Apr 9, 2028"),
+    ("2027-12-20", "2028-01-05", "Dec 20, 2027 – Jan 5, 2028"),
+    ("2028-04-03", "2028-04-09", "Apr 3, 2028 – Apr 9, 2028"),
+  )
+  play(() => {
+    studio = open_studio()
+    id = propose_days(studio, first, last)
+    tab = studio.mara.open_tab("/discounts")
+    expect tab.texts(css("tbody td:nth-child(3)"))[..4]
+      == ["Mar 10 – Mar 12", "Mar 18 – Mar 24", "Mar 25 – Mar 31", shown]
+    tab.visit("/discounts/{id}")
+    expect tab.texts(css(".when b")) == [shown]
   })
 }
 

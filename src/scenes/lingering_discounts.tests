@@ -131,7 +131,7 @@ test "one day in one of twenty stores that all match lingers in each for 600 day
     enter_sale(tab, "1", "2027-03-02", "2027-03-02")
     tab.click("Store 7")
     expect stays(tab) == names.map(name => "{name} until Oct 22, 2028")
-    expect tab.texts(css("[role=tab]")) == ["Mar 2", "Mar 3 – Oct 22, 2028"]
+    expect tab.texts(css("[role=tab]")) == ["Mar 2", "Mar 3, 2027 – Oct 22, 2028"]
 
     approve_now(manager, propose(ann, book, 1, "Store 7", 2, 2))
     tab.visit("/books/{book}?day=2028-10-22")
