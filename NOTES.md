@@ -48,6 +48,7 @@ People:
 Days and prices:
 
 - Days change at midnight Pacific time, and all prices are in US dollars.
+- A day is shown with its year unless that's this year. A range that begins and ends in different years gives both, as in "Apr 3, 2027 – Apr 9, 2028".
 - A royalty rounds down, so that the plan never promises a cent that a store doesn't pay. 35% of $0.99 is $0.34.
 - A store matches on the same day.
 - Every day, even a past one, is figured with today's regular prices and store terms.

@@ -14,8 +14,10 @@ pub fn day_name(day: Date, today: Date) -> Text {
   locale.date(day, if day.year == today.year { :month_and_day } else { :medium })
 }
 
+// A year that's given once would be read as that of both days.
 pub fn day_range(first_day: Date, last_day: Date, today: Date) -> Text {
   if first_day == last_day { return day_name(first_day, today) }
+  if first_day.year != last_day.year { return "{locale.date(first_day)} – {locale.date(last_day)}" }
   "{day_name(first_day, today)} – {day_name(last_day, today)}"
 }
 
