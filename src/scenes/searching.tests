@@ -1,0 +1,52 @@
+// The search on the Discounts screen.
+import test_tabs { BrowserTab, css }
+import server/scenarios
+import ../main { play }
+import ./studio { book_titled, open_studio, propose }
+import ./ticking { search }
+
+with scenarios, test_tabs
+
+fn found(tab: BrowserTab, words: Str) -> List<Text> {
+  search(tab, words)
+  tab.texts(css("tbody tr:has(.row-link)"))
+}
+
+test "the search finds a price as the list shows it" {
+  play(() => {
+    studio = open_studio()
+    (desk, office) = (studio.rosa.open_tab("/discounts"), studio.mara.open_tab("/discounts"))
+    expect found(desk, "Free") == ["The Duke's Last Waltz Mar 27 – Mar 31 Free Riverbend Declined"]
+    for price in ["$0.99", "0.99"] {
+      expect found(desk, price) == ["The Duke's Last Waltz Mar 8 – Mar 14 $0.99 Orchard Approved"]
+    }
+
+    expect found(office, "$0.99") == [
+      "Kiss of the Cowboy June Okafor Mar 10 – Mar 12 $0.99 Paperlark Waiting",
+      "The Duke's Last Waltz Rosa Linden Mar 8 – Mar 14 $0.99 Orchard Approved",
+    ]
+  })
+}
+
+test "the search finds a first day, a last day or a range, with a dash or a hyphen" {
+  play(() => {
+    tab = open_studio().rosa.open_tab("/discounts")
+    for days in ["Mar 18", "Mar 24", "Mar 18 – Mar 24", "Mar 18 - Mar 24", "Mar 18-Mar 24"] {
+      expect found(tab, days) == ["A Winter of Letters Mar 18 – Mar 24 $1.99 Orchard Waiting"]
+    }
+  })
+}
+
+test "prices and days sort by their values, and not by their words" {
+  play(() => {
+    studio = open_studio()
+    _ = propose(studio.rosa, book_titled(studio.rosa, "Scandals Complete"), 10.99, "Orchard", 9, 9)
+    tab = studio.rosa.open_tab("/discounts")
+    tab.click(css("th button", text: "Price"))
+    expect tab.texts(css("tbody td:nth-child(3)"))
+      == ["Free", "$0.99", "$1.99", "$1.99", "$2.99", "$9.99", "$10.99"]
+    tab.click(css("th button", showing: "Days"))
+    expect tab.texts(css("tbody td:nth-child(2)"))[..4]
+      == ["Mar 1 – Mar 5", "Mar 8 – Mar 14", "Mar 9", "Mar 12 – Mar 21"]
+  })
+}
