@@ -51,7 +51,7 @@ test "an author's list has only her own, and a book's screen has only that book'
   })
 }
 
-fn propose_days(studio: Studio, first: Str, last: Str) -> Text {
+pub fn propose_days(studio: Studio, first: Str, last: Str) -> Text {
   first_day = Date.parse(first) else panic("{first} is no date")
   last_day = Date.parse(last) else panic("{last} is no date")
   stores = [store_named(studio.rosa, "Orchard").id]

@@ -1,9 +1,12 @@
 // The search on the Discounts screen.
+import calls { Seen }
 import test_tabs { BrowserTab, css }
-import server/scenarios
+import server/scenarios { move_clock }
+import ../discounts
 import ../main { play }
+import ./discounts as list_scenes { propose_days }
 import ./studio { book_titled, open_studio, propose }
-import ./ticking { search }
+import ./ticking { search, withdraw_winter }
 
 with scenarios, test_tabs
 
@@ -48,5 +51,30 @@ test "prices and days sort by their values, and not by their words" {
     tab.click(css("th button", showing: "Days"))
     expect tab.texts(css("tbody td:nth-child(2)"))[..4]
       == ["Mar 1 – Mar 5", "Mar 8 – Mar 14", "Mar 9", "Mar 12 – Mar 21"]
+  })
+}
+
+test "whatever a cell shows finds its row, in every column and at every stage" {
+  is_manager = each(false, true)
+  set_time_limit(2m)
+  play(() => {
+    studio = open_studio()
+    _ = propose_days(studio, "2027-12-20", "2028-01-05")
+    _ = propose_days(studio, "2028-04-03", "2028-04-03")
+    withdraw_winter(studio)
+    move_clock(24h * 10)
+    running = studio.rosa.send(Server.discounts.one(studio.duke_sale))
+    studio.rosa.send(Server.discounts.end_early(Seen.of(running)))
+
+    tab = (if is_manager { studio.mara } else { studio.rosa }).open_tab("/discounts")
+    rows = found(tab, "")
+    cells = tab.texts(css("tbody td:not(.table-actions)"))
+    expect rows.size == if is_manager { 9 } else { 8 }
+    for at, cell in cells {
+      row = rows[at / (cells.size / rows.size)]
+      for words in Set.of(cell.split_text(" – ").list() + [cell, cell.replace("–", "-")]) {
+        expect found(tab, words).has(row)
+      }
+    }
   })
 }
