@@ -87,6 +87,7 @@ Discounts:
 - Only approved discounts change the figures, unless "Count waiting discounts" is on. A discount's own screen shows what it would do beside the approved ones.
 - If a proposal by itself drops a store to a lower rate, a tip offers the lowest price below the regular one that wouldn't. If the preview at that price would still show a lower rate on any of its days, lingering ones too, the tip says that another approved discount will still lower some rates. As in the preview, waiting discounts don't count, and nor does the saved version of the one that's being edited.
 - In a window of 1280 pixels or more, a book's chart gives the royalty of even a one-day sale. Where amounts would collide, the regular royalty gives way first, then the higher one, and of two that are equal the later. It moves along its bar if it can, and is otherwise left out. A narrow chart only gives the amounts that fit their bars.
+- The Discounts search finds a row by its price, its first day, its last day or its whole range, as the list shows them. A hyphen will do for the dash.
 - A proposal that's still undecided when its first day ends is missed, and needs new dates.
 - If a discount or its book changes while a manager has it open, they have to open the new version before they can decide. A book that's been changed back doesn't count. The discount stays open in that tab until they decide there, sign out or close it, even if they visit another screen, reload, or open the new version in another tab.
 - A change to a store's terms doesn't stop a decision that's open, and nor does the approval of an overlapping discount. The figures on the manager's screen follow both.

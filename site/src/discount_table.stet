@@ -12,15 +12,18 @@ import ./stage_badge { stage_label, StageBadge }
 import ./ticks { HeadingBox, RowBox, tick_list }
 import ./wording { days_of, sale_price, store_names }
 
+// The price and the first day are for sorting. The cells show `price_words` and `days`.
 data DiscountRow {
   id: Text,
   title: Text,
   author_id: Text,
   author: Text,
   price: Price,
+  price_words: Text,
   stores: Text,
   first_day: Date,
   days: Text,
+  days_with_hyphen: Text,  // only for the search, since few keyboards have a dash
   stage: Stage,
 }
 
@@ -33,15 +36,18 @@ fn rows_of(books: [Book], overview: Overview) -> List<DiscountRow> {
 }
 
 fn row_of(discount: Discount, book: Book, overview: Overview) -> DiscountRow {
+  days = days_of(discount, overview.today)
   DiscountRow {
     id: discount.id,
     title: book.details.title,
     author_id: book.author_id,
     author: book.author,
     price: discount.terms.price,
+    price_words: sale_price(discount.terms.price),
     stores: store_names(overview.stores, discount.terms.stores),
     first_day: discount.terms.first_day,
-    days: days_of(discount, overview.today),
+    days,
+    days_with_hyphen: days.replace(" – ", "-"),
     stage: discount.stage(overview.today),
   }
 }
@@ -65,8 +71,8 @@ pub view AllDiscounts(overview: Overview) {
   live columns = [
     data_table.column("title", "Book", cell_class: "wrap"),
     data_table.column("author", "Author", hidden: not overview.is_manager),
-    data_table.column("first_day", "Days"),
-    data_table.column("price", "Price"),
+    data_table.column("first_day", "Days", also_shows: ["days", "days_with_hyphen"]),
+    data_table.column("price", "Price", also_shows: ["price_words"]),
     data_table.column("stores", "Stores", cell_class: "wrap"),
     data_table.column("stage", "Status", options: @stages, cell_class: "card-top"),
   ] + @box_column
@@ -170,7 +176,7 @@ view Cell(row: DiscountRow, field: Str, link: Str) {
     "title" => row.title
     "author" => row.author
     "first_day" => row.days
-    "price" => sale_price(row.price)
+    "price" => row.price_words
     else => row.stores
   }
 
