@@ -2,6 +2,7 @@
 import test_tabs { BrowserTab, css }
 import server/scenarios
 import ../main { play }
+import ../stores { BandRow, edit_store }
 import ./studio { open_studio }
 
 with scenarios, test_tabs
@@ -28,6 +29,31 @@ test "a band's price and percentage can be read whole on a phone, and it can be 
       for band in reverse 2..=last_band { tab.click("Remove band {band}") }
       expect tab.count(css(".band")) == 1
       tab.click("Cancel")
+    }
+  })
+}
+
+test "at any width, the longest prices and percentages are whole, and each band can be removed" {
+  set_time_limit(2m)
+  play(() => {
+    studio = open_studio()
+    edit_store(studio.mara, "Paperlark", form => {
+      form.base_percent = 100
+      form.higher_bands = [
+        BandRow { id: 1, from: 800.08, percent: 88.88 },
+        BandRow { id: 2, from: 999.99, percent: 100 },
+      ]
+    })
+
+    tab = studio.mara.open_tab("/stores")
+    if each(false, true) { tab.add_touch_screen() }  // Fields are larger for a finger.
+    tab.click("Edit Paperlark")
+    for width in 320..=860 by 12 {
+      expect_whole_bands(tab, width)
+      form = tab.bounding_box(css("form"))
+      for part in tab.bounding_boxes(css(".band input, .band button")) {
+        expect form.x <= part.x and part.x + part.width <= form.x + form.width
+      }
     }
   })
 }
