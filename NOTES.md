@@ -69,6 +69,7 @@ Lingering:
 Stores and books:
 
 - A store's first band starts at $0.00, and each band runs up to a cent below the next. No two stores share a name.
+- From 320 pixels up, a store's form shows every band's price and percentage whole, with no sideways scrolling.
 - The map shows a store's name whole if it has up to 24 characters, on up to three lines, and in smaller type if its letters are wide. A longer one keeps its first 11 and its last 12.
 - A book has one regular price, of $0.01 to $999.99, and is sold in every store but those that its author leaves out. A store that doesn't sell it passes no price on.
 - Anyone can change their own name, even to someone else's, and a history shows today's names. The Author filters keep namesakes apart, and follow a rename.

@@ -85,7 +85,7 @@ view StoreFields(edit draft: Draft<StoreForm>, others: [Store]) {
     <div class="band">
       <span>"From"</span>
       <span class="fixed">"$0.00"</span>
-      <span>"pays"</span>
+      <span class="pays">"pays"</span>
       <PercentField aria-label="Royalty in band 1" value={edit @draft.base_percent}/>
     </div>
     for i, row in @draft.higher_bands {
@@ -143,7 +143,7 @@ view BandFields(number: Int, edit band: Draft<BandRow>, on.remove) {
         </span>
       </label>
     </div>
-    <span>"pays"</span>
+    <span class="pays">"pays"</span>
     <PercentField aria-label="Royalty in band {number}" value={edit @band.percent}/>
     <button
       type="button"

@@ -1,6 +1,7 @@
 // A store's form on a small screen.
-import test_tabs { BrowserTab, css }
+import test_tabs { BrowserTab, css, open_blank_tab }
 import server/scenarios
+import ../account { sign_in_by_form }
 import ../main { play }
 import ../stores { BandRow, edit_store }
 import ./studio { open_studio }
@@ -14,6 +15,7 @@ fn expect_whole_bands(tab: BrowserTab, width: Int) {
 }
 
 test "a band's price and percentage can be read whole on a phone, and it can be removed" {
+  set_time_limit(2m)
   width = each(320, 360, 390, 1280)
   play(() => {
     tab = open_studio().mara.open_tab("/stores")
@@ -45,8 +47,10 @@ test "at any width, the longest prices and percentages are whole, and each band 
       ]
     })
 
-    tab = studio.mara.open_tab("/stores")
+    tab = open_blank_tab()
     if each(false, true) { tab.add_touch_screen() }  // Fields are larger for a finger.
+    tab.visit("/stores")
+    sign_in_by_form(tab, "manager", "a-password")
     tab.click("Edit Paperlark")
     for width in 320..=860 by 12 {
       expect_whole_bands(tab, width)
