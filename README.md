@@ -18,7 +18,7 @@ Open http://127.0.0.1:8081 and sign in with those, which makes you the manager. 
 
 ### The figures
 
-For a book on any day (share/, and earnings.stet and stretches.stet in site/src/):
+For a book on any day (share/, and earnings.stet, stretches.stet and impact.stet in site/src/):
 
 - The stores are just those that sell the book. The discounts are just its own approved ones, and its waiting ones if they're asked for. One that was ended early stops on that day, and lingers from there.
 - Matching always comes to an end. On every day, lingering or not, no store is left dearer than the regular price, its own discount, a price that lingers there or a rival that it matches, however many stores the price passes through.
@@ -28,6 +28,7 @@ For a book on any day (share/, and earnings.stet and stretches.stet in site/src/
 - A price is marked as lingering only if no running discount gives it, and its last day is the latest of the discounts that linger there at that price.
 - The royalty is that final price times the rate of that price's band, rounded down to a whole cent.
 - A table's row has those figures unchanged, under the right store's name. A store's bars on the chart cover each day once, and each has that day's figures.
+- The check behind the tip's "keep every store's rate" passes just when no store pays below its usual rate on any of the days that it's asked about. That the tip asks about the preview's days and discounts, at the price that it offers, is only tested (src/scenes/rate_tip.tests).
 - The overview that the server sends for all this has every store, and the user's books and discounts, as they were saved.
 
 Every figure uses the book and the stores as they are today. So a lingering price leaves the figures at once if the author takes the book out of the store that it came from, or a manager changes the matches or the days.
@@ -86,6 +87,7 @@ The server refuses a change that breaks one of these, but they aren't proved:
 - That a store's bands, rivals and days are saved as the manager entered them.
 - That every route refuses a visitor, but for those that let someone in, that only a manager invites people, and that no other reply gives away an author's plans (src/access.tests).
 - That no request makes the server panic. That search can't get three routes to save, which it lists, so plain tests cover those.
+- That a range of days reads as just those days (site/src/wording.tests), that the words of any cell in the Discounts list find its row, and that a store's bands are whole from 320 pixels up.
 - Accounts, and all that the page draws. src/scenes/ reads its figures and drawings back, against answers that were worked out by hand.
 
 ## Where things are

@@ -147,6 +147,35 @@ pub proof fn same_sales_same_quotes(plan: Plan, day: Date, other: Date, quotes: 
   claim plan.is_quoted_by(other, quotes)
 }
 
+// A store has only one right price on a day, however that was worked out.
+pub proof fn prices_agree(plan: Plan, day: Date, quotes: [Quote], others: [Quote]) {
+  require plan.is_quoted_by(day, quotes) and plan.is_quoted_by(day, others)
+  claim every at, quote in quotes { quote.price == others[at].price } by {
+    if quote.lingers_until is none {
+      is_no_dearer_along(plan, day, others, at, quote, quote.chain.size - 1)
+    }
+
+    if others[at].lingers_until is none {
+      is_no_dearer_along(plan, day, quotes, at, others[at], others[at].chain.size - 1)
+    }
+  }
+}
+
+proof fn is_no_dearer_along(
+  plan: Plan,
+  day: Date,
+  quotes: [Quote],
+  at: Int,
+  quote: Quote,
+  step: Int,
+) {
+  require plan.is_quoted_by(day, quotes) and plan.comes_by_its_chain(day, at, quote)
+  require 0 <= step < quote.chain.size
+  claim quotes[quote.chain[step]].price <= quote.price
+
+  if step > 0 { is_no_dearer_along(plan, day, quotes, at, quote, step - 1) }
+}
+
 // Returns a quote for each store, in their order.
 pub fn Plan.quotes_on(self, day: Date) -> List<Quote> {
   claim @is_quoted_by(day, result)

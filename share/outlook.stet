@@ -143,6 +143,24 @@ pub spec fn spans(found: [Period], first_day: Date, last_day: Date) -> Bool {
     and every at in 1..found.size { is_day_before(found[at - 1].last_day, found[at].first_day) }
 }
 
+// So each of those days is in one of the periods, and no other day is.
+pub proof fn has_each_day(found: [Period], first_day: Date, last_day: Date) {
+  require spans(found, first_day, last_day)
+  claim every day: Date {
+    if first_day <= day <= last_day {
+      any period in found { period.first_day <= day <= period.last_day }
+    }
+  }
+
+  claim every period in found {
+    first_day <= period.first_day and period.last_day <= last_day
+  }
+
+  if found.size > 1 {
+    has_each_day(found[..found.size - 1], first_day, found[found.size - 2].last_day)
+  }
+}
+
 pub spec fn is_day_before(earlier: Date, later: Date) -> Bool {
   earlier < later and every day: Date { day <= earlier or later <= day }
 }

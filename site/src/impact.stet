@@ -6,6 +6,7 @@ import ../../share/catalog { Book }
 import ../../share/forecast { Plan, Quote, Sale, Tail }
 import ../../share/money { dollars, Price }
 import ../../share/outlook { day_count, periods, plan_for }
+import ../../share/royalty { percent_at }
 import ../../src/planner { Overview }
 import ./earnings { Earnings, earnings_of }
 import ./earnings_table { EarningsTable }
@@ -135,17 +136,52 @@ pub fn price_that_keeps_rates(plan: Plan, sale: Sale) -> Price? {
 
 fn keeps_rates_alone(plan: Plan, sale: Sale) -> Bool {
   alone = Plan { ..plan, sales: [sale] }
-  not has_lower_rate(alone, alone.quotes_on(sale.first_day))
+  pays_usual_rates(alone, alone.quotes_on(sale.first_day))
 }
 
 // Whether every store keeps its usual rate beside the other sales, on all the days that `Impact`
 // would show for this one.
 pub fn keeps_rates_beside(others: Plan, sale: Sale) -> Bool {
   plan = Plan { ..others, sales: others.sales + [sale] }
-  parts = periods(plan, sale.first_day, plan.tail_of(sale).last_day())
-  not parts.any(part => has_lower_rate(plan, part.quotes))
+  keeps_rates_between(plan, sale.first_day, plan.tail_of(sale).last_day())
 }
 
-fn has_lower_rate(plan: Plan, quotes: [Quote]) -> Bool {
-  earnings_of(plan, quotes).any(row => row.percent < row.usual_percent)
+fn keeps_rates_between(plan: Plan, first_day: Date, last_day: Date) -> Bool {
+  claim result == every day: Date {
+    every quotes: List<Quote> {
+      if first_day <= day <= last_day and plan.is_quoted_by(day, quotes) {
+        lowers_no_rate(plan, quotes)
+      }
+    }
+  }
+
+  parts = periods(plan, first_day, last_day)
+  proof outlook.has_each_day(parts, first_day, last_day)
+  prove every part in parts { plan.is_quoted_by(part.first_day, part.quotes) }
+  prove every part in parts {
+    every day: Date {
+      every quotes: List<Quote> {
+        if part.first_day <= day <= part.last_day and plan.is_quoted_by(day, quotes) {
+          lowers_no_rate(plan, part.quotes) == lowers_no_rate(plan, quotes)
+        }
+      }
+    }
+  } by {
+    forecast.prices_agree(plan, day, part.quotes, quotes)
+  }
+
+  parts.all(part => pays_usual_rates(plan, part.quotes))
+}
+
+// Whether each store pays at least the rate that it does at the regular price.
+spec fn lowers_no_rate(plan: Plan, quotes: [Quote]) -> Bool {
+  every at, quote in quotes {
+    quote.percent >= percent_at(plan.stores[at].bands, plan.regular_price)
+  }
+}
+
+fn pays_usual_rates(plan: Plan, quotes: [Quote]) -> Bool {
+  claim result == lowers_no_rate(plan, quotes)
+
+  earnings_of(plan, quotes).all(row => row.percent >= row.usual_percent)
 }
