@@ -5,11 +5,11 @@ import server/scenarios { TestClient, anonymous }
 import server/two_worlds
 import ../share/catalog { BookDetails }
 import ../share/discount { march, Terms }
-import ./account { joined, signed_in }
 import ./decisions { approve_now, opened }
 import ./discounts { open_shop }
+import ./helpers/accounts { id_of, invited, joined, signed_in }
 import ./main { play }
-import ./people { id_of, invited }
+import ./people
 import ./stores { BandRow, StoreForm }
 import ./books
 

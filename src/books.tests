@@ -1,9 +1,8 @@
 import server/scenarios { anonymous, kill, start, wait }
-import ./account { joined, signed_in }
 import ./decisions { approve_now }
 import ./discounts { open_shop }
+import ./helpers/accounts { invited, joined, signed_in }
 import ./main { play }
-import ./people { invited }
 import ./stores { store_named }
 
 with scenarios

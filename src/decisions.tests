@@ -2,10 +2,10 @@ import sim
 import tasks
 import server/scenarios { Reply, TestClient, anonymous, kill, move_clock, start, wait }
 import ../share/discount { Terms, march }
-import ./account { joined }
 import ./discounts { open_shop, Shop }
+import ./helpers/accounts { id_of, invited, joined }
 import ./main { play }
-import ./people { id_of, invited }
+import ./people
 import ./stores { store_named }
 import ./books
 import ./reviews

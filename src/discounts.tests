@@ -1,7 +1,7 @@
 import server/scenarios { TestClient, wait }
 import ../share/discount { march }
 import ../share/money { Price }
-import ./account { joined, signed_in }
+import ./helpers/accounts { joined, signed_in }
 import ./main { play }
 import ./stores { StoreForm }
 import ./books

@@ -2,9 +2,10 @@
 import sim
 import tasks
 import server/scenarios { anonymous, checkpoint, kill, start, TestClient, wait }
-import ./account { mailed_code, signed_in }
+import ./account
+import ./helpers/accounts { id_of, invited, mailed_code, signed_in }
 import ./main { play }
-import ./people { id_of, invited }
+import ./people
 import ./reset
 import ./roles { Role }
 

@@ -1,25 +1,11 @@
 import sim
 import tasks
-import test_tabs { open_tab }
-import server/scenarios { TestClient, anonymous, checkpoint }
-import ./account { mailed_code, signed_in }
+import test_tabs
+import server/scenarios { anonymous, checkpoint }
+import ./helpers/accounts { id_of, invited, mailed_code, signed_in }
 import ./main { play }
 import ./people
 import ./reset
-import ./roles { Role }
-
-// Returns someone whom the manager has invited, and their account's id.
-pub fn invited(name: Str, role: Role = :author) -> (TestClient, Text) {
-  (manager, since) = (signed_in("manager"), checkpoint())
-  manager.send(Server.people.invite(name, "{name}@example.com", role))
-  anonymous().send(Server.reset.set_password(mailed_code(name, since), "a-password"))
-  (signed_in(name), id_of(manager, name))
-}
-
-pub fn id_of(manager: TestClient, name: Str) -> Text {
-  everyone = manager.send(Server.people.list())
-  copy (everyone.first_where(it => it.email == "{name}@example.com") else panic("not listed")).id
-}
 
 test "a manager invites another, changes their role, and disables them" with scenarios, test_tabs {
   play(() => {

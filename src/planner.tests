@@ -1,8 +1,8 @@
 import server/scenarios
 import ../share/catalog { BookDetails }
-import ./account { joined }
 import ./books
 import ./discounts { open_shop }
+import ./helpers/accounts { joined }
 import ./main { play }
 
 test "an overview has an author's own books and discounts, and everyone's for a manager"

@@ -2,10 +2,10 @@
 import calls { Seen }
 import server/scenarios
 import ../share/catalog { BookDetails }
-import ./account { joined }
 import ./books
 import ./decisions { approve_now, opened }
 import ./discounts { open_shop }
+import ./helpers/accounts { joined }
 import ./main { play }
 import ./planner
 

@@ -1,11 +1,11 @@
 // An author and two managers act on one discount at the same time.
 import sim
 import tasks
-import server/scenarios { move_clock }
+import server/scenarios
 import ./discounts { open_shop, Shop }
+import ./helpers/accounts { invited }
 import ./main { play }
 import ./model { begin, is_saved, Model, Request, send, Step }
-import ./people { invited }
 
 with scenarios
 

@@ -3,10 +3,10 @@ import server/scenarios { move_clock, TestClient }
 import ../share/catalog { DaysToGoUp, RegularPrice }
 import ../share/discount { march, Status, Terms }
 import ../share/money { Price }
-import ./account { signed_in }
 import ./books
 import ./decisions { approve_now }
 import ./discounts { open_shop, Shop }
+import ./helpers/accounts { signed_in }
 import ./main { play }
 import ./planner
 import ./scenes/studio { book_titled, open_slow_studio, open_studio }

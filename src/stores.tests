@@ -1,5 +1,5 @@
 import server/scenarios { TestClient, anonymous }
-import ./account { joined, signed_in }
+import ./helpers/accounts { joined, signed_in }
 import ./main { play }
 
 with scenarios

@@ -5,14 +5,14 @@ import test_tabs { css }
 import server/scenarios { becomes_true, wait }
 import ../../share/catalog { BookDetails }
 import ../../share/discount { Status, Terms }
-import ../account { signed_in }
 import ../books
 import ../discounts
+import ../helpers/accounts { id_of, invited, signed_in }
 import ../main { play }
-import ../people { id_of, invited }
+import ../people
 import ./approving { buttons, messages, sale_of, standing }
 import ./deciding { reprice_winter }
-import ./studio { open_studio, Studio }
+import ./studio { open_studio }
 import ./ticking {
   cowboy_box, heading_box, scandals_box, ticked_titles, winter_box, withdraw_winter,
 }

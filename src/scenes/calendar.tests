@@ -1,9 +1,10 @@
 import calls { Edit, Seen }
 import test_tabs { BrowserTab, css }
 import server/scenarios
-import ../account { joined, signed_in }
+import ../account
 import ../decisions { approve_now }
 import ../discounts
+import ../helpers/accounts { joined, signed_in }
 import ../main { play }
 import ../repricing { discounts_of, harbor_lights, reprice }
 import ./studio { open_slow_studio, open_studio, propose }

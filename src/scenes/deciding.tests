@@ -4,11 +4,11 @@ import server/scenarios { becomes_true, wait }
 import ../../share/catalog { BookDetails }
 import ../../share/discount { Status, Terms }
 import ../../share/money { Price }
-import ../account { signed_in }
 import ../books
 import ../discounts
+import ../helpers/accounts { id_of, signed_in }
 import ../main { play }
-import ../people { id_of }
+import ../people
 import ./studio { open_studio, Studio }
 
 with scenarios, test_tabs

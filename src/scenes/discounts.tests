@@ -4,9 +4,10 @@ import time { Date }
 import server/scenarios { wait }
 import ../../share/catalog { BookDetails }
 import ../../share/discount { Terms }
-import ../account { joined, signed_in }
+import ../account
 import ../books
 import ../discounts
+import ../helpers/accounts { joined, signed_in }
 import ../main { play }
 import ../stores { store_named }
 import ./studio { open_studio, Studio }

@@ -2,8 +2,8 @@
 import test_tabs { css }
 import server/scenarios
 import ../../share/catalog { BookDetails }
-import ../account { joined }
 import ../books
+import ../helpers/accounts { joined }
 import ../main { play }
 import ../stores { store_named }
 import ./studio { open_slow_studio, open_studio, propose }

@@ -4,9 +4,9 @@ import calls { Seen }
 import test_tabs { BrowserTab, css }
 import server/scenarios { move_clock }
 import ../../share/discount { march }
-import ../account { signed_in }
 import ../decisions { approve_now }
 import ../discounts
+import ../helpers/accounts { signed_in }
 import ../main { play }
 import ../repricing { discounts_of, edit_book, harbor_lights, reprice }
 import ../stores { store_named }

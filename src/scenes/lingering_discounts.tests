@@ -2,9 +2,9 @@
 import test_tabs { BrowserTab, css }
 import server/scenarios { wait }
 import ../../share/catalog { BookDetails }
-import ../account { joined, signed_in }
 import ../books
 import ../decisions { approve_now }
+import ../helpers/accounts { joined, signed_in }
 import ../main { play }
 import ../repricing { harbor_lights }
 import ../stores { edit_store, StoreForm }

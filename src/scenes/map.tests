@@ -3,8 +3,8 @@ import test_tabs { BoundingBox, css }
 import unicode
 import server/scenarios
 import ../../share/catalog { BookDetails }
-import ../account { joined, signed_in }
 import ../books
+import ../helpers/accounts { joined, signed_in }
 import ../main { play }
 import ../stores { StoreForm }
 import ./studio { open_studio }

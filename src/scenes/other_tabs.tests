@@ -3,10 +3,9 @@ import test_tabs { BrowserTab, css }
 import server/scenarios { wait }
 import ../../share/discount { Status }
 import ../../share/money { Price }
-import ../account { sign_in_by_form }
 import ../discounts
+import ../helpers/accounts { invited, sign_in_by_form }
 import ../main { play }
-import ../people { invited }
 import ./approving { messages, standing }
 import ./deciding { edit_winter_book, reprice_winter }
 import ./studio { open_studio, Studio }

@@ -3,9 +3,9 @@ import test_tabs { css }
 import server/scenarios
 import ../../share/catalog { BookDetails }
 import ../../share/discount { march }
-import ../account { joined }
 import ../books
 import ../discounts
+import ../helpers/accounts { joined }
 import ../main { play }
 import ../planner
 import ./studio { open_studio, propose }

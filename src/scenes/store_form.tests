@@ -1,7 +1,7 @@
 // A store's form on a small screen.
 import test_tabs { BrowserTab, css, open_blank_tab }
 import server/scenarios
-import ../account { sign_in_by_form }
+import ../helpers/accounts { sign_in_by_form }
 import ../main { play }
 import ../stores { BandRow, edit_store }
 import ./studio { open_studio }

@@ -1,7 +1,7 @@
 import calls { Seen }
 import test_tabs { css }
 import server/scenarios
-import ../account { joined, signed_in }
+import ../helpers/accounts { joined, signed_in }
 import ../main { play }
 import ../stores { store_named }
 import ./lingering_discounts { stays }

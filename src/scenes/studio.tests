@@ -6,10 +6,11 @@ import server/scenarios { TestClient }
 import ../../share/catalog { BookDetails }
 import ../../share/discount { march, Terms }
 import ../../share/money { Price }
-import ../account { joined, signed_in }
+import ../account
 import ../books
 import ../decisions { approve_now, opened }
 import ../discounts
+import ../helpers/accounts { joined, signed_in }
 import ../planner
 import ../stores { edit_store, store_named }
 
