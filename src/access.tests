@@ -5,9 +5,11 @@ import server/scenarios { TestClient, anonymous }
 import server/two_worlds
 import ../share/catalog { BookDetails }
 import ../share/discount { march, Terms }
-import ./decisions { approve_now, opened }
-import ./discounts { open_shop }
+import ./decisions
+import ./discounts
 import ./helpers/accounts { id_of, invited, joined, signed_in }
+import ./helpers/requests { approve_now, opened }
+import ./helpers/shop { open_shop }
 import ./main { play }
 import ./people
 import ./stores { BandRow, StoreForm }

@@ -1,9 +1,9 @@
 import server/scenarios { anonymous, kill, start, wait }
-import ./decisions { approve_now }
-import ./discounts { open_shop }
 import ./helpers/accounts { invited, joined, signed_in }
+import ./helpers/requests { approve_now, store_named }
+import ./helpers/shop { open_shop }
 import ./main { play }
-import ./stores { store_named }
+import ./stores
 
 with scenarios
 

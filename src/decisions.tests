@@ -1,33 +1,18 @@
 import sim
 import tasks
-import server/scenarios { Reply, TestClient, anonymous, kill, move_clock, start, wait }
+import server/scenarios { Reply, anonymous, kill, move_clock, start, wait }
 import ../share/discount { Terms, march }
-import ./discounts { open_shop, Shop }
+import ./discounts
 import ./helpers/accounts { id_of, invited, joined }
+import ./helpers/requests { approve_now, opened, store_named }
+import ./helpers/shop { open_shop }
 import ./main { play }
 import ./people
-import ./stores { store_named }
+import ./stores
 import ./books
 import ./reviews
 
 with scenarios
-
-// What a manager's screen holds if they open the discount now.
-pub fn opened(user: TestClient, id: Str) -> Seen<Opened> {
-  discount = user.send(Server.discounts.one(id))
-  book = user.send(Server.books.one(discount.book_id)).details
-  Seen.of(Opened { id, revision: discount.revision, book })
-}
-
-pub fn approve_now(manager: TestClient, id: Str) {
-  manager.send(Server.decisions.approve(opened(manager, id), ""))
-}
-
-fn approved_in(shop: Shop) -> Text {
-  id = shop.propose(shop.terms())
-  approve_now(shop.manager, id)
-  id
-}
 
 test "only a manager approves or declines a discount" {
   play(() => {
@@ -83,7 +68,7 @@ test "a discount isn't decided if its book has changed since it was opened" {
 test "an edit takes away an approval, but saving the same terms doesn't" {
   play(() => {
     shop = open_shop()
-    id = approved_in(shop)
+    id = shop.propose_and_approve(shop.terms())
     shop.revise(id, shop.terms())
     expect shop.discount(id).status is :approved
     shop.revise(id, shop.terms(0))
@@ -188,7 +173,7 @@ test "setting the clock back doesn't let a manager approve what no longer suits 
 test "once a discount has begun, all that anyone can do is end it early" {
   play(() => {
     shop = open_shop()
-    id = approved_in(shop)
+    id = shop.propose_and_approve(shop.terms())
     wait(72h)
     seen = Seen.of(shop.discount(id))
     begun = "That discount has already begun."
@@ -208,7 +193,12 @@ test "whenever an author leaves, a manager can free her discount's store by the 
   (is_approved, days_later) = (each(true, false), each(0..6))
   play(() => {
     shop = open_shop()
-    id = if is_approved { approved_in(shop) } else { shop.propose(shop.terms(last: 31)) }
+    id = if is_approved {
+      shop.propose_and_approve(shop.terms())
+    } else {
+      shop.propose(shop.terms(last: 31))
+    }
+
     move_clock(24h * days_later)
     shop.manager.send(Server.people.set_disabled(id_of(shop.manager, "ann"), true))
 

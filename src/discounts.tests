@@ -1,42 +1,9 @@
-import server/scenarios { TestClient, wait }
-import ../share/discount { march }
-import ../share/money { Price }
-import ./helpers/accounts { joined, signed_in }
+import server/scenarios { wait }
+import ./helpers/accounts { joined }
+import ./helpers/shop { open_shop }
 import ./main { play }
-import ./stores { StoreForm }
-import ./books
 
 with scenarios
-
-// Ann has a book at $4.99, which River sells and Lake doesn't. A scene begins on March 1.
-pub data Shop { manager: TestClient, ann: TestClient, river: Text, lake: Text, book: Text }
-
-pub fn open_shop() -> Shop {
-  (manager, ann) = (signed_in("manager"), joined("ann"))
-  river = manager.send(Server.stores.add(StoreForm { name: "River", base_percent: 35 }))
-  lake = manager.send(Server.stores.add(StoreForm { name: "Lake", base_percent: 70 }))
-  book = ann.send(Server.books.add(BookDetails {
-    title: "The Duke",
-    price: 4.99,
-    not_sold_in: [copy lake],
-  }))
-
-  Shop { manager, ann, river, lake, book }
-}
-
-pub fn Shop.terms(self, price: Price = 0.99, first: Int = 3, last: Int = 5) -> Terms {
-  Terms { price, stores: [copy @river], first_day: march(first), last_day: march(last) }
-}
-
-pub fn Shop.propose(self, terms: Terms) -> Text {
-  @ann.send(Server.discounts.propose(@book, terms))
-}
-
-pub fn Shop.discount(self, id: Str) -> Discount { @ann.send(Server.discounts.one(id)) }
-
-pub fn Shop.revise(self, id: Str, terms: Terms) {
-  _ = @ann.send(Server.discounts.revise(id, Edit.of(@discount(id).terms, terms)))
-}
 
 test "an author proposes a discount, edits it, withdraws it and sends it again" {
   play(() => {

@@ -1,7 +1,7 @@
 // Scenes run the real main on a simulated network, disk and clock.
 import server/scenarios
-import ./helpers/accounts { joined, signed_in }           // so that stet eval has them
-import ./scenes/studio { open_slow_studio, open_studio }  // so that stet eval has them
+import ./helpers/accounts { joined, signed_in }            // so that stet eval has them
+import ./helpers/studio { open_slow_studio, open_studio }  // so that stet eval has them
 
 // Starts the server and runs a scene.
 pub fn play(scene: fn()) {

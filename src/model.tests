@@ -8,7 +8,8 @@ import ../share/discount { Discount, march, Status, Terms }
 import ../share/money { Price }
 import ./books
 import ./decisions { Opened }
-import ./discounts { open_shop, Shop }
+import ./discounts
+import ./helpers/shop { open_shop, Shop }
 import ./main { play }
 import ./planner
 

@@ -1,8 +1,8 @@
 import server/scenarios
 import ../share/catalog { BookDetails }
 import ./books
-import ./discounts { open_shop }
 import ./helpers/accounts { joined }
+import ./helpers/shop { open_shop }
 import ./main { play }
 
 test "an overview has an author's own books and discounts, and everyone's for a manager"

@@ -3,9 +3,11 @@ import calls { Seen }
 import server/scenarios
 import ../share/catalog { BookDetails }
 import ./books
-import ./decisions { approve_now, opened }
-import ./discounts { open_shop }
+import ./decisions
+import ./discounts
 import ./helpers/accounts { joined }
+import ./helpers/requests { approve_now, opened }
+import ./helpers/shop { open_shop }
 import ./main { play }
 import ./planner
 

@@ -2,8 +2,8 @@
 import sim
 import tasks
 import server/scenarios
-import ./discounts { open_shop, Shop }
 import ./helpers/accounts { invited }
+import ./helpers/shop { open_shop, Shop }
 import ./main { play }
 import ./model { begin, is_saved, Model, Request, send, Step }
 

@@ -4,42 +4,22 @@ import ../share/catalog { DaysToGoUp, RegularPrice }
 import ../share/discount { march, Status, Terms }
 import ../share/money { Price }
 import ./books
-import ./decisions { approve_now }
-import ./discounts { open_shop, Shop }
+import ./discounts
 import ./helpers/accounts { signed_in }
+import ./helpers/requests {
+  approve_now, discounts_of, edit_book, edit_store, reprice_book, store_named,
+}
+import ./helpers/shop { open_shop, Shop }
+import ./helpers/studio { harbor_lights, open_slow_studio, open_studio }
 import ./main { play }
 import ./planner
-import ./scenes/studio { book_titled, open_slow_studio, open_studio }
-import ./stores { edit_store, store_named, StoreForm }
+import ./stores { StoreForm }
 
 with scenarios
 
-pub fn edit_book(author: TestClient, id: Str, change: fn(edit BookDetails)) {
-  was = author.send(Server.books.one(id)).details
-  var details = copy was
-  change(edit details)
-  _ = author.send(Server.books.update(id, Edit.of(was, details)))
-}
-
-pub fn reprice(author: TestClient, id: Str, price: RegularPrice) {
-  edit_book(author, id, book => { book.price = price })
-}
-
-pub fn discounts_of(user: TestClient, book_id: Str) -> List<Discount> {
-  user.send(Server.planner.overview()).discounts.filter(it => it.book_id == book_id)
-}
-
 // The status of each of a book's discounts, oldest first, and how many entries its history has.
-fn standing(user: TestClient, book_id: Str) -> List<(Status, Int)> {
+fn statuses_of(user: TestClient, book_id: Str) -> List<(Status, Int)> {
   discounts_of(user, book_id).map(it => (it.status, it.revision))
-}
-
-pub fn harbor_lights(user: TestClient) -> Text { book_titled(user, "Harbor Lights") }
-
-fn approved_in(shop: Shop, terms: Terms) -> Text {
-  id = shop.propose(terms)
-  approve_now(shop.manager, id)
-  id
 }
 
 test "a new price sends just that book's approved discounts back, and the old one doesn't undo that" {
@@ -47,14 +27,14 @@ test "a new price sends just that book's approved discounts back, and the old on
     studio = open_studio()
     (rosa, duke) = (copy studio.rosa, copy studio.duke)
     others = rosa.send(Server.planner.overview()).discounts.filter(it => it.book_id != duke)
-    expect reprice(rosa, duke, 2.99) fails e
+    expect reprice_book(rosa, duke, 2.99) fails e
       and e.message.contains("has to stay above your $2.99 discount")
       and e.message.ends_with("on March 22, 2027.")
-    expect standing(rosa, duke) == [(:approved, 2), (:approved, 2), (:declined, 2)]
+    expect statuses_of(rosa, duke) == [(:approved, 2), (:approved, 2), (:declined, 2)]
 
     for price in [RegularPrice(5.99), RegularPrice(4.99)] {
-      reprice(rosa, duke, price)
-      expect standing(rosa, duke) == [(:waiting, 3), (:waiting, 3), (:declined, 2)]
+      reprice_book(rosa, duke, price)
+      expect statuses_of(rosa, duke) == [(:waiting, 3), (:waiting, 3), (:declined, 2)]
       expect rosa.send(Server.planner.overview()).discounts.filter(it => it.book_id != duke)
         == others
       expect discounts_of(rosa, harbor_lights(rosa))[0].stage(march(1)) is :running
@@ -66,25 +46,25 @@ test "leaving a store, a new title or series, and a manager's changes to the sto
   play(() => {
     studio = open_studio()
     (mara, rosa, duke) = (copy studio.mara, copy studio.rosa, copy studio.duke)
-    as_it_was = standing(rosa, duke)
+    as_it_was = statuses_of(rosa, duke)
     expect as_it_was == [(:approved, 2), (:approved, 2), (:declined, 2)]
 
     form = StoreForm { name: "Lantern", base_percent: 50 }
     lantern = mara.send(Server.stores.add(form))
-    expect standing(rosa, duke) == as_it_was
+    expect statuses_of(rosa, duke) == as_it_was
     matching = StoreForm { ..form, rivals: [store_named(mara, "Orchard").id] }
     _ = mara.send(Server.stores.update(lantern, Edit.of(form, matching)))
-    expect standing(rosa, duke) == as_it_was
+    expect statuses_of(rosa, duke) == as_it_was
     edit_book(rosa, duke, book => book.not_sold_in.push(lantern))
-    expect standing(rosa, duke) == as_it_was
+    expect statuses_of(rosa, duke) == as_it_was
     mara.send(Server.stores.remove(Seen.of(store_named(mara, "Lantern"))))
-    expect standing(rosa, duke) == as_it_was
+    expect statuses_of(rosa, duke) == as_it_was
 
     // This also drops Lantern from the stores that the book is left out of.
     edit_book(rosa, duke, book => { book.title = "The Duke's First Waltz" })
-    expect standing(rosa, duke) == as_it_was
+    expect statuses_of(rosa, duke) == as_it_was
     edit_book(rosa, duke, book => { book.series = "" })
-    expect standing(rosa, duke) == as_it_was
+    expect statuses_of(rosa, duke) == as_it_was
   })
 }
 
@@ -92,13 +72,13 @@ test "a pricing edit is refused while a discount is running, until the day that 
   play(() => {
     rosa = open_studio().rosa
     harbor = harbor_lights(rosa)
-    expect reprice(rosa, harbor, 4.99) fails e and e.message.ends_with("on March 6, 2027.")
+    expect reprice_book(rosa, harbor, 4.99) fails e and e.message.ends_with("on March 6, 2027.")
     edit_book(rosa, harbor, book => { book.title = "Harbor Nights" })
     rosa.send(Server.discounts.end_early(Seen.of(discounts_of(rosa, harbor)[0])))
-    expect reprice(rosa, harbor, 4.99) fails e and e.message.ends_with("on March 2, 2027.")
+    expect reprice_book(rosa, harbor, 4.99) fails e and e.message.ends_with("on March 2, 2027.")
 
     move_clock(24h)
-    reprice(rosa, harbor, 4.99)
+    reprice_book(rosa, harbor, 4.99)
     expect rosa.send(Server.books.one(harbor)).details.price == 4.99
     expect discounts_of(rosa, harbor).map(it => it.stage(march(2))) == [:finished]
   })
@@ -122,7 +102,7 @@ test "the day that a refusal names is the first on which the edit is saved" (
       form.days_to_go_up = DaysToGoUp(lake_days)
     })
 
-    _ = approved_in(shop, shop.terms(first: 1, last: 2))
+    _ = shop.propose_and_approve(shop.terms(first: 1, last: 2))
     for plan in plans {
       price: Price = if plan.is_too_dear { 3.99 } else { 0.99 }
       id = shop.propose(shop.terms(price, first: plan.first, last: plan.first + plan.extra_days))
@@ -163,7 +143,7 @@ test "a book isn't put back in a store until its discount would have stopped lin
     winter = copy studio.winter
     approve_now(studio.mara, studio.winter_sale)
     move_clock(24h * 19)
-    expect reprice(rosa, winter, 6.99) fails e and e.message.ends_with("on March 25, 2027.")
+    expect reprice_book(rosa, winter, 6.99) fails e and e.message.ends_with("on March 25, 2027.")
     expect put_back(rosa, winter) fails e and e.message.ends_with("on April 3, 2027.")
 
     // On March 28 a regular price that's below the discount's makes no difference.
@@ -171,7 +151,7 @@ test "a book isn't put back in a store until its discount would have stopped lin
     expect put_back(rosa, winter) fails e
       and e.message
         == "This book can't go back in a store while a finished discount's price would still linger. You can make this change on April 3, 2027."
-    reprice(rosa, winter, 0.99)
+    reprice_book(rosa, winter, 0.99)
     move_clock(24h * 5)
     rosa = signed_in("rosa")  // Her session has run out by now.
     expect put_back(rosa, winter) fails e and e.message.ends_with("on April 3, 2027.")
@@ -199,12 +179,12 @@ test "lingering stops no other change to a book or a store" {
     (mara, rosa) = (copy studio.mara, copy studio.rosa)
     harbor = harbor_lights(rosa)
     edit_store(mara, "Nightstand", form => { form.days_to_go_up = 30 })
-    expect standing(rosa, studio.duke) == [(:approved, 2), (:approved, 2), (:declined, 2)]
+    expect statuses_of(rosa, studio.duke) == [(:approved, 2), (:approved, 2), (:declined, 2)]
 
     move_clock(24h * 5)
     (nightstand, kestrel) = (store_named(mara, "Nightstand").id, store_named(mara, "Kestrel"))
     match each(0..4) {
-      0 => reprice(rosa, harbor, 4.99)
+      0 => reprice_book(rosa, harbor, 4.99)
       1 => edit_book(rosa, harbor, book => book.not_sold_in.push(nightstand))
       2 => rosa.send(
         Server.books.remove(harbor, Seen.of(rosa.send(Server.books.one(harbor)).details))
@@ -218,7 +198,7 @@ test "a discount that runs to the end of the calendar leaves no day to name" {
   play(() => {
     shop = open_shop()
     last_day = Date.of(9999, 12, 31) else never
-    _ = approved_in(shop, Terms { ..shop.terms(first: 1), last_day })
+    _ = shop.propose_and_approve(Terms { ..shop.terms(first: 1), last_day })
     expect edit_book(shop.ann, shop.book, book => book.not_sold_in.clear()) fails e
       and e.message.ends_with("so end them early first.")
   })
@@ -230,8 +210,8 @@ test "a full history doesn't keep an approval" {
     id = shop.propose(shop.terms())
     for round in 1..50 { shop.revise(id, shop.terms(last: 6 + round % 2)) }
     approve_now(shop.manager, id)
-    reprice(shop.ann, shop.book, 5.99)
-    expect standing(shop.ann, shop.book) == [(:waiting, 52)]
+    reprice_book(shop.ann, shop.book, 5.99)
+    expect statuses_of(shop.ann, shop.book) == [(:waiting, 52)]
     approve_now(shop.manager, id)
   })
 }
@@ -239,18 +219,19 @@ test "a full history doesn't keep an approval" {
 test "setting the clock back lets no approval through a pricing edit, and gives no days back" {
   play(() => {
     shop = open_shop()
-    id = approved_in(shop, shop.terms(first: 2, last: 3))
+    id = shop.propose_and_approve(shop.terms(first: 2, last: 3))
     move_clock(24h)
     if each(true, false) {
       shop.ann.send(Server.discounts.end_early(Seen.of(shop.discount(id))))
       move_clock(-24h)
-      expect reprice(shop.ann, shop.book, 5.99) fails e and e.message.ends_with("on March 3, 2027.")
+      expect reprice_book(shop.ann, shop.book, 5.99) fails e
+        and e.message.ends_with("on March 3, 2027.")
     } else {
       move_clock(48h)
       shop.manager.send(Server.stores.remove(Seen.of(store_named(shop.manager, "River"))))
       move_clock(-72h)
-      reprice(shop.ann, shop.book, 5.99)
-      expect standing(shop.ann, shop.book) == [(:waiting, 3)]
+      reprice_book(shop.ann, shop.book, 5.99)
+      expect statuses_of(shop.ann, shop.book) == [(:waiting, 3)]
     }
   })
 }

@@ -1,23 +1,12 @@
-import server/scenarios { TestClient, anonymous }
+import server/scenarios { anonymous }
 import ./helpers/accounts { joined, signed_in }
+import ./helpers/requests { edit_store, store_named }
 import ./main { play }
 
 with scenarios
 
 fn flat(name: StoreName, percent: Percent, rivals: List<Text> = []) -> StoreForm {
   StoreForm { name, base_percent: percent, rivals }
-}
-
-pub fn store_named(user: TestClient, name: Str) -> Store {
-  copy (user.send(Server.stores.list()).first_where(it => it.name == name) else panic("no {name}"))
-}
-
-pub fn edit_store(manager: TestClient, name: Str, change: fn(edit StoreForm)) {
-  id = store_named(manager, name).id
-  was = manager.send(Server.stores.to_edit(id)).form
-  var form = copy was
-  change(edit form)
-  _ = manager.send(Server.stores.update(id, Edit.of(was, form)))
 }
 
 test "bands are saved in order, and two can't start at the same price" {

@@ -5,12 +5,12 @@ import ../../share/catalog { BookDetails }
 import ../../share/discount { march, Terms }
 import ../../share/money { Price, Usd }
 import ../books
-import ../decisions { approve_now }
-import ../discounts { open_shop, Shop }
+import ../helpers/requests { approve_now, propose }
+import ../helpers/shop { open_shop, Shop }
+import ../helpers/studio { open_studio }
 import ../main { play }
 import ../stores { StoreForm }
 import ./map { are_apart }
-import ./studio { open_studio, propose }
 
 with scenarios, test_tabs
 
@@ -64,7 +64,7 @@ fn check_amounts(tab: BrowserTab, store: Str) {
 fn approve_sale(shop: Shop, price: Price, first: Int, days: Int) {
   first_day = march(1).plus_days(first) else never
   last_day = first_day.plus_days(days - 1) else never
-  approve_now(shop.manager, shop.propose(Terms { ..shop.terms(price), first_day, last_day }))
+  _ = shop.propose_and_approve(Terms { ..shop.terms(price), first_day, last_day })
 }
 
 // The sales crowd into the chart's first days and its last.

@@ -2,11 +2,12 @@
 import test_tabs { BrowserTab, css }
 import server/scenarios { move_clock, wait }
 import ../../share/discount { Status }
+import ../helpers/requests { book_titled }
+import ../helpers/studio { open_studio, Studio }
 import ../main { play }
 import ../planner
 import ../reviews
 import ./deciding { reprice_winter }
-import ./studio { book_titled, open_studio, Studio }
 import ./ticking {
   boxed_titles, cowboy_box, heading_box, propose_april, scandals_box, search, ticked_titles,
   toggle_filter, winter_box, withdraw_winter,

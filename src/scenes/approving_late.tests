@@ -8,11 +8,11 @@ import ../../share/discount { Status, Terms }
 import ../books
 import ../discounts
 import ../helpers/accounts { id_of, invited, signed_in }
+import ../helpers/studio { open_studio }
 import ../main { play }
 import ../people
 import ./approving { buttons, messages, sale_of, standing }
 import ./deciding { reprice_winter }
-import ./studio { open_studio }
 import ./ticking {
   cowboy_box, heading_box, scandals_box, ticked_titles, winter_box, withdraw_winter,
 }

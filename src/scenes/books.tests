@@ -1,10 +1,11 @@
 import test_tabs { css }
 import server/scenarios
 import ../helpers/accounts { joined, signed_in }
+import ../helpers/requests { propose }
+import ../helpers/studio { open_studio }
 import ../main { play }
 import ../planner
 import ../stores
-import ./studio { open_studio, propose }
 
 with scenarios, test_tabs
 

@@ -2,12 +2,11 @@ import calls { Edit, Seen }
 import test_tabs { BrowserTab, css }
 import server/scenarios
 import ../account
-import ../decisions { approve_now }
 import ../discounts
 import ../helpers/accounts { joined, signed_in }
+import ../helpers/requests { approve_now, discounts_of, propose, reprice_book }
+import ../helpers/studio { harbor_lights, open_slow_studio, open_studio }
 import ../main { play }
-import ../repricing { discounts_of, harbor_lights, reprice }
-import ./studio { open_slow_studio, open_studio, propose }
 
 with scenarios, test_tabs
 
@@ -104,7 +103,7 @@ test "a tail follows a discount that's ended early, and goes if the regular pric
     expect spans(tab, 1, part: ".own-days") == [(1, 3)] and spans(tab, 1, part: ".tail") == [(4, 7)]
     expect tab.count(css(".week:nth-child(3) .tail")) == 0
 
-    reprice(rosa, harbor, 1.99)
+    reprice_book(rosa, harbor, 1.99)
     tab.reload()
     expect spans(tab, 1) == [(1, 3)]
   })

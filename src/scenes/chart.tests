@@ -1,9 +1,9 @@
 import test_tabs { BrowserTab, css }
 import server/scenarios
-import ../decisions { approve_now }
+import ../helpers/requests { approve_now, propose }
+import ../helpers/studio { open_studio }
 import ../main { play }
 import ./map { are_apart }
-import ./studio { open_studio, propose }
 
 with scenarios, test_tabs
 

@@ -7,9 +7,9 @@ import ../../share/money { Price }
 import ../books
 import ../discounts
 import ../helpers/accounts { id_of, signed_in }
+import ../helpers/studio { open_studio, Studio }
 import ../main { play }
 import ../people
-import ./studio { open_studio, Studio }
 
 with scenarios, test_tabs
 

@@ -8,9 +8,9 @@ import ../account
 import ../books
 import ../discounts
 import ../helpers/accounts { joined, signed_in }
+import ../helpers/requests { store_named }
+import ../helpers/studio { open_studio, Studio }
 import ../main { play }
-import ../stores { store_named }
-import ./studio { open_studio, Studio }
 
 with scenarios, test_tabs
 

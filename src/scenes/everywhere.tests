@@ -4,9 +4,9 @@ import server/scenarios
 import ../../share/catalog { BookDetails }
 import ../books
 import ../helpers/accounts { joined }
+import ../helpers/requests { propose, store_named }
+import ../helpers/studio { open_slow_studio, open_studio }
 import ../main { play }
-import ../stores { store_named }
-import ./studio { open_slow_studio, open_studio, propose }
 
 with scenarios, test_tabs
 

@@ -4,14 +4,14 @@ import calls { Seen }
 import test_tabs { BrowserTab, css }
 import server/scenarios { move_clock }
 import ../../share/discount { march }
-import ../decisions { approve_now }
 import ../discounts
 import ../helpers/accounts { signed_in }
+import ../helpers/requests {
+  approve_now, book_titled, discounts_of, edit_book, propose, reprice_book, store_named,
+}
+import ../helpers/studio { harbor_lights, open_slow_studio }
 import ../main { play }
-import ../repricing { discounts_of, edit_book, harbor_lights, reprice }
-import ../stores { store_named }
 import ./chart { bars }
-import ./studio { book_titled, open_slow_studio, propose }
 
 with scenarios, test_tabs
 
@@ -105,10 +105,10 @@ test "a discount that's ended early lingers from its new last day, and never abo
     move_clock(24h)
     tab.visit("/discounts/{discounts_of(rosa, harbor)[0].id}")
     expect tab.texts(css(".when .badge")) == ["Finished"] and not tab.is_visible("End early")
-    reprice(rosa, harbor, 4.99)
+    reprice_book(rosa, harbor, 4.99)
     tab.visit("/books/{harbor}")
     expect royalties(tab)[3..] == ["$3.49", "$0.79"]
-    reprice(rosa, harbor, 1.49)
+    reprice_book(rosa, harbor, 1.49)
     tab.reload()
     expect royalties(tab)[4] == "$0.59" and reasons(tab)[4] == "Regular price"
   })

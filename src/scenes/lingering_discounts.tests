@@ -3,13 +3,12 @@ import test_tabs { BrowserTab, css }
 import server/scenarios { wait }
 import ../../share/catalog { BookDetails }
 import ../books
-import ../decisions { approve_now }
 import ../helpers/accounts { joined, signed_in }
+import ../helpers/requests { approve_now, edit_store, propose }
+import ../helpers/studio { harbor_lights, open_slow_studio }
 import ../main { play }
-import ../repricing { harbor_lights }
-import ../stores { edit_store, StoreForm }
+import ../stores { StoreForm }
 import ./lingering { royalties }
-import ./studio { open_slow_studio, propose }
 
 with scenarios, test_tabs
 

@@ -5,9 +5,9 @@ import server/scenarios
 import ../../share/catalog { BookDetails }
 import ../books
 import ../helpers/accounts { joined, signed_in }
+import ../helpers/studio { open_studio }
 import ../main { play }
 import ../stores { StoreForm }
-import ./studio { open_studio }
 
 with scenarios, test_tabs
 

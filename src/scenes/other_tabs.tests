@@ -5,10 +5,10 @@ import ../../share/discount { Status }
 import ../../share/money { Price }
 import ../discounts
 import ../helpers/accounts { invited, sign_in_by_form }
+import ../helpers/studio { open_studio, Studio }
 import ../main { play }
 import ./approving { messages, standing }
 import ./deciding { edit_winter_book, reprice_winter }
-import ./studio { open_studio, Studio }
 import ./ticking { heading_box, winter_box }
 
 with scenarios, test_tabs

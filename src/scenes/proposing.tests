@@ -6,9 +6,10 @@ import ../../share/discount { march }
 import ../books
 import ../discounts
 import ../helpers/accounts { joined }
+import ../helpers/requests { propose }
+import ../helpers/studio { open_studio }
 import ../main { play }
 import ../planner
-import ./studio { open_studio, propose }
 
 with scenarios, test_tabs
 

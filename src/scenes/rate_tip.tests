@@ -3,11 +3,11 @@ import test_tabs { BrowserTab, css }
 import server/scenarios
 import ../../share/discount { march }
 import ../../share/money { Price }
-import ../decisions { approve_now }
+import ../helpers/requests { approve_now, propose }
+import ../helpers/studio { open_slow_studio, open_studio, Studio }
 import ../main { play }
 import ./lingering { royalties }
 import ./lingering_discounts { enter_sale }
-import ./studio { open_slow_studio, open_studio, propose, Studio }
 
 with scenarios, test_tabs
 

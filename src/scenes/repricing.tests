@@ -2,10 +2,10 @@
 import calls { Seen }
 import test_tabs { css }
 import server/scenarios { wait }
-import ../decisions { approve_now }
+import ../helpers/requests { approve_now, propose, store_named }
+import ../helpers/studio { open_studio }
 import ../main { play }
-import ../stores { store_named, StoreForm }
-import ./studio { open_studio, propose }
+import ../stores { StoreForm }
 
 with scenarios, test_tabs
 

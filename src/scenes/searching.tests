@@ -3,9 +3,10 @@ import calls { Seen }
 import test_tabs { BrowserTab, css }
 import server/scenarios { move_clock }
 import ../discounts
+import ../helpers/requests { book_titled, propose }
+import ../helpers/studio { open_studio }
 import ../main { play }
 import ./discounts as list_scenes { propose_days }
-import ./studio { book_titled, open_studio, propose }
 import ./ticking { search, withdraw_winter }
 
 with scenarios, test_tabs

@@ -2,9 +2,10 @@
 import test_tabs { BrowserTab, css, open_blank_tab }
 import server/scenarios
 import ../helpers/accounts { sign_in_by_form }
+import ../helpers/requests { edit_store }
+import ../helpers/studio { open_studio }
 import ../main { play }
-import ../stores { BandRow, edit_store }
-import ./studio { open_studio }
+import ../stores { BandRow }
 
 with scenarios, test_tabs
 

@@ -2,10 +2,11 @@ import calls { Seen }
 import test_tabs { css }
 import server/scenarios
 import ../helpers/accounts { joined, signed_in }
+import ../helpers/requests { store_named }
+import ../helpers/studio { open_slow_studio }
 import ../main { play }
-import ../stores { store_named }
+import ../stores
 import ./lingering_discounts { stays }
-import ./studio { open_slow_studio }
 
 with scenarios, test_tabs
 

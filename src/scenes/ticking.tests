@@ -5,9 +5,9 @@ import time { Date }
 import server/scenarios { move_clock, wait }
 import ../../share/discount { Terms }
 import ../discounts
+import ../helpers/requests { store_named }
+import ../helpers/studio { open_studio, Studio }
 import ../main { play }
-import ../stores { store_named }
-import ./studio { open_studio, Studio }
 
 with scenarios, test_tabs
 

@@ -4,15 +4,12 @@
 import calls { Edit }
 import server/scenarios { TestClient }
 import ../../share/catalog { BookDetails }
-import ../../share/discount { march, Terms }
-import ../../share/money { Price }
 import ../account
 import ../books
-import ../decisions { approve_now, opened }
-import ../discounts
-import ../helpers/accounts { joined, signed_in }
-import ../planner
-import ../stores { edit_store, store_named }
+import ../decisions
+import ../stores
+import ./accounts { joined, signed_in }
+import ./requests { approve_now, book_titled, edit_store, opened, propose, store_named }
 
 pub data Studio {
   mara: TestClient,
@@ -69,10 +66,7 @@ pub fn Studio.add_rival(self, store: Str, rival: Str) {
   edit_store(@mara, store, form => form.rivals.push(id))
 }
 
-pub fn book_titled(user: TestClient, title: Str) -> Text {
-  books = user.send(Server.planner.overview()).books
-  books.first_where(it => it.details.title == title)?.id else panic("there's no {title}")
-}
+pub fn harbor_lights(user: TestClient) -> Text { book_titled(user, "Harbor Lights") }
 
 fn author(login: Str, name: Str) -> TestClient {
   client = joined(login)
@@ -81,17 +75,3 @@ fn author(login: Str, name: Str) -> TestClient {
 }
 
 fn add(owner: TestClient, details: BookDetails) -> Text { owner.send(Server.books.add(details)) }
-
-pub fn propose(
-  owner: TestClient,
-  book: Str,
-  price: Price,
-  store: Str,
-  first: Int,
-  last: Int,
-  note: Str = "",
-) -> Text {
-  stores = [store_named(owner, store).id]
-  terms = Terms { price, stores, first_day: march(first), last_day: march(last), note }
-  owner.send(Server.discounts.propose(book, terms))
-}
