@@ -1,4 +1,4 @@
-pub fn march(day: Int) -> Date { Date.of(2027, 3, day) else panic("that's not in March") }
+import ./days { march }
 
 fn tenth_to_twelfth(status: Status) -> Discount {
   terms = Terms { price: 0.99, stores: ["river"], first_day: march(10), last_day: march(12) }

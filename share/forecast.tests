@@ -1,5 +1,5 @@
-import ./discount { march }
 import ./catalog { DaysToGoUp }
+import ./days { march }
 import ./lingering { longest_chains, Position, six_stores }
 import ./royalty { Band, Bands }
 

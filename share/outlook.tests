@@ -1,5 +1,6 @@
 import ./catalog { BookDetails }
-import ./discount { march, Status }
+import ./days { march }
+import ./discount { Status }
 import ./forecast { four_stores, plan_with, sale_in, slow_plan_with }
 import ./money { Price }
 

@@ -4,11 +4,12 @@ import server/request_search
 import server/scenarios { TestClient, anonymous }
 import server/two_worlds
 import ../share/catalog { BookDetails }
-import ../share/discount { march, Terms }
+import ../share/days { march }
+import ../share/discount { Terms }
 import ./decisions
 import ./discounts
 import ./helpers/accounts { id_of, invited, joined, signed_in }
-import ./helpers/requests { approve_now, opened }
+import ./helpers/requests { approve_now, end_early, opened, withdraw }
 import ./helpers/shop { open_shop }
 import ./main { play }
 import ./people
@@ -170,9 +171,9 @@ fn plan_discounts(name: Str, author: TestClient, manager: TestClient) {
   [ended, declined, withdrawn, edited] =
     [1, 2, 3, 4].map(_ => author.send(Server.discounts.propose(book, terms))) else never
   approve_now(manager, ended)
-  author.send(Server.discounts.end_early(Seen.of(author.send(Server.discounts.one(ended)))))
+  end_early(author, ended)
   manager.send(Server.decisions.decline(opened(manager, declined), "Not now, {name}."))
-  author.send(Server.discounts.withdraw(Seen.of(author.send(Server.discounts.one(withdrawn)))))
+  withdraw(author, withdrawn)
   _ = author.send(Server.discounts.revise(edited, Edit.of(terms, Terms { ..terms, price: 1.99 })))
 }
 

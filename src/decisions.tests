@@ -1,10 +1,11 @@
 import sim
 import tasks
 import server/scenarios { Reply, anonymous, kill, move_clock, start, wait }
-import ../share/discount { Terms, march }
+import ../share/days { march }
+import ../share/discount { Terms }
 import ./discounts
 import ./helpers/accounts { id_of, invited, joined }
-import ./helpers/requests { approve_now, opened, store_named }
+import ./helpers/requests { approve_now, edit_book, opened, store_named }
 import ./helpers/shop { open_shop }
 import ./main { play }
 import ./people
@@ -58,8 +59,7 @@ test "a discount isn't decided if its book has changed since it was opened" {
   play(() => {
     shop = open_shop()
     seen = opened(shop.manager, shop.propose(shop.terms()))
-    wider = BookDetails { ..seen.value.book, not_sold_in: [] }
-    _ = shop.ann.send(Server.books.update(shop.book, calls.Edit.of(seen.value.book, wider)))
+    edit_book(shop.ann, shop.book, book => book.not_sold_in.clear())
     deciding = each(Server.decisions.approve(seen, ""), Server.decisions.decline(seen, ""))
     expect shop.manager.send(deciding) fails e and e.code == "changed_elsewhere"
   })

@@ -4,7 +4,8 @@
 import calls { Edit, Seen }
 import server/scenarios { kill, move_clock, start, TestClient }
 import ../share/catalog { BookDetails, RegularPrice }
-import ../share/discount { Discount, march, Status, Terms }
+import ../share/days { march }
+import ../share/discount { Discount, Status, Terms }
 import ../share/money { Price }
 import ./books
 import ./decisions { Opened }

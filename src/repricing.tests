@@ -1,13 +1,14 @@
 import calls { Edit, Seen }
 import server/scenarios { move_clock, TestClient }
 import ../share/catalog { DaysToGoUp, RegularPrice }
-import ../share/discount { march, Status, Terms }
+import ../share/days { march }
+import ../share/discount { Status, Terms }
 import ../share/money { Price }
 import ./books
 import ./discounts
 import ./helpers/accounts { signed_in }
 import ./helpers/requests {
-  approve_now, discounts_of, edit_book, edit_store, reprice_book, store_named,
+  approve_now, discounts_of, edit_book, edit_store, end_early, reprice_book, store_named,
 }
 import ./helpers/shop { open_shop, Shop }
 import ./helpers/studio { harbor_lights, open_slow_studio, open_studio }
@@ -74,7 +75,7 @@ test "a pricing edit is refused while a discount is running, until the day that 
     harbor = harbor_lights(rosa)
     expect reprice_book(rosa, harbor, 4.99) fails e and e.message.ends_with("on March 6, 2027.")
     edit_book(rosa, harbor, book => { book.title = "Harbor Nights" })
-    rosa.send(Server.discounts.end_early(Seen.of(discounts_of(rosa, harbor)[0])))
+    end_early(rosa, discounts_of(rosa, harbor)[0].id)
     expect reprice_book(rosa, harbor, 4.99) fails e and e.message.ends_with("on March 2, 2027.")
 
     move_clock(24h)

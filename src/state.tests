@@ -2,7 +2,8 @@
 // would notice if a rule were weakened or removed. Each names the rule that has to object, so that
 // one rule can't hide a hole in another.
 import ../share/catalog { RegularPrice }
-import ../share/discount { march, Status, Terms }
+import ../share/days { march }
+import ../share/discount { Status, Terms }
 import ../share/money { Price }
 import ../share/royalty { Band }
 import ./saved_discount { Event, EventKind, forged }

@@ -1,8 +1,9 @@
 // Calls to the server that many tests make. Each first reads whatever the page would have shown.
 import calls { Edit, Seen }
+import time { Date }
 import server/scenarios { TestClient }
 import ../../share/catalog { BookDetails, RegularPrice, Store }
-import ../../share/discount { Discount, march, Terms }
+import ../../share/discount { Discount, Terms }
 import ../../share/money { Price }
 import ../books
 import ../decisions { Opened }
@@ -49,17 +50,35 @@ pub fn discounts_of(user: TestClient, book_id: Str) -> List<Discount> {
 }
 
 pub fn propose(
-  owner: TestClient,
+  author: TestClient,
   book: Str,
   price: Price,
   store: Str,
-  first: Int,
-  last: Int,
+  first_day: Date,
+  last_day: Date,
   note: Str = "",
 ) -> Text {
-  stores = [store_named(owner, store).id]
-  terms = Terms { price, stores, first_day: march(first), last_day: march(last), note }
-  owner.send(Server.discounts.propose(book, terms))
+  terms = Terms { price, stores: [store_named(author, store).id], first_day, last_day, note }
+  author.send(Server.discounts.propose(book, terms))
+}
+
+pub fn edit_discount(author: TestClient, id: Str, change: fn(edit Terms)) {
+  was = author.send(Server.discounts.one(id)).terms
+  var terms = copy was
+  change(edit terms)
+  _ = author.send(Server.discounts.revise(id, Edit.of(was, terms)))
+}
+
+pub fn reprice_discount(author: TestClient, id: Str, price: Price) {
+  edit_discount(author, id, terms => { terms.price = price })
+}
+
+pub fn withdraw(author: TestClient, id: Str) {
+  author.send(Server.discounts.withdraw(Seen.of(author.send(Server.discounts.one(id)))))
+}
+
+pub fn end_early(user: TestClient, id: Str) {
+  user.send(Server.discounts.end_early(Seen.of(user.send(Server.discounts.one(id)))))
 }
 
 // ## Decisions

@@ -1,14 +1,14 @@
 // The smallest planner that can have a discount, for the server's tests.
-import calls { Edit }
 import server/scenarios { TestClient }
 import ../../share/catalog { BookDetails }
-import ../../share/discount { Discount, march, Terms }
+import ../../share/days { march }
+import ../../share/discount { Discount, Terms }
 import ../../share/money { Price }
 import ../books
 import ../discounts
 import ../stores { StoreForm }
 import ./accounts { joined, signed_in }
-import ./requests { approve_now, propose }
+import ./requests { approve_now, edit_discount, propose }
 
 // Ann has a book at $4.99, which River sells and Lake doesn't. A scene begins on March 1.
 pub data Shop { manager: TestClient, ann: TestClient, river: Text, lake: Text, book: Text }
@@ -43,5 +43,5 @@ pub fn Shop.propose_and_approve(self, terms: Terms) -> Text {
 pub fn Shop.discount(self, id: Str) -> Discount { @ann.send(Server.discounts.one(id)) }
 
 pub fn Shop.revise(self, id: Str, terms: Terms) {
-  _ = @ann.send(Server.discounts.revise(id, Edit.of(@discount(id).terms, terms)))
+  edit_discount(@ann, id, saved => { saved = terms })
 }

@@ -4,6 +4,7 @@
 import calls { Edit }
 import server/scenarios { TestClient }
 import ../../share/catalog { BookDetails }
+import ../../share/days { date, march }
 import ../account
 import ../books
 import ../decisions
@@ -40,15 +41,16 @@ pub fn open_studio() -> Studio {
     add(rosa, BookDetails { title: "Scandals Complete", series: "Boxed set", price: 12.99 })
   cowboy = add(june, BookDetails { title: "Kiss of the Cowboy", price: 3.99 })
 
-  duke_sale = propose(rosa, duke, 0.99, "Orchard", 8, 14)
+  duke_sale = propose(rosa, duke, 0.99, "Orchard", march(8), march(14))
   approve_now(mara, duke_sale)
-  approve_now(mara, propose(rosa, duke, 2.99, "Paperlark", 12, 21))
-  approve_now(mara, propose(rosa, harbor, 1.99, "Kestrel", 1, 5))
-  giveaway = propose(rosa, duke, 0, "Riverbend", 27, 31)
+  approve_now(mara, propose(rosa, duke, 2.99, "Paperlark", march(12), march(21)))
+  approve_now(mara, propose(rosa, harbor, 1.99, "Kestrel", march(1), march(5)))
+  giveaway = propose(rosa, duke, 0, "Riverbend", march(27), march(31))
   mara.send(Server.decisions.decline(opened(mara, giveaway), "Let's wait for book 2."))
-  winter_sale = propose(rosa, winter, 1.99, "Orchard", 18, 24, note: "For the spring newsletter.")
-  _ = propose(rosa, boxed_set, 9.99, "Riverbend", 25, 31)
-  _ = propose(june, cowboy, 0.99, "Paperlark", 10, 12)
+  winter_sale =
+    propose(rosa, winter, 1.99, "Orchard", march(18), march(24), note: "For the spring newsletter.")
+  _ = propose(rosa, boxed_set, 9.99, "Riverbend", march(25), march(31))
+  _ = propose(june, cowboy, 0.99, "Paperlark", march(10), march(12))
   Studio { mara, rosa, duke, winter, duke_sale, winter_sale }
 }
 
@@ -64,6 +66,14 @@ pub fn open_slow_studio() -> Studio {
 pub fn Studio.add_rival(self, store: Str, rival: Str) {
   id = store_named(@mara, rival).id
   edit_store(@mara, store, form => form.rivals.push(id))
+}
+
+// Proposes a discount of the Duke for each day of April, which takes the list on to a second page.
+pub fn Studio.fill_april(self) {
+  for number in 1..=30 {
+    day = date("2027-04-{number.zero_pad(2)}")
+    _ = propose(@rosa, @duke, 3.99, "Orchard", day, day)
+  }
 }
 
 pub fn harbor_lights(user: TestClient) -> Text { book_titled(user, "Harbor Lights") }

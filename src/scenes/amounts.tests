@@ -2,7 +2,8 @@
 import test_tabs { BoundingBox, BrowserTab, css }
 import server/scenarios
 import ../../share/catalog { BookDetails }
-import ../../share/discount { march, Terms }
+import ../../share/days { march }
+import ../../share/discount { Terms }
 import ../../share/money { Price, Usd }
 import ../books
 import ../helpers/requests { approve_now, propose }
@@ -100,7 +101,10 @@ test "the regular royalty gives way first, even where it's the lower, and then t
     for (price, day) in [
       (Price(9.99), 2), (Price(3.99), 10), (Price(2.99), 11), (Price(3.99), 12),
     ] {
-      approve_now(studio.mara, propose(studio.rosa, boxed_set, price, "Riverbend", day, day))
+      approve_now(
+        studio.mara,
+        propose(studio.rosa, boxed_set, price, "Riverbend", march(day), march(day)),
+      )
     }
 
     // March 1 pays $4.54, and March 10 and 12 pay $2.79.

@@ -2,15 +2,14 @@
 import test_tabs { BrowserTab, css }
 import server/scenarios { move_clock, wait }
 import ../../share/discount { Status }
-import ../helpers/requests { book_titled }
+import ../helpers/requests { book_titled, reprice_discount, withdraw }
 import ../helpers/studio { open_studio, Studio }
 import ../main { play }
 import ../planner
 import ../reviews
-import ./deciding { reprice_winter }
 import ./ticking {
-  boxed_titles, cowboy_box, heading_box, propose_april, scandals_box, search, ticked_titles,
-  toggle_filter, winter_box, withdraw_winter,
+  boxed_titles, cowboy_box, heading_box, scandals_box, search, ticked_titles, toggle_filter,
+  winter_box,
 }
 
 with scenarios, test_tabs
@@ -87,7 +86,7 @@ test "a withdrawal that the list has shown takes its row out of the count" {
     tab = studio.mara.open_tab("/discounts")
     tab.click(heading_box)
     expect buttons(tab) == ["Approve 3 discounts"]
-    withdraw_winter(studio)
+    withdraw(studio.rosa, studio.winter_sale)
     wait(5s)
     expect boxed_titles(tab) == ["Kiss of the Cowboy", "Scandals Complete"]
     tab.click("Approve 2 discounts")
@@ -103,7 +102,7 @@ test "one that was withdrawn a moment before doesn't stop the others, and is nam
     tab.click(heading_box)
     tab.set_network(:late_request(1s))
     tab.click("Approve 3 discounts")
-    withdraw_winter(studio)
+    withdraw(studio.rosa, studio.winter_sale)
     wait(10m)
     expect standing(studio) == [(:approved, 2), (:withdrawn, 2), (:approved, 2)]
     expect ticked_titles(tab) == [] and buttons(tab) == []
@@ -135,7 +134,7 @@ test "one that's approved from the list on its first day is running" {
 test "the button approves the ticks of every page" {
   play(() => {
     studio = open_studio()
-    propose_april(studio)
+    studio.fill_april()
     tab = studio.mara.open_tab("/discounts")
     tab.click(heading_box)
     expect buttons(tab) == ["Approve 25 discounts"]
@@ -174,7 +173,7 @@ test "on a phone the button is in reach, and leaving the screen approves nothing
 test "on a phone, a message that names many discounts hides neither the nav nor the button" {
   play(() => {
     studio = open_studio()
-    propose_april(studio)
+    studio.fill_april()
     tab = studio.mara.open_tab("/discounts")
     tab.resize(390, 800)
     tab.click(heading_box)
@@ -203,7 +202,7 @@ test "one that has changed since it was opened isn't approved from the list unti
     tab = studio.mara.open_tab("/discounts")
     tab.click("A Winter of Letters")
     tab.back()
-    reprice_winter(studio, 0)
+    reprice_discount(studio.rosa, studio.winter_sale, 0)
     wait(5s)
     tab.click(heading_box)
     tab.click("Approve 3 discounts")

@@ -1,21 +1,17 @@
 // Approving from the list while other people act, or while the network fails.
-import calls { Edit, Seen }
+import calls { Seen }
 import test_server
 import test_tabs { css }
 import server/scenarios { becomes_true, wait }
-import ../../share/catalog { BookDetails }
-import ../../share/discount { Status, Terms }
+import ../../share/discount { Status }
 import ../books
-import ../discounts
 import ../helpers/accounts { id_of, invited, signed_in }
+import ../helpers/requests { edit_discount, reprice_book, reprice_discount, withdraw }
 import ../helpers/studio { open_studio }
 import ../main { play }
 import ../people
 import ./approving { buttons, messages, sale_of, standing }
-import ./deciding { reprice_winter }
-import ./ticking {
-  cowboy_box, heading_box, scandals_box, ticked_titles, winter_box, withdraw_winter,
-}
+import ./ticking { cowboy_box, heading_box, scandals_box, ticked_titles, winter_box }
 
 with scenarios, test_tabs
 
@@ -34,14 +30,10 @@ test "one that changes after it's ticked isn't approved until it's ticked again"
     }
 
     if work is :edit_book {
-      book = studio.rosa.send(Server.books.one(studio.winter)).details
-      _ = studio.rosa.send(Server.books.update(studio.winter, Edit.of(book, BookDetails {
-        ..book,
-        price: 9.99,
-      })))
+      reprice_book(studio.rosa, studio.winter, 9.99)
     } else {
-      reprice_winter(studio, 0)
-      if work is :edit_and_undo { reprice_winter(studio, 1.99) }
+      reprice_discount(studio.rosa, studio.winter_sale, 0)
+      if work is :edit_and_undo { reprice_discount(studio.rosa, studio.winter_sale, 1.99) }
     }
 
     wait(5s)
@@ -84,7 +76,7 @@ test "one whose book is removed while the button's calls are on their way is sti
     tab.click(heading_box)
     tab.set_network(:late_request(1s))
     tab.click("Approve 3 discounts")
-    withdraw_winter(studio)
+    withdraw(studio.rosa, studio.winter_sale)
     book = studio.rosa.send(Server.books.one(studio.winter)).details
     studio.rosa.send(Server.books.remove(studio.winter, Seen.of(book)))
     wait(5s)
@@ -135,7 +127,7 @@ test "a manager who leaves the screen before the answers come is still told" {
     tab.click(heading_box)
     tab.set_network(:late_request(1s))
     tab.click("Approve 3 discounts")
-    withdraw_winter(studio)
+    withdraw(studio.rosa, studio.winter_sale)
     tab.click("Calendar")
     wait(10s)
     expect tab.address() == "/"
@@ -202,14 +194,11 @@ test "the button approves just what a plain model has ticked and unchanged" (ste
           }
         }
         :withdraw(at) if rows[at].status is not :withdrawn => {
-          seen = Seen.of(authors[at].send(Server.discounts.one(ids[at])))
-          authors[at].send(Server.discounts.withdraw(seen))
+          withdraw(authors[at], ids[at])
           rows[at].set(:withdrawn)
         }
         :edit_note(at) => {
-          terms = authors[at].send(Server.discounts.one(ids[at])).terms
-          change = Edit.of(terms, Terms { ..terms, note: "Step {number}" })
-          _ = authors[at].send(Server.discounts.revise(ids[at], change))
+          edit_discount(authors[at], ids[at], terms => { terms.note = "Step {number}" })
           rows[at].set(:waiting)
         }
         :press if rows.any(row => row.ticked_at is not none) => {

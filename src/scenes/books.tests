@@ -1,5 +1,6 @@
 import test_tabs { css }
 import server/scenarios
+import ../../share/days { march }
 import ../helpers/accounts { joined, signed_in }
 import ../helpers/requests { propose }
 import ../helpers/studio { open_studio }
@@ -29,7 +30,7 @@ test "the shelf shows what each book earns today, and its next discount" {
     ]
 
     // A proposal for today changes nothing until it's approved.
-    _ = propose(studio.rosa, studio.winter, 0.99, "Orchard", 1, 2)
+    _ = propose(studio.rosa, studio.winter, 0.99, "Orchard", march(1), march(2))
     tab.reload()
     expect tab.texts(css(".book .badge"))[0] == "$0.99 proposed for Mar 1"
     expect tab.texts(css(".figures"))[0] == "$5.99 · earns $3.14 – $4.19"

@@ -1,10 +1,10 @@
-import calls { Edit, Seen }
+import calls { Edit }
 import test_tabs { BrowserTab, css }
 import server/scenarios
+import ../../share/days { march }
 import ../account
-import ../discounts
 import ../helpers/accounts { joined, signed_in }
-import ../helpers/requests { approve_now, discounts_of, propose, reprice_book }
+import ../helpers/requests { approve_now, discounts_of, end_early, propose, reprice_book }
 import ../helpers/studio { harbor_lights, open_slow_studio, open_studio }
 import ../main { play }
 
@@ -50,12 +50,10 @@ test "the calendar lays an author's approved and waiting discounts across their 
 test "a bar covers a lone Sunday or Monday, and stops where its discount was ended early" {
   play(() => {
     studio = open_studio()
-    _ = propose(studio.rosa, studio.winter, 0.99, "Orchard", 7, 8)
-    all_month = propose(studio.rosa, studio.duke, 3.99, "Orchard", 1, 31)
+    _ = propose(studio.rosa, studio.winter, 0.99, "Orchard", march(7), march(8))
+    all_month = propose(studio.rosa, studio.duke, 3.99, "Orchard", march(1), march(31))
     approve_now(studio.mara, all_month)
-    studio.rosa.send(
-      Server.discounts.end_early(Seen.of(studio.rosa.send(Server.discounts.one(all_month))))
-    )
+    end_early(studio.rosa, all_month)
 
     tab = studio.rosa.open_tab("/")
     expect spans(tab, 1).sorted() == [(1, 1), (1, 5), (7, 7)]
@@ -85,7 +83,7 @@ test "a bar has a tail through its last lingering day, and none if it lingers no
 test "a tail goes on into the next month, even for a discount that's waiting" {
   play(() => {
     studio = open_slow_studio()
-    id = propose(studio.rosa, studio.duke, 3.99, "Orchard", 28, 29)
+    id = propose(studio.rosa, studio.duke, 3.99, "Orchard", march(28), march(29))
     (tab, tail) = (studio.rosa.open_tab("/?day=2027-04-01"), `[href$="` + id + `"] .tail`)
     expect spans(tab, 1, part: tail) == [(2, 7)] and spans(tab, 2, part: tail) == [(1, 3)]
     expect tab.count(css(tail)) == 2
@@ -97,7 +95,7 @@ test "a tail follows a discount that's ended early, and goes if the regular pric
     rosa = open_slow_studio().rosa
     harbor = harbor_lights(rosa)
     scenarios.move_clock(48h)
-    rosa.send(Server.discounts.end_early(Seen.of(discounts_of(rosa, harbor)[0])))
+    end_early(rosa, discounts_of(rosa, harbor)[0].id)
     scenarios.move_clock(24h)
     tab = rosa.open_tab("/")
     expect spans(tab, 1, part: ".own-days") == [(1, 3)] and spans(tab, 1, part: ".tail") == [(4, 7)]

@@ -1,5 +1,6 @@
 import test_tabs { BrowserTab, css }
 import server/scenarios
+import ../../share/days { march }
 import ../helpers/requests { approve_now, propose }
 import ../helpers/studio { open_studio }
 import ../main { play }
@@ -102,7 +103,10 @@ fn amounts_over(tab: BrowserTab, store: Str, day: Int) -> List<Text> {
 test "a sale of one day has its royalty in each store that it reaches" {
   play(() => {
     studio = open_studio()
-    approve_now(studio.mara, propose(studio.rosa, studio.duke, 0.99, "Orchard", 25, 25))
+    approve_now(
+      studio.mara,
+      propose(studio.rosa, studio.duke, 0.99, "Orchard", march(25), march(25)),
+    )
     tab = studio.rosa.open_tab("/books/{studio.duke}")
     stores = ["Orchard", "Riverbend", "Kestrel", "Nightstand"]
     expect stores.flat_map(store => amounts_over(tab, store, 24))

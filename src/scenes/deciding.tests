@@ -1,12 +1,11 @@
 import calls { Edit, Seen }
 import test_tabs { BrowserTab, css }
 import server/scenarios { becomes_true, wait }
-import ../../share/catalog { BookDetails }
-import ../../share/discount { Status, Terms }
+import ../../share/discount { Status }
 import ../../share/money { Price }
-import ../books
 import ../discounts
 import ../helpers/accounts { id_of, signed_in }
+import ../helpers/requests { edit_book, reprice_discount }
 import ../helpers/studio { open_studio, Studio }
 import ../main { play }
 import ../people
@@ -15,19 +14,6 @@ with scenarios, test_tabs
 
 fn winter_status(studio: Studio) -> Status {
   studio.rosa.send(Server.discounts.one(studio.winter_sale)).status
-}
-
-pub fn reprice_winter(studio: Studio, price: Price) {
-  terms = studio.rosa.send(Server.discounts.one(studio.winter_sale)).terms
-  change = Edit.of(terms, Terms { ..terms, price })
-  _ = studio.rosa.send(Server.discounts.revise(studio.winter_sale, change))
-}
-
-pub fn edit_winter_book(studio: Studio, change: fn(edit BookDetails)) {
-  was = studio.rosa.send(Server.books.one(studio.winter)).details
-  var details = copy was
-  change(edit details)
-  _ = studio.rosa.send(Server.books.update(studio.winter, Edit.of(was, details)))
 }
 
 test "a manager reads a proposal's figures and approves it, and the author sees the reply" {
@@ -56,7 +42,7 @@ test "an edit that arrives while the manager is reading has to be opened before 
   play(() => {
     studio = open_studio()
     office = studio.mara.open_tab("/discounts/{studio.winter_sale}")
-    reprice_winter(studio, 0)
+    reprice_discount(studio.rosa, studio.winter_sale, 0)
     expect becomes_true(15s, () => office.is_disabled("Approve"))
     expect office.texts(css(".changed p")) == ["Rosa Linden edited it", "Price: $1.99 → Free"]
 
@@ -72,12 +58,10 @@ test "an edit that's undone, or a change to the book, also stops both decisions 
     studio = open_studio()
     office = studio.mara.open_tab("/discounts/{studio.winter_sale}")
     if each(true, false) {
-      reprice_winter(studio, 0)
-      reprice_winter(studio, 1.99)
+      reprice_discount(studio.rosa, studio.winter_sale, 0)
+      reprice_discount(studio.rosa, studio.winter_sale, 1.99)
     } else {
-      book = studio.rosa.send(Server.books.one(studio.winter)).details
-      change = Edit.of(book, BookDetails { ..book, not_sold_in: [] })
-      _ = studio.rosa.send(Server.books.update(studio.winter, change))
+      edit_book(studio.rosa, studio.winter, book => book.not_sold_in.clear())
     }
 
     wait(5m)
@@ -94,7 +78,7 @@ test "an edit that's made while the manager looks at the book's chart has to be 
     studio = open_studio()
     office = studio.mara.open_tab("/discounts/{studio.winter_sale}")
     office.click("A Winter of Letters")
-    reprice_winter(studio, 0)
+    reprice_discount(studio.rosa, studio.winter_sale, 0)
     office.back()
     wait(5s)
     expect office.is_disabled("Approve")
@@ -110,12 +94,8 @@ data Round { absence: Absence, work: Work, opens_new_version: Bool }
 fn work_on_winter(studio: Studio, work: Work, round: Int) {
   match work {
     :nothing => {}
-    :discount => reprice_winter(studio, Price.units(round))
-    :book => {
-      book = studio.rosa.send(Server.books.one(studio.winter)).details
-      change = Edit.of(book, BookDetails { ..book, series: "Book {round}" })
-      _ = studio.rosa.send(Server.books.update(studio.winter, change))
-    }
+    :discount => reprice_discount(studio.rosa, studio.winter_sale, Price.units(round))
+    :book => edit_book(studio.rosa, studio.winter, book => { book.series = "Book {round}" })
   }
 }
 
@@ -180,7 +160,7 @@ test "an edit that overtakes the manager's click stops the decision" {
     office = studio.mara.open_tab("/discounts/{studio.winter_sale}")
     office.set_network(:late_request(2s))
     office.click(each("Approve", "Decline"))
-    reprice_winter(studio, 0)
+    reprice_discount(studio.rosa, studio.winter_sale, 0)
     wait(10s)
     expect office.has_text(css("body"), "so nothing was decided")
     expect winter_status(studio) is :waiting

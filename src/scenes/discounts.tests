@@ -1,15 +1,13 @@
 import calls { Edit }
 import test_tabs { BrowserTab, css }
-import time { Date }
 import server/scenarios { wait }
 import ../../share/catalog { BookDetails }
-import ../../share/discount { Terms }
+import ../../share/days { date }
 import ../account
 import ../books
-import ../discounts
 import ../helpers/accounts { joined, signed_in }
-import ../helpers/requests { store_named }
-import ../helpers/studio { open_studio, Studio }
+import ../helpers/requests { propose }
+import ../helpers/studio { open_studio }
 import ../main { play }
 
 with scenarios, test_tabs
@@ -52,14 +50,6 @@ test "an author's list has only her own, and a book's screen has only that book'
   })
 }
 
-pub fn propose_days(studio: Studio, first: Str, last: Str) -> Text {
-  first_day = Date.parse(first) else panic("{first} is no date")
-  last_day = Date.parse(last) else panic("{last} is no date")
-  stores = [store_named(studio.rosa, "Orchard").id]
-  terms = Terms { price: 3.99, stores, first_day, last_day }
-  studio.rosa.send(Server.discounts.propose(studio.duke, terms))
-}
-
 test "days that begin and end in different years have both years" {
   (first, last, shown) = each(
     ("2027-04-03", "2028-04-09", "Apr 3, 2027 – Apr 9, 2028"),
@@ -68,7 +58,7 @@ test "days that begin and end in different years have both years" {
   )
   play(() => {
     studio = open_studio()
-    id = propose_days(studio, first, last)
+    id = propose(studio.rosa, studio.duke, 3.99, "Orchard", date(first), date(last))
     tab = studio.mara.open_tab("/discounts")
     expect tab.texts(css("tbody td:nth-child(3)"))[..4]
       == ["Mar 10 – Mar 12", "Mar 18 – Mar 24", "Mar 25 – Mar 31", shown]

@@ -2,6 +2,7 @@
 import test_tabs { css }
 import server/scenarios
 import ../../share/catalog { BookDetails }
+import ../../share/days { march }
 import ../books
 import ../helpers/accounts { joined }
 import ../helpers/requests { propose, store_named }
@@ -16,7 +17,7 @@ test "every screen fits a phone, even with a title that has nowhere to break" {
     studio = open_studio()
     book =
       studio.rosa.send(Server.books.add(BookDetails { title: "Love".repeat(30), price: 999.99 }))
-    sale = propose(studio.rosa, book, 500, "Orchard", 1, 9)
+    sale = propose(studio.rosa, book, 500, "Orchard", march(1), march(9))
     store = store_named(studio.mara, "Riverbend").id
     for_both: List<Text> = [
       "/?with_waiting=true",

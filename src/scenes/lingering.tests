@@ -1,13 +1,11 @@
 // What a book earns while its stores are going back up. Royalties are in the order Orchard,
 // Paperlark, Riverbend, Kestrel, Nightstand.
-import calls { Seen }
 import test_tabs { BrowserTab, css }
 import server/scenarios { move_clock }
-import ../../share/discount { march }
-import ../discounts
+import ../../share/days { march }
 import ../helpers/accounts { signed_in }
 import ../helpers/requests {
-  approve_now, book_titled, discounts_of, edit_book, propose, reprice_book, store_named,
+  approve_now, book_titled, discounts_of, edit_book, end_early, propose, reprice_book, store_named,
 }
 import ../helpers/studio { harbor_lights, open_slow_studio }
 import ../main { play }
@@ -66,7 +64,10 @@ test "two overlapping discounts each linger, and the table and the chart agree" 
     expect tab.count(css(".stretch.lingering")) == 6
     expect tab.texts(css(".legend .lingering")) == ["Lingering price"]
 
-    approve_now(studio.mara, propose(studio.rosa, studio.duke, 0.99, "Paperlark", 16, 16))
+    approve_now(
+      studio.mara,
+      propose(studio.rosa, studio.duke, 0.99, "Paperlark", march(16), march(16)),
+    )
     tab.reload()
     expect reasons(choose(tab, 16))[2] == "Matches Paperlark"
     expect reasons(choose(tab, 17))[2] == "Lingers until Mar 19"
@@ -98,7 +99,7 @@ test "a discount that's ended early lingers from its new last day, and never abo
     expect reasons(tab)[4] == "Lingers until Mar 9"
 
     move_clock(48h)
-    rosa.send(Server.discounts.end_early(Seen.of(discounts_of(rosa, harbor)[0])))
+    end_early(rosa, discounts_of(rosa, harbor)[0].id)
     tab.reload()
     expect royalties(choose(tab, 7))[4] == "$0.79" and royalties(choose(tab, 8))[4] == "$2.59"
 

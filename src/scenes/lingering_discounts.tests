@@ -2,6 +2,7 @@
 import test_tabs { BrowserTab, css }
 import server/scenarios { wait }
 import ../../share/catalog { BookDetails }
+import ../../share/days { march }
 import ../books
 import ../helpers/accounts { joined, signed_in }
 import ../helpers/requests { approve_now, edit_store, propose }
@@ -132,7 +133,7 @@ test "one day in one of twenty stores that all match lingers in each for 600 day
     expect stays(tab) == names.map(name => "{name} until Oct 22, 2028")
     expect tab.texts(css("[role=tab]")) == ["Mar 2", "Mar 3, 2027 – Oct 22, 2028"]
 
-    approve_now(manager, propose(ann, book, 1, "Store 7", 2, 2))
+    approve_now(manager, propose(ann, book, 1, "Store 7", march(2), march(2)))
     tab.visit("/books/{book}?day=2028-10-22")
     expect tab.texts(css(".earnings small")) == List<Text>.filled(20, "Lingers until Oct 22, 2028")
     tab.visit("/books/{book}?day=2028-10-23")

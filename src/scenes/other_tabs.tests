@@ -5,10 +5,10 @@ import ../../share/discount { Status }
 import ../../share/money { Price }
 import ../discounts
 import ../helpers/accounts { invited, sign_in_by_form }
+import ../helpers/requests { edit_book, reprice_discount }
 import ../helpers/studio { open_studio, Studio }
 import ../main { play }
 import ./approving { messages, standing }
-import ./deciding { edit_winter_book, reprice_winter }
 import ./ticking { heading_box, winter_box }
 
 with scenarios, test_tabs
@@ -42,7 +42,7 @@ test "the list refuses one that has changed since it was opened in another tab, 
   play(() => {
     studio = open_studio()
     (list, second) = (studio.mara.open_tab("/discounts"), open_winter(studio))
-    reprice_winter(studio, 0)
+    reprice_discount(studio.rosa, studio.winter_sale, 0)
     wait(5s)
     list.click(heading_box)
     expect press(list, "Approve 3 discounts") == "2 discounts were approved. {since_opened}"
@@ -63,9 +63,15 @@ test "the list goes by what was opened in a tab that has been closed" {
     studio = open_studio()
     list = studio.mara.open_tab("/discounts")
     open_winter(studio).close()
-    if change is :made_free | :made_free_and_back { reprice_winter(studio, 0) }
-    if change is :made_free_and_back { reprice_winter(studio, 1.99) }
-    if change is :put_back { edit_winter_book(studio, book => book.not_sold_in.clear()) }
+    if change is :made_free | :made_free_and_back {
+      reprice_discount(studio.rosa, studio.winter_sale, 0)
+    }
+
+    if change is :made_free_and_back { reprice_discount(studio.rosa, studio.winter_sale, 1.99) }
+    if change is :put_back {
+      edit_book(studio.rosa, studio.winter, book => book.not_sold_in.clear())
+    }
+
     expect approve_winter(list)
       == if change is :nothing {
         "1 discount was approved."
@@ -85,7 +91,7 @@ test "a decision in one tab ends what was opened, even in the list's own tab" {
     }
 
     open_winter(studio).click("Decline")
-    reprice_winter(studio, 2.99)
+    reprice_discount(studio.rosa, studio.winter_sale, 2.99)
     expect approve_winter(list) == "1 discount was approved."
   })
 }
@@ -99,7 +105,7 @@ test "signing out ends what was opened, for the same manager and for the next" {
     list.back()
     second = open_winter(studio)
     second.click("Sign out")
-    reprice_winter(studio, 0)
+    reprice_discount(studio.rosa, studio.winter_sale, 0)
     second.visit("/discounts")
     sign_in_by_form(second, next, "a-password")
     list.reload()
@@ -114,9 +120,9 @@ test "a tab that has the old version still asks, and going back to it doesn't un
     (list, old_tab) = (studio.mara.open_tab("/discounts"), open_winter(studio))
     if way == "back" { old_tab.click("A Winter of Letters") }
     if is_book {
-      edit_winter_book(studio, book => book.not_sold_in.clear())
+      edit_book(studio.rosa, studio.winter, book => book.not_sold_in.clear())
     } else {
-      reprice_winter(studio, 0)
+      reprice_discount(studio.rosa, studio.winter_sale, 0)
     }
 
     open_winter(studio).close()
@@ -133,9 +139,9 @@ test "a book that's changed back is opened again by coming back to the discount'
     list = studio.mara.open_tab("/discounts")
     list.click("A Winter of Letters")
     list.back()
-    edit_winter_book(studio, book => { book.series = "Letters" })
+    edit_book(studio.rosa, studio.winter, book => { book.series = "Letters" })
     open_winter(studio).close()
-    edit_winter_book(studio, book => { book.series = "" })
+    edit_book(studio.rosa, studio.winter, book => { book.series = "" })
     expect approve_winter(list) == "0 discounts were approved. {since_opened}"
     list.click("A Winter of Letters")
     list.back()
@@ -148,9 +154,9 @@ test "one that's seen waiting again after a decision in another tab counts as op
     studio = open_studio()
     (list, old_tab) = (studio.mara.open_tab("/discounts"), open_winter(studio))
     open_winter(studio).click("Decline")
-    reprice_winter(studio, 2.99)
+    reprice_discount(studio.rosa, studio.winter_sale, 2.99)
     old_tab.reload()
-    reprice_winter(studio, 0)
+    reprice_discount(studio.rosa, studio.winter_sale, 0)
     expect approve_winter(list) == "0 discounts were approved. {since_opened}"
   })
 }
@@ -161,11 +167,11 @@ test "a decision's late answer doesn't end what was opened after it" {
     (list, slow_tab) = (studio.mara.open_tab("/discounts"), open_winter(studio))
     slow_tab.set_network(:late_reply(3s))
     slow_tab.click("Decline")
-    reprice_winter(studio, 2.99)
+    reprice_discount(studio.rosa, studio.winter_sale, 2.99)
     open_winter(studio).close()
     wait(20s)
     expect slow_tab.address() == "/discounts"
-    reprice_winter(studio, 0)
+    reprice_discount(studio.rosa, studio.winter_sale, 0)
     expect approve_winter(list) == "0 discounts were approved. {since_opened}"
   })
 }
@@ -177,9 +183,9 @@ test "if she has opened the new version since ticking the old, it's the tick tha
     list = studio.mara.open_tab("/discounts")
     list.click(winter_box)
     if is_book {
-      edit_winter_book(studio, book => book.not_sold_in.clear())
+      edit_book(studio.rosa, studio.winter, book => book.not_sold_in.clear())
     } else {
-      reprice_winter(studio, 0)
+      reprice_discount(studio.rosa, studio.winter_sale, 0)
     }
 
     open_winter(studio).close()
@@ -197,7 +203,7 @@ test "a version that only the list's own tab has kept still counts" {
     list.click("A Winter of Letters")
     list.back()
     list.store(:local, "opened-{studio.winter_sale}", none)
-    reprice_winter(studio, 0)
+    reprice_discount(studio.rosa, studio.winter_sale, 0)
     expect approve_winter(list) == "0 discounts were approved. {since_opened}"
   })
 }
@@ -275,13 +281,13 @@ test "whichever tabs she uses, the list approves just what's unchanged since she
       match round.work {
         :nothing => {}
         :edit_terms => {
-          reprice_winter(studio, Price.units(number))
+          reprice_discount(studio.rosa, studio.winter_sale, Price.units(number))
           model.set(:waiting)
         }
         :edit_book => {
           model.now.is_in_series = not model.now.is_in_series
           series = if model.now.is_in_series { "Letters" } else { "" }
-          edit_winter_book(studio, book => { book.series = series })
+          edit_book(studio.rosa, studio.winter, book => { book.series = series })
         }
       }
 

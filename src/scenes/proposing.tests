@@ -2,7 +2,7 @@ import calls { Seen }
 import test_tabs { css }
 import server/scenarios
 import ../../share/catalog { BookDetails }
-import ../../share/discount { march }
+import ../../share/days { march }
 import ../books
 import ../discounts
 import ../helpers/accounts { joined }
@@ -154,7 +154,7 @@ test "an author who has no books is told to add one first" {
 test "a forecast leaves out discounts that are declined or only waiting" {
   play(() => {
     studio = open_studio()
-    _ = propose(studio.rosa, studio.duke, 0.99, "Paperlark", 27, 31)
+    _ = propose(studio.rosa, studio.duke, 0.99, "Paperlark", march(27), march(31))
     tab = studio.rosa.open_tab("/discounts/new?book={studio.duke}&day=2027-03-27")
     tab.type("Sale price", "3.99")
     tab.click("Nightstand")

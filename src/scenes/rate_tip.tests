@@ -1,7 +1,7 @@
 // The tip that offers an author a price in a better royalty band.
 import test_tabs { BrowserTab, css }
 import server/scenarios
-import ../../share/discount { march }
+import ../../share/days { march }
 import ../../share/money { Price }
 import ../helpers/requests { approve_now, propose }
 import ../helpers/studio { open_slow_studio, open_studio, Studio }
@@ -30,7 +30,9 @@ fn tip_for(tab: BrowserTab, first: Int, last: Int) -> Text {
 test "the tip promises no rate that another approved discount takes away" {
   play(() => {
     studio = open_studio()
-    _ = propose(studio.rosa, studio.duke, 0.99, "Orchard", 15, 21)  // This one is only waiting.
+
+    // This one is only waiting.
+    _ = propose(studio.rosa, studio.duke, 0.99, "Orchard", march(15), march(21))
     tab = open_form(studio)
     expect tip_for(tab, 8, 14) == warns and tip_for(tab, 14, 20) == warns
     expect tip_for(tab, 15, 21) == keeps
@@ -86,8 +88,8 @@ test "the tip warns just when the preview at its price has a lower rate on some 
         studio.duke,
         low_prices[approved.price],
         store_names[approved.store],
-        approved.first,
-        approved.first + approved.more_days,
+        march(approved.first),
+        march(approved.first + approved.more_days),
       ),
     )
 

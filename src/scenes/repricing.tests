@@ -2,6 +2,7 @@
 import calls { Seen }
 import test_tabs { css }
 import server/scenarios { wait }
+import ../../share/days { march }
 import ../helpers/requests { approve_now, propose, store_named }
 import ../helpers/studio { open_studio }
 import ../main { play }
@@ -40,7 +41,7 @@ test "a book that's put back in a store isn't on sale there until its discount i
 test "the form names the approvals that a save would cost, and no others" {
   play(() => {
     studio = open_studio()
-    later = propose(studio.rosa, studio.duke, 3.99, "Kestrel", 2, 2)
+    later = propose(studio.rosa, studio.duke, 3.99, "Kestrel", march(2), march(2))
     desk = studio.rosa.open_tab("/books/{studio.duke}/edit")
     desk.type("Title", "The Duke's First Waltz")
     desk.type("Not sold in", "night")

@@ -1,13 +1,11 @@
 // The search on the Discounts screen.
-import calls { Seen }
 import test_tabs { BrowserTab, css }
 import server/scenarios { move_clock }
-import ../discounts
-import ../helpers/requests { book_titled, propose }
+import ../../share/days { date, march }
+import ../helpers/requests { book_titled, end_early, propose, withdraw }
 import ../helpers/studio { open_studio }
 import ../main { play }
-import ./discounts as list_scenes { propose_days }
-import ./ticking { search, withdraw_winter }
+import ./ticking { search }
 
 with scenarios, test_tabs
 
@@ -44,7 +42,14 @@ test "the search finds a first day, a last day or a range, with a dash or a hyph
 test "prices and days sort by their values, and not by their words" {
   play(() => {
     studio = open_studio()
-    _ = propose(studio.rosa, book_titled(studio.rosa, "Scandals Complete"), 10.99, "Orchard", 9, 9)
+    _ = propose(
+      studio.rosa,
+      book_titled(studio.rosa, "Scandals Complete"),
+      10.99,
+      "Orchard",
+      march(9),
+      march(9),
+    )
     tab = studio.rosa.open_tab("/discounts")
     tab.click(css("th button", text: "Price"))
     expect tab.texts(css("tbody td:nth-child(3)"))
@@ -60,12 +65,11 @@ test "whatever a cell shows finds its row, in every column and at every stage" {
   set_time_limit(2m)
   play(() => {
     studio = open_studio()
-    _ = propose_days(studio, "2027-12-20", "2028-01-05")
-    _ = propose_days(studio, "2028-04-03", "2028-04-03")
-    withdraw_winter(studio)
+    _ = propose(studio.rosa, studio.duke, 3.99, "Orchard", date("2027-12-20"), date("2028-01-05"))
+    _ = propose(studio.rosa, studio.duke, 3.99, "Orchard", date("2028-04-03"), date("2028-04-03"))
+    withdraw(studio.rosa, studio.winter_sale)
     move_clock(24h * 10)
-    running = studio.rosa.send(Server.discounts.one(studio.duke_sale))
-    studio.rosa.send(Server.discounts.end_early(Seen.of(running)))
+    end_early(studio.rosa, studio.duke_sale)
 
     tab = (if is_manager { studio.mara } else { studio.rosa }).open_tab("/discounts")
     rows = found(tab, "")

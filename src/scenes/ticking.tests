@@ -1,12 +1,8 @@
 // The tick boxes on a manager's list of discounts.
-import calls { Edit, Seen }
 import test_tabs { BrowserTab, css }
-import time { Date }
 import server/scenarios { move_clock, wait }
-import ../../share/discount { Terms }
-import ../discounts
-import ../helpers/requests { store_named }
-import ../helpers/studio { open_studio, Studio }
+import ../helpers/requests { edit_discount, withdraw }
+import ../helpers/studio { open_studio }
 import ../main { play }
 
 with scenarios, test_tabs
@@ -33,22 +29,6 @@ pub fn toggle_filter(tab: BrowserTab, filter: Str, choice: Str) {
   tab.click(css("button[popovertarget]", text: filter))
   tab.click(css("label", text: choice))
   tab.press("escape")
-}
-
-pub fn withdraw_winter(studio: Studio) {
-  studio.rosa.send(
-    Server.discounts.withdraw(Seen.of(studio.rosa.send(Server.discounts.one(studio.winter_sale))))
-  )
-}
-
-// One discount of The Duke's Last Waltz for each day of April.
-pub fn propose_april(studio: Studio) {
-  stores = [store_named(studio.rosa, "Orchard").id]
-  for number in 1..=30 {
-    day = Date.of(2027, 4, number) else panic("that's not in April")
-    terms = Terms { price: 3.99, stores, first_day: day, last_day: day }
-    _ = studio.rosa.send(Server.discounts.propose(studio.duke, terms))
-  }
 }
 
 test "only the waiting rows of a manager's whole list have a box" {
@@ -80,7 +60,7 @@ test "a proposal has a box on its first day, and none once it's missed" {
 test "the heading's box ticks and unticks just the waiting rows that are shown" {
   play(() => {
     studio = open_studio()
-    propose_april(studio)
+    studio.fill_april()
     tab = studio.mara.open_tab("/discounts")
     tab.click(winter_box)
     expect not tab.is_checked(heading_box)
@@ -123,12 +103,11 @@ test "a row that stops waiting loses its tick for good, even while it's out of s
     tab = studio.mara.open_tab("/discounts")
     tab.click(heading_box)
     search(tab, each("", "Cowboy"))
-    withdraw_winter(studio)
+    withdraw(studio.rosa, studio.winter_sale)
     wait(5s)
     expect not tab.is_visible(winter_box)
 
-    terms = studio.rosa.send(Server.discounts.one(studio.winter_sale)).terms
-    _ = studio.rosa.send(Server.discounts.revise(studio.winter_sale, Edit.of(terms, terms)))
+    edit_discount(studio.rosa, studio.winter_sale, _ => {})
     wait(5s)
     search(tab, "")
     expect tab.is_visible(winter_box)
