@@ -5,12 +5,16 @@ import calls { Edit }
 import server/scenarios { TestClient }
 import ../../share/catalog { BookDetails }
 import ../../share/days { date, march }
+import ../../share/discount { Status }
 import ../account
 import ../books
 import ../decisions
+import ../reviews
 import ../stores
 import ./accounts { joined, signed_in }
-import ./requests { approve_now, book_titled, edit_store, opened, propose, store_named }
+import ./requests {
+  approve_now, book_titled, discounts_of, edit_store, opened, propose, store_named,
+}
 
 pub data Studio {
   mara: TestClient,
@@ -74,6 +78,19 @@ pub fn Studio.fill_april(self) {
     day = date("2027-04-{number.zero_pad(2)}")
     _ = propose(@rosa, @duke, 3.99, "Orchard", day, day)
   }
+}
+
+pub fn Studio.first_discount_of(self, title: Str) -> Text {
+  discounts_of(@mara, book_titled(@mara, title)).first()?.id else panic("{title} has no discount")
+}
+
+// The status and the number of history entries of the three that begin by waiting, in the list's
+// order.
+pub fn Studio.proposal_statuses(self) -> List<(Status, Int)> {
+  ["Kiss of the Cowboy", "A Winter of Letters", "Scandals Complete"].map(title => {
+    review = @mara.send(Server.reviews.one(@first_discount_of(title)))
+    (review.discount.status, review.history.size)
+  })
 }
 
 pub fn harbor_lights(user: TestClient) -> Text { book_titled(user, "Harbor Lights") }

@@ -7,11 +7,11 @@ import ../../share/discount { Terms }
 import ../../share/money { Price, Usd }
 import ../books
 import ../helpers/requests { approve_now, propose }
+import ../helpers/screens { are_apart }
 import ../helpers/shop { open_shop, Shop }
 import ../helpers/studio { open_studio }
 import ../main { play }
 import ../stores { StoreForm }
-import ./map { are_apart }
 
 with scenarios, test_tabs
 

@@ -1,61 +1,40 @@
 // Approving the ticked discounts from a manager's list.
-import test_tabs { BrowserTab, css }
+import test_tabs { css }
 import server/scenarios { move_clock, wait }
-import ../../share/discount { Status }
-import ../helpers/requests { book_titled, reprice_discount, withdraw }
-import ../helpers/studio { open_studio, Studio }
-import ../main { play }
-import ../planner
-import ../reviews
-import ./ticking {
-  boxed_titles, cowboy_box, heading_box, scandals_box, search, ticked_titles, toggle_filter,
-  winter_box,
+import ../helpers/discount_list {
+  approve_buttons, boxed_titles, cowboy_box, heading_box, messages, scandals_box, search,
+  ticked_titles, toggle_filter, winter_box,
 }
+import ../helpers/requests { book_titled, reprice_discount, withdraw }
+import ../helpers/screens { royalties }
+import ../helpers/studio { open_studio }
+import ../main { play }
 
 with scenarios, test_tabs
-
-pub fn sale_of(studio: Studio, title: Str) -> Text {
-  book = book_titled(studio.mara, title)
-  discounts = studio.mara.send(Server.planner.overview()).discounts
-  discounts.first_where(it => it.book_id == book)?.id else panic("{title} has no discount")
-}
-
-// The status and the number of history entries of the three that begin by waiting, in the list's
-// order.
-pub fn standing(studio: Studio) -> List<(Status, Int)> {
-  ["Kiss of the Cowboy", "A Winter of Letters", "Scandals Complete"].map(title => {
-    review = studio.mara.send(Server.reviews.one(sale_of(studio, title)))
-    (review.discount.status, review.history.size)
-  })
-}
-
-pub fn messages(tab: BrowserTab) -> List<Text> {
-  tab.texts(css(".messages [data-kind] > :not(button)"))
-}
-
-pub fn buttons(tab: BrowserTab) -> List<Text> { tab.texts(css(".approve-bar button")) }
 
 test "a manager approves two of three from the list, and stays there" {
   play(() => {
     studio = open_studio()
     tab = studio.mara.open_tab("/discounts")
-    expect buttons(tab) == []
+    expect approve_buttons(tab) == []
     tab.click(cowboy_box)
-    expect buttons(tab) == ["Approve 1 discount"]
+    expect approve_buttons(tab) == ["Approve 1 discount"]
     tab.click(winter_box)
     tab.click("Approve 2 discounts")
     expect messages(tab) == ["2 discounts were approved."] and tab.address() == "/discounts"
-    expect standing(studio) == [(:approved, 2), (:approved, 2), (:waiting, 1)]
-    expect tab.texts(css(".count")) == ["1"] and ticked_titles(tab) == [] and buttons(tab) == []
+    expect studio.proposal_statuses() == [(:approved, 2), (:approved, 2), (:waiting, 1)]
+    expect tab.texts(css(".count")) == ["1"]
+      and ticked_titles(tab) == []
+      and approve_buttons(tab) == []
 
     for title in ["Kiss of the Cowboy", "A Winter of Letters"] {
-      tab.visit("/discounts/{sale_of(studio, title)}")
+      tab.visit("/discounts/{studio.first_discount_of(title)}")
       expect tab.texts(css(".history p"))[0] == "Mara Quill approved it"
       expect tab.count(css(".history li")) == 2 and tab.count(css(".history blockquote")) == 0
     }
 
     tab.visit("/books/{book_titled(studio.mara, "Kiss of the Cowboy")}?day=2027-03-10")
-    expect tab.texts(css(".earnings .royalty")) == ["$2.79", "$0.51", "$0.34", "$0.44", "$0.39"]
+    expect royalties(tab) == ["$2.79", "$0.51", "$0.34", "$0.44", "$0.39"]
   })
 }
 
@@ -71,7 +50,7 @@ test "a double click approves once, even a tick that's out of sight, and leaves 
     tab.double_click("Approve 2 discounts")
     wait(2s)
     expect messages(tab) == ["2 discounts were approved."] and tab.address() == "/discounts"
-    expect standing(studio) == [(:approved, 2), (:waiting, 1), (:approved, 2)]
+    expect studio.proposal_statuses() == [(:approved, 2), (:waiting, 1), (:approved, 2)]
     expect tab.value(css("input[type=search]")) == "Rosa"
     search(tab, "")
     expect tab.texts(css("tbody td:nth-child(4)"))
@@ -85,13 +64,13 @@ test "a withdrawal that the list has shown takes its row out of the count" {
     studio = open_studio()
     tab = studio.mara.open_tab("/discounts")
     tab.click(heading_box)
-    expect buttons(tab) == ["Approve 3 discounts"]
+    expect approve_buttons(tab) == ["Approve 3 discounts"]
     withdraw(studio.rosa, studio.winter_sale)
     wait(5s)
     expect boxed_titles(tab) == ["Kiss of the Cowboy", "Scandals Complete"]
     tab.click("Approve 2 discounts")
     expect messages(tab) == ["2 discounts were approved."]
-    expect standing(studio) == [(:approved, 2), (:withdrawn, 2), (:approved, 2)]
+    expect studio.proposal_statuses() == [(:approved, 2), (:withdrawn, 2), (:approved, 2)]
   })
 }
 
@@ -104,8 +83,8 @@ test "one that was withdrawn a moment before doesn't stop the others, and is nam
     tab.click("Approve 3 discounts")
     withdraw(studio.rosa, studio.winter_sale)
     wait(10m)
-    expect standing(studio) == [(:approved, 2), (:withdrawn, 2), (:approved, 2)]
-    expect ticked_titles(tab) == [] and buttons(tab) == []
+    expect studio.proposal_statuses() == [(:approved, 2), (:withdrawn, 2), (:approved, 2)]
+    expect ticked_titles(tab) == [] and approve_buttons(tab) == []
 
     tab.click("A Winter of Letters")
     expect messages(tab) == [
@@ -137,7 +116,7 @@ test "the button approves the ticks of every page" {
     studio.fill_april()
     tab = studio.mara.open_tab("/discounts")
     tab.click(heading_box)
-    expect buttons(tab) == ["Approve 25 discounts"]
+    expect approve_buttons(tab) == ["Approve 25 discounts"]
     tab.click("Next page")
     tab.click(heading_box)
     tab.click("Approve 33 discounts")
@@ -165,8 +144,8 @@ test "on a phone the button is in reach, and leaving the screen approves nothing
 
     tab.click("Calendar")
     tab.back()
-    expect ticked_titles(tab) == [] and buttons(tab) == []
-    expect standing(studio) == [(:waiting, 1), (:waiting, 1), (:waiting, 1)]
+    expect ticked_titles(tab) == [] and approve_buttons(tab) == []
+    expect studio.proposal_statuses() == [(:waiting, 1), (:waiting, 1), (:waiting, 1)]
   })
 }
 
@@ -192,7 +171,7 @@ test "on a phone, a message that names many discounts hides neither the nav nor 
     expect 0 < message.y and message.y + message.height < tab.bounding_box("Approve 1 discount").y
     tab.click("Approve 1 discount")
     tab.click("Calendar")
-    expect tab.address() == "/" and standing(studio)[0] == (:approved, 2)
+    expect tab.address() == "/" and studio.proposal_statuses()[0] == (:approved, 2)
   })
 }
 
@@ -206,7 +185,7 @@ test "one that has changed since it was opened isn't approved from the list unti
     wait(5s)
     tab.click(heading_box)
     tab.click("Approve 3 discounts")
-    expect standing(studio) == [(:approved, 2), (:waiting, 2), (:approved, 2)]
+    expect studio.proposal_statuses() == [(:approved, 2), (:waiting, 2), (:approved, 2)]
     expect messages(tab) == [
       "2 discounts were approved. A Winter of Letters, Mar 18 – Mar 24, was not approved. It has changed since you opened it, so open the new version first.",
     ]
@@ -216,7 +195,7 @@ test "one that has changed since it was opened isn't approved from the list unti
     tab.back()
     tab.click(winter_box)
     tab.click("Approve 1 discount")
-    expect standing(studio)[1] == (:approved, 3)
+    expect studio.proposal_statuses()[1] == (:approved, 3)
 
     // Their own decision isn't news to them.
     tab.click("A Winter of Letters")

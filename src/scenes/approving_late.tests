@@ -6,12 +6,13 @@ import server/scenarios { becomes_true, wait }
 import ../../share/discount { Status }
 import ../books
 import ../helpers/accounts { id_of, invited, signed_in }
+import ../helpers/discount_list {
+  approve_buttons, cowboy_box, heading_box, messages, scandals_box, ticked_titles, winter_box,
+}
 import ../helpers/requests { edit_discount, reprice_book, reprice_discount, withdraw }
 import ../helpers/studio { open_studio }
 import ../main { play }
 import ../people
-import ./approving { buttons, messages, sale_of, standing }
-import ./ticking { cowboy_box, heading_box, scandals_box, ticked_titles, winter_box }
 
 with scenarios, test_tabs
 
@@ -42,7 +43,7 @@ test "one that changes after it's ticked isn't approved until it's ticked again"
       tab.click("Approve 3 discounts")
     }
 
-    expect standing(studio).map(it => it.0) == [:approved, :waiting, :approved]
+    expect studio.proposal_statuses().map(it => it.0) == [:approved, :waiting, :approved]
     expect messages(tab) == [
       "2 discounts were approved. A Winter of Letters, Mar 18 – Mar 24, was not approved. It or its book has changed since you ticked it.",
     ]
@@ -50,7 +51,7 @@ test "one that changes after it's ticked isn't approved until it's ticked again"
     wait(1s)
     tab.click(winter_box)
     tab.click("Approve 1 discount")
-    expect standing(studio)[1].0 is :approved
+    expect studio.proposal_statuses()[1].0 is :approved
   })
 }
 
@@ -61,7 +62,7 @@ test "a manager's own discounts are refused, each with the reason" {
     tab = studio.rosa.open_tab("/discounts")
     tab.click(heading_box)
     tab.click("Approve 3 discounts")
-    expect standing(studio) == [(:approved, 2), (:waiting, 1), (:waiting, 1)]
+    expect studio.proposal_statuses() == [(:approved, 2), (:waiting, 1), (:waiting, 1)]
     why = "was not approved. Another manager has to decide on your own book."
     expect messages(tab) == [
       "1 discount was approved. A Winter of Letters, Mar 18 – Mar 24, {why} Scandals Complete, Mar 25 – Mar 31, {why}",
@@ -101,8 +102,8 @@ test "however often the button is pressed on a bad network, each discount gets o
 
     expect becomes_true(1m, () => messages(tab) == ["2 discounts were approved."])
     wait(1m)
-    expect standing(studio) == [(:approved, 2), (:waiting, 1), (:approved, 2)]
-    expect buttons(tab) == [] and tab.is_enabled(winter_box)
+    expect studio.proposal_statuses() == [(:approved, 2), (:waiting, 1), (:approved, 2)]
+    expect approve_buttons(tab) == [] and tab.is_enabled(winter_box)
   })
 }
 
@@ -131,7 +132,7 @@ test "a manager who leaves the screen before the answers come is still told" {
     tab.click("Calendar")
     wait(10s)
     expect tab.address() == "/"
-    expect standing(studio) == [(:approved, 2), (:withdrawn, 2), (:approved, 2)]
+    expect studio.proposal_statuses() == [(:approved, 2), (:withdrawn, 2), (:approved, 2)]
     expect messages(tab)[0].starts_with("2 discounts were approved. A Winter of Letters")
   })
 }
@@ -147,7 +148,7 @@ test "of two managers who press at once, only one approves each discount" {
     }
 
     wait(3s)
-    expect standing(studio) == [(:approved, 2), (:approved, 2), (:approved, 2)]
+    expect studio.proposal_statuses() == [(:approved, 2), (:approved, 2), (:approved, 2)]
     expect tabs.sum(tab => messages(tab)[0].cut(' ').0.to_int() else panic("there's no count")) == 3
   })
 }
@@ -172,7 +173,7 @@ test "the button approves just what a plain model has ticked and unchanged" (ste
     tab = studio.mara.open_tab("/discounts")
     boxes: [Str] = [cowboy_box, winter_box, scandals_box]
     ids = ["Kiss of the Cowboy", "A Winter of Letters", "Scandals Complete"].map(
-      title => sale_of(studio, title)
+      title => studio.first_discount_of(title)
     )
     authors = [signed_in("june"), copy studio.rosa, copy studio.rosa]
     var rows = [ModelRow {}, ModelRow {}, ModelRow {}]
@@ -212,10 +213,10 @@ test "the button approves just what a plain model has ticked and unchanged" (ste
       }
 
       wait(3s)
-      expect standing(studio) == rows.map(row => (row.status, row.entries))
+      expect studio.proposal_statuses() == rows.map(row => (row.status, row.entries))
       ticks = rows.count(row => row.ticked_at is not none)
       expect ticked_titles(tab).size == ticks
-      expect buttons(tab).first()
+      expect approve_buttons(tab).first()
         == if ticks > 0 { some("Approve {ticks.with_noun("discount", "discounts")}") } else { none }
     }
   })

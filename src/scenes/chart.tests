@@ -2,19 +2,11 @@ import test_tabs { BrowserTab, css }
 import server/scenarios
 import ../../share/days { march }
 import ../helpers/requests { approve_now, propose }
+import ../helpers/screens { are_apart, bars, royalties }
 import ../helpers/studio { open_studio }
 import ../main { play }
-import ./map { are_apart }
 
 with scenarios, test_tabs
-
-// What each of a store's bars says of itself, from left to right.
-pub fn bars(tab: BrowserTab, store: Str) -> List<Text> {
-  row = ".store-row[aria-label={store}]"
-  List.filled_by(tab.count(css("{row} .stretch")), at => {
-    tab.attribute(css("{row} .stretch:nth-child({at + 1})"), "aria-label") else ""
-  })
-}
 
 test "the chart follows two overlapping discounts through the stores that match them" {
   play(() => {
@@ -55,7 +47,7 @@ test "the bars are drawn to scale, and a click on a day brings up its figures" {
     tab.pointer_down()
     tab.pointer_up()
     expect tab.is_visible("Saturday, March 13, 2027")
-    expect tab.texts(css(".earnings .royalty")) == ["$0.69", "$1.56", "$0.34", "$0.44", "$0.39"]
+    expect royalties(tab) == ["$0.69", "$1.56", "$0.34", "$0.44", "$0.39"]
     expect (tab.bounding_box(css(".chosen")).x - plot.x - 12.0 * day_width).abs() < 1.0
   })
 }
@@ -65,9 +57,9 @@ test "a waiting discount only counts on request, and doesn't pass through a stor
     studio = open_studio()
     tab = studio.mara.open_tab("/books/{studio.winter}?day=2027-03-20")
     expect tab.texts(css(".names span")) == ["Orchard", "Paperlark", "Kestrel", "Nightstand"]
-    expect tab.texts(css(".earnings .royalty")) == ["$4.19", "$3.14", "$4.19", "$3.89"]
+    expect royalties(tab) == ["$4.19", "$3.14", "$4.19", "$3.89"]
     tab.click("Count waiting discounts")
-    expect tab.texts(css(".earnings .royalty")) == ["$1.39", "$3.14", "$4.19", "$3.89"]
+    expect royalties(tab) == ["$1.39", "$3.14", "$4.19", "$3.89"]
   })
 }
 

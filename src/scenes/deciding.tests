@@ -6,6 +6,7 @@ import ../../share/money { Price }
 import ../discounts
 import ../helpers/accounts { id_of, signed_in }
 import ../helpers/requests { edit_book, reprice_discount }
+import ../helpers/screens { royalties }
 import ../helpers/studio { open_studio, Studio }
 import ../main { play }
 import ../people
@@ -24,7 +25,7 @@ test "a manager reads a proposal's figures and approves it, and the author sees 
     expect office.texts(css("h1")) == ["$1.99 in Orchard"]
       and office.is_visible("For the spring newsletter.")
     expect office.texts(css(".when")) == ["Waiting Mar 18 – Mar 24 · regular price $5.99"]
-    expect office.texts(css(".earnings .royalty")) == ["$1.39", "$3.14", "$4.19", "$3.89"]
+    expect royalties(office) == ["$1.39", "$3.14", "$4.19", "$3.89"]
     expect desk.is_visible("Withdraw") and not office.is_visible("Withdraw")
     expect office.is_visible("Approve") and not desk.is_visible("Approve")
 
@@ -47,7 +48,7 @@ test "an edit that arrives while the manager is reading has to be opened before 
     expect office.texts(css(".changed p")) == ["Rosa Linden edited it", "Price: $1.99 → Free"]
 
     office.click("Open the new version")
-    expect office.texts(css(".earnings .royalty"))[0] == "$0.00"
+    expect royalties(office)[0] == "$0.00"
     office.click("Approve")
     expect winter_status(studio) is :approved
   })
@@ -223,7 +224,7 @@ test "a manager ends the running discount of an author who has left" {
     expect office.texts(css(".history p"))[0] == "Mara Quill ended it early"
     for (day, royalty) in [(3, "$1.39"), (4, "$2.79")] {
       office.visit("/books/{sale.book_id}?day=2027-03-0{day}")
-      expect office.texts(css(".earnings .royalty"))[3] == royalty  // Kestrel's
+      expect royalties(office)[3] == royalty  // Kestrel's
     }
 
     office.visit("/discounts/{studio.duke_sale}")

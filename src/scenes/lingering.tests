@@ -1,5 +1,4 @@
-// What a book earns while its stores are going back up. Royalties are in the order Orchard,
-// Paperlark, Riverbend, Kestrel, Nightstand.
+// What a book earns while its stores are going back up.
 import test_tabs { BrowserTab, css }
 import server/scenarios { move_clock }
 import ../../share/days { march }
@@ -7,13 +6,12 @@ import ../helpers/accounts { signed_in }
 import ../helpers/requests {
   approve_now, book_titled, discounts_of, edit_book, end_early, propose, reprice_book, store_named,
 }
+import ../helpers/screens { bars, royalties }
 import ../helpers/studio { harbor_lights, open_slow_studio }
 import ../main { play }
-import ./chart { bars }
 
 with scenarios, test_tabs
 
-pub fn royalties(tab: BrowserTab) -> List<Text> { tab.texts(css(".earnings .royalty")) }
 fn reasons(tab: BrowserTab) -> List<Text> { tab.texts(css(".earnings small")) }
 
 // Goes to a day of March on the book's screen.

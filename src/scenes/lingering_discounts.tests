@@ -6,23 +6,15 @@ import ../../share/days { march }
 import ../books
 import ../helpers/accounts { joined, signed_in }
 import ../helpers/requests { approve_now, edit_store, propose }
+import ../helpers/screens { enter_sale, royalties, stays }
 import ../helpers/studio { harbor_lights, open_slow_studio }
 import ../main { play }
 import ../stores { StoreForm }
-import ./lingering { royalties }
 
 with scenarios, test_tabs
 
-pub fn stays(tab: BrowserTab) -> List<Text> { tab.texts(css(".stays li")) }
-
 fn notice(tab: BrowserTab) -> List<Text> {
   tab.texts(css("main .alert")).map(text => Text(text.cut('.').0))
-}
-
-pub fn enter_sale(tab: BrowserTab, price: Str, first_day: Str, last_day: Str) {
-  tab.type("Sale price", price)
-  tab.type("First day", first_day)
-  tab.type("Last day", last_day)
 }
 
 test "a discount's screen goes on through its last lingering day, and lists its own alone" {

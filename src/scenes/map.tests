@@ -5,6 +5,7 @@ import server/scenarios
 import ../../share/catalog { BookDetails }
 import ../books
 import ../helpers/accounts { joined, signed_in }
+import ../helpers/screens { are_apart }
 import ../helpers/studio { open_studio }
 import ../main { play }
 import ../stores { StoreForm }
@@ -40,14 +41,6 @@ fn is_inside(inner: BoundingBox, outer: BoundingBox) -> Bool {
     and inner.x + inner.width <= outer.x + outer.width
     and outer.y <= inner.y
     and inner.y + inner.height <= outer.y + outer.height
-}
-
-pub fn are_apart(boxes: [BoundingBox]) -> Bool {
-  for at, box in boxes {
-    if boxes[..at].any(other => box.overlaps(other)) { return false }
-  }
-
-  true
 }
 
 test "any name of up to 24 characters is whole, any other keeps its ends, and all stay in place" {

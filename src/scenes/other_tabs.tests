@@ -5,11 +5,10 @@ import ../../share/discount { Status }
 import ../../share/money { Price }
 import ../discounts
 import ../helpers/accounts { invited, sign_in_by_form }
+import ../helpers/discount_list { heading_box, messages, winter_box }
 import ../helpers/requests { edit_book, reprice_discount }
 import ../helpers/studio { open_studio, Studio }
 import ../main { play }
-import ./approving { messages, standing }
-import ./ticking { heading_box, winter_box }
 
 with scenarios, test_tabs
 
@@ -46,12 +45,12 @@ test "the list refuses one that has changed since it was opened in another tab, 
     wait(5s)
     list.click(heading_box)
     expect press(list, "Approve 3 discounts") == "2 discounts were approved. {since_opened}"
-    expect standing(studio) == [(:approved, 2), (:waiting, 2), (:approved, 2)]
+    expect studio.proposal_statuses() == [(:approved, 2), (:waiting, 2), (:approved, 2)]
     expect approve_winter(list) == "0 discounts were approved. {since_opened}"
 
     second.click("Open the new version")
     expect approve_winter(list) == "1 discount was approved."
-    expect standing(studio)[1] == (:approved, 3)
+    expect studio.proposal_statuses()[1] == (:approved, 3)
   })
 }
 

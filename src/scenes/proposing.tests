@@ -7,6 +7,7 @@ import ../books
 import ../discounts
 import ../helpers/accounts { joined }
 import ../helpers/requests { propose }
+import ../helpers/screens { royalties }
 import ../helpers/studio { open_studio }
 import ../main { play }
 import ../planner
@@ -23,12 +24,12 @@ test "an author sees what a price would earn as she types, takes a tip, and send
     tab.type("Sale price", "1.99")
     expect tab.has_text(css("main"), "the figures appear here")
     tab.click("Riverbend")
-    expect tab.texts(css(".earnings .royalty")) == ["$3.49", "$2.61", "$0.69", "$1.39", "$0.79"]
+    expect royalties(tab) == ["$3.49", "$2.61", "$0.69", "$1.39", "$0.79"]
     expect tab.texts(css(".stats dd"))
       == ["3 of 5", "2 by matching", "$0.69", "In Riverbend", "3 days"]
 
     tab.click("Try $2.99")
-    expect tab.texts(css(".earnings .royalty")) == ["$3.49", "$2.61", "$2.09", "$2.09", "$1.94"]
+    expect royalties(tab) == ["$3.49", "$2.61", "$2.09", "$2.09", "$1.94"]
     expect not tab.is_visible("Try $2.99")
 
     tab.set_network(each(:ok, :lost_reply(1), :repeat(5s)))
@@ -49,9 +50,9 @@ test "a forecast counts the book's other approved discounts, on the days that th
     tab.click("Orchard")
     expect tab.has_text(css("main"), "Another approved discount runs on some of these days.")
     expect tab.texts(css("[role=tab]")) == ["Mar 20 – Mar 21", "Mar 22 – Mar 26"]
-    expect tab.texts(css(".earnings .royalty")) == ["$2.79", "$1.56", "$2.09", "$2.09", "$1.94"]
+    expect royalties(tab) == ["$2.79", "$1.56", "$2.09", "$2.09", "$1.94"]
     tab.click("Mar 22 – Mar 26")
-    expect tab.texts(css(".earnings .royalty")) == ["$2.79", "$2.61", "$2.79", "$2.79", "$2.59"]
+    expect royalties(tab) == ["$2.79", "$2.61", "$2.79", "$2.79", "$2.59"]
   })
 }
 
@@ -88,7 +89,7 @@ test "the forecast for an edit leaves out the terms that it replaces" {
     expect tab.has_text(css("main"), "Any change sends it back to your manager.")
     tab.type("Sale price", "1.99")
     tab.type("Last day", "2027-03-10")
-    expect tab.texts(css(".earnings .royalty")) == ["$1.39", "$2.61", "$0.69", "$1.39", "$0.79"]
+    expect royalties(tab) == ["$1.39", "$2.61", "$0.69", "$1.39", "$0.79"]
     tab.click("Kestrel")
     tab.click("Send for approval")
     expect tab.texts(css(".history .change")) == [
@@ -158,6 +159,6 @@ test "a forecast leaves out discounts that are declined or only waiting" {
     tab = studio.rosa.open_tab("/discounts/new?book={studio.duke}&day=2027-03-27")
     tab.type("Sale price", "3.99")
     tab.click("Nightstand")
-    expect tab.texts(css(".earnings .royalty")) == ["$3.49", "$2.61", "$3.49", "$3.49", "$2.59"]
+    expect royalties(tab) == ["$3.49", "$2.61", "$3.49", "$3.49", "$2.59"]
   })
 }

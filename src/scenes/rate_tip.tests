@@ -4,10 +4,9 @@ import server/scenarios
 import ../../share/days { march }
 import ../../share/money { Price }
 import ../helpers/requests { approve_now, propose }
+import ../helpers/screens { enter_sale, royalties }
 import ../helpers/studio { open_slow_studio, open_studio, Studio }
 import ../main { play }
-import ./lingering { royalties }
-import ./lingering_discounts { enter_sale }
 
 with scenarios, test_tabs
 

@@ -4,6 +4,7 @@ import test_tabs { css }
 import server/scenarios { wait }
 import ../../share/days { march }
 import ../helpers/requests { approve_now, propose, store_named }
+import ../helpers/screens { royalties }
 import ../helpers/studio { open_studio }
 import ../main { play }
 import ../stores { StoreForm }
@@ -23,7 +24,7 @@ test "a book that's put back in a store isn't on sale there until its discount i
 
     march_18 = "/books/{studio.winter}?day=2027-03-18"
     desk.visit(march_18)
-    expect desk.texts(css(".earnings .royalty")) == ["$4.19", "$3.14", "$4.19", "$4.19", "$3.89"]
+    expect royalties(desk) == ["$4.19", "$3.14", "$4.19", "$4.19", "$3.89"]
 
     office = studio.mara.open_tab("/discounts/{studio.winter_sale}")
     expect office.texts(css(".when .badge")) == ["Waiting"]
@@ -34,7 +35,7 @@ test "a book that's put back in a store isn't on sale there until its discount i
     ]
     office.click("Approve")
     desk.visit(march_18)
-    expect desk.texts(css(".earnings .royalty")) == ["$1.39", "$3.14", "$0.69", "$1.39", "$0.79"]
+    expect royalties(desk) == ["$1.39", "$3.14", "$0.69", "$1.39", "$0.79"]
   })
 }
 

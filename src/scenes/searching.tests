@@ -2,10 +2,10 @@
 import test_tabs { BrowserTab, css }
 import server/scenarios { move_clock }
 import ../../share/days { date, march }
+import ../helpers/discount_list { search }
 import ../helpers/requests { book_titled, end_early, propose, withdraw }
 import ../helpers/studio { open_studio }
 import ../main { play }
-import ./ticking { search }
 
 with scenarios, test_tabs
 

@@ -3,10 +3,10 @@ import test_tabs { css }
 import server/scenarios
 import ../helpers/accounts { joined, signed_in }
 import ../helpers/requests { store_named }
+import ../helpers/screens { royalties, stays }
 import ../helpers/studio { open_slow_studio }
 import ../main { play }
 import ../stores
-import ./lingering_discounts { stays }
 
 with scenarios, test_tabs
 
@@ -140,7 +140,7 @@ test "a trial sale gives no figures for a price that it can't read" {
     signed_in("manager").send(Server.stores.add_examples())
     tab = joined("ann").open_tab("/stores")
     tab.type("Sale price", "$2.99")
-    expect tab.texts(css(".earnings .royalty")) == []
+    expect royalties(tab) == []
   })
 }
 

@@ -1,35 +1,14 @@
 // The tick boxes on a manager's list of discounts.
-import test_tabs { BrowserTab, css }
+import test_tabs { css }
 import server/scenarios { move_clock, wait }
+import ../helpers/discount_list {
+  boxed_titles, cowboy_box, heading_box, search, ticked_titles, toggle_filter, winter_box,
+}
 import ../helpers/requests { edit_discount, withdraw }
 import ../helpers/studio { open_studio }
 import ../main { play }
 
 with scenarios, test_tabs
-
-pub const cowboy_box = "Tick Kiss of the Cowboy, Mar 10 – Mar 12"
-pub const winter_box = "Tick A Winter of Letters, Mar 18 – Mar 24"
-pub const scandals_box = "Tick Scandals Complete, Mar 25 – Mar 31"
-pub const heading_box = "Tick the waiting discounts on this page"
-
-pub fn boxed_titles(tab: BrowserTab) -> List<Text> {
-  tab.texts(css("tbody tr:has(input) .row-link"))
-}
-
-pub fn ticked_titles(tab: BrowserTab) -> List<Text> {
-  tab.texts(css("tbody tr:has(input:checked) .row-link"))
-}
-
-pub fn search(tab: BrowserTab, words: Str) {
-  tab.type(css("input[type=search]"), words)
-  wait(1s)
-}
-
-pub fn toggle_filter(tab: BrowserTab, filter: Str, choice: Str) {
-  tab.click(css("button[popovertarget]", text: filter))
-  tab.click(css("label", text: choice))
-  tab.press("escape")
-}
 
 test "only the waiting rows of a manager's whole list have a box" {
   play(() => {
