@@ -85,6 +85,29 @@ test "a pricing edit is refused while a discount is running, until the day that 
   })
 }
 
+test "an edit that doesn't suit an open discount is refused, and only a pricing edit is given a day" {
+  play(() => {
+    studio = open_studio()
+    (rosa, orchard) = (copy studio.rosa, store_named(studio.rosa, "Orchard").id)
+    leaving = "The book can't leave a store until your $0.99 discount there is withdrawn or over."
+    expect edit_book(rosa, studio.duke, book => book.not_sold_in.push(orchard)) fails e
+      and e.message == leaving
+      and e.field == "not_sold_in"
+
+    expect edit_book(rosa, studio.duke, book => {
+      book.not_sold_in.push(orchard)
+      book.price = 5.99
+    }) fails e
+      and e.message == "{leaving} You can make this change on March 22, 2027."
+      and e.field == "not_sold_in"
+
+    expect reprice_book(rosa, studio.winter, 1.99) fails e
+      and e.message
+        == "The regular price has to stay above your $1.99 discount until that's withdrawn or over. You can make this change on March 19, 2027."
+      and e.field == "price"
+  })
+}
+
 pub type Day = Int where 1 <= it <= 8
 pub type ExtraDays = Int where 0 <= it <= 2
 

@@ -21,8 +21,12 @@ pub fn search(tab: BrowserTab, words: Str) {
   wait(1s)
 }
 
-pub fn toggle_filter(tab: BrowserTab, filter: Str, choice: Str) {
+pub fn open_filter(tab: BrowserTab, filter: Str) {
   tab.click(css("button[popovertarget]", text: filter))
+}
+
+pub fn toggle_filter(tab: BrowserTab, filter: Str, choice: Str) {
+  open_filter(tab, filter)
   tab.click(css("label", text: choice))
   tab.press("escape")
 }

@@ -8,7 +8,7 @@ import ../books
 import ../discounts
 import ../stores { StoreForm }
 import ./accounts { joined, signed_in }
-import ./requests { approve_now, edit_discount }
+import ./requests { approve_now, edit_discount, propose }
 
 // Ann has a book at $4.99, which River sells and Lake doesn't. A scene begins on March 1.
 pub data Shop { manager: TestClient, ann: TestClient, river: Text, lake: Text, book: Text }

@@ -5,7 +5,7 @@ import ../../share/discount { Status }
 import ../../share/money { Price }
 import ../discounts
 import ../helpers/accounts { id_of, signed_in }
-import ../helpers/requests { edit_book, reprice_discount }
+import ../helpers/requests { edit_book, edit_discount, reprice_discount }
 import ../helpers/screens { royalties }
 import ../helpers/studio { open_studio, Studio }
 import ../main { play }
@@ -51,6 +51,18 @@ test "an edit that arrives while the manager is reading has to be opened before 
     expect royalties(office)[0] == "$0.00"
     office.click("Approve")
     expect winter_status(studio) is :approved
+  })
+}
+
+test "an edit to just the note has to be opened too" {
+  play(() => {
+    studio = open_studio()
+    office = studio.mara.open_tab("/discounts/{studio.winter_sale}")
+    edit_discount(studio.rosa, studio.winter_sale, terms => { terms.note = "For my readers." })
+    wait(5s)
+    expect office.is_visible("This has changed since you opened it.")
+    expect office.texts(css(".changed p")) == ["Rosa Linden edited it", "The note was changed."]
+    expect office.is_disabled("Approve")
   })
 }
 

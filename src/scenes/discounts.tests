@@ -6,6 +6,7 @@ import ../../share/days { date }
 import ../account
 import ../books
 import ../helpers/accounts { joined, signed_in }
+import ../helpers/discount_list { approve_buttons, heading_box, open_filter, search, toggle_filter }
 import ../helpers/requests { propose }
 import ../helpers/studio { open_studio }
 import ../main { play }
@@ -67,9 +68,7 @@ test "days that begin and end in different years have both years" {
   })
 }
 
-// Opens the Author filter, whose choices each have a name and a number of discounts.
-fn open_author_filter(tab: BrowserTab) { tab.click(css("button[popovertarget]", text: "Author")) }
-
+// An open filter's choices each have a name and a number of discounts.
 fn choices(tab: BrowserTab) -> List<Text> { tab.texts(css("[popover] label")) }
 fn titles(tab: BrowserTab) -> List<Text> { tab.texts(css("tbody .row-link")) }
 
@@ -78,7 +77,7 @@ test "the list's Author filter keeps namesakes apart, and follows a rename" {
     (studio, june) = (open_studio(), signed_in("june"))
     _ = june.send(Server.account.rename(Edit.of("June Okafor", "Rosa Linden")))
     tab = studio.mara.open_tab("/discounts")
-    open_author_filter(tab)
+    open_filter(tab, "Author")
     expect choices(tab) == ["Rosa Linden 6", "Rosa Linden 1"]
     tab.click(css("label", text: "Rosa Linden 1"))
     expect titles(tab) == ["Kiss of the Cowboy"]
@@ -99,7 +98,7 @@ test "each author is one choice in the list, and it's searched and sorted by wha
     _ = june.send(Server.account.rename(Edit.of("June Okafor", before)))
     _ = joined("bo").send(Server.books.add(BookDetails { title: "Never Discounted", price: 3 }))
     tab = studio.mara.open_tab("/discounts")
-    open_author_filter(tab)
+    open_filter(tab, "Author")
     expect choices(tab).sorted() == ["{before} 1", "Rosa Linden 6"].sorted()
     tab.click(css("label", text: "{before} 1"))
     _ = june.send(Server.account.rename(Edit.of(before, after)))
@@ -127,14 +126,36 @@ test "the Author filter works together with the Status filter, and is only a man
     expect studio.rosa.open_tab("/discounts").count(css("button[popovertarget]", text: "Author"))
       == 0
     tab = studio.mara.open_tab("/discounts")
-    tab.click(css("button[popovertarget]", text: "Status"))
+    open_filter(tab, "Status")
     tab.click(css("label", text: "Approved 2"))
     tab.press("escape")
-    open_author_filter(tab)
+    open_filter(tab, "Author")
     expect choices(tab) == ["June Okafor 0", "Rosa Linden 2"]
     tab.click(css("label", text: "June Okafor 0"))
     expect titles(tab) == [] and not tab.screen().contains("No discounts have been proposed")
     tab.click(css("label", text: "Rosa Linden 2"))
     expect titles(tab) == ["The Duke's Last Waltz", "The Duke's Last Waltz"]
+  })
+}
+
+test "the Author filter and the others count by each other, and neither loses a tick" {
+  play(() => {
+    tab = open_studio().mara.open_tab("/discounts")
+    toggle_filter(tab, "Author", "June Okafor 1")
+    open_filter(tab, "Status")
+    expect choices(tab) == [
+      "Waiting 1", "Running 0", "Approved 0", "Missed 0", "Declined 0", "Withdrawn 0", "Finished 0",
+    ]
+
+    tab.press("escape")
+    tab.click(heading_box)
+    expect approve_buttons(tab) == ["Approve 1 discount"]
+    tab.click("Reset")
+    expect titles(tab).size == 7
+
+    search(tab, "Free")
+    open_filter(tab, "Author")
+    expect choices(tab) == ["June Okafor 0", "Rosa Linden 1"]
+    expect approve_buttons(tab) == ["Approve 1 discount"]
   })
 }

@@ -133,3 +133,21 @@ test "two stores that match each other go back up together, if both sell the boo
     expect royalties(choose(tab, 6))[3..] == ["$2.79"]
   })
 }
+
+test "a lingering price goes when the book leaves the store that it came from, and can't come back" {
+  play(() => {
+    rosa = open_slow_studio().rosa
+    (harbor, kestrel) = (harbor_lights(rosa), store_named(rosa, "Kestrel").id)
+    move_clock(24h * 5)
+    tab = rosa.open_tab("/books/{harbor}")
+    expect royalties(tab) == ["$2.79", "$2.09", "$2.79", "$2.79", "$0.79"]
+    expect reasons(tab)[4] == "Lingers until Mar 9"
+
+    edit_book(rosa, harbor, book => book.not_sold_in.push(kestrel))
+    tab.reload()
+    expect royalties(tab) == ["$2.79", "$2.09", "$2.79", "$2.59"]
+    expect reasons(tab) == List<Text>.filled(4, "Regular price")
+    expect edit_book(rosa, harbor, book => book.not_sold_in.clear()) fails e
+      and e.message.ends_with("You can make this change on March 10, 2027.")
+  })
+}

@@ -1,4 +1,5 @@
 // Approving from the list a discount that the manager has opened in another tab.
+import json
 import test_tabs { BrowserTab, css }
 import server/scenarios { wait }
 import ../../share/discount { Status }
@@ -6,9 +7,10 @@ import ../../share/money { Price }
 import ../discounts
 import ../helpers/accounts { invited, sign_in_by_form }
 import ../helpers/discount_list { heading_box, messages, winter_box }
-import ../helpers/requests { edit_book, reprice_discount }
+import ../helpers/requests { edit_book, opened, reprice_book, reprice_discount }
 import ../helpers/studio { open_studio, Studio }
 import ../main { play }
+import ../reviews
 
 with scenarios, test_tabs
 
@@ -51,6 +53,30 @@ test "the list refuses one that has changed since it was opened in another tab, 
     second.click("Open the new version")
     expect approve_winter(list) == "1 discount was approved."
     expect studio.proposal_statuses()[1] == (:approved, 3)
+  })
+}
+
+test "an approved discount that a pricing edit sends back has to be opened again too" {
+  play(() => {
+    studio = open_studio()
+    list = studio.mara.open_tab("/discounts")
+    second = studio.mara.open_tab("/discounts/{studio.duke_sale}")
+    reprice_book(studio.rosa, studio.duke, 5.99)
+    wait(5s)
+    expect second.is_visible("This has changed since you opened it.")
+    expect second.texts(css(".changed p")) == [
+      "Rosa Linden changed the book, so it needs approval again",
+      "The book's details have been edited. Check its regular price and its stores.",
+    ]
+
+    list.click(heading_box)
+    expect press(list, "Approve 5 discounts")
+      == "4 discounts were approved. The Duke's Last Waltz, Mar 8 – Mar 14, was not approved. It has changed since you opened it, so open the new version first."
+
+    second.click("Open the new version")
+    second.click("Approve")
+    review = studio.mara.send(Server.reviews.one(studio.duke_sale))
+    expect review.discount.status is :approved and review.history.size == 4
   })
 }
 
@@ -204,6 +230,24 @@ test "a version that only the list's own tab has kept still counts" {
     list.store(:local, "opened-{studio.winter_sale}", none)
     reprice_discount(studio.rosa, studio.winter_sale, 0)
     expect approve_winter(list) == "0 discounts were approved. {since_opened}"
+  })
+}
+
+test "the list goes by what an earlier release left in the browser" {
+  is_decided = each(false, true)
+  play(() => {
+    studio = open_studio()
+    (list, key) = (studio.mara.open_tab("/discounts"), "opened-{studio.winter_sale}")
+    version = json.encode(opened(studio.mara, studio.winter_sale).value)
+    list.store(:session, key, version)
+    list.store(:local, key, if is_decided { "decided" } else { version })
+    reprice_discount(studio.rosa, studio.winter_sale, 0)
+    expect approve_winter(list)
+      == if is_decided {
+        "1 discount was approved."
+      } else {
+        "0 discounts were approved. {since_opened}"
+      }
   })
 }
 

@@ -1,9 +1,11 @@
 // The tip that offers an author a price in a better royalty band.
 import test_tabs { BrowserTab, css }
-import server/scenarios
+import server/scenarios { wait }
+import ../../share/catalog { BookDetails }
 import ../../share/days { march }
 import ../../share/money { Price }
-import ../helpers/requests { approve_now, propose }
+import ../books
+import ../helpers/requests { approve_now, book_titled, edit_book, propose, store_named }
 import ../helpers/screens { enter_sale, royalties }
 import ../helpers/studio { open_slow_studio, open_studio, Studio }
 import ../main { play }
@@ -22,6 +24,10 @@ fn open_form(studio: Studio) -> BrowserTab {
 // Enters $1.99 for these days of March, and returns how the tip ends.
 fn tip_for(tab: BrowserTab, first: Int, last: Int) -> Text {
   enter_sale(tab, "1.99", "{march(first)}", "{march(last)}")
+  ending(tab)
+}
+
+fn ending(tab: BrowserTab) -> Text {
   [tip] = tab.texts(css(".rate-tip")) else panic("there should be one tip")
   tip.strip_prefix("This price drops you into a lower royalty band. ") else panic("it reads {tip}")
 }
@@ -53,6 +59,37 @@ test "the tip counts the lingering days of both discounts" {
     tab = open_form(open_slow_studio())
     expect tip_for(tab, 23, 26) == warns and tip_for(tab, 2, 2) == warns
     expect tip_for(tab, 24, 26) == keeps and tip_for(tab, 1, 1) == keeps
+  })
+}
+
+test "the tip follows the stores that sell the book, and goes once it's taken" {
+  play(() => {
+    rosa = open_studio().rosa
+    scandals = book_titled(rosa, "Scandals Complete")
+    tab = rosa.open_tab("/discounts/new?book={scandals}")
+    tab.click("Kestrel")
+    enter_sale(tab, "0.99", "2027-04-01", "2027-04-03")
+    expect ending(tab) == keeps
+
+    nightstand = store_named(rosa, "Nightstand").id
+    edit_book(rosa, scandals, book => book.not_sold_in.push(nightstand))
+    wait(5s)
+    expect ending(tab) == "Try $1.99 to keep every store's rate."
+    tab.click("Try $1.99")
+    expect tab.count(css(".rate-tip")) == 0
+    expect royalties(tab) == ["$9.09", "$6.81", "$4.54", "$1.39"]
+  })
+}
+
+test "there's no tip if only the regular price would keep the rates" {
+  play(() => {
+    rosa = open_studio().rosa
+    book = rosa.send(Server.books.add(BookDetails { title: "A Novella", price: 2.99 }))
+    tab = rosa.open_tab("/discounts/new?book={book}")
+    tab.click("Orchard")
+    tab.type("Sale price", "0.99")
+    expect royalties(tab) == ["$0.69", "$1.56", "$0.34", "$0.44", "$0.39"]
+    expect tab.count(css(".lower-band")) == 3 and tab.count(css(".rate-tip")) == 0
   })
 }
 

@@ -1,11 +1,14 @@
 // The search on the Discounts screen.
+import calls { Seen }
 import test_tabs { BrowserTab, css }
 import server/scenarios { move_clock }
 import ../../share/days { date, march }
 import ../helpers/discount_list { search }
-import ../helpers/requests { book_titled, end_early, propose, withdraw }
+import ../helpers/requests { book_titled, end_early, propose, store_named, withdraw }
+import ../helpers/screens { royalties }
 import ../helpers/studio { open_studio }
 import ../main { play }
+import ../stores
 
 with scenarios, test_tabs
 
@@ -36,6 +39,21 @@ test "the search finds a first day, a last day or a range, with a dash or a hyph
     for days in ["Mar 18", "Mar 24", "Mar 18 – Mar 24", "Mar 18 - Mar 24", "Mar 18-Mar 24"] {
       expect found(tab, days) == ["A Winter of Letters Mar 18 – Mar 24 $1.99 Orchard Waiting"]
     }
+  })
+}
+
+test "a finished discount whose store has been removed says so, and is found by that" {
+  play(() => {
+    studio = open_studio()
+    move_clock(24h * 5)
+    studio.mara.send(Server.stores.remove(Seen.of(store_named(studio.mara, "Kestrel"))))
+    tab = studio.rosa.open_tab("/discounts/{studio.first_discount_of("Harbor Lights")}")
+    expect tab.texts(css("h1")) == ["$1.99 in a removed store"]
+    expect tab.is_visible("Figured with today's regular price and store terms.")
+    expect royalties(tab) == ["$2.79", "$2.09", "$2.79", "$2.59"]
+
+    tab.visit("/discounts")
+    expect found(tab, "removed") == ["Harbor Lights Mar 1 – Mar 5 $1.99 a removed store Finished"]
   })
 }
 
