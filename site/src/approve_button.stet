@@ -3,7 +3,7 @@ import calls { CallError, Seen }
 import icons { Icon }
 import widgets/toasts
 import ../../src/decisions { Opened }
-import ./opened_version
+import ./opened_version { Refusal }
 import ./ticks { tick_list }
 
 pub view ApproveButton(ticks: tick_list) {
@@ -34,22 +34,20 @@ pub view ApproveButton(ticks: tick_list) {
   }
 }
 
-const changed_since_ticked = "was not approved. It or its book has changed since you ticked it."
-
 // Returns what to say of the discount, or none if it was approved. `version` is the one that was
 // ticked, and `listed` is the one that the list shows now.
 fn try_to_approve(version: Opened, listed: Opened) -> Text? {
-  // The list doesn't show what has changed, so it's no way round opening a new version.
-  if opened_version.last_in_any_tab(version.id) is some(opened) and opened != version {
-    // They may have opened the new version in another tab, which leaves only the tick out of date.
-    if opened == listed or opened.revision > listed.revision { return changed_since_ticked }
-    return "was not approved. It has changed since you opened it, so open the new version first."
-  }
+  if opened_version.list_refusal(version, listed) is some(refusal) { return in_words(refusal) }
 
   // allow(unchecked-edit): a refresh never changes a ticked version.
   await Server.decisions.approve(Seen.of(version), "") catch failure { return outcome(failure) }
-  opened_version.forget(version)
+  opened_version.mark_decided(version)
   none
+}
+
+table in_words(refusal: Refusal) -> Str {
+  :changed_since_opened => "was not approved. It has changed since you opened it, so open the new version first."
+  :changed_since_ticked => "was not approved. It or its book has changed since you ticked it."
 }
 
 fn outcome(failure: CallError) -> Text {
@@ -57,7 +55,7 @@ fn outcome(failure: CallError) -> Text {
     return "may or may not have been approved. Check its status."
   }
 
-  if failure.code == "changed_elsewhere" { return changed_since_ticked }
+  if failure.code == "changed_elsewhere" { return in_words(:changed_since_ticked) }
 
   "was not approved. {failure.message}"
 }

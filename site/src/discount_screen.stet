@@ -13,7 +13,7 @@ import ./decision_form { DecisionForm }
 import ./history { History }
 import ./impact { Impact }
 import ./layout { Shell }
-import ./opened_version { as_opened }
+import ./opened_version { opening }
 import ./stage_badge { StageBadge }
 import ./wording { days_of, sale_price, store_names }
 
@@ -23,22 +23,7 @@ view DiscountScreen(id: Text) at "/discounts/{id}" in Shell {
   live discount = @review.discount
   live book = @review.book
   live stage = @discount.stage(@overview.today)
-  var opened = opened_version.in_this_tab(id) else as_opened(@review)
-
-  task remember_opened {
-    run while @overview.is_manager
-    restart on @opened
-
-    if opened_version.in_this_tab(id) != @opened {
-      opened_version.remember(@opened)
-      return
-    }
-
-    // Back first shows the screen's old results, so this asks again. If that fails, so do the
-    // screen's own queries, which say so.
-    latest = await Server.reviews.one(id) catch _ { return }
-    opened_version.come_back_to(latest)
-  }
+  live opened = opening(@review, @overview.is_manager)
 
   <title>"{sale_price(@discount.terms.price)}: {@book.details.title}"</title>
   <header class="book-header">
@@ -76,7 +61,7 @@ view DiscountScreen(id: Text) at "/discounts/{id}" in Shell {
     </div>
     <div class="stack">
       if @review.allowed.has(:decline) {
-        <DecisionForm review={@review} overview={@overview} opened={edit @opened}/>
+        <DecisionForm review={@review} overview={@overview} opened={@opened}/>
       }
       <div class="card stack">
         <h2>"History"</h2><History entries={@review.history} overview={@overview}/>

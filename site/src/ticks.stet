@@ -2,6 +2,7 @@
 // do, since it gives every row a box, and drops the rows that a filter hides.
 import ../../src/decisions { Opened }
 import ../../src/planner { Overview }
+import ./opened_version { version_of }
 import ./wording { days_of }
 
 pub helper tick_list(overview: Overview) {
@@ -59,7 +60,7 @@ fn waiting_versions(overview: Overview) -> Map<Text, Opened> {
   books = Map.of(overview.books, book => (copy book.id, copy book.details))
   for discount in overview.discounts {
     if discount.stage(overview.today) is :waiting and books.get(discount.book_id) is some(book) {
-      found[discount.id] = Opened { id: discount.id, revision: discount.revision, book }
+      found[discount.id] = version_of(discount, book)
     }
   }
 
