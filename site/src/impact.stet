@@ -3,10 +3,9 @@
 import time { Date }
 import widgets/tabs
 import ../../share/catalog { Book }
-import ../../share/forecast { Plan, Quote, Sale, Tail }
-import ../../share/money { dollars, Price }
+import ../../share/forecast { Plan, Sale, Tail }
+import ../../share/money { dollars }
 import ../../share/outlook { day_count, periods, plan_for }
-import ../../share/royalty { percent_at }
 import ../../src/planner { Overview }
 import ./earnings { Earnings, earnings_of }
 import ./earnings_table { EarningsTable }
@@ -17,15 +16,14 @@ import ./wording { day_name, day_range }
 pub view Impact(book: Book, overview: Overview, sale: Sale, replaces: Str = "") {
   var picked: Date? = none
   live others = plan_without(replaces, book, overview)
-  live plan = Plan { ..@others, sales: @others.sales + [sale] }
-  live tail = @plan.tail_of(sale)
-  live stays = stays_of(@plan, @tail, overview.today)
-  live parts = periods(@plan, sale.first_day, @tail.last_day())
+  live scope = scope_of(@others, sale)
+  live stays = stays_of(@scope.plan, @scope.tail, overview.today)
+  live parts = periods(@scope.plan, @scope.first_day, @scope.last_day)
   live shown = @parts.first_where(part => part.first_day == @picked) else @parts[0]
-  live rows = earnings_of(@plan, @shown.quotes)
+  live rows = earnings_of(@scope.plan, @shown.quotes)
 
   <div class="stack impact">
-    if overlap(@others, sale.first_day, @tail.last_day()) is some(verb) {
+    if overlap(@others, @scope.first_day, @scope.last_day) is some(verb) {
       <p class="alert">
         "Another approved discount {verb} on some of these days. It's counted here, and the lowest price wins."
       </p>
@@ -63,6 +61,16 @@ pub view Impact(book: Book, overview: Overview, sale: Sale, replaces: Str = "") 
 // The book's plan with all its approved discounts but the one that has this id.
 pub fn plan_without(id: Str, book: Book, overview: Overview) -> Plan {
   plan_for(book, overview.stores, overview.discounts.filter(it => it.id != id), overview.today)
+}
+
+// The plan and the days that `Impact` shows for a sale. The tip's promise is about the same ones.
+pub data Scope { plan: Plan, tail: Tail, first_day: Date, last_day: Date }
+
+// The sale is counted beside the others, and followed through its last lingering day.
+pub fn scope_of(others: Plan, sale: Sale) -> Scope {
+  plan = Plan { ..others, sales: others.sales + [sale] }
+  tail = plan.tail_of(sale)
+  Scope { first_day: sale.first_day, last_day: tail.last_day(), plan, tail }
 }
 
 // What the book's other discounts do on these days, if anything.
@@ -120,68 +128,4 @@ view Figures(rows: List<Earnings>, days: Int, today: Date) {
     </dl>
     <EarningsTable label="Earnings during this discount" rows={rows} today={today}/>
   </div>
-}
-
-// If a sale by itself drops some store to a lower rate, returns the lowest price that wouldn't.
-pub fn price_that_keeps_rates(plan: Plan, sale: Sale) -> Price? {
-  if keeps_rates_alone(plan, sale) { return none }
-  plan.stores
-    .flat_map(store => store.bands.map(band => band.from))
-    .filter(
-      price => sale.price < price < plan.regular_price
-        and keeps_rates_alone(plan, Sale { ..copy sale, price })
-    )
-    .min()
-}
-
-fn keeps_rates_alone(plan: Plan, sale: Sale) -> Bool {
-  alone = Plan { ..plan, sales: [sale] }
-  pays_usual_rates(alone, alone.quotes_on(sale.first_day))
-}
-
-// Whether every store keeps its usual rate beside the other sales, on all the days that `Impact`
-// would show for this one.
-pub fn keeps_rates_beside(others: Plan, sale: Sale) -> Bool {
-  plan = Plan { ..others, sales: others.sales + [sale] }
-  keeps_rates_between(plan, sale.first_day, plan.tail_of(sale).last_day())
-}
-
-fn keeps_rates_between(plan: Plan, first_day: Date, last_day: Date) -> Bool {
-  claim result == every day: Date {
-    every quotes: List<Quote> {
-      if first_day <= day <= last_day and plan.is_quoted_by(day, quotes) {
-        lowers_no_rate(plan, quotes)
-      }
-    }
-  }
-
-  parts = periods(plan, first_day, last_day)
-  proof outlook.has_each_day(parts, first_day, last_day)
-  prove every part in parts { plan.is_quoted_by(part.first_day, part.quotes) }
-  prove every part in parts {
-    every day: Date {
-      every quotes: List<Quote> {
-        if part.first_day <= day <= part.last_day and plan.is_quoted_by(day, quotes) {
-          lowers_no_rate(plan, part.quotes) == lowers_no_rate(plan, quotes)
-        }
-      }
-    }
-  } by {
-    forecast.prices_agree(plan, day, part.quotes, quotes)
-  }
-
-  parts.all(part => pays_usual_rates(plan, part.quotes))
-}
-
-// Whether each store pays at least the rate that it does at the regular price.
-spec fn lowers_no_rate(plan: Plan, quotes: [Quote]) -> Bool {
-  every at, quote in quotes {
-    quote.percent >= percent_at(plan.stores[at].bands, plan.regular_price)
-  }
-}
-
-fn pays_usual_rates(plan: Plan, quotes: [Quote]) -> Bool {
-  claim result == lowers_no_rate(plan, quotes)
-
-  earnings_of(plan, quotes).all(row => row.percent >= row.usual_percent)
 }

@@ -1,21 +1,17 @@
 // The fields of a discount's form, and the forecast that follows them as they're filled in.
 import editing { Draft }
-import icons { Icon }
 import ../../share/catalog { Book, stores_selling }
 import ../../share/discount { Terms }
-import ../../share/forecast { Plan, Sale }
-import ../../share/money { dollars, Price }
+import ../../share/money { dollars }
 import ../../share/outlook { sale_of }
 import ../../src/planner { Overview }
-import ./impact { Impact, keeps_rates_beside, plan_without, price_that_keeps_rates }
+import ./impact { Impact }
 import ./layout { Field, PriceField }
+import ./rate_tip { RateTip }
 import ./wording { store_names }
 
 // `replaces` is the id of the saved discount that's being edited, if there is one.
 pub view TermsFields(edit draft: Draft<Terms>, book: Book, overview: Overview, replaces: Str = "") {
-  live others = plan_without(replaces, book, overview)
-  live tip = if @draft.value() is some(terms) { tip_for(@others, sale_of(terms)) } else { none }
-
   <PriceField label="Sale price" value={edit @draft.price}/>
   <div class="field-row">
     <Field
@@ -28,32 +24,16 @@ pub view TermsFields(edit draft: Draft<Terms>, book: Book, overview: Overview, r
     <Field label="Last day" type="date" value={edit @draft.last_day} required/>
   </div>
   <StoreChoices draft={edit @draft} book={book} overview={overview}/>
-  if @tip is some(Tip { price, keeps_every_rate }) {
-    <p class="rate-tip">
-      <Icon name={icons.lightbulb}/>
-      <span>
-        "This price drops you into a lower royalty band. "
-        <button type="button" class="link" on.click={@draft.price.set(price)}>
-          "Try {dollars(price)}"
-        </button>
-        if keeps_every_rate {
-          " to keep every store's rate."
-        } else {
-          ", but another approved discount will still lower some rates."
-        }
-      </span>
-    </p>
-  }
+  <RateTip
+    terms={@draft.value()}
+    book={book}
+    overview={overview}
+    replaces={replaces}
+    on.accept={@draft.price.set(value)}
+  />
   <div>
     <label>"Note for your manager (optional)" <textarea value={edit @draft.note}></textarea></label>
   </div>
-}
-
-data Tip { price: Price, keeps_every_rate: Bool }
-
-fn tip_for(others: Plan, sale: Sale) -> Tip? {
-  price = try price_that_keeps_rates(others, sale)
-  Tip { price, keeps_every_rate: keeps_rates_beside(others, Sale { ..sale, price }) }
 }
 
 view StoreChoices(edit draft: Draft<Terms>, book: Book, overview: Overview) {
