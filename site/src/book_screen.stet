@@ -8,10 +8,10 @@ import ../../share/money { dollars }
 import ../../share/outlook { plan_for }
 import ../../src/books
 import ../../src/planner { Overview }
+import ./book_discounts { BookDiscounts }
 import ./books_screen { byline }
 import ./controls { PastDayNote, Stepper, WaitingSwitch }
 import ./cover { Cover }
-import ./discount_table { BookDiscounts }
 import ./earnings { earnings_of }
 import ./earnings_chart { EarningsChart }
 import ./earnings_table { EarningsTable, Legend }

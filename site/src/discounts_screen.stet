@@ -1,7 +1,7 @@
 // Every discount in one list. For a manager, the top of it is the queue of proposals to decide on.
 import icons { Icon }
 import ../../src/planner { Overview }
-import ./discount_table { AllDiscounts }
+import ./all_discounts { AllDiscounts }
 import ./layout { Shell }
 
 view DiscountsScreen() at "/discounts" in Shell {
