@@ -3,10 +3,11 @@ import calls { Edit, Seen }
 import time { Date }
 import server/backend { Tx, User }
 import server/private_rows { Private }
-import ../share/catalog { Book, BookDetails, is_pricing_edit, known_ids }
+import ../share/catalog { Book, BookDetails, known_ids }
 import ../share/discount { Discount }
 import ./access
-import ./discount_rules { is_in_force, is_open, suits }
+import ./book_edits
+import ./discount_rules { is_in_force, is_open }
 import ./quotas { most_books }
 import ./repricing
 import ./state { SavedBook, State }
@@ -34,8 +35,8 @@ export mutation update(
 ) -> BookDetails {
   (was, day) = (access.own_book(db, user, id).details, today(tx.now))
   details = with_known_stores(db, change.over(was))
-  if is_priced_anew(db, was, details) {
-    repricing.check_edit(was, details, access.stores(db), access.discounts_of(db, user, id), day)
+  kind = book_edits.check(db, user, id, was, details, day)
+  if kind is :pricing {
     repricing.send_approvals_back(edit db, user, tx, id, day)
     prove every other: Text {
       if db.discount_at(other) is some(saved) and saved.book_id == id {
@@ -44,7 +45,6 @@ export mutation update(
     }
   }
 
-  check_open_discounts_fit(db, user, id, details, day)
   db.books.put(id, Private(user.id, SavedBook { details }))
   details
 }
@@ -66,16 +66,6 @@ export mutation remove(user: User, edit db: State, edit tx: Tx, id: Text, seen: 
   db.books.remove(id)
 }
 
-// The claim puts this in the terms that `State.rules` uses.
-fn is_priced_anew(db: State, was: BookDetails, now: BookDetails) -> Bool {
-  claim result
-    == (now.price != was.price or any id in was.not_sold_in {
-      db.stores.row(id) is not none and not now.not_sold_in.has(id)
-    })
-
-  is_pricing_edit(was, now, access.stores(db))
-}
-
 fn open_discounts(db: State, user: User, book_id: Str, day: Date) -> List<Discount> {
   claim if succeeds {
     every id: Text {
@@ -86,23 +76,6 @@ fn open_discounts(db: State, user: User, book_id: Str, day: Date) -> List<Discou
   }
 
   access.discounts_of(db, user, book_id).filter(discount => discount.stage(day).is_open())
-}
-
-fn check_open_discounts_fit(db: State, user: User, book_id: Str, details: BookDetails, day: Date) {
-  claim if succeeds {
-    every id: Text {
-      if db.discount_at(id) is some(saved) and saved.book_id == book_id and is_open(saved, day) {
-        suits(saved.terms, details)
-      }
-    }
-  }
-
-  open = open_discounts(db, user, book_id, day)
-  for at, discount in open {
-    invariant every earlier in open[..at] { suits(earlier.terms, details) }
-
-    repricing.check_still_fits(discount.terms, details)
-  }
 }
 
 fn with_known_stores(db: State, details: BookDetails) -> BookDetails {

@@ -1,4 +1,5 @@
 import calls { Edit, Seen }
+import time { Date }
 import server/scenarios { move_clock, TestClient }
 import ../share/catalog { DaysToGoUp, RegularPrice }
 import ../share/days { march }
