@@ -25,7 +25,7 @@ pub data Quote {
   lingers_until: Date? = none,
 }
 
-spec fn is_in_force(sale: Sale, store: Store, day: Date) -> Bool {
+spec fn runs_in(sale: Sale, store: Store, day: Date) -> Bool {
   sale.first_day <= day and day <= sale.last_day and sale.stores.has(store.id)
 }
 
@@ -37,7 +37,7 @@ spec fn Plan.does_match(self, store: Int, rival: Int) -> Bool {
 
 spec fn Plan.is_offered(self, store: Store, day: Date, price: Price) -> Bool {
   price == @regular_price
-    or any sale in @sales { is_in_force(sale, store, day) and sale.price == price }
+    or any sale in @sales { runs_in(sale, store, day) and sale.price == price }
 }
 
 // The royalty is figured on the price that's left, in that price's band.
@@ -51,7 +51,7 @@ spec fn Plan.pays_on_final_prices(self, quotes: [Quote]) -> Bool {
 spec fn Plan.misses_no_discount(self, day: Date, quotes: [Quote]) -> Bool {
   every at, quote in quotes {
     quote.price <= @regular_price and every sale in @sales {
-      if is_in_force(sale, @stores[at], day) { quote.price <= sale.price }
+      if runs_in(sale, @stores[at], day) { quote.price <= sale.price }
     }
   }
 }
@@ -263,7 +263,7 @@ fn Plan.running_quotes(self, day: Date) -> List<Quote> {
 fn Plan.listed_price(self, store: Store, day: Date) -> Price {
   claim @is_offered(store, day, result) and result <= @regular_price
   claim every sale in @sales {
-    if is_in_force(sale, store, day) { result <= sale.price }
+    if runs_in(sale, store, day) { result <= sale.price }
   }
 
   var lowest = @regular_price

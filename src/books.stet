@@ -7,7 +7,7 @@ import ../share/catalog { Book, BookDetails, known_ids }
 import ../share/discount { Discount }
 import ./access
 import ./book_edits
-import ./discount_rules { is_in_force, is_open }
+import ./discount_rules { is_approved_or_running, is_open }
 import ./quotas { most_books }
 import ./repricing
 import ./state { SavedBook, State }
@@ -40,7 +40,7 @@ export mutation update(
     repricing.send_approvals_back(edit db, user, tx, id, day)
     prove every other: Text {
       if db.discount_at(other) is some(saved) and saved.book_id == id {
-        not is_in_force(saved, day)
+        not is_approved_or_running(saved, day)
       }
     }
   }

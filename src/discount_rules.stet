@@ -24,8 +24,7 @@ pub fn is_open(discount: SavedDiscount, today: Date) -> Bool {
   }
 }
 
-// Whether a discount is approved or running.
-pub fn is_in_force(discount: SavedDiscount, today: Date) -> Bool {
+pub fn is_approved_or_running(discount: SavedDiscount, today: Date) -> Bool {
   is_agreed(discount.status) and is_open(discount, today)
 }
 

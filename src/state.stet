@@ -10,7 +10,7 @@ import ../share/catalog { BookDetails, DaysToGoUp, StoreName, stores_selling }
 import ../share/lingering { Network }
 import ../share/royalty { Bands }
 import ./access
-import ./discount_rules { Change, is_in_force, is_lingering, is_open, suits }
+import ./discount_rules { Change, is_approved_or_running, is_lingering, is_open, suits }
 import ./quotas
 import ./roles
 import ./roles { Role }
@@ -186,7 +186,7 @@ pub State is saved_state.Stored {
     proved require kept_still_suits
 
     as_approved = books.all_changes(before.books, (id, _, _) => {
-      not is_repriced(before, after, id) or has_none_in_force(after, id, day)
+      not is_repriced(before, after, id) or has_none_approved_or_running(after, id, day)
     })
 
     kept_as_approved = tx.keeps_rule("no approval lasts through a pricing edit", as_approved)
@@ -335,16 +335,16 @@ fn is_put_back(db: State, was: BookDetails, now: BookDetails) -> Bool {
 
 fn book_in(db: State, id: Str) -> BookDetails? { unsealed(try db.books.get(id))?.details }
 
-fn has_none_in_force(db: State, book_id: Str, day: Date) -> Bool {
+fn has_none_approved_or_running(db: State, book_id: Str, day: Date) -> Bool {
   claim result == every id: Text {
     if db.discount_at(id) is some(saved) and saved.book_id == book_id {
-      not is_in_force(saved, day)
+      not is_approved_or_running(saved, day)
     }
   }
 
   db.discount_ids_of(book_id).all(id => {
     saved = open_discount(db, id, day) else return true
-    not is_in_force(saved, day)
+    not is_approved_or_running(saved, day)
   })
 }
 
