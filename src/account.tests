@@ -1,12 +1,8 @@
 import test_tabs { open_tab }
-import server/scenarios { Reply, anonymous, checkpoint }
-import ./helpers/accounts { joined, mailed_code, sign_in_by_form, signed_in }
+import server/scenarios { anonymous }
+import ./helpers/accounts { joined, sign_in_by_form, signed_in }
 import ./main { play }
 import ./people
-
-fn post_join(name: Str, code: Text?) -> Reply {
-  anonymous().post_call(Server.account.join(name, "{name}@example.com", "a-password", code))
-}
 
 test "signing in takes the right password, which its owner can change" with scenarios, test_tabs {
   play(() => {
@@ -22,13 +18,12 @@ test "signing in takes the right password, which its owner can change" with scen
   })
 }
 
-test "nobody joins without the code that was mailed to their address" with scenarios {
+test "nobody joins without an invitation" with scenarios {
+  code = each("null", `""`, `"k7qm-2x9d-ht4b"`)
   play(() => {
-    since = checkpoint()
-    _ = post_join("ann", none)
-    code = if anyone_may_join { mailed_code("ann", since) } else { "" }
-    refusal = if anyone_may_join { "That code is wrong" } else { "You need an invitation" }
-    expect post_join("bo", code).contains(refusal)
+    body = `{"name":"bo","email":"bo@example.com","password":"a-password","code":` + code + `}`
+    reply = anonymous().post("/_calls/account/join", body)
+    expect reply.status() == 403 and reply.text_at("message") == "You need an invitation to join."
     expect anonymous().send(Server.account.sign_in("bo@example.com", "a-password")) fails _
   })
 }
