@@ -3,7 +3,7 @@ import calls { Edit, Seen }
 import time { Date }
 import server/backend { Tx, User }
 import server/private_rows { Private }
-import ../share/catalog { Book, BookDetails, known_ids }
+import ../share/catalog { Book, BookDetails, is_pricing_edit, known_ids }
 import ../share/discount { Discount }
 import ./access
 import ./book_edits
@@ -35,8 +35,8 @@ export mutation update(
 ) -> BookDetails {
   (was, day) = (access.own_book(db, user, id).details, today(tx.now))
   details = with_known_stores(db, change.over(was))
-  kind = book_edits.check(db, user, id, was, details, day)
-  if kind is :pricing {
+  book_edits.check(db, user, id, was, details, day)
+  if is_pricing_edit(was, details, access.stores(db)) {
     repricing.send_approvals_back(edit db, user, tx, id, day)
     prove every other: Text {
       if db.discount_at(other) is some(saved) and saved.book_id == id {
