@@ -43,7 +43,7 @@ Rosa discounted one store, but the price reached three more, and each of those p
 - Only a manager changes a store, and only its author changes a book or proposes, edits or withdraws its discounts. She can't go past her limits on books, discounts and edits.
 - Only a manager approves or declines a discount, and never one of their own. They approve only what's waiting, by its first day. New terms always wait for approval.
 - A discount that has begun can only be ended today, which never adds a day.
-- Each change adds one true entry to a discount's history, and earlier entries never change.
+- Each change adds one true entry to a discount's history, and earlier entries never change, though a history goes with its book.
 - A proposal is below the regular price, in stores that sell the book, and not in the past. While it's waiting, approved or running, its book goes on suiting it, and neither it nor its stores can be removed.
 - After a book gets a new regular price or goes back in a store, none of its discounts is approved or running. Nothing else sends an approved discount back to wait with the same terms.
 
